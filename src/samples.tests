@@ -1,0 +1,14 @@
+// Sample data that the tests share. A test's clock starts on 2027-03-01, the day before these
+// times.
+import time
+import ./calendar { Hearing }
+
+// Returns a time such as "09:30" on 2027-03-02, in UTC.
+pub fn at(time_of_day: Str) -> Moment {
+  time.parse("2027-03-02T{time_of_day}:00Z") else panic("a test gave a bad time")
+}
+
+// Returns the first hearing of a case, in room 1, with the attorney whose bar number is A1.
+pub fn hearing(case: Str, start: Str, end: Str, building: Str = "Main") -> Hearing {
+  Hearing { case, id: "1", start: at(start), end: at(end), building, room: "1", attorneys: ["A1"] }
+}
