@@ -1,7 +1,7 @@
 // A court's calendar, and the hearings that moved between two versions of it.
 import json { Json }
 
-type Name = Text where not it.is_blank(), "can't be blank"
+pub type Name = Text where not it.is_blank(), "can't be blank"
 
 // `id` tells the hearings of one case apart, and stays the same when a hearing moves. `attorneys`
 // has the bar numbers of everyone who is to appear, from any firm.

@@ -2,6 +2,7 @@
 // times.
 import time
 import ./calendar { Hearing }
+import ./roster { Attorney, Roster }
 
 // Returns a time such as "09:30" on 2027-03-02, in UTC.
 pub fn at(time_of_day: Str) -> Moment {
@@ -11,4 +12,10 @@ pub fn at(time_of_day: Str) -> Moment {
 // Returns the first hearing of a case, in room 1, with the attorney whose bar number is A1.
 pub fn hearing(case: Str, start: Str, end: Str, building: Str = "Main") -> Hearing {
   Hearing { case, id: "1", start: at(start), end: at(end), building, room: "1", attorneys: ["A1"] }
+}
+
+pub fn sample_roster() -> Roster {
+  ada = Attorney { name: "Ada", bar_numbers: ["A1", "FED-A"] }
+  bo = Attorney { name: "Bo", bar_numbers: ["B2"] }
+  Roster.of([ada, bo]) catch _ { panic("the sample roster is valid") }
 }

@@ -1,5 +1,6 @@
 // The firm's table of travel times between buildings.
 import csv
+import ./calendar { Name }
 
 pub data Route { from: Text, to: Text }
 
@@ -30,8 +31,7 @@ pub fn TravelTable.add(edit self, from: Str, to: Str, minutes: Minutes) -> Bool 
   true
 }
 
-type Building = Text where not it.is_blank(), "can't be blank"
-data Row is csv.Csv { from: Building, to: Building, minutes: Minutes }
+data Row is csv.Csv { from: Name, to: Name, minutes: Minutes }
 
 pub data Contradiction { from: Text, to: Text }
 

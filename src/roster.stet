@@ -1,0 +1,41 @@
+// The firm's attorneys, and how to recognize them in a calendar.
+import json { Json }
+import unicode
+import ./calendar { Name }
+
+// An attorney who is admitted in several jurisdictions has a number in each.
+pub data Attorney is Json { name: Name, bar_numbers: List<Name> }
+  where not bar_numbers.is_empty(), "needs a bar number"
+
+pub type Roster { names_by_number: Map<Text, Text> }
+
+pub data ListedTwice { text: Text }
+
+ListedTwice is Shown {
+  fn text(self) -> LogLine { "{@text} is listed twice among the attorneys" }
+}
+
+// Reports go by name, so two attorneys with one name are refused, as are two with one number.
+pub fn Roster.of(attorneys: [Attorney]) -> Roster {
+  var names = Set<Text>(), names_by_number = Map<Text, Text>()
+  for attorney in attorneys {
+    if not names.add(attorney.name) { fail ListedTwice { text: attorney.name } }
+    for number in attorney.bar_numbers {
+      key = unicode.name_key(number)
+      if names_by_number.has(key) { fail ListedTwice { text: number } }
+      names_by_number[key] = attorney.name
+    }
+  }
+
+  Roster { names_by_number }
+}
+
+// Returns the names of the firm's attorneys who have any of these numbers, once each.
+pub fn Roster.names_for(self, bar_numbers: [Text]) -> List<Text> {
+  var names = List<Text>()
+  for number in bar_numbers {
+    if @names_by_number.get(unicode.name_key(number)) is some(name) { names.push_unique(name) }
+  }
+
+  names
+}
