@@ -1,0 +1,62 @@
+import ./board { Board }
+import ./calendar { Calendar }
+import ./travel
+import ./samples { at, hearing, sample_roster }
+
+fn new_york() -> Zone {
+  zone.parse_posix("EST5EDT,M3.2.0,M11.1.0") else panic("that's a zone")
+}
+
+fn move_lines(from: Hearing, to: Hearing) -> List<Text> {
+  moves("county", [Move { from, to }], sample_roster(), new_york()).lines().map(text => copy text)
+}
+
+test "a move is shown in local time" {
+  from = hearing("CV-1", "14:00", "15:00")
+  to = Hearing { ..from, start: at("16:00") + 30s, end: at("15:00") + 24h, room: "4B" }
+  expect move_lines(from, to) == [
+    "RESCHEDULED Ada: county CV-1 hearing 1 moved from (2027-03-02 09:00-10:00 EST, Main room 1) "
+      + "to (2027-03-02 11:00:30 to 2027-03-03 10:00 EST, Main room 4B)",
+  ]
+}
+
+test "a move is told to the attorneys who were listed before or after it, and nobody else" {
+  from = hearing("CV-1", "14:00", "15:00")
+  lines = move_lines(from, Hearing { ..from, room: "2", attorneys: ["B2", "X9"] })
+  expect lines.map(text => copy text.cut(':').0) == ["RESCHEDULED Ada", "RESCHEDULED Bo"]
+
+  others = Hearing { ..from, attorneys: ["X9"] }
+  expect move_lines(others, Hearing { ..others, room: "2" }).is_empty()
+}
+
+test "a court's text can't start a line of its own" {
+  from = hearing("CV-1", "14:00", "15:00")
+  expect move_lines(from, Hearing { ..from, room: "2\nRESOLVED Ada" }).size == 1
+}
+
+// Returns what's reported of a second hearing, after one in Main from 14:00 to 15:00 UTC.
+fn news_of(start: Str, building: Str) -> News {
+  listed =
+    Calendar.of([hearing("CV-1", "14:00", "15:00"), hearing("CV-2", start, "17:00", building)])
+  var all = Board.new(travel.parse("from,to,minutes\nMain,Annex,20"))
+  all.set_bookings("county", board.bookings_in("county", listed, sample_roster()))
+  all.review(at("06:00"))
+}
+
+test "each finding says why" {
+  expect findings(news_of("15:10", "Annex"), new_york())
+    == "CONFLICT Ada: county CV-1 hearing 1 (2027-03-02 09:00-10:00 EST, Main room 1) and "
+      + "county CV-2 hearing 1 (2027-03-02 10:10-12:00 EST, Annex room 1): "
+      + "10 min apart, but travel takes 20 min\n"
+
+  overlap = findings(news_of("14:30", "Island"), new_york())
+  expect overlap.starts_with("CONFLICT Ada: ") and overlap.ends_with(": they overlap\n")
+
+  unknown = findings(news_of("16:00", "Island"), new_york())
+  expect unknown.starts_with("UNCHECKED Ada: ") and unknown.contains(": 60 min apart, and the")
+}
+
+test "a resolved finding names its hearings" {
+  expect findings(News { resolved: news_of("15:10", "Annex").raised }, new_york())
+    == "RESOLVED Ada: county CV-1 hearing 1 and county CV-2 hearing 1\n"
+}
