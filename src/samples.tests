@@ -1,5 +1,7 @@
 // Sample data that the tests share. A test's clock starts on 2027-03-01, the day before these
 // times.
+import json
+import test_peers { Step }
 import time
 import ./calendar { Hearing }
 import ./roster { Attorney, Roster }
@@ -18,4 +20,14 @@ pub fn sample_roster() -> Roster {
   ada = Attorney { name: "Ada", bar_numbers: ["A1", "FED-A"] }
   bo = Attorney { name: "Bo", bar_numbers: ["B2"] }
   Roster.of([ada, bo]) catch _ { panic("the sample roster is valid") }
+}
+
+pub fn calendar_json(hearings: [Hearing]) -> Text {
+  json.object().raw_list("hearings", hearings.map(listed => json.encode(listed))).finish()
+}
+
+// A scripted court's reply, which leaves the connection open. Each header ends with CR LF.
+pub fn http_reply(status: Int, headers: Str = "", body: Str = "", after_ms: Int = 0) -> List<Step> {
+  length = if status == 304 { "" } else { "content-length: {body.size}\r\n" }
+  [test_peers.send(after_ms, "HTTP/1.1 {status} Status\r\n{length}{headers}\r\n{body}")]
 }

@@ -1,0 +1,68 @@
+// One conditional request to a court's calendar endpoint.
+import system
+import web
+import ./calendar { Calendar }
+
+pub const timeout = 30s
+
+// This only keeps a broken server from filling memory.
+const max_calendar_bytes = 256 << 20
+
+// A calendar, with the entity tag that it came with.
+pub data Docket { calendar: Calendar, tag: Text? }
+
+pub type Answer = not_modified | fresh(Docket) | failed(LogLine)
+
+// `may_arrive_late` is set if the request could still be on its way to the court.
+pub data Reply { answer: Answer, may_arrive_late: Bool, retry_after: Duration }
+
+pub type Endpoint { api: web.Client }
+
+// The court counts every request, so the client must never send one of its own accord. It has no
+// retries, follows no redirects, and reuses no connection, since it resends a GET if that breaks.
+pub fn at(url: Url) -> Endpoint {
+  Endpoint {
+    api: web.Client { site: web.site(url), timeout, network: web.Network { reuse: :never } },
+  }
+}
+
+// A tag that couldn't be sent back would make every later request fail.
+fn usable_tag(response: web.Response) -> Text? {
+  tag = try response.header("etag")
+  if 1 <= tag.size <= 1024 and tag.bytes.all(byte => byte is ' '..='~') { tag } else { none }
+}
+
+fn answer_in(response: web.Response, has_sent_tag: Bool) -> Answer {
+  // Only a 200 can replace the stored calendar.
+  claim if result is :fresh(_) { response.status == 200 }
+  claim (result is :not_modified) == (response.status == 304 and has_sent_tag)
+
+  if response.status == 304 and has_sent_tag { return :not_modified }
+  if response.status != 200 { return :failed("unexpected status {response.status}") }
+
+  listed = calendar.parse(response.body) catch e { return :failed("the calendar is invalid: {e}") }
+  :fresh(Docket { calendar: listed, tag: usable_tag(response) })
+}
+
+// Sends one request at most.
+pub fn Endpoint.fetch(self, tag: Str?) -> Reply {
+  var headers: List<(Str, Str)> = [("accept", "application/json")]
+  if tag is some(known) { headers.push(("if-none-match", known)) }
+
+  sent = @api.send("/", web.Request { headers, decompress: true, max_body: max_calendar_bytes })
+  :response(response) = sent else {
+    answer = Answer.failed("{system.unquoted_line(sent.describe())}")
+    return Reply { answer, may_arrive_late: sent is not :not_sent(_), retry_after: 0s }
+  }
+
+  Reply {
+    answer: answer_in(response, tag is not none),
+    // A gateway may give up on a request and still deliver it.
+    may_arrive_late: response.status >= 500,
+    retry_after: if response.status >= 400 {
+      response.retry_after(Clock.now()) else 0s
+    } else {
+      0s
+    },
+  }
+}

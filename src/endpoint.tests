@@ -1,0 +1,78 @@
+import client
+import fake_net
+import test_peers { Step, with_peers }
+import ./samples { calendar_json, hearing, http_reply }
+
+with fake_net, Http = client.new_pool(quiet: true)
+
+data Exchange { replies: List<Reply>, requests: List<Text> }
+
+// Fetches once for each step of the script, from a court that answers by it.
+fn exchange(tag: Str?, script: [List<Step>]) -> Exchange {
+  court = at("http://court:80/calendar?division=civil")
+  var requests = List<Text>()
+  outcome = with_peers(
+    5m,
+    [test_peers.Server { port: 80 }],
+    [],
+    (_, received) => {
+      requests.push(test_peers.read_http_message(edit received) else return [])
+      script[requests.size - 1]
+    },
+    () => script.map(_ => court.fetch(tag)),
+  )
+  expect outcome.unfinished_steps.is_empty() and requests.size == script.size
+  Exchange { replies: outcome.result else panic("each fetch has a timeout"), requests }
+}
+
+fn one_hearing() -> Text { calendar_json([hearing("CV-1", "09:00", "10:00")]) }
+
+test "the first fetch has no tag, and returns the calendar with its tag" {
+  first = exchange(none, [http_reply(200, "ETag: W/\"v1\"\r\n", one_hearing())])
+  expect first.requests[0].starts_with("GET /calendar?division=civil HTTP/1.1\r\n")
+  expect not first.requests[0].contains("if-none-match")
+  expect first.replies[0].answer is :fresh(docket)
+    and docket.tag == `W/"v1"`
+    and docket.calendar.hearings.values() == [hearing("CV-1", "09:00", "10:00")]
+}
+
+test "the tag is sent back as it came, and a 304 means not modified" {
+  again = exchange(`W/"v1"`, [http_reply(304)])
+  expect again.requests[0].contains("if-none-match: W/\"v1\"\r\n")
+  expect again.replies[0].answer is :not_modified and not again.replies[0].may_arrive_late
+}
+
+test "a 304 to a request with no tag is a failure" {
+  expect exchange(none, [http_reply(304)]).replies[0].answer is :failed(_)
+}
+
+test "a tag that's missing or can't be sent back isn't kept" {
+  headers = each("", "etag: \r\n", "etag: \"é\"\r\n", "etag: {"x".repeat(1025)}\r\n")
+  reply = exchange(`"v1"`, [http_reply(200, headers, one_hearing())]).replies[0]
+  expect reply.answer is :fresh(docket) and docket.tag is none
+}
+
+test "any other status is a failure, with no retry and no redirect" {
+  status = each(206, 302, 404, 429, 503)
+  reply = exchange(none, [http_reply(status, "location: /calendar\r\n", one_hearing())]).replies[0]
+  expect reply.answer is :failed(_) and reply.may_arrive_late == (status == 503)
+}
+
+test "a calendar that's cut off is a failure" {
+  head = each("content-length: 999\r\n", "")
+  script: List<Step> = [
+    test_peers.send(0, "HTTP/1.1 200 OK\r\n{head}\r\n{one_hearing().first_bytes(40)}"),
+    Step { action: :close },
+  ]
+  expect exchange(none, [script]).replies[0].answer is :failed(_)
+}
+
+test "a request that gets no reply isn't sent again, and may arrive late" {
+  silence: List<Step> = each([], [Step { action: :close }])
+  reply = exchange(`"v1"`, [http_reply(304), silence]).replies[1]
+  expect reply.answer is :failed(_) and reply.may_arrive_late
+}
+
+test "a busy court says how long to wait" {
+  expect exchange(none, [http_reply(429, "retry-after: 90\r\n")]).replies[0].retry_after == 90s
+}
