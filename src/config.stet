@@ -1,0 +1,51 @@
+// The firm's config file, which lists its attorneys and the courts to watch.
+import json { Json }
+import settings
+import system
+import ./endpoint { Endpoint }
+import ./pacing { Limit, Seconds }
+import ./roster { Attorney, Roster }
+
+// A court's name is part of its files' names, so it has to be safe on any disk.
+pub type CourtName = Text
+  where 1 <= it.size <= 100 and it.bytes.all(byte => byte is 'a'..='z' | '0'..='9' | '-'),
+    "has to be 1 to 100 lower-case letters, digits or hyphens"
+
+data CourtEntry { name: CourtName, url: system.Setting, poll_seconds: Seconds, limit: Limit }
+pub data ConfigFile is Json { attorneys: List<Attorney>, courts: List<CourtEntry> }
+
+pub data Court { name: CourtName, endpoint: Endpoint, poll_interval: Duration, limit: Limit }
+pub data Config { roster: Roster, courts: List<Court> }
+
+// The message never has a URL in it, since that may hold a key.
+pub data Invalid { message: LogLine }
+
+Invalid is Shown {
+  fn text(self) -> LogLine { @message }
+}
+
+fn CourtEntry.court(self) -> Court {
+  bad_url = Invalid { message: "the url of {@name} isn't a plain http or https URL" }
+  url = settings.parse_url(@url) else fail bad_url
+  Court {
+    name: @name,
+    endpoint: endpoint.at(url) catch _ { fail bad_url },
+    poll_interval: Duration.from_seconds(@poll_seconds),
+    limit: @limit,
+  }
+}
+
+pub fn ConfigFile.checked(self) -> Config {
+  if @attorneys.is_empty() { fail Invalid { message: "no attorneys are listed" } }
+  if @courts.is_empty() { fail Invalid { message: "no courts are listed" } }
+  roster = Roster.of(@attorneys) catch e { fail Invalid { message: "{e}" } }
+
+  // A court that was listed twice would get twice its limit.
+  for i, entry in @courts {
+    if @courts[..i].any(earlier => earlier.name == entry.name or earlier.url == entry.url) {
+      fail Invalid { message: "{entry.name} has the name or the url of an earlier court" }
+    }
+  }
+
+  Config { roster, courts: @courts.map(entry => entry.court()) }
+}

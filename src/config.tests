@@ -1,0 +1,36 @@
+const county = CourtEntry {
+  name: "county",
+  url: "https://county.example/calendar?key=hush",
+  poll_seconds: 300,
+  limit: Limit { requests: 60, per_seconds: 3600 },
+}
+
+fn file_with(take courts: List<CourtEntry>) -> ConfigFile {
+  ConfigFile { attorneys: [Attorney { name: "Ada", bar_numbers: ["A1"] }], courts }
+}
+
+test "each court has its own schedule" {
+  federal = CourtEntry { ..county, name: "federal", url: "https://f.example", poll_seconds: 60 }
+  expect file_with([county, federal]).checked().courts.map(court => court.poll_interval) == [5m, 1m]
+}
+
+test "a court can't be listed twice" {
+  other = each(
+    CourtEntry { ..county, name: "other" },
+    CourtEntry { ..county, url: "https://other.example" },
+  )
+  expect file_with([county, other]).checked() fails Invalid { .. }
+}
+
+test "a bad URL is refused, and isn't repeated in the message" {
+  entry = CourtEntry { ..county, url: "ftp://county.example/?key=hush" }
+  expect file_with([entry]).checked() fails Invalid { message }
+    and "{message}" == "the url of county isn't a plain http or https URL"
+}
+
+test "a config with nothing to watch is refused" {
+  expect file_with([]).checked() fails Invalid { .. }
+  expect ConfigFile { attorneys: [], courts: [county] }.checked() fails Invalid { .. }
+}
+
+test "a court's name can't be a path" { expect CourtName.of(each("", "../a", "A", "a.b")) is none }
