@@ -1,4 +1,6 @@
 // One conditional request to a court's calendar endpoint.
+import codec
+import sha256
 import system
 import web
 import ./calendar { Calendar }
@@ -16,14 +18,14 @@ pub type Answer = not_modified | fresh(Docket) | failed(LogLine)
 // `may_arrive_late` is set if the request could still be on its way to the court.
 pub data Reply { answer: Answer, may_arrive_late: Bool, retry_after: Duration }
 
-pub type Endpoint { api: web.Client }
+// `url_hash` stands for the URL in saved files, since the URL itself may hold a key.
+pub type Endpoint { api: web.Client, pub readonly url_hash: Text }
 
 // The court counts every request, so the client must never send one of its own accord. It has no
 // retries, follows no redirects, and reuses no connection, since it resends a GET if that breaks.
 pub fn at(url: Url) -> Endpoint {
-  Endpoint {
-    api: web.Client { site: web.site(url), timeout, network: web.Network { reuse: :never } },
-  }
+  api = web.Client { site: web.site(url), timeout, network: web.Network { reuse: :never } }
+  Endpoint { api, url_hash: codec.hex(sha256.sha256(url)) }
 }
 
 // A tag that couldn't be sent back would make every later request fail.

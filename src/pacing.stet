@@ -43,11 +43,13 @@ proof fn gaps_add_up(times: [Int], gap: Int, first: Int, count: Int) {
 }
 
 // All that a later run has to know to keep within the limit. The durations count from `noted_at`.
-pub data LastRequest is Json {
+pub data LastRequest {
   noted_at: Moment,
   arrives_within: time.Seconds,
   retry_after: time.Seconds,  // how long the court asked the watcher to stay away
 }
+
+pub LastRequest is Json { is_saved = true }
 
 // How long to wait for the next request, once `elapsed` has passed since the note was made.
 pub fn LastRequest.wait(self, limit: Limit, elapsed: Duration) -> Duration {
