@@ -1,0 +1,91 @@
+// Polls the courts side by side, and prints what the firm has to know.
+import io
+import tasks
+import zone { Zone }
+import ./board { Board }
+import ./calendar
+import ./config { Court }
+import ./endpoint { Docket }
+import ./pacing { LastRequest }
+import ./report
+import ./requests { Turns }
+import ./roster { Roster }
+import ./store
+
+// A single pass skips a court whose turn is further off than this, and doesn't hold up the others.
+const single_pass_patience = 2m
+
+pub shared port Firm = Board { set_bookings, review }
+
+pub data Setup { roster: Roster, state: Path, local: Zone }
+
+// A court, with what the state folder had for it at the start.
+pub data Watched { court: Court, docket: Docket, last_request: LastRequest? }
+
+pub fn Watched.load(take court: Court, state: Path) -> Watched {
+  docket = store.load_docket(state, court)
+  last_request = store.load_last_request(state, court)
+  Watched { court, docket, last_request }
+}
+
+fn print(lines: Str) {
+  if not lines.is_empty() { io.write_stdout(lines) }
+}
+
+fn post_bookings(court: Court, docket: Docket, roster: Roster) {
+  Firm.set_bookings(court.name, board.bookings_in(court.name, docket.calendar, roster))
+}
+
+fn report_conflicts(setup: Setup) {
+  print(report.findings(Firm.review(Clock.now()), setup.local))
+}
+
+// Brings the stored calendar up to date, and reports its moves. Returns false if it may be stale.
+fn poll(court: Court, edit docket: Docket, setup: Setup, patience: Duration) -> Bool {
+  // Only a fresh calendar changes the stored one, in memory or on disk.
+  claim identical(docket, old docket) or store.save_docket returned _
+  claim before store.save_docket(_, _, saved) {
+    any requests.fetch_in_turn(_, _, _, _) returned got {
+      got is some(reply) and reply.answer is :fresh(fresh) and identical(fresh, saved)
+    }
+  }
+
+  // Moves are printed first, so a crash can repeat a report but can't lose one.
+  claim before store.save_docket(_, _, _) { print returned _ }
+
+  reply = requests.fetch_in_turn(court, docket.tag, setup.state, patience) else {
+    Log.line("docket-watch: {court.name} wasn't checked: it's too soon for another request")
+    return false
+  }
+
+  match reply.answer {
+    :not_modified => true
+    :failed(reason) => {
+      Log.line("docket-watch: {court.name} wasn't checked: {reason}")
+      false
+    }
+    :fresh(fresh) => {
+      moved = calendar.moves(docket.calendar, fresh.calendar)
+      print(report.moves(court.name, moved, setup.roster, setup.local))
+      store.save_docket(setup.state, court, fresh)
+      docket = fresh
+      post_bookings(court, docket, setup.roster)
+      true
+    }
+  }
+}
+
+// Polls each court once, and then reports every conflict. Returns whether all of them were checked.
+pub fn once(courts: [Watched], setup: Setup) -> Bool {
+  for watched in courts { post_bookings(watched.court, watched.docket, setup.roster) }
+
+  checked = tasks.map(courts, watched => {
+    var docket = watched.docket
+    with Turns = requests.limiter_for(watched.court, watched.last_request) {
+      poll(watched.court, edit docket, setup, single_pass_patience)
+    }
+  })
+
+  report_conflicts(setup)
+  not checked.has(false)
+}
