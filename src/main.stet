@@ -1,4 +1,4 @@
-// docket-watch --config FILE --travel FILE --state FOLDER
+// docket-watch --config FILE --travel FILE --state FOLDER [--once]
 import cli
 import client
 import io
@@ -15,6 +15,7 @@ data Options {
   config: cli.File,  // the firm's attorneys and courts, in JSON
   travel: cli.File,  // the minutes of travel between buildings, in CSV
   state: cli.File,   // where the calendars are kept between runs
+  once: Bool,        // poll each court once, and exit
 }
 
 Options is cli.Cli { state as "--state FOLDER" }
@@ -50,9 +51,15 @@ fn run(options: Options) -> Bool {
     fail Failure.cannot_start("{e}")
   }
 
-  setup = Setup { roster: firm.roster, state, local }
+  setup = Setup { roster: firm.roster, travel_file: options.travel.path(), state, local }
   with Firm = Board.new(times), Http = client.new_pool(quiet: true) {
-    watch.once(courts, setup) catch e { fail Failure.cannot_go_on("{e}") }
+    {
+      if options.once { return watch.once(courts, setup) }
+      watch.continuously(courts, setup)
+      true
+    } catch e {
+      fail Failure.cannot_go_on("{e}")
+    }
   }
 }
 

@@ -1,7 +1,7 @@
 // These tests run the real main against two fake courts, on a simulated disk, network and clock.
 import server/scenarios {
   CommandResult, FakeResponse, PeerRequest, Peers, peer_address, read_file, run_command, set_peer,
-  write_file,
+  start_command, wait, write_file,
 }
 import ./calendar { Hearing }
 import ./samples { calendar_json, hearing }
@@ -40,7 +40,8 @@ fn statuses(court: Str) -> List<Int> {
 
 // ## Running the watcher
 
-const once = "--config config.json --travel travel.csv --state state"
+const continuously = "--config config.json --travel travel.csv --state state"
+const once = continuously + " --once"
 
 fn court_json(name: Str, poll_seconds: Int) -> Text {
   `{"name": "NAME", "url": "URL", "poll_seconds": POLL, "limit": {"requests": 3, "per_seconds": 60}}`
@@ -123,5 +124,90 @@ test "a bad file stops the watcher before it sends anything" {
     write_file(file, text)
     pass = run_command(once)
     expect pass.exit_code == 2 and pass.stderr.contains(message) and Peers.visits.is_empty()
+  })
+}
+
+// ## Watching
+
+const resolved = "RESOLVED Ada: county CV-1 hearing 1 and federal CR-2 hearing 1\n"
+
+test "each court is polled on its schedule, or as often as its limit allows" {
+  with_courts(() => {
+    watcher = start_command(continuously)
+    wait(290s)
+    expect statuses("federal") == [200, 304, 304, 304, 304] and statuses("county").size == 15
+    expect watcher.stdout() == "" and watcher.stderr() == ""
+    watcher.signal(:term)
+  })
+}
+
+test "a conflict is reported when it appears and when it's resolved" {
+  with_courts(() => {
+    watcher = start_command(continuously)
+    wait(1m)
+    move_into_conflict()
+    wait(3m)
+    expect watcher.stdout() == rescheduled + conflict
+
+    publish("federal", [])
+    wait(2m)
+    expect watcher.stdout() == rescheduled + conflict + resolved
+    watcher.signal(:term)
+  })
+}
+
+test "a court that hangs holds up no other, and is caught up with afterward" {
+  with_courts(() => {
+    set_peer("federal", :stall)
+    watcher = start_command(continuously)
+    wait(5s)
+    move_into_conflict()
+    wait(20s)
+    expect watcher.stdout() == rescheduled
+
+    set_peer("federal", :ok)
+    wait(2m)
+    expect watcher.stdout() == rescheduled + conflict
+    watcher.signal(:term)
+  })
+}
+
+test "an edit of the travel table takes effect, unless it's broken" {
+  with_courts(() => {
+    move_into_conflict()
+    watcher = start_command(continuously)
+    wait(5s)
+    write_file("travel.csv", "from,to,minutes\nMain,Annex,ten\n")
+    wait(1m)
+    expect watcher.stdout() == conflict and watcher.stderr().contains("last good travel table")
+
+    write_file("travel.csv", "from,to,minutes\nMain,Annex,10\n")
+    wait(1m)
+    expect watcher.stdout() == conflict + resolved
+    watcher.signal(:term)
+  })
+}
+
+test "a restarted watcher reports the standing conflicts at once" {
+  with_courts(() => {
+    move_into_conflict()
+    _ = run_command(once)
+    watcher = start_command(continuously)
+    wait(1s)
+    expect watcher.stdout() == conflict and statuses("county") == [200]
+    watcher.signal(:term)
+  })
+}
+
+test "a second watcher is refused" {
+  with_courts(() => {
+    watcher = start_command(continuously)
+    wait(1s)
+    expect run_command(once) == CommandResult {
+      exit_code: 2,
+      stderr: "docket-watch: another watcher is using the state folder\n",
+    }
+
+    watcher.signal(:term)
   })
 }

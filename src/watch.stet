@@ -11,13 +11,14 @@ import ./report
 import ./requests { Turns }
 import ./roster { Roster }
 import ./store
+import ./travel
 
 // A single pass skips a court whose turn is further off than this, and doesn't hold up the others.
 const single_pass_patience = 2m
 
-pub shared port Firm = Board { set_bookings, review }
+pub shared port Firm = Board { set_bookings, set_travel, review }
 
-pub data Setup { roster: Roster, state: Path, local: Zone }
+pub data Setup { roster: Roster, travel_file: Path, state: Path, local: Zone }
 
 // A court, with what the state folder had for it at the start.
 pub data Watched { court: Court, docket: Docket, last_request: LastRequest? }
@@ -88,4 +89,34 @@ pub fn once(courts: [Watched], setup: Setup) -> Bool {
 
   report_conflicts(setup)
   not checked.has(false)
+}
+
+// The firm edits its table while the watcher runs, and a slip there mustn't end the watch.
+fn reload_travel(file: Path) {
+  times = travel.parse(io.read_text(file)) catch e {
+    return Log.line("docket-watch: keeping the last good travel table: {e}")
+  }
+
+  Firm.set_travel(times)
+}
+
+// Polls each court on its own schedule, and reports conflicts as they come and go. It ends only if
+// it can't save or print.
+pub fn continuously(courts: [Watched], setup: Setup) {
+  for watched in courts { post_bookings(watched.court, watched.docket, setup.roster) }
+
+  // A court's first turn may be a long way off, so the known conflicts don't wait for it.
+  report_conflicts(setup)
+
+  _ = tasks.map(courts, watched => {
+    var docket = watched.docket
+    with Turns = requests.limiter_for(watched.court, watched.last_request) {
+      loop {
+        _ = poll(watched.court, edit docket, setup, patience: forever)
+        reload_travel(setup.travel_file)
+        report_conflicts(setup)
+        if tasks.sleep(watched.court.poll_interval) is not :woke { break }
+      }
+    }
+  })
 }
