@@ -18,5 +18,6 @@
 3. An attorney who is double-booked is told, whichever courts the hearings are in.
 4. A hearing is reported as rescheduled only when the same case and hearing survive with a changed
    time or room, never when a hearing is new or dropped.
-5. A move that the watcher has seen is never lost, even if the watcher crashes.
-6. No court receives more requests in any window than its limit, even across restarts.
+5. A crash never swallows a move: it's reported before it's stored, so at worst it's reported twice.
+6. No court receives more requests in any window than its limit, even across restarts. Between
+   runs only the wall clock can tell the time, so setting it forward then can let one request go early.

@@ -1,7 +1,8 @@
 // These tests run the real main against two fake courts, on a simulated disk, network and clock.
+import tasks
 import server/scenarios {
-  CommandResult, FakeResponse, PeerRequest, Peers, peer_address, read_file, run_command, set_peer,
-  start_command, wait, write_file,
+  CommandResult, FakeResponse, PeerRequest, Peers, move_clock, peer_address, read_file, run_command,
+  set_disk_fault, set_peer, start_command, wait, write_file,
 }
 import ./calendar { Hearing }
 import ./samples { calendar_json, hearing }
@@ -10,20 +11,22 @@ with scenarios
 
 // ## The fake courts
 
-data Visit { court: Text, at: Moment, status: Int }
+data Visit { court: Text, at: MonotonicTime, status: Int }
 
 // A court's entity tag is the number of calendars that it has published.
 shared type Courts { published: Map<Text, List<Text>> = Map(), visits: List<Visit> = [] }
 
 Courts is Peers {
   fn respond(edit self, request: PeerRequest) -> FakeResponse {
-    // Whatever a test does, no court gets more than its limit of three requests in a minute.
-    expect @visits.count(visit => visit.court == request.peer and request.at - visit.at <= 1m) < 3
+    // Whatever a test does, no court gets more than its limit of three requests in a minute. That's
+    // by elapsed time, and not by `request.at`, which jumps with the watcher's clock.
+    now = Clock.monotonic()
+    expect @visits.count(visit => visit.court == request.peer and now - visit.at <= 1m) < 3
 
     versions = @published[request.peer]
     tag = "\"{versions.size}\""
     status = if request.header("if-none-match") == tag { 304 } else { 200 }
-    @visits.push(Visit { court: request.peer, at: request.at, status })
+    @visits.push(Visit { court: request.peer, at: now, status })
     FakeResponse { status, headers: [("etag", tag)], body: versions[versions.size - 1] }
   }
 }
@@ -208,6 +211,95 @@ test "a second watcher is refused" {
       stderr: "docket-watch: another watcher is using the state folder\n",
     }
 
+    watcher.signal(:term)
+  })
+}
+
+// ## Failures
+
+// Each story makes at least four requests to a court, so that the fake can see a broken limit.
+test "whatever fails, the move is reported and the limits hold" {
+  set_time_limit(120s)
+  with_courts(() => {
+    _ = run_command(once)
+    move_into_conflict()
+
+    // A clock that jumps forward between two runs looks just like time that has passed. The other
+    // jumps have their own tests below.
+    faulty = simulate(except: [:clock_jump], () => run_command(once))
+
+    retried = run_command(once)
+    expect faulty.stdout.contains(rescheduled) or retried.stdout.contains(rescheduled)
+    expect retried.exit_code == 0 and retried.stdout.ends_with(conflict)
+    expect run_command(once) == CommandResult { stdout: conflict }
+  })
+}
+
+test "passes that start together stay within the limits" {
+  with_courts(() => {
+    move_into_conflict()
+    passes = simulate(only: [], () => tasks.map_index(4, _ => run_command(once)))
+    expect passes.any(pass => pass.exit_code == 0)
+    for pass in passes {
+      expect pass == CommandResult { stdout: conflict } or pass.stderr.contains("another watcher")
+    }
+  })
+}
+
+test "a watcher that's killed during each request stays within the limits" {
+  with_courts(() => {
+    set_peer("county", :slow(900ms))
+    for _ in 0..200 {
+      watcher = start_command(continuously)
+      wait(500ms)
+      watcher.signal(:kill)
+      _ = watcher.wait_for_exit(1s)
+    }
+
+    expect statuses("county").size == 2
+  })
+}
+
+test "a move that can't be printed isn't stored" {
+  with_courts(() => {
+    watcher = start_command(continuously)
+    wait(1s)
+    watcher.close_output()
+    move_into_conflict()
+    expect watcher.wait_for_exit(1m) == 3
+    expect run_command(once) == CommandResult { stdout: rescheduled + conflict }
+  })
+}
+
+test "no request is sent unless it can be noted" {
+  with_courts(() => {
+    _ = run_command(once)
+    set_disk_fault(:full)
+    expect run_command(once).exit_code == 3 and Peers.visits.size == 2
+  })
+}
+
+test "a clock that's set back between runs neither stops the polling nor breaks a limit" {
+  with_courts(() => {
+    for _ in 0..4 {
+      expect run_command(once) == CommandResult {}
+      move_clock(-240h)
+    }
+
+    expect statuses("county") == [200, 304, 304, 304]
+  })
+}
+
+test "a clock that jumps during a run doesn't change the pace" {
+  jump = each(1h, -1h)
+  with_courts(() => {
+    watcher = start_command(continuously)
+    for _ in 0..10 {
+      wait(7s)
+      move_clock(jump)
+    }
+
+    expect statuses("county").size == 4 and statuses("federal").size == 2
     watcher.signal(:term)
   })
 }
