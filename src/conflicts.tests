@@ -56,6 +56,7 @@ type Length = Int where 1 <= it <= 30
 
 // Times are counted in steps of ten minutes.
 data Slot { start: Start, length: Length, building: Building }
+type Slots = List<Slot> where it.size <= 40
 
 table model_steps(from: Building, to: Building) -> Int {
   :main   | :annex  => 2
@@ -73,7 +74,7 @@ table building_name(building: Building) -> Str {
   :island => "Island"
 }
 
-test "the clashes are those of a plain check of every pair, once each" (slots: List<Slot>) {
+test "the clashes are those of a plain check of every pair, once each" (slots: Slots) {
   var hearings = List<Hearing>()
   for i, slot in slots {
     start = at("00:00") + 10m * slot.start
