@@ -1,5 +1,5 @@
 // The firm's bookings in all of the courts, and the clashes that have been reported so far.
-import ./calendar { Calendar, Hearing, HearingKey }
+import ./calendar { Calendar, Hearing, Name }
 import ./conflicts { Booking, Clash, Verdict }
 import ./roster { Roster }
 import ./travel { TravelTable }
@@ -7,12 +7,20 @@ import ./travel { TravelTable }
 // One court's bookings, by the attorney's name.
 pub type Bookings = Map<Text, List<Booking>>
 
-pub fn bookings_in(court: Str, calendar: Calendar, roster: Roster) -> Bookings {
+// `buildings` maps the court's names for buildings to the firm's.
+pub fn bookings_in(
+  court: Str,
+  calendar: Calendar,
+  roster: Roster,
+  buildings: Map<Text, Name> = Map(),
+) -> Bookings {
   var bookings = Bookings()
   for _, hearing in calendar.hearings {
     for name in roster.names_for(hearing.attorneys) {
+      building = buildings.get(hearing.building) else hearing.building
+
       // Who else attends is left out, so that a change of opposing counsel isn't news.
-      booking = Booking { court, hearing: Hearing { ..hearing, attorneys: [] } }
+      booking = Booking { court, hearing: Hearing { ..hearing, building, attorneys: [] } }
       bookings.get_or_insert(name, []).push(booking)
     }
   }

@@ -2,6 +2,7 @@
 import json { Json }
 import settings
 import system
+import ./calendar { Name }
 import ./endpoint { Endpoint }
 import ./pacing { Limit, Seconds }
 import ./roster { Attorney, Roster }
@@ -11,10 +12,26 @@ pub type CourtName = Text
   where 1 <= it.size <= 100 and it.bytes.all(byte => byte is 'a'..='z' | '0'..='9' | '-'),
     "has to be 1 to 100 lower-case letters, digits or hyphens"
 
-data CourtEntry { name: CourtName, url: system.Setting, poll_seconds: Seconds, limit: Limit }
+data CourtEntry {
+  name: CourtName,
+  url: system.Setting,
+  poll_seconds: Seconds,
+  limit: Limit,
+  buildings: Map<Text, Name> = Map(),
+}
+
 pub data ConfigFile is Json { attorneys: List<Attorney>, courts: List<CourtEntry> }
 
-pub data Court { name: CourtName, endpoint: Endpoint, poll_interval: Duration, limit: Limit }
+// `buildings` gives the firm's name for any building that the court calls something else. Two
+// courts may each have a "Main", or have two names for a building that they share.
+pub data Court {
+  name: CourtName,
+  endpoint: Endpoint,
+  poll_interval: Duration,
+  limit: Limit,
+  buildings: Map<Text, Name> = Map(),
+}
+
 pub data Config { roster: Roster, courts: List<Court> }
 
 // The message never has a URL in it, since that may hold a key.
@@ -32,6 +49,7 @@ fn CourtEntry.court(self) -> Court {
     endpoint: endpoint.at(url) catch _ { fail bad_url },
     poll_interval: Duration.from_seconds(@poll_seconds),
     limit: @limit,
+    buildings: @buildings,
   }
 }
 

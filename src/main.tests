@@ -130,6 +130,21 @@ test "a bad file stops the watcher before it sends anything" {
   })
 }
 
+test "two courts' buildings that share a name can be told apart" {
+  with_courts(() => {
+    move_into_conflict()
+    publish("federal", [hearing("CR-2", "11:00", "12:00", "Main")])
+    expect run_command(once) == CommandResult {}
+
+    original = read_file("config.json") else panic("the config is there")
+    write_file(
+      "config.json",
+      original.replace(`"federal",`, `"federal", "buildings": {"Main": "Annex"},`),
+    )
+    expect run_command(once) == CommandResult { stdout: conflict }
+  })
+}
+
 // ## Watching
 
 const resolved = "RESOLVED Ada: county CV-1 hearing 1 and federal CR-2 hearing 1\n"
