@@ -1,0 +1,103 @@
+#!/usr/bin/env python3
+# Runs the built watcher, $PROGRAM, against two courts on a real socket.
+import datetime
+import gzip
+import http.server
+import json
+import os
+import subprocess
+import threading
+import time
+
+FIRST_DAY = datetime.datetime(2099, 3, 2, 14, tzinfo=datetime.timezone.utc)
+published = {}  # a court's entity tag and body, by its path
+visits = []  # the path, time and status of each request
+
+
+class Courts(http.server.BaseHTTPRequestHandler):
+    def do_GET(self):
+        tag, body = published[self.path]
+        status = 304 if self.headers["If-None-Match"] == tag else 200
+        visits.append((self.path, time.monotonic(), status))
+        self.send_response(status)
+        self.send_header("ETag", tag)
+        if status == 200:
+            self.send_header("Content-Encoding", "gzip")
+            self.send_header("Content-Length", str(len(body)))
+        self.end_headers()
+        if status == 200:
+            self.wfile.write(body)
+
+    def log_message(self, *_):
+        pass
+
+
+def publish(court, tag, hearings):
+    body = json.dumps({"hearings": hearings}).encode()
+    published[f"/{court}"] = (f'"{tag}"', gzip.compress(body, 1))
+
+
+def hearing(case, minute, building, attorney):
+    start = FIRST_DAY + datetime.timedelta(minutes=minute)
+    end = start + datetime.timedelta(hours=1)
+    times = {"start": start.isoformat(), "end": end.isoformat()}
+    return {"case": case, "id": "1", "building": building, "room": "4", "attorneys": [attorney], **times}
+
+
+def kinds(output):
+    return [line.split()[0] for line in output.splitlines()]
+
+
+server = http.server.ThreadingHTTPServer(("127.0.0.1", int(os.environ["PORT"])), Courts)
+threading.Thread(target=server.serve_forever, daemon=True).start()
+
+with open("config.json", "w") as file:
+    limit = {"requests": 2, "per_seconds": 1}
+    courts = [
+        {"name": name, "url": f"http://127.0.0.1:{server.server_port}/{name}", "poll_seconds": 1, "limit": limit}
+        for name in ["county", "federal"]
+    ]
+    attorneys = [{"name": f"Attorney {n}", "bar_numbers": [f"N{n}"]} for n in range(100)]
+    json.dump({"attorneys": attorneys, "courts": courts}, file)
+with open("travel.csv", "w") as file:
+    file.write("from,to,minutes\nMain,Annex,20\n")
+
+command = [os.environ["PROGRAM"], "--config", "config.json", "--travel", "travel.csv", "--state", "state"]
+os.environ["TZ"] = "EST5"
+
+
+def run_once():
+    return subprocess.run(command + ["--once"], check=True, stdout=subprocess.PIPE, text=True, timeout=120).stdout
+
+
+# Passes that follow each other at once revalidate the calendars.
+publish("county", 1, [hearing("CV-1", 0, "Main", "N0")])
+publish("federal", 1, [hearing("CR-2", 120, "Annex", "N0")])
+assert [run_once() for _ in range(4)] == [""] * 4
+assert [status for path, _, status in visits if path == "/county"] == [200, 304, 304, 304], visits
+
+# A running watcher's reports reach a pipe as they happen.
+watcher = subprocess.Popen(command, stdout=subprocess.PIPE, text=True)
+watchdog = threading.Timer(60, watcher.kill)
+watchdog.start()
+try:
+    publish("county", 2, [hearing("CV-1", 50, "Main", "N0")])
+    output = watcher.stdout.readline() + watcher.stdout.readline()
+    assert kinds(output) == ["RESCHEDULED", "CONFLICT"], output
+    assert "to (2099-03-02 09:50-10:50 EST, Main room 4)" in output, output
+finally:
+    watchdog.cancel()
+    watcher.kill()
+    watcher.wait()
+
+for court in published:
+    times = [at for path, at, _ in visits if path == court]
+    assert all(third - first > 1 for first, third in zip(times, times[2:])), times
+
+# A very large court: 100,000 hearings, all of them the firm's, and then all of them moved. The kill
+# may have left a request pending, which would cost a minute's wait, so this has a new state folder.
+command[-1] = "large-state"
+for tag, shift in [(3, 0), (4, 50)]:
+    publish("county", tag, [hearing(f"L-{n}", n // 100 * 240 + shift, "Main", f"N{n % 100}") for n in range(100_000)])
+    output = run_once()
+    assert kinds(output) == (["RESCHEDULED"] * 100_000 + ["CONFLICT"] if shift else []), output[-500:]
