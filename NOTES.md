@@ -21,3 +21,31 @@
 5. A crash never swallows a move: it's reported before it's stored, so at worst it's reported twice.
 6. No court receives more requests in any window than its limit, even across restarts. Between
    runs only the wall clock can tell the time, so setting it forward then can let one request go early.
+
+## Other rules
+- Requests to a court are spread evenly over its window, so 60 an hour means a minute between them,
+  even if `poll_seconds` is shorter. `poll_seconds` counts from the end of the previous poll.
+- A request times out after 30 seconds. After a 5xx or a lost reply, it's taken to reach the court
+  up to 30 seconds later, and the next one waits that much longer. If the watcher was stopped during
+  a request, that's up to a minute.
+- `Retry-After` on an error is obeyed for up to a day, across restarts too.
+- A failed poll isn't retried before the next one is due, and a redirect counts as a failure.
+- `--once` waits up to two minutes for a court's turn, and otherwise leaves that court unchecked.
+- A limit is kept for each court's name in one state folder. Renaming a court starts it afresh, and
+  two entries that share a server's limit have to split it between them.
+- A court's name is 1 to 100 lower-case letters, digits or hyphens. `poll_seconds` and `per_seconds`
+  are from a second to 365 days. A court's name or URL, or an attorney's name or number, can't repeat.
+- A calendar is refused whole if it's over 256 MiB, lists a hearing twice, or has a hearing that
+  lacks a field or doesn't end after it starts.
+- An entity tag is dropped if the court's URL changes, or if it isn't 1 to 1,024 bytes of printable
+  ASCII. The next poll then fetches the whole calendar.
+- A changed end or building counts as a move. A hearing that's dropped and later comes back is new.
+- A move is reported to the firm's attorneys who were listed before it or after it. It names the
+  buildings as the court does.
+- Bar numbers match whatever their case or padding. Cases, ids, buildings and rooms have to match
+  exactly, apart from spaces around a cell of the travel table.
+- A running watcher reports a conflict once, and again if its hearings or travel time change. Each
+  start reports all that stand. A conflict isn't reported once both of its hearings have ended.
+- A travel table that gives two times for one pair, or a time within one building other than 0, is
+  refused. If that or any other fault appears during a run, the last good table stays in use.
+- A damaged file in the state folder stops the watcher from starting. Removing it starts it afresh.
