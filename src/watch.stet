@@ -20,7 +20,7 @@ pub shared port Firm = Board { set_bookings, set_travel, review }
 
 pub data Setup { roster: Roster, travel_file: Path, state: Path, local: Zone }
 
-// A court, with what the state folder had for it at the start.
+// A court and its calendar. `last_request` is the one that an earlier run made.
 pub data Watched { court: Court, docket: Docket, last_request: LastRequest? }
 
 pub fn Watched.load(take court: Court, state: Path) -> Watched {
@@ -105,17 +105,16 @@ fn reload_travel(file: Path) {
 
 // Polls each court on its own schedule, and reports conflicts as they come and go. It ends only if
 // it can't save or print.
-pub fn continuously(courts: [Watched], setup: Setup) {
+pub fn continuously(take courts: List<Watched>, setup: Setup) {
   for watched in courts { post_bookings(watched.court, watched.docket, setup.roster) }
 
   // A court's first turn may be a long way off, so the known conflicts don't wait for it.
   report_conflicts(setup)
 
-  _ = tasks.map(courts, watched => {
-    var docket = watched.docket
+  tasks.each(edit courts, (_, watched) => {
     with Turns = requests.limiter_for(watched.court, watched.last_request) {
       loop {
-        _ = poll(watched.court, edit docket, setup, patience: forever)
+        _ = poll(watched.court, edit watched.docket, setup, patience: forever)
         reload_travel(setup.travel_file)
         report_conflicts(setup)
         if tasks.sleep(watched.court.poll_interval) is not :woke { break }
