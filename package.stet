@@ -5,3 +5,4 @@ limits src/main.stet
   may read $--config, $--travel, /etc/localtime, /usr/share/zoneinfo
   may edit $--state
   may connect to config
+  only src/requests may use src/endpoint.Endpoint.fetch
