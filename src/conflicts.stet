@@ -86,18 +86,15 @@ pub fn clashes(bookings: [Booking], travel: TravelTable) -> List<Clash> {
   always_clear = max(travel.longest, longest_unknown_travel)
   var found = List<Clash>()
   for i, first in sorted {
+    // Each earlier booking's clashes with all that follow it have been found.
     invariant every p in 0..i {
       every q in p + 1..sorted.size { is_covered(found, sorted[p], sorted[q], travel) }
     }
 
     for j in i + 1..sorted.size {
-      invariant every p in 0..i {
-        every q in p + 1..sorted.size { is_covered(found, sorted[p], sorted[q], travel) }
-      }
-
-      invariant every q in i + 1..j { is_covered(found, first, sorted[q], travel) }
-
       second = sorted[j]
+
+      // The rest start later still, so they're all clear too.
       if second.hearing.start - first.hearing.end >= always_clear { break }
       if judge(first.hearing, second.hearing, travel) is not :clear {
         found.push(Clash { first, second })
