@@ -32,6 +32,11 @@ pub fn Calendar.empty() -> Calendar { Calendar { hearings: Map() } }
 
 // Refuses a hearing that's listed twice, since there's no telling which of its times is right.
 pub fn Calendar.of(take listed: List<Hearing>) -> Calendar {
+  claim succeeds == listed.all_distinct(hearing => hearing.key())
+
+  // No hearing is lost, changed or made up.
+  claim if succeeds { result.hearings.values() == listed }
+
   var hearings = Map<HearingKey, Hearing>()
   for hearing in take listed {
     key = hearing.key()
@@ -77,6 +82,9 @@ pub fn moves(older: Calendar, newer: Calendar) -> List<Move> {
       result.has(Move { from, to })
     }
   }
+
+  // No hearing is reported twice.
+  claim result.all_distinct(move => move.to.key())
 
   var found = List<Move>()
   for key, to in newer.hearings {
