@@ -65,6 +65,35 @@ spec fn is_covered(found: [Clash], first: Booking, second: Booking, travel: Trav
   not is_clash(first, second, travel) or found.has(Clash { first, second })
 }
 
+spec fn has_each_pair_once(found: [Clash]) -> Bool {
+  every i, clash in found {
+    clash.first != clash.second and every j in 0..i {
+      found[j] != clash and (found[j].first != clash.second or found[j].second != clash.first)
+    }
+  }
+}
+
+// `places` says where each clash's bookings are in `sorted`. They differ, and come before (i, j).
+spec fn are_placed(
+  found: [Clash],
+  places: [(Int, Int)],
+  sorted: [Booking],
+  i: Int,
+  j: Int,
+) -> Bool {
+  places.size == found.size and places.all_distinct(place => place) and every k, place in places {
+    0 <= place.0 < place.1 < sorted.size
+      and (place.0 < i or (place.0 == i and place.1 < j))
+      and found[k].first == sorted[place.0]
+      and found[k].second == sorted[place.1]
+  }
+}
+
+proof fn pairs_differ(found: [Clash], places: [(Int, Int)], sorted: [Booking]) {
+  require are_placed(found, places, sorted, sorted.size, 0)
+  claim if sorted.all_distinct(booking => booking) { has_each_pair_once(found) }
+}
+
 // Returns the clashes among one attorney's bookings, in order of time.
 pub fn clashes(bookings: [Booking], travel: TravelTable) -> List<Clash> {
   // Every pair that isn't clear is found, and not just neighbors.
@@ -82,25 +111,39 @@ pub fn clashes(bookings: [Booking], travel: TravelTable) -> List<Clash> {
       and is_clash(clash.first, clash.second, travel)
   }
 
+  // Unless a booking is listed twice, none is paired with itself, and no pair comes twice in either
+  // order.
+  claim if bookings.all_distinct(booking => booking) { has_each_pair_once(result) }
+
+  claim every clash in result { clash.first.hearing.start <= clash.second.hearing.start }
+
   sorted = bookings.sorted_by(booking => booking.order())
   always_clear = max(travel.longest, longest_unknown_travel)
   var found = List<Clash>()
+  spec var places: [(Int, Int)] = []
   for i, first in sorted {
+    invariant are_placed(found, places, sorted, i, 0)
+
     // Each earlier booking's clashes with all that follow it have been found.
     invariant every p in 0..i {
       every q in p + 1..sorted.size { is_covered(found, sorted[p], sorted[q], travel) }
     }
 
     for j in i + 1..sorted.size {
+      invariant are_placed(found, places, sorted, i, j)
+
       second = sorted[j]
 
       // The rest start later still, so they're all clear too.
       if second.hearing.start - first.hearing.end >= always_clear { break }
       if judge(first.hearing, second.hearing, travel) is not :clear {
         found.push(Clash { first, second })
+        spec places += [(i, j)]
       }
     }
   }
 
+  proof pairs_differ(found, places, sorted)
+  proof permutation_distinct(sorted, bookings, booking => booking)
   found
 }
