@@ -9,6 +9,15 @@ pub data Attorney is Json { name: Name, bar_numbers: List<Name> }
 
 pub type Roster { names_by_number: Map<Text, Text> }
 
+// Whether this bar number, whatever its case or padding, is the named attorney's.
+pub spec fn Roster.has_number(self, name: Str, number: Str) -> Bool {
+  @names_by_number.get(unicode.name_key(number)) is some(owner) and owner == name
+}
+
+pub spec fn Roster.is_among(self, name: Str, bar_numbers: [Text]) -> Bool {
+  any number in bar_numbers { @has_number(name, number) }
+}
+
 pub data ListedTwice { text: Text }
 
 ListedTwice is Shown {
@@ -17,6 +26,22 @@ ListedTwice is Shown {
 
 // Reports go by name, so two attorneys with one name are refused, as are two with one number.
 pub fn Roster.of(attorneys: [Attorney]) -> Roster {
+  // Each attorney is known by all of their numbers, and by no others.
+  claim if succeeds {
+    every attorney in attorneys {
+      every number in attorney.bar_numbers { result.has_number(attorney.name, number) }
+    }
+  }
+
+  claim if succeeds {
+    every key, name in result.names_by_number {
+      any attorney in attorneys {
+        attorney.name == name
+          and any number in attorney.bar_numbers { unicode.name_key(number) == key }
+      }
+    }
+  }
+
   var names = Set<Text>(), names_by_number = Map<Text, Text>()
   for attorney in attorneys {
     if not names.add(attorney.name) { fail ListedTwice { text: attorney.name } }
@@ -32,6 +57,9 @@ pub fn Roster.of(attorneys: [Attorney]) -> Roster {
 
 // Returns the names of the firm's attorneys who have any of these numbers, once each.
 pub fn Roster.names_for(self, bar_numbers: [Text]) -> List<Text> {
+  claim every name: Text { result.has(name) == @is_among(name, bar_numbers) }
+  claim result.all_distinct(name => name)
+
   var names = List<Text>()
   for number in bar_numbers {
     if @names_by_number.get(unicode.name_key(number)) is some(name) { names.push_unique(name) }
