@@ -64,3 +64,161 @@ test "a conflict lapses quietly once both hearings have ended" {
   expect board.changes(now: "11:00") == ""
   expect board.reported.is_empty()
 }
+
+// ## Against a model
+
+type ModelCourt = county | federal
+type ModelCase = theft | fraud
+type ModelId = first | second
+type ModelBuilding = main | annex | island
+type Counsel = ada | ada_by_both_numbers | bo | ada_and_bo | another_firm
+type Ticks = Int where 0 <= it <= 4
+
+// Times are in ticks of ten minutes from 09:00, and few enough that hearings often meet.
+data Slot {
+  court: ModelCourt,
+  case: ModelCase,
+  id: ModelId,
+  start: Ticks,
+  extra_length: Ticks,
+  building: ModelBuilding,
+  counsel: Counsel,
+}
+
+type Step = schedule(Slot) | drop_oldest | set_walk(Ticks) | tick
+
+// Each round of steps is followed by a review.
+type Rounds = List<Round> where it.size <= 24
+type Round = List<Step> where it.size <= 3
+
+fn Slot.title(self) -> Text { "{@court.name} {@case.name} {@id.name}" }
+
+fn Slot.end(self) -> Int { @start + 1 + @extra_length }
+
+table bar_numbers_of(counsel: Counsel) -> Str {
+  :ada                 => "X9,a1"
+  :ada_by_both_numbers => "FED-A,A1"
+  :bo                  => " B2"
+  :ada_and_bo          => "B2,FED-A"
+  :another_firm        => "X9"
+}
+
+table attends(name: Str, counsel: Counsel) -> Bool {
+  "Ada" | :ada or :ada_by_both_numbers or :ada_and_bo => true
+  "Bo"  | :bo or :ada_and_bo => true
+  _     | _                  => false
+}
+
+// The federal court's "main" is the firm's "annex". The table has no row for the island.
+fn Slot.firms_building(self) -> ModelBuilding {
+  if @court is :federal and @building is :main { :annex } else { @building }
+}
+
+fn Slot.hearing(self) -> Hearing {
+  Hearing {
+    case: @case.name,
+    id: @id.name,
+    start: at("09:00") + 10m * @start,
+    end: at("09:00") + 10m * @end(),
+    building: @building.name,
+    room: "1",
+    attorneys: bar_numbers_of(@counsel).split(',').map(number => copy number),
+  }
+}
+
+// What an attorney is told of two hearings. `subject` stays the same while they move.
+data Notice { subject: Text, detail: Text, ends: Int }
+
+fn model_notices(slots: [Slot], walk: Int, now: Int) -> List<Notice> {
+  var notices = List<Notice>()
+  for name in ["Ada", "Bo"] {
+    own = slots.filter(slot => attends(name, slot.counsel)).sorted_by(slot => slot.title())
+    for i, b in own {
+      for a in own[..i] {
+        (from, to) = (a.firms_building(), b.firms_building())
+        needed: Int? = if from == to {
+          0
+        } else if from is :island or to is :island {
+          none
+        } else {
+          walk
+        }
+
+        free = max(a.start, b.start) - min(a.end(), b.end())
+        verdict = if free < (needed else 0) { "conflict" } else { "unchecked" }
+        ends = max(a.end(), b.end())
+        if free >= (needed else 72) or ends <= now { continue }
+
+        times = "{a.start}-{a.end()} {from.name}, {b.start}-{b.end()} {to.name}"
+        detail = "{verdict} {times}, walk {needed else -1}"
+        notices.push(Notice { subject: "{name}: {a.title()}, {b.title()}", detail, ends })
+      }
+    }
+  }
+
+  notices.sorted_by(notice => notice.subject[..])
+}
+
+fn ticks(moment: Moment) -> Int { (moment - at("09:00")) / 10m }
+
+fn Booking.title(self) -> Text { "{@court} {@hearing.case} {@hearing.id}" }
+
+fn Booking.span(self) -> Text {
+  "{ticks(@hearing.start)}-{ticks(@hearing.end)} {@hearing.building}"
+}
+
+fn as_notices(findings: [Finding]) -> List<Notice> {
+  notices = findings.map(finding => {
+    (first, second) = (finding.clash.first, finding.clash.second)
+    (a, b) = if first.title() < second.title() { (first, second) } else { (second, first) }
+    walk = finding.travel_time.map(time => time / 10m) else -1
+    Notice {
+      subject: "{finding.attorney}: {a.title()}, {b.title()}",
+      detail: "{finding.verdict.name} {a.span()}, {b.span()}, walk {walk}",
+      ends: ticks(max(a.hearing.end, b.hearing.end)),
+    }
+  })
+
+  notices.sorted_by(notice => notice.subject[..])
+}
+
+fn model_table(walk: Int) -> TravelTable { travel.parse("from,to,minutes\nmain,annex,{walk * 10}") }
+
+fn Board.post_slots(edit self, court: ModelCourt, slots: [Slot]) {
+  listed = Calendar.of(slots.filter(slot => slot.court == court).map(slot => slot.hearing()))
+  var buildings = Map<Text, Name>()
+  if court is :federal { buildings["main"] = "annex" }
+  @set_bookings(court.name, bookings_in(court.name, listed, sample_roster(), buildings))
+}
+
+test "the news is what changed in a plain check of every pair" (rounds: Rounds) {
+  var slots = List<Slot>(), walk = 2, now = 0, told = List<Notice>()
+  var board = Board.new(model_table(walk))
+  for round in rounds {
+    for step in round {
+      match step {
+        :schedule(slot) => {
+          slots.retain(other => other.title() != slot.title())
+          slots.push(slot)
+          board.post_slots(slot.court, slots)
+        }
+        :drop_oldest => if not slots.is_empty() {
+          dropped = slots.remove(0)
+          board.post_slots(dropped.court, slots)
+        }
+        :set_walk(length) => {
+          walk = length
+          board.set_travel(model_table(walk))
+        }
+        :tick => now += 1
+      }
+    }
+
+    news = board.review(at("09:00") + 10m * now)
+    standing = model_notices(slots, walk, now)
+    gone = told.filter(was => not standing.any(notice => notice.subject == was.subject))
+    expect as_notices(news.raised) == standing.filter(notice => not told.has(notice))
+    expect as_notices(news.resolved) == gone.filter(was => was.ends > now)
+    told = standing
+  }
+}
