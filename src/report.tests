@@ -39,7 +39,7 @@ fn news_of(start: Str, building: Str) -> News {
   listed =
     Calendar.of([hearing("CV-1", "14:00", "15:00"), hearing("CV-2", start, "17:00", building)])
   var all = Board.new(travel.parse("from,to,minutes\nMain,Annex,20"))
-  all.set_bookings("county", board.bookings_in("county", listed, sample_roster()))
+  all.set_bookings(board.bookings_in("county", listed, sample_roster()))
   all.review(at("06:00"))
 }
 

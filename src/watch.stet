@@ -34,10 +34,7 @@ fn print(lines: Str) {
 }
 
 fn post_bookings(court: Court, docket: Docket, roster: Roster) {
-  Firm.set_bookings(
-    court.name,
-    board.bookings_in(court.name, docket.calendar, roster, court.buildings),
-  )
+  Firm.set_bookings(board.bookings_in(court.name, docket.calendar, roster, court.buildings))
 }
 
 fn report_conflicts(setup: Setup) {
