@@ -109,11 +109,15 @@ fn identity(booking: Booking) -> (Text, Text, Text) {
   (booking.court, booking.hearing.case, booking.hearing.id)
 }
 
-fn Finding.key(self) -> FindingKey {
-  (a, b) = (identity(@clash.first), identity(@clash.second))
+fn key_of(attorney: Str, first: Booking, second: Booking) -> FindingKey {
+  (a, b) = (identity(first), identity(second))
   (low, high) = if a < b { (a, b) } else { (b, a) }
-  FindingKey { attorney: @attorney, low, high }
+  FindingKey { attorney, low, high }
 }
+
+fn Finding.key(self) -> FindingKey { key_of(@attorney, @clash.first, @clash.second) }
+
+type Findings = Map<FindingKey, Finding>
 
 fn is_over(clash: Clash, now: Moment) -> Bool {
   clash.first.hearing.end <= now and clash.second.hearing.end <= now
@@ -125,39 +129,166 @@ pub data News { raised: List<Finding> = [], resolved: List<Finding> = [] }
 pub type Board {
   travel: TravelTable,
   by_court: Map<Text, Bookings> = Map(),
-  reported: Map<FindingKey, Finding> = Map(),
+  reported: Findings = Map(),
+}
+  claim every court, bookings in @by_court { bookings.court == court }
+
+spec fn Board.is_booked(self, attorney: Str, booking: Booking) -> Bool {
+  @by_court.get(booking.court) is some(bookings) and bookings.has(attorney, booking)
 }
 
-pub fn Board.new(take travel: TravelTable) -> Board { Board { travel } }
+// The attorney is in two hearings, in any courts, that aren't clear of each other or both over.
+spec fn Board.is_double_booked(self, attorney: Str, a: Booking, b: Booking, now: Moment) -> Bool {
+  @is_booked(attorney, a)
+    and @is_booked(attorney, b)
+    and a != b
+    and conflicts.judge(a.hearing, b.hearing, @travel) is not :clear
+    and now < max(a.hearing.end, b.hearing.end)
+}
 
-pub fn Board.set_travel(edit self, take travel: TravelTable) { @travel = travel }
+// All that the finding says is true.
+spec fn Board.bears_out(self, finding: Finding, now: Moment) -> Bool {
+  (a, b) = (finding.clash.first, finding.clash.second)
+  @is_double_booked(finding.attorney, a, b, now)
+    and finding.verdict == conflicts.judge(a.hearing, b.hearing, @travel)
+    and finding.travel_time == @travel.time_between(a.hearing.building, b.hearing.building)
+}
 
+spec fn Board.bears_out_all(self, findings: Findings, now: Moment) -> Bool {
+  every key, finding in findings { key == finding.key() and @bears_out(finding, now) }
+}
+
+pub fn Board.new(take travel: TravelTable) -> Board {
+  claim identical(result.travel, travel)
+  claim result.by_court.is_empty() and result.reported.is_empty()
+
+  Board { travel }
+}
+
+pub fn Board.set_travel(edit self, take travel: TravelTable) {
+  claim identical(self, Board { ..old self, travel })
+
+  @travel = travel
+}
+
+// Replaces one court's bookings.
 pub fn Board.set_bookings(edit self, take bookings: Bookings) {
-  @by_court[copy bookings.court] = bookings
-}
-
-fn Board.findings(self, now: Moment) -> Map<FindingKey, Finding> {
-  var by_attorney = Diaries()
-  for _, bookings in @by_court {
-    for attorney, in_court in bookings.diaries {
-      by_attorney.get_or_insert(attorney, []).extend(in_court)
+  claim every attorney: Text {
+    every booking: Booking {
+      @is_booked(attorney, booking)
+        == if booking.court == bookings.court {
+          bookings.has(attorney, booking)
+        } else {
+          (old self).is_booked(attorney, booking)
+        }
     }
   }
 
-  var findings = Map<FindingKey, Finding>()
-  for attorney in by_attorney.keys().sorted() {
-    for clash in conflicts.clashes(by_attorney[attorney], @travel) {
-      if is_over(clash, now) { continue }
-      (first, second) = (clash.first.hearing, clash.second.hearing)
-      finding = Finding {
-        attorney,
-        clash,
-        verdict: conflicts.judge(first, second, @travel),
-        travel_time: @travel.time_between(first.building, second.building),
-      }
+  claim identical(@travel, old @travel) and identical(@reported, old @reported)
 
-      findings[finding.key()] = finding
+  @by_court[copy bookings.court] = bookings
+}
+
+// Gathers each attorney's bookings from all of the courts.
+fn Board.diaries(self) -> Diaries {
+  claim every attorney: Text {
+    every booking: Booking {
+      is_in(result, attorney, booking) == @is_booked(attorney, booking)
     }
+  }
+
+  claim every _, diary in result { is_each_once(diary) }
+
+  var diaries = Diaries()
+  for _, bookings in @by_court {
+    invariant every attorney: Text {
+      every booking: Booking {
+        is_in(diaries, attorney, booking)
+          == (@is_booked(attorney, booking) and not _rest.has(booking.court))
+      }
+    }
+
+    invariant every _, diary in diaries { is_each_once(diary) }
+
+    merge(edit diaries, bookings.diaries)
+  }
+
+  diaries
+}
+
+fn merge(edit diaries: Diaries, more: Diaries) {
+  claim every attorney: Text {
+    (diaries.get(attorney) else [])
+      == ((old diaries).get(attorney) else []) + (more.get(attorney) else [])
+  }
+
+  for attorney, diary in more { diaries.get_or_insert(attorney, []).extend(diary) }
+}
+
+// Adds the findings in one attorney's diary.
+fn Board.check_diary(self, attorney: Text, diary: [Booking], now: Moment, edit findings: Findings) {
+  proved require every booking: Booking { diary.has(booking) == @is_booked(attorney, booking) }
+  proved require is_each_once(diary)
+  proved require @bears_out_all(findings, now)
+  claim @bears_out_all(findings, now)
+  claim every key, _ in old findings { findings.has(key) }
+  claim every a in diary {
+    every b in diary {
+      if @is_double_booked(attorney, a, b, now) { findings.has(key_of(attorney, a, b)) }
+    }
+  }
+
+  clashes = conflicts.clashes(diary, @travel)
+  prove diary.all_distinct(booking => booking)
+  prove every clash in clashes { clash.first != clash.second }
+  for i, clash in clashes {
+    invariant @bears_out_all(findings, now)
+    invariant every key, _ in old findings { findings.has(key) }
+    invariant every done in clashes[..i] {
+      is_over(done, now) or findings.has(key_of(attorney, done.first, done.second))
+    }
+
+    if is_over(clash, now) { continue }
+    (first, second) = (clash.first.hearing, clash.second.hearing)
+    finding = Finding {
+      attorney,
+      clash,
+      verdict: conflicts.judge(first, second, @travel),
+      travel_time: @travel.time_between(first.building, second.building),
+    }
+
+    findings[finding.key()] = finding
+  }
+
+  prove every a in diary {
+    every b in diary { key_of(attorney, a, b) == key_of(attorney, b, a) }
+  }
+}
+
+fn Board.findings(self, now: Moment) -> Findings {
+  claim @bears_out_all(result, now)
+  claim every attorney: Text {
+    every a: Booking {
+      every b: Booking {
+        if @is_double_booked(attorney, a, b, now) { result.has(key_of(attorney, a, b)) }
+      }
+    }
+  }
+
+  diaries = @diaries()
+  attorneys = diaries.keys().sorted()
+  var findings = Findings()
+  for i, attorney in attorneys {
+    invariant @bears_out_all(findings, now)
+    invariant every done in attorneys[..i] {
+      every a: Booking {
+        every b: Booking {
+          if @is_double_booked(done, a, b, now) { findings.has(key_of(done, a, b)) }
+        }
+      }
+    }
+
+    @check_diary(attorney, diaries[attorney], now, edit findings)
   }
 
   findings
