@@ -132,6 +132,7 @@ pub type Board {
   reported: Findings = Map(),
 }
   claim every court, bookings in @by_court { bookings.court == court }
+  claim every key, finding in @reported { key == finding.key() }
 
 spec fn Board.is_booked(self, attorney: Str, booking: Booking) -> Bool {
   @by_court.get(booking.court) is some(bookings) and bookings.has(attorney, booking)
@@ -294,8 +295,69 @@ fn Board.findings(self, now: Moment) -> Findings {
   findings
 }
 
+spec fn is_same_hearing(a: Booking, b: Booking) -> Bool {
+  a.court == b.court and a.hearing.case == b.hearing.case and a.hearing.id == b.hearing.id
+}
+
+// The finding is about this attorney and these two hearings, wherever they have moved to since.
+spec fn Finding.is_about(self, attorney: Str, a: Booking, b: Booking) -> Bool {
+  (first, second) = (@clash.first, @clash.second)
+  @attorney == attorney
+    and ((is_same_hearing(first, a) and is_same_hearing(second, b))
+      or (is_same_hearing(first, b) and is_same_hearing(second, a)))
+}
+
+proof fn keys_tell_findings_apart(finding: Finding, attorney: Text, a: Booking, b: Booking) {
+  about finding.is_about(attorney, a, b)
+  claim (finding.key() == key_of(attorney, a, b)) == finding.is_about(attorney, a, b)
+}
+
+spec fn Board.has_reported(self, finding: Finding) -> Bool {
+  @reported.get(finding.key()) == finding
+}
+
 // Checks all of the bookings, and counts what it returns as reported.
 pub fn Board.review(edit self, now: Moment) -> News {
+  // Every double booking has a finding that counts as reported, and each of those is true.
+  claim every attorney: Text {
+    every a: Booking {
+      every b: Booking {
+        if @is_double_booked(attorney, a, b, now) {
+          @reported.get(key_of(attorney, a, b)) is some(finding)
+            and finding.is_about(attorney, a, b)
+        }
+      }
+    }
+  }
+
+  claim every _, finding in @reported { @bears_out(finding, now) }
+
+  // A finding only comes to count as reported by being raised, and isn't raised again unchanged.
+  claim every finding: Finding {
+    result.raised.has(finding) == (@has_reported(finding) and not (old self).has_reported(finding))
+  }
+
+  // A reported finding is resolved when its hearings have no finding, unless it's over anyway.
+  claim every finding: Finding {
+    result.resolved.has(finding)
+      == ((old self).has_reported(finding)
+        and not @reported.has(finding.key())
+        and now < max(finding.clash.first.hearing.end, finding.clash.second.hearing.end))
+  }
+
+  // Nobody is told that two hearings are resolved while they still clash.
+  claim every finding in result.resolved {
+    every a: Booking {
+      every b: Booking {
+        if finding.is_about(finding.attorney, a, b) {
+          not @is_double_booked(finding.attorney, a, b, now)
+        }
+      }
+    }
+  }
+
+  claim identical(self, Board { ..old self, reported: @reported })
+
   current = @findings(now)
   var news = News {}
   for key, finding in current {
