@@ -8,7 +8,11 @@ import ./conflicts { Booking }
 import ./roster { Roster }
 
 // A court's text mustn't be able to forge a line or control the terminal.
-fn line(text: Str) -> Text { "{printf.replace_control_chars(text)}\n" }
+fn line(text: Str) -> Text {
+  claim result.ends_with("\n") and every byte in result.bytes[..result.size - 1] { byte >= ' ' }
+
+  "{printf.replace_control_chars(text)}\n"
+}
 
 fn clock_time(moment: Moment, local: Zone) -> Text {
   local.format(if moment.seconds() % 60 == 0 { "%H:%M" } else { "%H:%M:%S" }, moment)
@@ -29,16 +33,38 @@ fn length(duration: Duration) -> Text {
   if duration == 1m * minutes { "{minutes} min" } else { time.format_duration(duration) }
 }
 
-// Has a line for each of the firm's attorneys who was listed before a move or after it.
-pub fn moves(court: Str, moved: [Move], roster: Roster, local: Zone) -> Text {
-  var lines = ""
-  for move in moved {
-    for name in roster.names_for(move.from.attorneys + move.to.attorneys) {
-      change = "from ({time_and_place(move.from, local)}) to ({time_and_place(move.to, local)})"
-      lines.add(line("RESCHEDULED {name}: {title(court, move.to)} moved {change}"))
-    }
+fn rescheduled_line(name: Str, court: Str, move: Move, local: Zone) -> Text {
+  change = "from ({time_and_place(move.from, local)}) to ({time_and_place(move.to, local)})"
+  line("RESCHEDULED {name}: {title(court, move.to)} moved {change}")
+}
+
+// The firm's attorneys who were listed before a move or after it.
+fn names_to_tell(move: Move, roster: Roster) -> List<Text> {
+  claim every name: Text {
+    result.has(name)
+      == (roster.is_among(name, move.from.attorneys) or roster.is_among(name, move.to.attorneys))
   }
 
+  claim result.all_distinct(name => name)
+
+  roster.names_for(move.from.attorneys + move.to.attorneys)
+}
+
+fn lines_for(court: Str, move: Move, roster: Roster, local: Zone) -> Text {
+  claim result == names_to_tell(move, roster)
+    .flat_map(name => rescheduled_line(name, court, move, local).bytes)
+
+  var lines = ""
+  for name in names_to_tell(move, roster) { lines.add(rescheduled_line(name, court, move, local)) }
+  lines
+}
+
+pub fn moves(court: Str, moved: [Move], roster: Roster, local: Zone) -> Text {
+  // There's a line for each move and each attorney who has to be told of it, and nothing else.
+  claim result == moved.flat_map(move => lines_for(court, move, roster, local).bytes)
+
+  var lines = ""
+  for move in moved { lines.add(lines_for(court, move, roster, local)) }
   lines
 }
 
@@ -55,19 +81,26 @@ fn describe(booking: Booking, local: Zone) -> Text {
   "{title(booking.court, booking.hearing)} ({time_and_place(booking.hearing, local)})"
 }
 
+fn raised_line(finding: Finding, local: Zone) -> Text {
+  kind = if finding.verdict is :unchecked { "UNCHECKED" } else { "CONFLICT" }
+  pair = "{describe(finding.clash.first, local)} and {describe(finding.clash.second, local)}"
+  line("{kind} {finding.attorney}: {pair}: {reason(finding)}")
+}
+
+fn resolved_line(finding: Finding) -> Text {
+  (first, second) = (finding.clash.first, finding.clash.second)
+  pair = "{title(first.court, first.hearing)} and {title(second.court, second.hearing)}"
+  line("RESOLVED {finding.attorney}: {pair}")
+}
+
 pub fn findings(news: News, local: Zone) -> Text {
+  // There's a line for each finding, and nothing else.
+  claim result
+    == news.raised.flat_map(finding => raised_line(finding, local).bytes)
+      + news.resolved.flat_map(finding => resolved_line(finding).bytes)
+
   var lines = ""
-  for finding in news.raised {
-    kind = if finding.verdict is :unchecked { "UNCHECKED" } else { "CONFLICT" }
-    pair = "{describe(finding.clash.first, local)} and {describe(finding.clash.second, local)}"
-    lines.add(line("{kind} {finding.attorney}: {pair}: {reason(finding)}"))
-  }
-
-  for finding in news.resolved {
-    (first, second) = (finding.clash.first, finding.clash.second)
-    pair = "{title(first.court, first.hearing)} and {title(second.court, second.hearing)}"
-    lines.add(line("RESOLVED {finding.attorney}: {pair}"))
-  }
-
+  for finding in news.raised { lines.add(raised_line(finding, local)) }
+  for finding in news.resolved { lines.add(resolved_line(finding)) }
   lines
 }
