@@ -30,19 +30,43 @@ pub fn Watched.load(take court: Court, state: Path) -> Watched {
 }
 
 fn print(lines: Str) {
+  claim if succeeds { io.printed() == lines }
+
   if not lines.is_empty() { io.write_stdout(lines) }
 }
 
+// The board was given the firm's bookings in this calendar.
+spec fn is_posted(court: Court, docket: Docket, roster: Roster) -> Bool {
+  any Firm.set_bookings(posted) returned _ {
+    identical(posted, board.bookings_in(court.name, docket.calendar, roster, court.buildings))
+  }
+}
+
 fn post_bookings(court: Court, docket: Docket, roster: Roster) {
+  claim is_posted(court, docket, roster) and Firm.set_bookings.calls.size == 1
+
   Firm.set_bookings(board.bookings_in(court.name, docket.calendar, roster, court.buildings))
 }
 
 fn report_conflicts(setup: Setup) {
+  // The board is reviewed once, as of now, and all of its news is printed.
+  claim Firm.review.calls.size == 1
+  claim before Firm.review(now) { last Clock.now returned time and time == now }
+  claim if succeeds {
+    any Firm.review(_) returned news { io.printed() == report.findings(news, setup.local) }
+  }
+
   print(report.findings(Firm.review(Clock.now()), setup.local))
 }
 
 // Brings the stored calendar up to date, and reports its moves. Returns false if it may be stale.
 fn poll(court: Court, edit docket: Docket, setup: Setup, patience: Duration) -> Bool {
+  // It asks this court once, with the tag of the stored calendar.
+  claim requests.fetch_in_turn.calls.size == 1
+  claim before requests.fetch_in_turn(asked, tag, state, _) {
+    identical(asked, court) and tag == old docket.tag and state == setup.state
+  }
+
   // Only a fresh calendar changes the stored one, in memory or on disk.
   claim identical(docket, old docket) or store.save_docket returned _
   claim before store.save_docket(_, _, saved) {
@@ -51,9 +75,45 @@ fn poll(court: Court, edit docket: Docket, setup: Setup, patience: Duration) -> 
     }
   }
 
-  // Moves are printed first, so a crash can repeat a report but can't lose one.
-  claim before store.save_docket(_, _, _) { print returned _ }
+  // The moves from the stored calendar to the fresh one are printed first, so a crash can repeat a
+  // report but can't lose one.
+  claim before store.save_docket(state, owner, saved) {
+    moved = calendar.moves(old docket.calendar, saved.calendar)
+    state == setup.state and identical(owner, court) and any print(lines) returned _ {
+      lines == report.moves(court.name, moved, setup.roster, setup.local)
+    }
+  }
 
+  // A fresh calendar is kept, and any other reply leaves the stored one exactly as it was.
+  claim if succeeds {
+    any requests.fetch_in_turn(_, _, _, _) returned got {
+      if got is some(reply) and reply.answer is :fresh(fresh) {
+        result and identical(docket, fresh)
+      } else {
+        identical(docket, old docket)
+          and result == (got is some(reply) and reply.answer is :not_modified)
+      }
+    }
+  }
+
+  // What's kept is saved and posted to the board, and nothing else is posted.
+  claim if succeeds and not identical(docket, old docket) { is_posted(court, docket, setup.roster) }
+  claim before Firm.set_bookings(posted) {
+    any store.save_docket(_, _, saved) returned _ {
+      identical(
+        posted,
+        board.bookings_in(court.name, saved.calendar, setup.roster, court.buildings),
+      )
+    }
+  }
+
+  // Its moves are all that's printed.
+  claim if succeeds {
+    moved = calendar.moves(old docket.calendar, docket.calendar)
+    io.printed() == report.moves(court.name, moved, setup.roster, setup.local)
+  }
+
+  proof calendar.nothing_moves_in_the_same_calendar(docket.calendar)
   reply = requests.fetch_in_turn(court, docket.tag, setup.state, patience) else {
     Log.line("docket-watch: {court.name} wasn't checked: it's too soon for another request")
     return false
