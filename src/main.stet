@@ -9,6 +9,24 @@ import ./board { Board }
 import ./config { Config, ConfigFile }
 import ./travel
 import ./watch { Firm, Setup, Watched }
+import ./store
+import ./endpoint
+import ./requests
+
+// There's no way around the functions that the rules are proved of. News that's taken from the
+// board is printed, only a poll stores a calendar, and only a paced fetch reaches a court.
+claim never uses board.Board.review except [watch.report_conflicts]
+claim never uses store.save_docket except [watch.poll]
+claim never uses endpoint.Endpoint.fetch except [requests.fetch_in_turn]
+claim never uses network except [endpoint.Endpoint.fetch]
+
+claim never uses files except [
+  files.read,
+  io.make_folders,
+  io.lock,
+  store.save_docket,
+  store.save_last_request,
+]
 
 // Watches court calendars, and reports rescheduled hearings and double-booked attorneys.
 data Options {

@@ -48,6 +48,12 @@ fn post_bookings(court: Court, docket: Docket, roster: Roster) {
   Firm.set_bookings(board.bookings_in(court.name, docket.calendar, roster, court.buildings))
 }
 
+fn post_stored(courts: [Watched], roster: Roster) {
+  claim every watched in courts { is_posted(watched.court, watched.docket, roster) }
+
+  for watched in courts { post_bookings(watched.court, watched.docket, roster) }
+}
+
 fn report_conflicts(setup: Setup) {
   // The board is reviewed once, as of now, and all of its news is printed.
   claim Firm.review.calls.size == 1
@@ -136,17 +142,49 @@ fn poll(court: Court, edit docket: Docket, setup: Setup, patience: Duration) -> 
   }
 }
 
+// The court's limiter began with the wait that an earlier run left.
+spec fn is_paced(court: Court, last_request: LastRequest?) -> Bool {
+  any requests.limiter_for(limited, earlier) returned _ {
+    identical(limited, court) and earlier == last_request
+  }
+}
+
+fn poll_once(watched: Watched, setup: Setup) -> Bool {
+  claim before poll(court, docket, _, _) {
+    identical(court, watched.court)
+      and identical(docket, watched.docket)
+      and is_paced(court, watched.last_request)
+  }
+
+  claim if succeeds {
+    any poll(_, _, _, _) returned is_checked { is_checked == result }
+  }
+
+  var docket = watched.docket
+  with Turns = requests.limiter_for(watched.court, watched.last_request) {
+    poll(watched.court, edit docket, setup, single_pass_patience)
+  }
+}
+
 // Polls each court once, and then reports every conflict. Returns whether all of them were checked.
 pub fn once(courts: [Watched], setup: Setup) -> Bool {
-  for watched in courts { post_bookings(watched.court, watched.docket, setup.roster) }
-
-  checked = tasks.map(courts, watched => {
-    var docket = watched.docket
-    with Turns = requests.limiter_for(watched.court, watched.last_request) {
-      poll(watched.court, edit docket, setup, single_pass_patience)
+  // The stored calendars are posted first, so a court that fails still counts.
+  claim before poll_once(_, _) {
+    any post_stored(posted, roster) returned _ {
+      identical(posted, courts) and identical(roster, setup.roster)
     }
-  })
+  }
 
+  // The conflicts are reported, and not until every court has been polled.
+  claim if succeeds { report_conflicts returned _ }
+  claim before report_conflicts(_) {
+    every watched in courts {
+      any poll_once(polled, _) returned _ { identical(polled, watched) }
+    }
+  }
+
+  post_stored(courts, setup.roster)
+  checked = tasks.map(courts, watched => poll_once(watched, setup))
   report_conflicts(setup)
   not checked.has(false)
 }
@@ -160,22 +198,41 @@ fn reload_travel(file: Path) {
   Firm.set_travel(times)
 }
 
+// Returns false if the task was canceled.
+fn wait_for_next_poll(court: Court) -> Bool { tasks.sleep(court.poll_interval) is :woke }
+
+fn keep_polling(edit watched: Watched, setup: Setup) {
+  claim before poll(court, _, _, _) {
+    identical(court, old watched.court) and is_paced(court, old watched.last_request)
+  }
+
+  // Each poll is followed by a report of the conflicts, before the wait for the next.
+  claim before wait_for_next_poll(_) {
+    after poll(_, _, _, _) returned _ { report_conflicts returned _ }
+  }
+
+  with Turns = requests.limiter_for(watched.court, watched.last_request) {
+    loop {
+      _ = poll(watched.court, edit watched.docket, setup, patience: forever)
+      reload_travel(setup.travel_file)
+      report_conflicts(setup)
+      if not wait_for_next_poll(watched.court) { break }
+    }
+  }
+}
+
 // Polls each court on its own schedule, and reports conflicts as they come and go. It ends only if
 // it can't save or print.
 pub fn continuously(take courts: List<Watched>, setup: Setup) {
-  for watched in courts { post_bookings(watched.court, watched.docket, setup.roster) }
-
   // A court's first turn may be a long way off, so the known conflicts don't wait for it.
-  report_conflicts(setup)
-
-  tasks.each(edit courts, (_, watched) => {
-    with Turns = requests.limiter_for(watched.court, watched.last_request) {
-      loop {
-        _ = poll(watched.court, edit watched.docket, setup, patience: forever)
-        reload_travel(setup.travel_file)
-        report_conflicts(setup)
-        if tasks.sleep(watched.court.poll_interval) is not :woke { break }
-      }
+  claim before keep_polling(_, _) { report_conflicts returned _ }
+  claim before report_conflicts(_) {
+    any post_stored(posted, roster) returned _ {
+      identical(posted, courts) and identical(roster, setup.roster)
     }
-  })
+  }
+
+  post_stored(courts, setup.roster)
+  report_conflicts(setup)
+  tasks.each(edit courts, (_, watched) => keep_polling(edit watched, setup))
 }
