@@ -53,8 +53,51 @@ pub LastRequest is Json { is_saved = true }
 
 // How long to wait for the next request, once `elapsed` has passed since the note was made.
 pub fn LastRequest.wait(self, limit: Limit, elapsed: Duration) -> Duration {
+  spec waited = max(elapsed, 0s) + result
+
+  // The wait lasts until a whole spacing after the request's latest arrival, and for as long as the
+  // court asked. It's no longer than that.
+  claim waited >= @arrives_within + limit.spacing() and waited >= @retry_after
+  claim result >= 0s
+  claim result == 0s or waited == @arrives_within + limit.spacing() or waited == @retry_after
+
   whole = max(@arrives_within + limit.spacing(), @retry_after)
 
   // If the clock was set back, there's no knowing how much time has passed, so none is counted.
   max(whole - max(elapsed, 0s), 0s)
+}
+
+// A request as it really went, with its times in microseconds on a clock that never jumps. `note`
+// is the last one that was made of it, and `elapsed` is how old that seemed when the next wait
+// began.
+pub spec data Sent {
+  arrived_at: Int,
+  note: LastRequest,
+  noted_at: Int,
+  elapsed: Duration,
+  wait_began_at: Int,
+}
+
+// The request arrived when its note allows for, and the note seemed no older than it was.
+pub spec fn Sent.is_truly_noted(self) -> Bool {
+  0s <= @note.arrives_within <= 24h
+    and @arrived_at <= @noted_at + @note.arrives_within.micros()
+    and @wait_began_at >= @noted_at + max(@elapsed.micros(), 0)
+}
+
+// If each request sits out the wait after the one before, no window has more than the limit in it.
+pub proof fn waiting_keeps_the_limit(limit: Limit, sent: [Sent], first: Int) {
+  require every request in sent { request.is_truly_noted() }
+  require every i in 1..sent.size {
+    previous = sent[i - 1]
+    sent[i].arrived_at
+      >= previous.wait_began_at + previous.note.wait(limit, previous.elapsed).micros()
+  }
+
+  require 0 <= first and first + limit.requests < sent.size
+
+  claim sent[first + limit.requests].arrived_at - sent[first].arrived_at
+    > limit.per_seconds * 1_000_000
+
+  spacing_keeps_the_limit(limit, sent.map(request => request.arrived_at), first)
 }

@@ -14,6 +14,14 @@ pub shared port Turns = Limiter
 
 // Returns a limiter that first finishes the wait that an earlier run began.
 pub fn limiter_for(court: Court, last: LastRequest?) -> Limiter {
+  claim if last is some(earlier) {
+    any Clock.now returned now {
+      any Limiter.pause(paused, wait) returned _ {
+        identical(paused, result) and wait == earlier.wait(court.limit, now - earlier.noted_at)
+      }
+    }
+  }
+
   var limiter = Limiter.new(WindowLimit { n: 1, per: court.limit.spacing() }, margin: 0s)
   if last is some(earlier) {
     limiter.pause(earlier.wait(court.limit, Clock.now() - earlier.noted_at))
@@ -22,12 +30,63 @@ pub fn limiter_for(court: Court, last: LastRequest?) -> Limiter {
   limiter
 }
 
+// How long after the reply, or the lack of one, its request may yet arrive.
+spec fn lateness(reply: Reply) -> Duration {
+  if reply.may_arrive_late { 30s } else { 0s }
+}
+
+spec fn is_dated(note: LastRequest) -> Bool {
+  any Clock.now returned now { now == note.noted_at }
+}
+
 // Waits for a turn, and fetches the calendar. Returns none if there's no turn within `patience`.
 pub fn fetch_in_turn(court: Court, tag: Str?, state: Path, patience: Duration) -> Reply? {
   // A turn pays for one fetch, which is on disk before it's sent, in case the watcher dies.
   claim endpoint.Endpoint.fetch.calls.size <= 1
   claim before endpoint.Endpoint.fetch(_, _) {
     rate_limit.wait_for_turn returned _ and store.save_last_request returned _
+  }
+
+  // Each note is this court's, and dates from this turn. It allows for the whole timeout and a late
+  // arrival, unless it dates from after the reply and allows for what that says.
+  claim before store.save_last_request(folder, owner, _) {
+    folder == state and identical(owner, court)
+  }
+
+  claim before store.save_last_request(_, _, note) {
+    after rate_limit.wait_for_turn(_, _) returned _ { is_dated(note) }
+  }
+
+  claim before store.save_last_request(_, _, note) {
+    endpoint.Endpoint.fetch returned _ or note.arrives_within >= 60s
+  }
+
+  claim before store.save_last_request(_, _, note) {
+    after endpoint.Endpoint.fetch(_, _) returned reply {
+      is_dated(note)
+        and note.arrives_within == lateness(reply)
+        and note.retry_after == reply.retry_after
+    }
+  }
+
+  claim after endpoint.Endpoint.fetch(_, _) returned _ { store.save_last_request called }
+
+  // The next turn is put off until a whole spacing after the request's latest arrival, and for as
+  // long as the court asked, but no longer.
+  claim after endpoint.Endpoint.fetch(_, _) returned reply {
+    Turns.pause(max(lateness(reply) + court.limit.spacing(), reply.retry_after)) called
+  }
+
+  // It sends the caller's tag to this court, and returns the reply as it came.
+  claim before endpoint.Endpoint.fetch(asked, sent_tag) {
+    identical(asked, court.endpoint) and sent_tag == tag
+  }
+
+  claim if succeeds {
+    match result {
+      some(reply) => any endpoint.Endpoint.fetch(_, _) returned got { identical(got, reply) }
+      none => rate_limit.wait_for_turn failed :timed_out
+    }
   }
 
   tasks.limit_waits(patience, () => rate_limit.wait_for_turn(Turns)) catch :timed_out {
