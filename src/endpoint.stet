@@ -20,6 +20,7 @@ pub data Reply { answer: Answer, may_arrive_late: Bool, retry_after: Duration }
 
 // `url_hash` stands for the URL in saved files, since the URL itself may hold a key.
 pub type Endpoint { api: web.Client, pub readonly url_hash: Text }
+  claim @api.retry is none and @api.network is some(network) and network.reuse is :never
 
 // The court counts every request, so the client must never send one of its own accord. It has no
 // retries, follows no redirects, and reuses no connection, since it resends a GET if that breaks.
@@ -39,6 +40,13 @@ fn answer_in(response: web.Response, has_sent_tag: Bool) -> Answer {
   claim if result is :fresh(_) { response.status == 200 }
   claim (result is :not_modified) == (response.status == 304 and has_sent_tag)
 
+  // A 200 with a valid calendar is never passed over, and its tag is its own.
+  claim (result is :fresh(_)) == (response.status == 200 and calendar.parse(response.body) succeeds)
+  claim if result is :fresh(docket) {
+    identical(docket.calendar, calendar.parse(response.body))
+      and (docket.tag is none or docket.tag == response.header("etag"))
+  }
+
   if response.status == 304 and has_sent_tag { return :not_modified }
   if response.status != 200 { return :failed("unexpected status {response.status}") }
 
@@ -46,8 +54,25 @@ fn answer_in(response: web.Response, has_sent_tag: Bool) -> Answer {
   :fresh(Docket { calendar: listed, tag: usable_tag(response) })
 }
 
-// Sends one request at most.
 pub fn Endpoint.fetch(self, tag: Str?) -> Reply {
+  // It sends one request at most, which follows no redirect and has the tag if there is one.
+  claim Http.send.calls.size <= 1
+  claim before web.Client.send(_, _, request) {
+    request.max_redirects == 0
+      and request.headers.filter(header => header.0 == "if-none-match").map(header => header.1)
+        == if tag is some(known) { [known] } else { [] }
+  }
+
+  // The answer is the response's, and a request that may be on its way is never taken as over.
+  claim any web.Client.send(_, _, _) returned sent {
+    if sent is :response(response) {
+      identical(result.answer, answer_in(response, tag is not none))
+        and result.may_arrive_late == (response.status >= 500)
+    } else {
+      result.answer is :failed(_) and (result.may_arrive_late or sent is :not_sent(_))
+    }
+  }
+
   var headers: List<(Str, Str)> = [("accept", "application/json")]
   if tag is some(known) { headers.push(("if-none-match", known)) }
 
