@@ -230,6 +230,122 @@ test "a second watcher is refused" {
   })
 }
 
+// ## Against a model
+
+// Ada has one hearing at most in each court. It lasts an hour, and starts at `hour`.
+type Hour = Int where 10 <= it <= 13
+data Listing { hour: Hour, is_upstairs: Bool }
+
+table ModelCourt | case: Str | building: Str {
+  county         | "CV-1"    | "Main"
+  federal        | "CR-2"    | "Annex"
+}
+
+type Event =
+  | list(ModelCourt, Listing)
+  | drop(ModelCourt)
+  | break_down(ModelCourt)
+  | recover(ModelCourt)
+  | restart
+
+fn Listing.room(self) -> Str {
+  if @is_upstairs { "2" } else { "1" }
+}
+
+fn Listing.shown(self, court: ModelCourt) -> Text {
+  "(2027-03-02 {@hour}:00-{@hour + 1}:00 UTC, {court.building} room {@room()})"
+}
+
+fn ModelCourt.title(self) -> Text { "{@name} {@case} hearing 1" }
+
+fn publish_listing(court: ModelCourt, listing: Listing?) {
+  listed = listing else return publish(court.name, [])
+  sample = hearing(court.case, "{listed.hour}:00", "{listed.hour + 1}:00", court.building)
+  publish(court.name, [Hearing { ..sample, room: listed.room() }])
+}
+
+// The line for the conflict between these listings, and the one for when it's gone.
+data Standing { raised: Text, resolved: Text }
+
+fn model_conflict(listings: [Listing?]) -> Standing? {
+  [some(county), some(federal)] = listings else return none
+  if (county.hour - federal.hour).abs() > 1 { return none }
+
+  var sides = [(ModelCourt.county, county), (ModelCourt.federal, federal)]
+  if federal.hour < county.hour { sides.reverse() }
+  pair = sides.map(((court, listing)) => "{court.title()} {listing.shown(court)}").join(" and ")
+  why = if county.hour == federal.hour {
+    "they overlap"
+  } else {
+    "0 min apart, but travel takes 20 min"
+  }
+
+  Standing {
+    raised: "CONFLICT Ada: {pair}: {why}\n",
+    resolved: "RESOLVED Ada: {sides[0].0.title()} and {sides[1].0.title()}\n",
+  }
+}
+
+test "a watcher prints what a model does, as courts change, fail and recover" (events: [Event; 8]) {
+  set_time_limit(120s)
+  with_courts(() => {
+    var published: List<Listing?> = [
+      Listing { hour: 10, is_upstairs: false },
+      Listing { hour: 12, is_upstairs: false },
+    ]
+    var known = copy published, is_down = [false, false], told: Standing? = none, expected = ""
+    for court in ModelCourt.all { publish_listing(court, published[Int(court)]) }
+    var watcher = start_command(continuously)
+    wait(1s)
+
+    for event in events {
+      match event {
+        :list(court, listing) => {
+          published[Int(court)] = listing
+          publish_listing(court, listing)
+        }
+        :drop(court) => {
+          published[Int(court)] = none
+          publish_listing(court, none)
+        }
+        :break_down(court) => {
+          is_down[Int(court)] = true
+          set_peer(court.name, :status(503))
+        }
+        :recover(court) => {
+          is_down[Int(court)] = false
+          set_peer(court.name, :ok)
+        }
+        :restart => {
+          watcher.signal(:kill)
+          _ = watcher.wait_for_exit(1s)
+          watcher = start_command(continuously)
+          (told, expected) = (none, "")
+        }
+      }
+
+      for i, court in ModelCourt.all {
+        if is_down[i] { continue }
+        if known[i] is some(from) and published[i] is some(to) and from != to {
+          expected += "RESCHEDULED Ada: {court.title()} moved from {from.shown(court)} to {to.shown(court)}\n"
+        }
+
+        known[i] = published[i]
+      }
+
+      standing = model_conflict(known)
+      if standing != told { expected += standing?.raised else told?.resolved else "" }
+      told = standing
+
+      // That's long enough for either court's next poll, even after a kill during a request.
+      wait(90s)
+      expect watcher.stdout() == expected
+    }
+
+    watcher.signal(:term)
+  })
+}
+
 // ## Failures
 
 // Each story makes at least four requests to a court, so that the fake can see a broken limit.
