@@ -46,6 +46,13 @@ test "a conflict that changes is reported again, and isn't called resolved" {
   expect board.changes() == "+Ada"
 }
 
+test "hearings of one case are told apart by their ids" {
+  var board = Board.new(walk_of(20))
+  first = hearing("CV-1", "09:00", "10:00")
+  board.list("county", [first, Hearing { ..first, id: "2" }, Hearing { ..first, id: "3" }])
+  expect board.changes() == "+Ada +Ada +Ada"
+}
+
 test "a conflict is resolved by a move, a dropped hearing or a shorter walk" {
   var board = board_with_conflict()
   match each(0..3) {
@@ -87,9 +94,9 @@ data Slot {
 
 type Step = schedule(Slot) | drop_oldest | set_walk(Ticks) | tick
 
-// Each round of steps is followed by a review.
-type Rounds = List<Round> where it.size <= 24
-type Round = List<Step> where it.size <= 3
+// Each round schedules a hearing, may take another step, and is followed by a review. Their number
+// is fixed, since a generated list is mostly too short for a hearing in a conflict to move.
+type Rounds = [(Slot, Step?); 12]
 
 fn Slot.title(self) -> Text { "{@court.name} {@case.name} {@id.name}" }
 
@@ -194,8 +201,10 @@ fn Board.post_slots(edit self, court: ModelCourt, slots: [Slot]) {
 test "the news is what changed in a plain check of every pair" (rounds: Rounds) {
   var slots = List<Slot>(), walk = 2, now = 0, told = List<Notice>()
   var board = Board.new(model_table(walk))
-  for round in rounds {
-    for step in round {
+  for (scheduled, other_step) in rounds {
+    var steps: List<Step> = [:schedule(scheduled)]
+    if other_step is some(step) { steps.push(step) }
+    for step in steps {
       match step {
         :schedule(slot) => {
           slots.retain(other => other.title() != slot.title())
