@@ -54,6 +54,15 @@ fn CourtEntry.court(self) -> Court {
 }
 
 pub fn ConfigFile.checked(self) -> Config {
+  // Every court is watched under its own limit, and no two share a name, and so their saved files.
+  claim if succeeds {
+    result.courts.size == @courts.size and every i, court in result.courts {
+      court.name == @courts[i].name and court.limit == @courts[i].limit
+    }
+  }
+
+  claim if succeeds { result.courts.all_distinct(court => court.name) }
+
   if @attorneys.is_empty() { fail Invalid { message: "no attorneys are listed" } }
   if @courts.is_empty() { fail Invalid { message: "no courts are listed" } }
   roster = Roster.of(@attorneys) catch e { fail Invalid { message: "{e}" } }
@@ -65,5 +74,7 @@ pub fn ConfigFile.checked(self) -> Config {
     }
   }
 
-  Config { roster, courts: @courts.map(entry => entry.court()) }
+  var courts = List<Court>()
+  for entry in @courts { courts.push(entry.court()) }
+  Config { roster, courts }
 }

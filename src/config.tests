@@ -22,6 +22,13 @@ test "a court can't be listed twice" {
   expect file_with([county, other]).checked() fails Invalid { .. }
 }
 
+test "an attorney's number can't be listed twice" {
+  ada = Attorney { name: "Ada", bar_numbers: ["A1"] }
+  file = ConfigFile { attorneys: [ada, Attorney { ..ada, name: "Bo" }], courts: [county] }
+  expect file.checked() fails Invalid { message }
+    and "{message}" == `"A1" is listed twice among the attorneys`
+}
+
 test "a bad URL is refused, and isn't repeated in the message" {
   entry = CourtEntry { ..county, url: "ftp://county.example/?key=hush" }
   expect file_with([entry]).checked() fails Invalid { message }
