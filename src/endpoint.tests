@@ -76,3 +76,8 @@ test "a request that gets no reply isn't sent again, and may arrive late" {
 test "a busy court says how long to wait" {
   expect exchange(none, [http_reply(429, "retry-after: 90\r\n")]).replies[0].retry_after == 90s
 }
+
+test "a court can't put the watcher off for more than a day" {
+  wait = each("86401", "99999999999999999999999", "Fri, 31 Dec 9999 23:59:59 GMT")
+  expect exchange(none, [http_reply(503, "retry-after: {wait}\r\n")]).replies[0].retry_after == 24h
+}

@@ -117,6 +117,28 @@ test "a court that fails keeps its last calendar, and the others are still check
   })
 }
 
+test "a court whose turn is far off is left unchecked, and its calendar still counts" {
+  with_courts(() => {
+    move_into_conflict()
+    _ = run_command(once)
+    original = read_file("config.json") else panic("the config is there")
+    write_file(
+      "config.json",
+      original.replace(
+        `60, "limit": {"requests": 3, "per_seconds": 60}`,
+        `60, "limit": {"requests": 3, "per_seconds": 600}`,
+      ),
+    )
+    expect run_command(once) == CommandResult {
+      exit_code: 1,
+      stdout: conflict,
+      stderr: "docket-watch: federal wasn't checked: it's too soon for another request\n",
+    }
+
+    expect statuses("county") == [200, 304] and statuses("federal") == [200]
+  })
+}
+
 test "a bad file stops the watcher before it sends anything" {
   (file, text, message) = each(
     ("config.json", `{"attorneys": [], "courts": [], "cuorts": []}`, "the config: "),
@@ -374,6 +396,31 @@ test "passes that start together stay within the limits" {
     for pass in passes {
       expect pass == CommandResult { stdout: conflict } or pass.stderr.contains("another watcher")
     }
+  })
+}
+
+test "courts that change together leave the attorney with the right last word" {
+  with_courts(() => {
+    // Both courts are now polled once a minute, in step.
+    original = read_file("config.json") else panic("the config is there")
+    write_file("config.json", original.replace(`"poll_seconds": 5,`, `"poll_seconds": 60,`))
+    move_into_conflict()
+    simulate(only: [], () => {
+      watcher = start_command(continuously)
+      wait(30s)
+      expect watcher.stdout() == conflict
+
+      // Either move alone would resolve the conflict, but together they make it again.
+      publish("county", [hearing("CV-1", "14:00", "15:00")])
+      publish("federal", [hearing("CR-2", "15:10", "16:00", "Annex")])
+      wait(1m)
+      output = watcher.stdout()
+      expect output.count("RESCHEDULED") == 2 and output.count("CONFLICT") == 2
+      expect output.ends_with(
+        conflict.replace("09:50-10:50", "14:00-15:00").replace("11:00-12:00", "15:10-16:00")
+      )
+      watcher.signal(:term)
+    })
   })
 }
 

@@ -60,3 +60,27 @@ test "a resolved finding names its hearings" {
   expect findings(News { resolved: news_of("15:10", "Annex").raised }, new_york())
     == "RESOLVED Ada: county CV-1 hearing 1 and county CV-2 hearing 1\n"
 }
+
+test "a gap that isn't whole minutes isn't rounded" { expect length(9m + 59s) == "9m59s" }
+
+test "any two hearings make one line, which begins with its kind and attorney" (
+  a: Hearing,
+  b: Hearing,
+  travel_time: Duration?,
+) {
+  clash = conflicts.Clash {
+    first: Booking { court: "county", hearing: a },
+    second: Booking { court: "federal", hearing: b },
+  }
+
+  finding = Finding { attorney: "Ada", clash, verdict: :conflict, travel_time }
+  moved = moves(
+    "county",
+    [Move { from: Hearing { ..a, attorneys: ["A1"] }, to: Hearing { ..b, attorneys: [] } }],
+    sample_roster(),
+    new_york(),
+  )
+  text = moved + findings(News { raised: [finding], resolved: [finding] }, new_york())
+  expect text.lines().map(each_line => copy each_line.cut(':').0)
+    == ["RESCHEDULED Ada", "CONFLICT Ada", "RESOLVED Ada"]
+}

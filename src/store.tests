@@ -31,6 +31,20 @@ test "what's saved is read back, and doesn't have the URL in it" {
   expect not io.read_text("state/county.calendar.json").contains("hush")
 }
 
+// Anything that was lost or rounded here would be reported as a move after a restart.
+test "any hearing and tag are read back exactly" (listed: Hearing, tag: Text?) {
+  io.make_folders("state")
+  docket = Docket { calendar: Calendar.of([listed]), tag }
+  save_docket("state", county(), docket)
+  expect load_docket("state", county()) == docket
+}
+
+test "any note of a request is read back exactly" (last: LastRequest) {
+  io.make_folders("state")
+  save_last_request("state", county(), last)
+  expect load_last_request("state", county()) == last
+}
+
 test "a court whose URL has changed keeps its calendar, but not its tag" {
   io.make_folders("state")
   save_docket("state", county(), sample_docket())
@@ -44,4 +58,19 @@ test "a damaged file is a failure" {
   io.save("state/county.request.json", "")
   expect load_docket("state", county()) fails Damaged { .. }
   expect load_last_request("state", county()) fails Damaged { .. }
+}
+
+test "a saved calendar that lists a hearing twice is damaged" {
+  io.make_folders("state")
+  twice = hearing("CV-1", "09:00", "10:00")
+  saved = SavedCalendar { url_hash: "", tag: none, hearings: [twice, twice] }
+  io.save("state/county.calendar.json", json.encode(saved))
+  expect load_docket("state", county()) fails Damaged { .. }
+}
+
+test "a file that can't be read isn't taken for a missing one" {
+  io.make_folders("state/county.calendar.json")
+  io.make_folders("state/county.request.json")
+  expect load_docket("state", county()) fails io.Error { .. }
+  expect load_last_request("state", county()) fails io.Error { .. }
 }
