@@ -1,9 +1,10 @@
+import ./calendar { Calendar, Hearing, Name }
 import ./samples { at, hearing, sample_roster }
 
 fn walk_of(minutes: Int) -> TravelTable { travel.parse("from,to,minutes\nMain,Annex,{minutes}") }
 
 fn Board.list(edit self, court: Str, take hearings: List<Hearing>) {
-  @set_bookings(bookings_in(court, Calendar.of(hearings), sample_roster()))
+  @set_bookings(staffing.bookings_in(court, Calendar.of(hearings), sample_roster()))
 }
 
 // Reviews the board, and returns "+name" for each raised finding and "-name" for each resolved one.
@@ -195,7 +196,7 @@ fn Board.post_slots(edit self, court: ModelCourt, slots: [Slot]) {
   listed = Calendar.of(slots.filter(slot => slot.court == court).map(slot => slot.hearing()))
   var buildings = Map<Text, Name>()
   if court is :federal { buildings["main"] = "annex" }
-  @set_bookings(bookings_in(court.name, listed, sample_roster(), buildings))
+  @set_bookings(staffing.bookings_in(court.name, listed, sample_roster(), buildings))
 }
 
 test "the news is what changed in a plain check of every pair" (rounds: Rounds) {

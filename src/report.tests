@@ -2,6 +2,7 @@ import ./board { Board }
 import ./calendar { Calendar }
 import ./travel
 import ./samples { at, hearing, sample_roster }
+import ./staffing
 
 fn new_york() -> Zone {
   zone.parse_posix("EST5EDT,M3.2.0,M11.1.0") else panic("that's a zone")
@@ -39,7 +40,7 @@ fn news_of(start: Str, building: Str) -> News {
   listed =
     Calendar.of([hearing("CV-1", "14:00", "15:00"), hearing("CV-2", start, "17:00", building)])
   var all = Board.new(travel.parse("from,to,minutes\nMain,Annex,20"))
-  all.set_bookings(board.bookings_in("county", listed, sample_roster()))
+  all.set_bookings(staffing.bookings_in("county", listed, sample_roster()))
   all.review(at("06:00"))
 }
 

@@ -10,6 +10,7 @@ import ./pacing { LastRequest }
 import ./report
 import ./requests { Turns }
 import ./roster { Roster }
+import ./staffing
 import ./store
 import ./travel
 
@@ -38,14 +39,14 @@ fn print(lines: Str) {
 // The board was given the firm's bookings in this calendar.
 spec fn is_posted(court: Court, docket: Docket, roster: Roster) -> Bool {
   any Firm.set_bookings(posted) returned _ {
-    identical(posted, board.bookings_in(court.name, docket.calendar, roster, court.buildings))
+    identical(posted, staffing.bookings_in(court.name, docket.calendar, roster, court.buildings))
   }
 }
 
 fn post_bookings(court: Court, docket: Docket, roster: Roster) {
   claim is_posted(court, docket, roster) and Firm.set_bookings.calls.size == 1
 
-  Firm.set_bookings(board.bookings_in(court.name, docket.calendar, roster, court.buildings))
+  Firm.set_bookings(staffing.bookings_in(court.name, docket.calendar, roster, court.buildings))
 }
 
 fn post_stored(courts: [Watched], roster: Roster) {
@@ -108,7 +109,7 @@ fn poll(court: Court, edit docket: Docket, setup: Setup, patience: Duration) -> 
     any store.save_docket(_, _, saved) returned _ {
       identical(
         posted,
-        board.bookings_in(court.name, saved.calendar, setup.roster, court.buildings),
+        staffing.bookings_in(court.name, saved.calendar, setup.roster, court.buildings),
       )
     }
   }
