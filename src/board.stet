@@ -231,6 +231,8 @@ pub fn Board.review(edit self, now: Moment) -> News {
     result.raised.has(finding) == (@has_reported(finding) and not (old self).has_reported(finding))
   }
 
+  claim result.raised.all_distinct(finding => finding.key())
+
   // A reported finding is resolved when its hearings have no finding, unless it's over anyway.
   claim every finding: Finding {
     result.resolved.has(finding)
@@ -253,15 +255,18 @@ pub fn Board.review(edit self, now: Moment) -> News {
   claim identical(self, Board { ..old self, reported: @reported })
 
   current = @findings(now)
-  var news = News {}
+  var raised = List<Finding>(), resolved = List<Finding>()
   for key, finding in current {
-    if @reported.get(key) != finding { news.raised.push(finding) }
+    invariant raised.all_distinct(earlier => earlier.key())
+    invariant every earlier in raised { not _rest.has(earlier.key()) }
+
+    if @reported.get(key) != finding { raised.push(finding) }
   }
 
   for key, finding in @reported {
-    if not current.has(key) and not is_over(finding.clash, now) { news.resolved.push(finding) }
+    if not current.has(key) and not is_over(finding.clash, now) { resolved.push(finding) }
   }
 
   @reported = current
-  news
+  News { raised, resolved }
 }

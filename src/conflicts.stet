@@ -28,6 +28,11 @@ pub fn judge(a: Hearing, b: Hearing, travel: TravelTable) -> Verdict {
     result is :unchecked
   }
 
+  // But it's no cause for alarm once there are 12 hours to spare.
+  claim if travel.time_between(a.building, b.building) is none and b.start - a.end >= 12h {
+    result is :clear
+  }
+
   between = gap(a, b)
   if travel.time_between(a.building, b.building) is some(time) {
     return if between < time { :conflict } else { :clear }

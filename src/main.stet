@@ -16,6 +16,7 @@ import ./requests
 // There's no way around the functions that the rules are proved of. News that's taken from the
 // board is printed, only a poll stores a calendar, and only a paced fetch reaches a court.
 claim never uses board.Board.review except [watch.report_conflicts]
+claim never uses board.Board.set_bookings except [watch.post_stored, watch.poll]
 claim never uses store.save_docket except [watch.poll]
 claim never uses endpoint.Endpoint.fetch except [requests.fetch_in_turn]
 claim never uses network except [endpoint.Endpoint.fetch]

@@ -176,6 +176,8 @@ pub fn once(courts: [Watched], setup: Setup) -> Bool {
     }
   }
 
+  claim post_stored.calls.size == 1
+
   // The conflicts are reported, and not until every court has been polled.
   claim if succeeds { report_conflicts returned _ }
   claim before report_conflicts(_) {
@@ -192,6 +194,14 @@ pub fn once(courts: [Watched], setup: Setup) -> Bool {
 
 // The firm edits its table while the watcher runs, and a slip there mustn't end the watch.
 fn reload_travel(file: Path) {
+  claim before Firm.set_travel(times) {
+    any io.read_text(path, _) returned text {
+      path == file and travel.parse(text) returns parsed and identical(parsed, times)
+    }
+  }
+
+  claim after travel.parse(_) returned _ { Firm.set_travel called }
+
   times = travel.parse(io.read_text(file)) catch e {
     return Log.line("docket-watch: keeping the last good travel table: {e}")
   }
