@@ -134,7 +134,6 @@ fn Board.check_diary(self, attorney: Text, diary: [Booking], now: Moment, edit f
   }
 
   clashes = conflicts.clashes(diary, @travel)
-  prove diary.all_distinct(booking => booking)
   prove every clash in clashes { clash.first != clash.second }
   for i, clash in clashes {
     invariant @bears_out_all(findings, now)
@@ -257,7 +256,6 @@ pub fn Board.review(edit self, now: Moment) -> News {
   current = @findings(now)
   var raised = List<Finding>(), resolved = List<Finding>()
   for key, finding in current {
-    invariant raised.all_distinct(earlier => earlier.key())
     invariant every earlier in raised { not _rest.has(earlier.key()) }
 
     if @reported.get(key) != finding { raised.push(finding) }

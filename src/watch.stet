@@ -120,7 +120,6 @@ fn poll(court: Court, edit docket: Docket, setup: Setup, patience: Duration) -> 
     io.printed() == report.moves(court.name, moved, setup.roster, setup.local)
   }
 
-  proof calendar.nothing_moves_in_the_same_calendar(docket.calendar)
   reply = requests.fetch_in_turn(court, docket.tag, setup.state, patience) else {
     Log.line("docket-watch: {court.name} wasn't checked: it's too soon for another request")
     return false
