@@ -457,6 +457,15 @@ test "no request is sent unless it can be noted" {
   })
 }
 
+test "no request is sent once a slow disk has used up the time that its note allows" {
+  with_courts(() => {
+    _ = run_command(once)
+    set_disk_fault(:slow(31s))
+    watcher = start_command(once)
+    expect watcher.wait_for_exit(1h) == 1 and Peers.visits.size == 2
+  })
+}
+
 test "a clock that's set back between runs neither stops the polling nor breaks a limit" {
   with_courts(() => {
     for _ in 0..4 {
