@@ -67,19 +67,57 @@ couldn't be checked is named on standard error, and its last calendar goes on co
 | 3 | It couldn't save or print |
 
 ## What's proved, and what's tested
-- **Conflicts.** It's proved that two hearings with a known travel time conflict exactly when the gap
-  is shorter than it, that overlapping hearings always conflict, and that the order doesn't matter.
-  Among the bookings that are gathered for an attorney, every conflicting pair is proved to be found,
-  and no clear pair is. That a pair comes once and never joins a hearing to itself is only tested, as
-  are reading the table, gathering the bookings by bar number, and deciding which findings are news.
-- **Moves.** It's proved that the moves between two calendars are exactly the hearings that are in
-  both with another time, building or room. Matching them to attorneys and wording them are only
-  tested, as is that a crash loses none.
-- **Not-modified replies.** It's proved that only a 200 response is read as a calendar, and that a
-  poll replaces or saves the stored calendar only if its fetch returned one. That the fetch passes on
-  that reading unchanged, and that the calendar's file stays the same, are only tested.
-- **Request limits.** It's proved that requests which arrive at the computed spacing never exceed the
-  limit in any window, and that the paced fetch first waits for a turn and saves a note. That the
-  waits keep that spacing is only tested, with slow and failing courts, restarts and kills.
+The proofs go a step at a time, from a court's response to the text that's printed. They don't say
+that a step ever finishes, or that it doesn't panic or run out of memory.
 
-Each calendar, saved file and config is checked as it's read.
+**Conflicts**
+- Proved: two hearings with a known travel time conflict exactly when the gap is shorter than it,
+  overlapping hearings always conflict, and the order doesn't matter.
+- Proved: the travel table has each row's time in both directions, and no other times. Rows that
+  agree with each other aren't refused.
+- Proved: an attorney is booked for exactly the hearings that list one of their bar numbers, in the
+  buildings as the firm names them.
+- Proved: each review finds every double booking, in whichever courts, unless both hearings have
+  ended. It finds nothing false, and never pairs a hearing with itself. A finding is printed once,
+  when it's new or has changed, and is never called resolved while its hearings still clash.
+- Proved: the stored calendars count from the start, and a fresh one replaces only its own court's
+  bookings. A review follows each poll, or with `--once` the last of them, unless a save or a print
+  has failed.
+- Only tested: the wording of a line, including the attorney's name in it, and the order of the lines
+  when courts change together. So is that a running watcher polls every court, keeps doing so, and
+  rereads the table.
+
+**Moves**
+- Proved: the moves between two calendars are exactly the hearings that are in both with another
+  time, building or room, once each. Each has a line for every attorney of the firm who was listed
+  before or after it.
+- Proved: a poll prints the moves from the stored calendar to the fresh one, and nothing else on
+  standard output. It does that before it saves the fresh one, which it then keeps.
+- Only tested: the wording, that a saved calendar reads back the same, and that a kill, a power cut
+  or a failing disk loses no move.
+
+**Not-modified replies**
+- Proved: the request has the stored calendar's tag. Only a 200 response with a valid calendar
+  replaces or saves the stored one, and any other reply leaves it exactly as it was.
+- Only tested: that a usable tag is kept and survives a restart, and that saving the note of a
+  request doesn't touch the calendar's file.
+
+**Request limits**
+- Proved: nothing but the paced fetch reaches the network. It waits for a turn, saves a note, and
+  then sends one request at most, with retries, redirects and reused connections turned off.
+- Proved: it then pauses the court's limiter until a whole spacing after the request's latest
+  arrival, and for as long as the court asked. A new run's limiter is paused for the rest of the wait
+  in the note that it loaded.
+- Proved: requests that sit out those waits never exceed the limit in any window. That assumes that
+  each arrives within the time that its note allows. Across a restart, it also assumes that the wall
+  clock wasn't set forward after the last note, even while that run was still going.
+- Only tested: that the limiter really holds a request back for the pause, that a request is given up
+  after 30 seconds, that the note reads back the same, and that a second watcher is locked out. The
+  tests have slow and failing courts, a slow disk, restarts and kills.
+
+**Checked as it's read:** the form of each calendar, saved file, travel table and config. That JSON
+and CSV are decoded rightly is only tested, as are the command line, the exit codes and how `main`
+hands the files to the watcher.
+
+The board's news and a running watcher's whole output are also compared with plain models, on
+generated changes.

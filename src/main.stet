@@ -7,11 +7,11 @@ import system
 import zone
 import ./board { Board }
 import ./config { Config, ConfigFile }
-import ./travel
-import ./watch { Firm, Setup, Watched }
-import ./store
 import ./endpoint
 import ./requests
+import ./store
+import ./travel
+import ./watch { Firm, Setup, Watched }
 
 // There's no way around the functions that the rules are proved of. News that's taken from the
 // board is printed, only a poll stores a calendar, and only a paced fetch reaches a court.
