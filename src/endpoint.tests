@@ -77,6 +77,14 @@ test "a busy court says how long to wait" {
   expect exchange(none, [http_reply(429, "retry-after: 90\r\n")]).replies[0].retry_after == 90s
 }
 
+test "a busy court's wait counts even if its error page breaks off" {
+  script: List<Step> = [
+    test_peers.send(0, "HTTP/1.1 429 Busy\r\nretry-after: 600\r\ncontent-length: 99\r\n\r\nSlow"),
+    Step { action: :close },
+  ]
+  expect exchange(none, [script]).replies[0].retry_after == 10m
+}
+
 test "a court can't put the watcher off for more than a day" {
   wait = each("86401", "99999999999999999999999", "Fri, 31 Dec 9999 23:59:59 GMT")
   expect exchange(none, [http_reply(503, "retry-after: {wait}\r\n")]).replies[0].retry_after == 24h
