@@ -73,6 +73,13 @@ pub fn Endpoint.fetch(self, tag: Str?) -> Reply {
     }
   }
 
+  // The wait that an error asks for is passed on.
+  claim any web.Client.send(_, _, _) returned sent {
+    if sent is :response(response) and response.status >= 400 {
+      any Clock.now returned now { result.retry_after == (response.retry_after(now) else 0s) }
+    }
+  }
+
   var headers: List<(Str, Str)> = [("accept", "application/json")]
   if tag is some(known) { headers.push(("if-none-match", known)) }
 

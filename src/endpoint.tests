@@ -85,6 +85,26 @@ test "a busy court's wait counts even if its error page breaks off" {
   expect exchange(none, [script]).replies[0].retry_after == 10m
 }
 
+type ErrorStatus = Int where 400 <= it <= 599
+type Wait = Int where 1 <= it <= 86_400
+
+test "any error's wait counts, whatever becomes of its body" (status: ErrorStatus, seconds: Wait) {
+  framing = each(
+    "\r\nBusy",
+    "content-length: 4\r\n\r\nBusy",
+    "content-length: 99\r\n\r\nBusy",
+    "content-length: 999999999\r\n\r\nBusy",
+    "transfer-encoding: chunked\r\n\r\n4\r\nBusy\r\n",
+    "transfer-encoding: chunked\r\n\r\nBusy\r\n",
+    "content-encoding: gzip\r\ncontent-length: 4\r\n\r\nBusy",
+  )
+  ending: List<Step> = each([], [Step { action: :close }], [Step { action: :reset }])
+  head = "HTTP/1.1 {status} Busy\r\nretry-after: {seconds}\r\n"
+  script: List<Step> = [test_peers.send(0, head + framing)]
+  late_ending = ending.map(step => Step { ..step, after_ms: 100 })
+  expect exchange(none, [script + late_ending]).replies[0].retry_after == 1s * seconds
+}
+
 test "a court can't put the watcher off for more than a day" {
   wait = each("86401", "99999999999999999999999", "Fri, 31 Dec 9999 23:59:59 GMT")
   expect exchange(none, [http_reply(503, "retry-after: {wait}\r\n")]).replies[0].retry_after == 24h
