@@ -1,5 +1,6 @@
 // One conditional request to a court's calendar endpoint.
 import codec
+import gzip
 import sha256
 import system
 import web
@@ -35,22 +36,33 @@ fn usable_tag(response: web.Response) -> Text? {
   if 1 <= tag.size <= 1024 and tag.bytes.all(byte => byte is ' '..='~') { tag } else { none }
 }
 
+fn is_gzipped(response: web.Response) -> Bool {
+  response.header("content-encoding") is some(coding) and coding.lower_ascii() is "gzip" | "x-gzip"
+}
+
+fn calendar_in(response: web.Response) -> Calendar {
+  if not is_gzipped(response) { return calendar.parse(response.body) }
+  calendar.parse(gzip.decompress(response.body, max_output: max_calendar_bytes))
+}
+
 fn answer_in(response: web.Response, has_sent_tag: Bool) -> Answer {
   // Only a 200 can replace the stored calendar.
   claim if result is :fresh(_) { response.status == 200 }
   claim (result is :not_modified) == (response.status == 304 and has_sent_tag)
 
-  // A 200 with a valid calendar is never passed over, and its tag is its own.
-  claim (result is :fresh(_)) == (response.status == 200 and calendar.parse(response.body) succeeds)
+  // A 200 with a whole, valid calendar is never passed over, and its tag is its own.
+  claim (result is :fresh(_))
+    == (response.status == 200 and not response.truncated and calendar_in(response) succeeds)
   claim if result is :fresh(docket) {
-    identical(docket.calendar, calendar.parse(response.body))
+    identical(docket.calendar, calendar_in(response))
       and (docket.tag is none or docket.tag == response.header("etag"))
   }
 
   if response.status == 304 and has_sent_tag { return :not_modified }
   if response.status != 200 { return :failed("unexpected status {response.status}") }
+  if response.truncated { return :failed("the calendar is too large") }
 
-  listed = calendar.parse(response.body) catch e { return :failed("the calendar is invalid: {e}") }
+  listed = calendar_in(response) catch e { return :failed("the calendar is invalid: {e}") }
   :fresh(Docket { calendar: listed, tag: usable_tag(response) })
 }
 
@@ -80,10 +92,12 @@ pub fn Endpoint.fetch(self, tag: Str?) -> Reply {
     }
   }
 
-  var headers: List<(Str, Str)> = [("accept", "application/json")]
+  var headers: List<(Str, Str)> = [("accept", "application/json"), ("accept-encoding", "gzip")]
   if tag is some(known) { headers.push(("if-none-match", known)) }
 
-  sent = @api.send("/", web.Request { headers, decompress: true, max_body: max_calendar_bytes })
+  // An error's Retry-After has to get through even if its body is broken. Without `truncate_body`,
+  // or with `decompress`, the client would drop the headers of such a response.
+  sent = @api.send("/", web.Request { headers, max_body: max_calendar_bytes, truncate_body: true })
   :response(response) = sent else {
     answer = Answer.failed("{system.unquoted_line(sent.describe())}")
     return Reply { answer, may_arrive_late: sent is not :not_sent(_), retry_after: 0s }

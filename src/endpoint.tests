@@ -1,5 +1,6 @@
 import client
 import fake_net
+import tasks
 import test_peers { Step, with_peers }
 import ./samples { calendar_json, hearing, http_reply }
 
@@ -19,7 +20,11 @@ fn exchange(tag: Str?, script: [List<Step>]) -> Exchange {
       requests.push(test_peers.read_http_message(edit received) else return [])
       script[requests.size - 1]
     },
-    () => script.map(_ => court.fetch(tag)),
+    () => {
+      replies = script.map(_ => court.fetch(tag))
+      _ = tasks.sleep(1s)  // The court may hang up after the fetch has all that it needs.
+      replies
+    },
   )
   expect outcome.unfinished_steps.is_empty() and requests.size == script.size
   Exchange { replies: outcome.result else panic("each fetch has a timeout"), requests }
@@ -31,6 +36,7 @@ test "the first fetch has no tag, and returns the calendar with its tag" {
   first = exchange(none, [http_reply(200, "ETag: W/\"v1\"\r\n", one_hearing())])
   expect first.requests[0].starts_with("GET /calendar?division=civil HTTP/1.1\r\n")
   expect not first.requests[0].contains("if-none-match")
+  expect first.requests[0].contains("accept-encoding: gzip\r\n")
   expect first.replies[0].answer is :fresh(docket)
     and docket.tag == `W/"v1"`
     and docket.calendar.hearings.values() == [hearing("CV-1", "09:00", "10:00")]
@@ -65,6 +71,25 @@ test "a calendar that's cut off is a failure" {
     Step { action: :close },
   ]
   expect exchange(none, [script]).replies[0].answer is :failed(_)
+}
+
+test "a body that's over the limit is a failure, even if it begins with a whole calendar" {
+  response = web.Response { status: 200, body: copy one_hearing().bytes, truncated: true }
+  expect answer_in(response, has_sent_tag: false) is :failed(_)
+}
+
+test "a gzipped calendar is read, unless it's damaged" {
+  coding = each("gzip", "GZip", "x-gzip")
+  packed = gzip.compress(one_hearing())
+  replies = exchange(none, [packed, copy packed[..packed.size - 1]].map(body => {
+    head = "HTTP/1.1 200 OK\r\ncontent-encoding: {coding}\r\ncontent-length: {body.size}\r\n\r\n"
+    steps: List<Step> = [Step { action: :send(concat([head, body])) }]
+    steps
+  })).replies
+
+  expect replies[0].answer is :fresh(docket)
+    and docket.calendar.hearings.values() == [hearing("CV-1", "09:00", "10:00")]
+  expect replies[1].answer is :failed(_)
 }
 
 test "a request that gets no reply isn't sent again, and may arrive late" {
