@@ -477,6 +477,25 @@ test "a clock that's set back between runs neither stops the polling nor breaks 
   })
 }
 
+// Each court then gets one request in this many seconds.
+fn limit_courts_to_one_in(seconds: Int) {
+  original = read_file("config.json") else panic("the config is there")
+  limit = "\"requests\": 1, \"per_seconds\": {seconds}"
+  write_file("config.json", original.replace(`"requests": 3, "per_seconds": 60`, limit))
+}
+
+test "single passes go on checking a court with a long spacing after the clock is set back" {
+  with_courts(() => {
+    limit_courts_to_one_in(300)
+    _ = run_command(once)
+    move_clock(-240h)
+    move_into_conflict()
+    _ = run_command(once)
+    wait(1h)
+    expect run_command(once) == CommandResult { stdout: rescheduled + conflict }
+  })
+}
+
 test "a clock that jumps during a run doesn't change the pace" {
   jump = each(1h, -1h)
   with_courts(() => {
