@@ -496,6 +496,48 @@ test "single passes go on checking a court with a long spacing after the clock i
   })
 }
 
+type Spacing = Int where 1 <= it <= 20         // in minutes
+type Setback = Int where 0 <= it <= 5_000_000  // in minutes
+
+test "however the clock is set back, regular passes check a court soon and within its limit" (
+  spacing: Spacing,
+  setbacks: [Setback; 3],
+) {
+  set_time_limit(120s)
+  with_courts(() => {
+    limit_courts_to_one_in(spacing * 60)
+    _ = run_command(once)
+    for setback in setbacks {
+      move_clock(-1m * setback)
+      visits_before = statuses("county").size
+
+      // The passes are five minutes apart, and go on for a little over twice the spacing.
+      for _ in 0..spacing * 2 / 5 + 3 {
+        _ = run_command(once)
+        wait(5m)
+      }
+
+      expect statuses("county").size > visits_before
+    }
+
+    times = Peers.visits.filter(visit => visit.court == "county").map(visit => visit.at)
+    for i in 1..times.size { expect times[i] - times[i - 1] > 1m * spacing }
+  })
+}
+
+test "a clock that's behind for one pass, as after a boot, doesn't shorten the wait" {
+  with_courts(() => {
+    limit_courts_to_one_in(3600)
+    _ = run_command(once)
+    move_clock(-240h)
+    expect run_command(once).exit_code == 1
+    move_clock(240h)
+    expect run_command(once).exit_code == 1 and statuses("county") == [200]
+    wait(1h)
+    expect run_command(once) == CommandResult {}
+  })
+}
+
 test "a clock that jumps during a run doesn't change the pace" {
   jump = each(1h, -1h)
   with_courts(() => {
