@@ -31,6 +31,8 @@
 - `Retry-After` on an error is obeyed for up to a day, across restarts too.
 - A failed poll isn't retried before the next one is due, and a redirect counts as a failure.
 - `--once` waits up to two minutes for a court's turn, and otherwise leaves that court unchecked.
+- If the clock is behind a court's last request, the wait counts from the first run that finds it so.
+  It starts once more if the clock catches up before the next request.
 - A limit is kept for each court's name in one state folder. Renaming a court starts it afresh, and
   two entries that share a server's limit have to split it between them.
 - A court's name is 1 to 100 lower-case letters, digits or hyphens. `poll_seconds` and `per_seconds`

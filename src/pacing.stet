@@ -46,10 +46,35 @@ proof fn gaps_add_up(times: [Int], gap: Int, first: Int, count: Int) {
 pub data LastRequest {
   noted_at: Moment,
   arrives_within: time.Seconds,
-  retry_after: time.Seconds,  // how long the court asked the watcher to stay away
+  retry_after: time.Seconds,       // how long the court asked the watcher to stay away
+  found_ahead_at: Moment? = none,  // when a later run found its clock behind `noted_at`
 }
 
 pub LastRequest is Json { is_saved = true }
+
+// How much time has surely passed since the note was made. While the clock is behind the note, that
+// counts from when a run found it so.
+pub fn LastRequest.age(self, now: Moment) -> Duration {
+  claim if now >= @noted_at { result == now - @noted_at }
+  claim if now < @noted_at { result == now - (@found_ahead_at else now) }
+
+  now - if now >= @noted_at { @noted_at } else { @found_ahead_at else now }
+}
+
+// The note as a run that starts at `now` leaves it. `noted_at` stays, since it may be the clock
+// that's wrong, and about to be put right.
+pub fn LastRequest.found_at(self, now: Moment) -> LastRequest {
+  claim result == LastRequest { ..self, found_ahead_at: result.found_ahead_at }
+
+  // It seems no older for that, but from now on it ages, however far the clock was set back.
+  claim result.age(now) == max(@age(now), 0s)
+  claim every later: Moment {
+    if now <= later < @noted_at { result.age(later) >= later - now }
+  }
+
+  if now >= @noted_at { return self }
+  LastRequest { ..self, found_ahead_at: min(@found_ahead_at else now, now) }
+}
 
 // How long to wait for the next request, once `elapsed` has passed since the note was made.
 pub fn LastRequest.wait(self, limit: Limit, elapsed: Duration) -> Duration {

@@ -13,18 +13,30 @@ const late_arrival = 30s
 pub shared port Turns = Limiter
 
 // Returns a limiter that first finishes the wait that an earlier run began.
-pub fn limiter_for(court: Court, last: LastRequest?) -> Limiter {
-  claim if last is some(earlier) {
+pub fn limiter_for(court: Court, last: LastRequest?, state: Path) -> Limiter {
+  claim if succeeds and last is some(earlier) {
     any Clock.now returned now {
       any Limiter.pause(paused, wait) returned _ {
-        identical(paused, result) and wait == earlier.wait(court.limit, now - earlier.noted_at)
+        identical(paused, result) and wait == earlier.wait(court.limit, earlier.age(now))
       }
     }
   }
 
+  // All that it may change in the saved note is when that was found to be ahead of the clock.
+  claim before store.save_last_request(folder, owner, note) {
+    folder == state
+      and identical(owner, court)
+      and any Clock.now returned now { last is some(earlier) and note == earlier.found_at(now) }
+  }
+
   var limiter = Limiter.new(WindowLimit { n: 1, per: court.limit.spacing() }, margin: 0s)
   if last is some(earlier) {
-    limiter.pause(earlier.wait(court.limit, Clock.now() - earlier.noted_at))
+    now = Clock.now()
+    limiter.pause(earlier.wait(court.limit, earlier.age(now)))
+
+    // This run may end before its turn, and the next mustn't begin the whole wait again.
+    found = earlier.found_at(now)
+    if found != earlier { store.save_last_request(state, court, found) }
   }
 
   limiter

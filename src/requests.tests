@@ -18,7 +18,7 @@ fn county() -> Court {
 // Returns how many of the fetches got a turn.
 fn run_watcher(fetches: Int, patience: Duration = forever) -> Int {
   io.make_folders("state")
-  with Turns = limiter_for(county(), store.load_last_request("state", county())) {
+  with Turns = limiter_for(county(), store.load_last_request("state", county()), "state") {
     List
       .filled_by(fetches, _ => fetch_in_turn(county(), `"v1"`, "state", patience))
       .count(reply => reply is not none)

@@ -144,7 +144,7 @@ fn poll(court: Court, edit docket: Docket, setup: Setup, patience: Duration) -> 
 
 // The court's limiter began with the wait that an earlier run left.
 spec fn is_paced(court: Court, last_request: LastRequest?) -> Bool {
-  any requests.limiter_for(limited, earlier) returned _ {
+  any requests.limiter_for(limited, earlier, _) returned _ {
     identical(limited, court) and earlier == last_request
   }
 }
@@ -161,7 +161,7 @@ fn poll_once(watched: Watched, setup: Setup) -> Bool {
   }
 
   var docket = watched.docket
-  with Turns = requests.limiter_for(watched.court, watched.last_request) {
+  with Turns = requests.limiter_for(watched.court, watched.last_request, setup.state) {
     poll(watched.court, edit docket, setup, single_pass_patience)
   }
 }
@@ -221,7 +221,7 @@ fn keep_polling(edit watched: Watched, setup: Setup) {
     after poll(_, _, _, _) returned _ { report_conflicts returned _ }
   }
 
-  with Turns = requests.limiter_for(watched.court, watched.last_request) {
+  with Turns = requests.limiter_for(watched.court, watched.last_request, setup.state) {
     loop {
       _ = poll(watched.court, edit watched.docket, setup, patience: forever)
       reload_travel(setup.travel_file)
