@@ -22,6 +22,11 @@ test "a court can't be listed twice" {
   expect file_with([county, other]).checked() fails Invalid { .. }
 }
 
+test "a court can't be listed again with its host in capitals" {
+  again = CourtEntry { ..county, name: "other", url: "https://County.example/calendar?key=hush" }
+  expect file_with([county, again]).checked() fails Invalid { .. }
+}
+
 test "an attorney's number can't be listed twice" {
   ada = Attorney { name: "Ada", bar_numbers: ["A1"] }
   file = ConfigFile { attorneys: [ada, Attorney { ..ada, name: "Bo" }], courts: [county] }
