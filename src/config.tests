@@ -27,6 +27,38 @@ test "a court can't be listed again with its host in capitals" {
   expect file_with([county, again]).checked() fails Invalid { .. }
 }
 
+// The URLs in one group all make the same request, and no two groups do.
+fn spellings() -> List<List<system.Setting>> {
+  [
+    ["https://a.example", "HTTPS://A.Example/", "https://a.example:443/", "https://a.example./"],
+    ["http://a.example", "Http://a.example:80"],
+    ["http://a.example:443"],
+    ["https://a.example:8443", "https://A.example:8443/"],
+    ["https://b.example"],
+    ["https://a.example/civil", "https://A.EXAMPLE:443/civil"],
+    ["https://a.example/Civil"],
+    ["https://a.example?part=a", "https://a.example/?part=a"],
+    ["https://a.example?part=A"],
+    ["http://[::a]", "http://[::A]:80/"],
+  ]
+}
+
+test "two courts are refused exactly when their URLs make the same request" {
+  for i, group in spellings() {
+    for j, other_group in spellings() {
+      for address in group {
+        for other_address in other_group {
+          file = file_with([
+            CourtEntry { ..county, url: address },
+            CourtEntry { ..county, name: "other", url: other_address },
+          ])
+          if i == j { expect file.checked() fails Invalid { .. } } else { _ = file.checked() }
+        }
+      }
+    }
+  }
+}
+
 test "an attorney's number can't be listed twice" {
   ada = Attorney { name: "Ada", bar_numbers: ["A1"] }
   file = ConfigFile { attorneys: [ada, Attorney { ..ada, name: "Bo" }], courts: [county] }
