@@ -2,6 +2,7 @@
 import json { Json }
 import settings
 import system
+import url as urls
 import ./calendar { Name }
 import ./endpoint { Endpoint }
 import ./pacing { Limit, Seconds }
@@ -53,6 +54,16 @@ fn CourtEntry.court(self) -> Court {
   }
 }
 
+// This is the same for URLs that differ only in how they spell the scheme, the host, the port or an
+// empty path. A URL that's too odd to take apart stands for itself.
+fn url_key(url: Str) -> Text {
+  parts = urls.parse(url) else return url
+  (some(scheme), some(host)) = (parts.normalized_scheme(), parts.normalized_host()) else return url
+  port = parts.port else if scheme == "https" { 443 } else { 80 }
+  path = if parts.path.is_empty() { "/" } else { parts.path }
+  "{scheme}://{host}:{port}{path}?{parts.query else ""}"
+}
+
 pub fn ConfigFile.checked(self) -> Config {
   // Every court is watched under its own limit, and no two share a name, and so their saved files.
   claim if succeeds {
@@ -68,8 +79,10 @@ pub fn ConfigFile.checked(self) -> Config {
   roster = Roster.of(@attorneys) catch e { fail Invalid { message: "{e}" } }
 
   // A court that was listed twice would get twice its limit.
+  var url_keys = Set<Text>()
   for i, entry in @courts {
-    if @courts[..i].any(earlier => earlier.name == entry.name or earlier.url == entry.url) {
+    if @courts[..i].any(earlier => earlier.name == entry.name)
+        or not url_keys.add(url_key(entry.url)) {
       fail Invalid { message: "{entry.name} has the name or the url of an earlier court" }
     }
   }
