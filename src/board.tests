@@ -1,3 +1,4 @@
+import tasks
 import ./calendar { Calendar, Hearing, Name }
 import ./samples { at, hearing, sample_roster }
 
@@ -71,6 +72,28 @@ test "a conflict lapses quietly once both hearings have ended" {
   expect board.findings(at("10:59")).size == 1
   expect board.changes(now: "11:00") == ""
   expect board.reported.is_empty()
+}
+
+// ## A calendar that keeps its past
+
+// Ada's hearings on earlier days, `per_day` at a time, as at a calendar call.
+fn past_hearings(count: Int, per_day: Int) -> List<Hearing> {
+  List.filled_by(count, n => {
+    ago = 24h * (1 + n / per_day)
+    sample = hearing("OLD-{n}", "09:00", "12:00", if n % 2 == 0 { "Main" } else { "Annex" })
+    Hearing { ..sample, start: sample.start - ago, end: sample.end - ago }
+  })
+}
+
+// Returns how many findings there are. The test fails if that needs over 16 MiB.
+fn count_in_little_memory(take listed: List<Hearing>, walk: Int) -> Int {
+  var board = Board.new(walk_of(walk))
+  board.list("county", listed)
+  tasks.isolated(limits: tasks.Limits { memory: 16 << 20 }, () => board.findings(at("06:00")).size)
+}
+
+test "ten past calendar calls of 200 cases take little memory" {
+  expect count_in_little_memory(past_hearings(2000, per_day: 200), walk: 20) == 0
 }
 
 // ## Against a model
