@@ -96,6 +96,19 @@ test "ten past calendar calls of 200 cases take little memory" {
   expect count_in_little_memory(past_hearings(2000, per_day: 200), walk: 20) == 0
 }
 
+type PerDay = Int where 1 <= it <= 2000
+type Walk = Int where 0 <= it <= 100_000
+
+test "memory goes with the findings, however the past is laid out" (per_day: PerDay, walk: Walk) {
+  var listed = past_hearings(2000, per_day)
+  expect count_in_little_memory(listed, walk) == 0
+
+  // A trial that has run through all of them, and isn't over, still conflicts with each.
+  trial = hearing("TRIAL", "09:00", "17:00")
+  listed.push(Hearing { ..trial, start: trial.start - 24h * 2001 })
+  expect count_in_little_memory(listed, walk) == 2000
+}
+
 // ## Against a model
 
 type ModelCourt = county | federal
