@@ -22,10 +22,6 @@ fn Finding.key(self) -> FindingKey { key_of(@attorney, @clash.first, @clash.seco
 
 type Findings = Map<FindingKey, Finding>
 
-fn is_over(clash: Clash, now: Moment) -> Bool {
-  clash.first.hearing.end <= now and clash.second.hearing.end <= now
-}
-
 // What has changed since the last review. `raised` has the findings that are new or different.
 pub data News { raised: List<Finding> = [], resolved: List<Finding> = [] }
 
@@ -133,16 +129,13 @@ fn Board.check_diary(self, attorney: Text, diary: [Booking], now: Moment, edit f
     }
   }
 
-  clashes = conflicts.clashes(diary, @travel)
+  clashes = conflicts.clashes(diary, @travel, now)
   prove every clash in clashes { clash.first != clash.second }
   for i, clash in clashes {
     invariant @bears_out_all(findings, now)
     invariant every key, _ in old findings { findings.has(key) }
-    invariant every done in clashes[..i] {
-      is_over(done, now) or findings.has(key_of(attorney, done.first, done.second))
-    }
+    invariant every done in clashes[..i] { findings.has(key_of(attorney, done.first, done.second)) }
 
-    if is_over(clash, now) { continue }
     (first, second) = (clash.first.hearing, clash.second.hearing)
     finding = Finding {
       attorney,
@@ -262,7 +255,8 @@ pub fn Board.review(edit self, now: Moment) -> News {
   }
 
   for key, finding in @reported {
-    if not current.has(key) and not is_over(finding.clash, now) { resolved.push(finding) }
+    is_over = conflicts.are_over(finding.clash.first, finding.clash.second, now)
+    if not current.has(key) and not is_over { resolved.push(finding) }
   }
 
   @reported = current

@@ -62,12 +62,23 @@ fn Booking.order(self) -> (Moment, Str, Str, Str) {
 // Two bookings that aren't clear of each other. `first` doesn't start after `second`.
 pub data Clash { first: Booking, second: Booking }
 
-spec fn is_clash(a: Booking, b: Booking, travel: TravelTable) -> Bool {
-  judge(a.hearing, b.hearing, travel) is not :clear
+// A clash stops mattering once both of its hearings have ended.
+pub fn are_over(a: Booking, b: Booking, now: Moment) -> Bool {
+  a.hearing.end <= now and b.hearing.end <= now
 }
 
-spec fn is_covered(found: [Clash], first: Booking, second: Booking, travel: TravelTable) -> Bool {
-  not is_clash(first, second, travel) or found.has(Clash { first, second })
+spec fn is_clash(a: Booking, b: Booking, travel: TravelTable, now: Moment) -> Bool {
+  judge(a.hearing, b.hearing, travel) is not :clear and now < max(a.hearing.end, b.hearing.end)
+}
+
+spec fn is_covered(
+  found: [Clash],
+  first: Booking,
+  second: Booking,
+  travel: TravelTable,
+  now: Moment,
+) -> Bool {
+  not is_clash(first, second, travel, now) or found.has(Clash { first, second })
 }
 
 spec fn has_each_pair_once(found: [Clash]) -> Bool {
@@ -99,12 +110,12 @@ proof fn pairs_differ(found: [Clash], places: [(Int, Int)], sorted: [Booking]) {
   claim if sorted.all_distinct(booking => booking) { has_each_pair_once(found) }
 }
 
-// Returns the clashes among one attorney's bookings, in order of time.
-pub fn clashes(bookings: [Booking], travel: TravelTable) -> List<Clash> {
-  // Every pair that isn't clear is found, and not just neighbors.
+// Returns the clashes among one attorney's bookings that aren't over, in order of time.
+pub fn clashes(bookings: [Booking], travel: TravelTable, now: Moment) -> List<Clash> {
+  // Every pair that isn't clear or over is found, and not just neighbors.
   claim every a in bookings {
     every b in bookings {
-      if a != b and is_clash(a, b, travel) {
+      if a != b and is_clash(a, b, travel, now) {
         result.has(Clash { first: a, second: b }) or result.has(Clash { first: b, second: a })
       }
     }
@@ -113,7 +124,7 @@ pub fn clashes(bookings: [Booking], travel: TravelTable) -> List<Clash> {
   claim every clash in result {
     bookings.has(clash.first)
       and bookings.has(clash.second)
-      and is_clash(clash.first, clash.second, travel)
+      and is_clash(clash.first, clash.second, travel, now)
   }
 
   // Unless a booking is listed twice, none is paired with itself, and no pair comes twice in either
@@ -131,7 +142,7 @@ pub fn clashes(bookings: [Booking], travel: TravelTable) -> List<Clash> {
 
     // Each earlier booking's clashes with all that follow it have been found.
     invariant every p in 0..i {
-      every q in p + 1..sorted.size { is_covered(found, sorted[p], sorted[q], travel) }
+      every q in p + 1..sorted.size { is_covered(found, sorted[p], sorted[q], travel, now) }
     }
 
     for j in i + 1..sorted.size {
@@ -141,6 +152,7 @@ pub fn clashes(bookings: [Booking], travel: TravelTable) -> List<Clash> {
 
       // The rest start later still, so they're all clear too.
       if second.hearing.start - first.hearing.end >= always_clear { break }
+      if are_over(first, second, now) { continue }
       if judge(first.hearing, second.hearing, travel) is not :clear {
         found.push(Clash { first, second })
         spec places += [(i, j)]

@@ -31,7 +31,7 @@ test verdict_for {
 
 fn clashing_cases(hearings: [Hearing]) -> List<(Text, Text)> {
   bookings = hearings.map(hearing => Booking { court: "county", hearing })
-  clashes(bookings, sample_table())
+  clashes(bookings, sample_table(), now: at("00:00"))
     .map(clash => (clash.first.hearing.case, clash.second.hearing.case))
 }
 
