@@ -5,10 +5,26 @@
   that README.md describes, in which each hearing lists its attorneys' bar numbers. A court with
   another format needs an adapter.
 - **Is an overlap in one courtroom a conflict?** SPEC.md's summary says "across courtrooms", but its
-  exact rule makes no exception, so two overlapping hearings in one room are reported.
+  exact rule makes no exception, so two overlapping hearings in one room are reported. A calendar
+  call of 200 cases for one attorney makes 19,900 lines.
 - **What if the travel table has no row for two buildings?** Overlapping hearings conflict whatever
   the travel time is. Other hearings that are less than 12 hours apart are reported as unchecked,
   and those that are further apart are taken to be clear.
+- **Should one bad hearing stop a whole calendar?** It does, even if it's another firm's, so that
+  court's moves go unseen until it's mended. Skipping it would keep the rest current, but a skipped
+  hearing of the firm's would look dropped.
+- **Are two courts' buildings with one name the same building?** They're taken to be, so back-to-back
+  hearings in two different "Main"s raise nothing unless the config renames one. The alternative is
+  to keep them apart unless the config joins them.
+- **Should a hearing that vanishes and comes back at another time count as moved?** It counts as new,
+  so a calendar that's briefly empty can hide a move. The alternative is to remember dropped hearings.
+- **Does a report have to survive a power cut?** Rule 5 ends at standard output, which isn't synced.
+  A line that was sent to a file or a pipe can be lost while the calendar with that move is kept.
+  The alternative is a log of reports in the state folder.
+- **Must a limit hold when the watcher's own setup changes?** A request can go early after the clock
+  is set forward, a court is renamed, its limit is lowered, or the state folder is removed, which
+  also lets a second watcher start. Waiting a whole window at each start would cover most of that,
+  but `--once` could then rarely check a court.
 
 ## Rules that must always hold
 1. A not-modified reply leaves the stored calendar exactly as it was.
@@ -28,7 +44,8 @@
 - A request times out after 30 seconds. After a 5xx or a lost reply, it's taken to reach the court
   up to 30 seconds later, and the next one waits that much longer. If the watcher was stopped during
   a request, that's up to a minute.
-- `Retry-After` on an error is obeyed for up to a day, across restarts too.
+- `Retry-After` on an error is obeyed for up to a day, across restarts too. If it's a date,
+  that's read by this machine's clock.
 - A failed poll isn't retried before the next one is due, and a redirect counts as a failure.
 - `--once` waits up to two minutes for a court's turn, and otherwise leaves that court unchecked.
 - If the clock is behind a court's last request, the wait counts from the first run that finds it so.
@@ -37,6 +54,8 @@
   two entries that share a server's limit have to split it between them.
 - A court's name is 1 to 100 lower-case letters, digits or hyphens. `poll_seconds` and `per_seconds`
   are from a second to 365 days. A court's name or URL, or an attorney's name or number, can't repeat.
+  URLs count as the same if they differ only in the case of the scheme or host, a dot after the
+  host, a default port or an empty path.
 - A calendar is refused whole if it's over 256 MiB, lists a hearing twice, or has a hearing that
   lacks a field or doesn't end after it starts.
 - An entity tag is dropped if the court's URL changes, or if it isn't 1 to 1,024 bytes of printable

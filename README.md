@@ -93,8 +93,9 @@ that a step ever finishes, or that it doesn't panic or run out of memory.
   before or after it.
 - Proved: a poll prints the moves from the stored calendar to the fresh one, and nothing else on
   standard output. It does that before it saves the fresh one, which it then keeps.
-- Only tested: the wording, that a saved calendar reads back the same, and that a kill, a power cut
-  or a failing disk loses no move.
+- Only tested: the wording, that each poll starts from the calendar that the last one kept, that a
+  saved calendar reads back the same, and that a move is still printed after a kill, a power cut or a
+  failing disk. A line that has been printed isn't synced, so a power cut can lose it from a log file.
 
 **Not-modified replies**
 - Proved: the request has the stored calendar's tag. Only a 200 response with a valid calendar
@@ -109,15 +110,18 @@ that a step ever finishes, or that it doesn't panic or run out of memory.
   arrival, and for as long as the court asked. A new run's limiter is paused for the rest of the wait
   in the note that it loaded.
 - Proved: requests that sit out those waits never exceed the limit in any window. That assumes that
-  each arrives within the time that its note allows. Across a restart, it also assumes that the wall
-  clock wasn't set forward after the last note, even while that run was still going.
+  each arrives within the time that its note allows. Across a restart, it also assumes that the limit
+  is the same, and that the wall clock wasn't set forward after the last note, even while that run
+  was still going.
 - Only tested: that the limiter really holds a request back for the pause, that a request is given up
-  after 30 seconds, that the note reads back the same, and that a second watcher is locked out. The
-  tests have slow and failing courts, a slow disk, restarts and kills.
+  after 30 seconds, that the note reads back the same, and that a second watcher is locked out. So is
+  that `Retry-After` gets through with a broken error page, that a court still gets its turn after
+  the clock is set back, and that a URL can't be listed twice. The tests have slow and failing
+  courts, a slow disk, restarts and kills.
 
-**Checked as it's read:** the form of each calendar, saved file, travel table and config. That JSON
-and CSV are decoded rightly is only tested, as are the command line, the exit codes and how `main`
-hands the files to the watcher.
+**Checked as it's read:** the form of each calendar, saved file, travel table and config. That gzip,
+JSON and CSV are decoded rightly is only tested, as are the command line, the exit codes and how the
+files' contents, such as the config's attorneys and building names, reach the watcher.
 
 The board's news and a running watcher's whole output are also compared with plain models, on
 generated changes.
