@@ -1,15 +1,6 @@
 # Notes
 
 ## Open questions
-- **What does a court's calendar look like?** SPEC.md gives no format, so the watcher reads the JSON
-  that README.md describes, in which each hearing lists its attorneys' bar numbers. A court with
-  another format needs an adapter.
-- **Is an overlap in one courtroom a conflict?** SPEC.md's summary says "across courtrooms", but its
-  exact rule makes no exception, so two overlapping hearings in one room are reported. A calendar
-  call of 200 cases for one attorney makes 19,900 lines.
-- **What if the travel table has no row for two buildings?** Overlapping hearings conflict whatever
-  the travel time is. Other hearings that are less than 12 hours apart are reported as unchecked,
-  and those that are further apart are taken to be clear.
 - **Should one bad hearing stop a whole calendar?** It does, even if it's another firm's, so that
   court's moves go unseen until it's mended. Skipping it would keep the rest current, but a skipped
   hearing of the firm's would look dropped.
@@ -18,13 +9,6 @@
   to keep them apart unless the config joins them.
 - **Should a hearing that vanishes and comes back at another time count as moved?** It counts as new,
   so a calendar that's briefly empty can hide a move. The alternative is to remember dropped hearings.
-- **Does a report have to survive a power cut?** Rule 5 ends at standard output, which isn't synced.
-  A line that was sent to a file or a pipe can be lost while the calendar with that move is kept.
-  The alternative is a log of reports in the state folder.
-- **Must a limit hold when the watcher's own setup changes?** A request can go early after the clock
-  is set forward, a court is renamed, its limit is lowered, or the state folder is removed, which
-  also lets a second watcher start. Waiting a whole window at each start would cover most of that,
-  but `--once` could then rarely check a court.
 
 ## Rules that must always hold
 1. A not-modified reply leaves the stored calendar exactly as it was.
@@ -35,10 +19,18 @@
 4. A hearing is reported as rescheduled only when the same case and hearing survive with a changed
    time or room, never when a hearing is new or dropped.
 5. A crash never swallows a move: it's reported before it's stored, so at worst it's reported twice.
-6. No court receives more requests in any window than its limit, even across restarts. Between
-   runs only the wall clock can tell the time, so setting it forward then can let one request go early.
+6. No court receives more requests in any window than its limit, even across restarts. The exceptions
+   are a clock that's set forward after the last request, a renamed court, a lowered limit and a
+   removed state folder. Each can let a request go early, and the last also lets a second watcher start.
 
 ## Other rules
+- A calendar is the JSON that README.md describes. A court with another format needs an adapter.
+- Two overlapping hearings conflict even in one courtroom, so a calendar call of 200 cases for one
+  attorney makes 19,900 lines.
+- If the travel table has no row for two buildings, overlapping hearings still conflict. Others are
+  reported as unchecked if they're less than 12 hours apart, and are otherwise taken to be clear.
+- Rule 5 ends at standard output, which isn't synced. A power cut can lose a line that was sent to a
+  file or a pipe, while the calendar that it came from is kept.
 - Requests to a court are spread evenly over its window, so 60 an hour means a minute between them,
   even if `poll_seconds` is shorter. `poll_seconds` counts from the end of the previous poll.
 - A request times out after 30 seconds. After a 5xx or a lost reply, it's taken to reach the court
