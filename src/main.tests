@@ -1,5 +1,6 @@
 // These tests run the real main against two fake courts, on a simulated disk, network and clock.
 import tasks
+import time
 import server/scenarios {
   CommandResult, FakeResponse, PeerRequest, Peers, move_clock, peer_address, read_file, run_command,
   set_disk_fault, set_peer, start_command, wait, write_file,
@@ -164,6 +165,73 @@ test "two courts' buildings that share a name can be told apart" {
       original.replace(`"federal",`, `"federal", "buildings": {"Main": "Annex"},`),
     )
     expect run_command(once) == CommandResult { stdout: conflict }
+  })
+}
+
+// ## Hearings that come and go
+
+fn write_firm(courts: [Text]) {
+  ada = `{"name": "Ada Lin", "bar_numbers": ["NY-1001", "SDNY-77"]}`
+  bo = `{"name": "Bo Park", "bar_numbers": ["NY-1002"]}`
+  write_file("config.json", "\{\"attorneys\": [{ada}, {bo}], \"courts\": [{courts.join(", ")}]\}")
+}
+
+// Ada Lin and Bo Park appear in the county court, which hasn't been polled yet.
+fn with_firm(scene: fn()) {
+  files: [(Str, [u8])] = [("travel.csv", "from,to,minutes\n")]
+  scenarios.run(main, autostart: false, files: files, () => {
+    write_firm([court_json("county", 5)])
+    scene()
+  })
+}
+
+fn hour_at(
+  time_of_day: Str,
+  case: Str,
+  counsel: Str = "NY-1001",
+  day: Str = "2099-03-04",
+) -> Hearing {
+  start = time.parse("{day}T{time_of_day}:00Z") else panic("a test gave a bad time")
+  attorneys = counsel.words().map(number => copy number)
+  Hearing { case, id: "1", start, end: start + 1h, building: "Main", room: "4", attorneys }
+}
+
+fn pass_on(hearings: [Hearing]) -> CommandResult {
+  publish("county", hearings)
+  run_command(once)
+}
+
+// The county's first calendar has just Ada's CV-1, at 09:00.
+fn after_first_calendar(scene: fn()) {
+  with_firm(() => {
+    expect pass_on([hour_at("09:00", "CV-1")]) == CommandResult {}
+    scene()
+  })
+}
+
+const at_nine = "(2099-03-04 09:00-10:00 UTC, Main room 4)"
+const at_two = "(2099-03-04 14:00-15:00 UTC, Main room 4)"
+const ada_dropped = "DROPPED Ada Lin: county CV-1 hearing 1 {at_nine}\n"
+const ada_added = "ADDED Ada Lin: county CV-1 hearing 1 {at_two}\n"
+const ada_moved = "RESCHEDULED Ada Lin: county CV-1 hearing 1 moved from {at_nine} to {at_two}\n"
+
+test "a hearing that's relisted is reported as dropped, and then as added" {
+  after_first_calendar(() => {
+    expect pass_on([]) == CommandResult { stdout: ada_dropped }
+    expect pass_on([hour_at("14:00", "CV-1"), hour_at("09:00", "CV-0", day: "2020-03-04")])
+      == CommandResult { stdout: ada_added }
+    expect run_command(once) == CommandResult {} and statuses("county") == [200, 200, 200, 304]
+  })
+}
+
+test "a hearing that moves and changes hands is reported to both attorneys" {
+  after_first_calendar(() => {
+    expect pass_on([hour_at("14:00", "CV-1", "NY-1002")]) == CommandResult {
+      stdout: ada_moved
+        + ada_moved.replace("Ada Lin", "Bo Park")
+        + "DROPPED Ada Lin: county CV-1 hearing 1 {at_nine}: change of attorneys\n"
+        + "ADDED Bo Park: county CV-1 hearing 1 {at_two}: change of attorneys\n",
+    }
   })
 }
 
