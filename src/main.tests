@@ -436,6 +436,100 @@ test "a watcher prints what a model does, as courts change, fail and recover" (e
   })
 }
 
+// ## Whole calendars against a model
+
+// Each of these hearings has a day to itself, so there are no conflicts to report.
+table Matter | case: Str | id: Str | day: Str {
+  first      | "CV-1"    | "1"     | "03-04"
+  second     | "CV-1"    | "2"     | "03-05"
+  third      | "CV 2"    | "1"     | "03-06"
+  fourth     | "CV-0"    | "1"     | "03-07"
+}
+
+table Sitting | year: Int | hour: Int {
+  morning     | 2099      | 10
+  afternoon   | 2099      | 14
+  past        | 2020      | 10
+}
+
+// `names` has the firm's attorneys among the bar numbers.
+table Counsel  | numbers: Str              | names: Str {
+  ada          | "NY-1001"                 | "Ada Lin"
+  ada_twice    | "sdny-77 NY-2002 SDNY-77" | "Ada Lin"
+  bo           | "NY-1002"                 | "Bo Park"
+  bo_and_ada   | "NY-1002 NY-1001"         | "Bo Park,Ada Lin"
+  another_firm | "NY-2002"                 | ""
+  nobody       | ""                        | ""
+}
+
+data Row { matter: Matter, sitting: Sitting, counsel: Counsel }
+
+fn Row.day(self) -> Text { "{@sitting.year}-{@matter.day}" }
+
+fn Row.hearing(self) -> Hearing {
+  listed = hour_at("{@sitting.hour}:00", @matter.case, @counsel.numbers, @day())
+  Hearing { ..listed, id: @matter.id }
+}
+
+fn Row.names(self) -> List<Text> {
+  @counsel.names.split(',').map(name => copy name).filter(name => not name.is_empty())
+}
+
+fn Row.title(self) -> Text { "county {@matter.case} hearing {@matter.id}" }
+
+fn Row.shown(self) -> Text {
+  "({@day()} {@sitting.hour}:00-{@sitting.hour + 1}:00 UTC, Main room 4)"
+}
+
+fn version_in(rows: [Row], matter: Matter) -> Row? { rows.first_where(row => row.matter == matter) }
+
+// The lines for the attorneys whom `rows` list for a hearing, and `others` don't.
+fn model_changes(kind: Str, rows: [Row], others: [Row]) -> Text {
+  var lines = ""
+  for row in rows {
+    other = version_in(others, row.matter)
+    for name in row.names() {
+      if row.sitting is :past or (other is some(listed) and listed.names().has(name)) { continue }
+      why = if other is none { "" } else { ": change of attorneys" }
+      lines += "{kind} {name}: {row.title()} {row.shown()}{why}\n"
+    }
+  }
+
+  lines
+}
+
+fn model_news(stored: [Row], fresh: [Row]) -> Text {
+  var lines = ""
+  for to in fresh {
+    from = version_in(stored, to.matter) else continue
+    if from.sitting == to.sitting { continue }
+    for name in Set.of(from.names() + to.names()) {
+      lines += "RESCHEDULED {name}: {to.title()} moved from {from.shown()} to {to.shown()}\n"
+    }
+  }
+
+  lines + model_changes("DROPPED", stored, fresh) + model_changes("ADDED", fresh, stored)
+}
+
+test "each pass tells of every move, and of everyone who's put on or taken off a hearing" (
+  calendars: [[Row?; 4]; 4],
+) {
+  set_time_limit(120s)
+  with_firm(() => {
+    var stored: List<Row>? = none
+    for drawn in calendars {
+      var fresh = List<Row>()
+      for row in drawn.filter_map(row => row) {
+        if version_in(fresh, row.matter) is none { fresh.push(row) }
+      }
+
+      stdout = if stored is some(rows) { model_news(rows, fresh) } else { "" }
+      expect pass_on(fresh.map(row => row.hearing())) == CommandResult { stdout }
+      stored = fresh
+    }
+  })
+}
+
 // ## Failures
 
 // Each story makes at least four requests to a court, so that the fake can see a broken limit.
@@ -453,6 +547,20 @@ test "whatever fails, the move is reported and the limits hold" {
     expect faulty.stdout.contains(rescheduled) or retried.stdout.contains(rescheduled)
     expect retried.exit_code == 0 and retried.stdout.ends_with(conflict)
     expect run_command(once) == CommandResult { stdout: conflict }
+  })
+}
+
+test "whatever fails, an attorney is told of being put on or taken off a hearing" {
+  set_time_limit(120s)
+  after_first_calendar(() => {
+    publish("county", [hour_at("14:00", "CV-2")])
+    faulty = simulate(except: [:clock_jump], () => run_command(once))
+
+    news = ada_dropped + ada_added.replace("CV-1", "CV-2")
+    retried = run_command(once)
+    expect retried == CommandResult { stdout: news }
+      or (faulty.stdout == news and retried == CommandResult {})
+    expect run_command(once) == CommandResult {}
   })
 }
 
