@@ -7,8 +7,6 @@
 - **Are two courts' buildings with one name the same building?** They're taken to be, so back-to-back
   hearings in two different "Main"s raise nothing unless the config renames one. The alternative is
   to keep them apart unless the config joins them.
-- **Should a hearing that vanishes and comes back at another time count as moved?** It counts as new,
-  so a calendar that's briefly empty can hide a move. The alternative is to remember dropped hearings.
 
 ## Rules that must always hold
 1. A not-modified reply leaves the stored calendar exactly as it was.
@@ -22,6 +20,8 @@
 6. No court receives more requests in any window than its limit, even across restarts. The exceptions
    are a clock that's set forward after the last request, a renamed court, a lowered limit and a
    removed state folder. Each can let a request go early, and the last also lets a second watcher start.
+7. After a court's first calendar, an attorney is told whenever it puts them on or takes them off an
+   unended hearing. A kill can repeat that line, but never lose it.
 
 ## Other rules
 - A calendar is the JSON that README.md describes. A court with another format needs an adapter.
@@ -29,7 +29,7 @@
   attorney makes 19,900 lines.
 - If the travel table has no row for two buildings, overlapping hearings still conflict. Others are
   reported as unchecked if they're less than 12 hours apart, and are otherwise taken to be clear.
-- Rule 5 ends at standard output, which isn't synced. A power cut can lose a line that was sent to a
+- Rules 5 and 7 end at standard output, which isn't synced. A power cut can lose a line that was sent to a
   file or a pipe, while the calendar that it came from is kept.
 - Requests to a court are spread evenly over its window, so 60 an hour means a minute between them,
   even if `poll_seconds` is shorter. `poll_seconds` counts from the end of the previous poll.
@@ -52,7 +52,10 @@
   lacks a field or doesn't end after it starts.
 - An entity tag is dropped if the court's URL changes, or if it isn't 1 to 1,024 bytes of printable
   ASCII. The next poll then fetches the whole calendar.
-- A changed end or building counts as a move. A hearing that's dropped and later comes back is new.
+- A changed end or building counts as a move. A hearing that's dropped and later comes back is added,
+  and not moved.
+- A hearing has ended from the moment of its end. An attorney who's listed under another of their own
+  bar numbers is neither dropped nor added.
 - A move is reported to the firm's attorneys who were listed before it or after it. It names the
   buildings as the court does.
 - Bar numbers match whatever their case or padding. Cases, ids, buildings and rooms have to match
@@ -61,4 +64,5 @@
   start reports all that stand. A conflict isn't reported once both of its hearings have ended.
 - A travel table that gives two times for one pair, or a time within one building other than 0, is
   refused. If that or any other fault appears during a run, the last good table stays in use.
-- A damaged file in the state folder stops the watcher from starting. Removing it starts it afresh.
+- A damaged file in the state folder stops the watcher from starting. Removing it starts it afresh,
+  and a court's next calendar then counts as its first.

@@ -1,6 +1,7 @@
 # Docket Reschedule Watcher
 Polls court calendars, each within its own request limit, and reports the firm's hearings that have
-moved and the attorneys who are double-booked, counting the travel time between buildings.
+been moved, dropped or added, and the attorneys who are double-booked, counting the travel time
+between buildings.
 
 ## Running it
 Build it with `stet build`, write the two files below, and run:
@@ -54,6 +55,16 @@ the first hearing above moves 50 minutes later, in New York it prints:
 
     RESCHEDULED Ada Lin: county CV-1 hearing 1 moved from (2030-03-04 09:00-10:00 EST, Main room 4) to (2030-03-04 09:50-10:50 EST, Main room 4)
     CONFLICT Ada Lin: county CV-1 hearing 1 (2030-03-04 09:50-10:50 EST, County Main room 4) and county CV-2 hearing 1 (2030-03-04 11:00-12:00 EST, Annex room B): 10 min apart, but travel takes 20 min
+
+`DROPPED` is for each attorney whom the stored calendar lists for a hearing and the fresh one doesn't,
+and shows the stored version. `ADDED` is the reverse, and shows the fresh one:
+
+    DROPPED Ada Lin: county CV-1 hearing 1 (2030-03-04 09:00-10:00 EST, Main room 4)
+    ADDED Ada Lin: county CV-3 hearing 1 (2030-03-05 14:00-15:00 EST, Main room 4): change of attorneys
+
+`change of attorneys` means that both calendars have the hearing. Neither line is printed for a
+version that has ended, or for a court's first calendar, and both name buildings as the court does. A
+poll prints `RESCHEDULED`, then `DROPPED`, then `ADDED`, each in its calendar's order.
 
 `UNCHECKED` marks two hearings less than 12 hours apart whose buildings have no row in the table.
 `RESOLVED` says that a conflict or an unchecked pair from earlier in the run is gone. A court that

@@ -259,7 +259,8 @@ test "a conflict is reported when it appears and when it's resolved" {
 
     publish("federal", [])
     wait(2m)
-    expect watcher.stdout() == rescheduled + conflict + resolved
+    dropped = "DROPPED Ada: federal CR-2 hearing 1 (2027-03-02 11:00-12:00 UTC, Annex room 1)\n"
+    expect watcher.stdout() == rescheduled + conflict + dropped + resolved
     watcher.signal(:term)
   })
 }
@@ -418,6 +419,14 @@ test "a watcher prints what a model does, as courts change, fail and recover" (e
         if is_down[i] { continue }
         if known[i] is some(from) and published[i] is some(to) and from != to {
           expected += "RESCHEDULED Ada: {court.title()} moved from {from.shown(court)} to {to.shown(court)}\n"
+        }
+
+        if known[i] is some(from) and published[i] is none {
+          expected += "DROPPED Ada: {court.title()} {from.shown(court)}\n"
+        }
+
+        if known[i] is none and published[i] is some(to) {
+          expected += "ADDED Ada: {court.title()} {to.shown(court)}\n"
         }
 
         known[i] = published[i]

@@ -2,8 +2,9 @@
 import printf
 import time
 import zone { Zone }
+import ./assignments { Assignment }
 import ./board { Finding, News }
-import ./calendar { Hearing, Move }
+import ./calendar { Calendar, Hearing, Move }
 import ./conflicts { Booking }
 import ./roster { Roster }
 
@@ -59,13 +60,41 @@ fn lines_for(court: Str, move: Move, roster: Roster, local: Zone) -> Text {
   lines
 }
 
-pub fn moves(court: Str, moved: [Move], roster: Roster, local: Zone) -> Text {
+fn moves(court: Str, moved: [Move], roster: Roster, local: Zone) -> Text {
   // There's a line for each move and each attorney who has to be told of it, and nothing else.
   claim result == moved.flat_map(move => lines_for(court, move, roster, local).bytes)
 
   var lines = ""
   for move in moved { lines.add(lines_for(court, move, roster, local)) }
   lines
+}
+
+fn assignment_line(kind: Str, court: Str, assignment: Assignment, local: Zone) -> Text {
+  hearing = "{title(court, assignment.hearing)} ({time_and_place(assignment.hearing, local)})"
+  why = if assignment.is_in_both { ": change of attorneys" } else { "" }
+  line("{kind} {assignment.attorney}: {hearing}{why}")
+}
+
+fn assignment_lines(kind: Str, court: Str, changed: [Assignment], local: Zone) -> Text {
+  claim result == changed.flat_map(one => assignment_line(kind, court, one, local).bytes)
+
+  var lines = ""
+  for one in changed { lines.add(assignment_line(kind, court, one, local)) }
+  lines
+}
+
+// All that the firm has to know of a fresh calendar, apart from conflicts.
+pub fn changes(
+  court: Str,
+  stored: Calendar,
+  fresh: Calendar,
+  roster: Roster,
+  now: Moment,
+  local: Zone,
+) -> Text {
+  moves(court, calendar.moves(stored, fresh), roster, local)
+    + assignment_lines("DROPPED", court, assignments.only_in(stored, fresh, roster, now), local)
+    + assignment_lines("ADDED", court, assignments.only_in(fresh, stored, roster, now), local)
 }
 
 fn reason(finding: Finding) -> Text {

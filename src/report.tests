@@ -35,6 +35,15 @@ test "a court's text can't start a line of its own" {
   expect move_lines(from, Hearing { ..from, room: "2\nRESOLVED Ada" }).size == 1
 }
 
+test "a hearing is added or dropped until the moment that it ends" {
+  listed = Calendar.of([hearing("CV-1", "14:00", "15:00")])
+  (kind, stored, fresh) =
+    each(("ADDED", Calendar.empty(), listed), ("DROPPED", listed, Calendar.empty()))
+  expect changes("county", stored, fresh, sample_roster(), at("14:59"), new_york())
+    == "{kind} Ada: county CV-1 hearing 1 (2027-03-02 09:00-10:00 EST, Main room 1)\n"
+  expect changes("county", stored, fresh, sample_roster(), at("15:00"), new_york()) == ""
+}
+
 // Returns what's reported of a second hearing, after one in Main from 14:00 to 15:00 UTC.
 fn news_of(start: Str, building: Str) -> News {
   listed =

@@ -26,11 +26,10 @@ fn load<T: Json + Owned>(folder: Path, file_name: Str) -> T? {
   json.decode_saved<T>(saved) catch e { fail Damaged { file_name, reason: "{e}" } }
 }
 
-// A court that has never been fetched has an empty calendar, so all of its hearings will be new.
-pub fn load_docket(folder: Path, court: Court) -> Docket {
+// Returns none if the court has never been fetched, which isn't the same as an empty calendar.
+pub fn load_docket(folder: Path, court: Court) -> Docket? {
   file_name = calendar_file(court)
-  saved = load<SavedCalendar>(folder, file_name)
-    else return Docket { calendar: Calendar.empty(), tag: none }
+  saved = try load<SavedCalendar>(folder, file_name)
 
   // A tag means nothing at another URL, where it might match by chance.
   tag = if saved.url_hash == court.endpoint.url_hash { saved.tag } else { none }

@@ -15,9 +15,9 @@ fn sample_docket() -> Docket {
   Docket { calendar: Calendar.of([hearing("CV-1", "09:00", "10:00")]), tag: `"v1"` }
 }
 
-test "a new court has an empty calendar and no last request" {
+test "a new court has no calendar and no last request" {
   io.make_folders("state")
-  expect load_docket("state", county()) == Docket { calendar: Calendar.empty(), tag: none }
+  expect load_docket("state", county()) is none
   expect load_last_request("state", county()) is none
 }
 

@@ -3,7 +3,7 @@ import io
 import tasks
 import zone { Zone }
 import ./board { Board }
-import ./calendar
+import ./calendar { Calendar }
 import ./config { Court }
 import ./endpoint { Docket }
 import ./pacing { LastRequest }
@@ -21,8 +21,9 @@ pub shared port Firm = Board { set_bookings, set_travel, review }
 
 pub data Setup { roster: Roster, travel_file: Path, state: Path, local: Zone }
 
-// A court and its calendar. `last_request` is the one that an earlier run made.
-pub data Watched { court: Court, docket: Docket, last_request: LastRequest? }
+// A court and its calendar, if one was ever fetched. `last_request` is the one that an earlier run
+// made.
+pub data Watched { court: Court, docket: Docket?, last_request: LastRequest? }
 
 pub fn Watched.load(take court: Court, state: Path) -> Watched {
   docket = store.load_docket(state, court)
@@ -50,9 +51,26 @@ fn post_bookings(court: Court, docket: Docket, roster: Roster) {
 }
 
 fn post_stored(courts: [Watched], roster: Roster) {
-  claim every watched in courts { is_posted(watched.court, watched.docket, roster) }
+  claim every watched in courts {
+    if watched.docket is some(docket) { is_posted(watched.court, docket, roster) }
+  }
 
-  for watched in courts { post_bookings(watched.court, watched.docket, roster) }
+  for watched in courts {
+    if watched.docket is some(docket) { post_bookings(watched.court, docket, roster) }
+  }
+}
+
+// The changes between these calendars, as of now, are all that has been printed.
+spec fn are_reported(court: Court, stored: Calendar, fresh: Calendar, setup: Setup) -> Bool {
+  any Clock.now returned now {
+    io.printed() == report.changes(court.name, stored, fresh, setup.roster, now, setup.local)
+  }
+}
+
+fn report_changes(court: Court, stored: Calendar, fresh: Calendar, setup: Setup) {
+  claim if succeeds { are_reported(court, stored, fresh, setup) }
+
+  print(report.changes(court.name, stored, fresh, setup.roster, Clock.now(), setup.local))
 }
 
 fn report_conflicts(setup: Setup) {
@@ -66,12 +84,12 @@ fn report_conflicts(setup: Setup) {
   print(report.findings(Firm.review(Clock.now()), setup.local))
 }
 
-// Brings the stored calendar up to date, and reports its moves. Returns false if it may be stale.
-fn poll(court: Court, edit docket: Docket, setup: Setup, patience: Duration) -> Bool {
+// Brings the stored calendar up to date, and reports its changes. Returns false if it may be stale.
+fn poll(court: Court, edit docket: Docket?, setup: Setup, patience: Duration) -> Bool {
   // It asks this court once, with the tag of the stored calendar.
   claim requests.fetch_in_turn.calls.size == 1
   claim before requests.fetch_in_turn(asked, tag, state, _) {
-    identical(asked, court) and tag == old docket.tag and state == setup.state
+    identical(asked, court) and tag == (old docket)?.tag and state == setup.state
   }
 
   // Only a fresh calendar changes the stored one, in memory or on disk.
@@ -82,20 +100,21 @@ fn poll(court: Court, edit docket: Docket, setup: Setup, patience: Duration) -> 
     }
   }
 
-  // The moves from the stored calendar to the fresh one are printed first, so a crash can repeat a
-  // report but can't lose one.
-  claim before store.save_docket(state, owner, saved) {
-    moved = calendar.moves(old docket.calendar, saved.calendar)
-    state == setup.state and identical(owner, court) and any print(lines) returned _ {
-      lines == report.moves(court.name, moved, setup.roster, setup.local)
-    }
+  // The changes from the stored calendar to the fresh one are printed first, so a crash can repeat
+  // a report but can't lose one.
+  claim before store.save_docket(state, owner, _) {
+    state == setup.state and identical(owner, court)
+  }
+
+  claim before store.save_docket(_, _, saved) {
+    if old docket is some(stored) { are_reported(court, stored.calendar, saved.calendar, setup) }
   }
 
   // A fresh calendar is kept, and any other reply leaves the stored one exactly as it was.
   claim if succeeds {
     any requests.fetch_in_turn(_, _, _, _) returned got {
       if got is some(reply) and reply.answer is :fresh(fresh) {
-        result and identical(docket, fresh)
+        result and docket is some(kept) and identical(kept, fresh)
       } else {
         identical(docket, old docket)
           and result == (got is some(reply) and reply.answer is :not_modified)
@@ -104,7 +123,10 @@ fn poll(court: Court, edit docket: Docket, setup: Setup, patience: Duration) -> 
   }
 
   // What's kept is saved and posted to the board, and nothing else is posted.
-  claim if succeeds and not identical(docket, old docket) { is_posted(court, docket, setup.roster) }
+  claim if succeeds and not identical(docket, old docket) {
+    docket is some(kept) and is_posted(court, kept, setup.roster)
+  }
+
   claim before Firm.set_bookings(posted) {
     any store.save_docket(_, _, saved) returned _ {
       identical(
@@ -114,13 +136,18 @@ fn poll(court: Court, edit docket: Docket, setup: Setup, patience: Duration) -> 
     }
   }
 
-  // Its moves are all that's printed.
+  // Those changes are all that's printed, and a court's first calendar has none.
   claim if succeeds {
-    moved = calendar.moves(old docket.calendar, docket.calendar)
-    io.printed() == report.moves(court.name, moved, setup.roster, setup.local)
+    any requests.fetch_in_turn(_, _, _, _) returned got {
+      if got is some(reply) and reply.answer is :fresh(fresh) and old docket is some(stored) {
+        are_reported(court, stored.calendar, fresh.calendar, setup)
+      } else {
+        io.printed() == ""
+      }
+    }
   }
 
-  reply = requests.fetch_in_turn(court, docket.tag, setup.state, patience) else {
+  reply = requests.fetch_in_turn(court, docket?.tag, setup.state, patience) else {
     Log.line("docket-watch: {court.name} wasn't checked: it's too soon for another request")
     return false
   }
@@ -132,11 +159,13 @@ fn poll(court: Court, edit docket: Docket, setup: Setup, patience: Duration) -> 
       false
     }
     :fresh(fresh) => {
-      moved = calendar.moves(docket.calendar, fresh.calendar)
-      print(report.moves(court.name, moved, setup.roster, setup.local))
+      if docket is some(stored) {
+        report_changes(court, stored.calendar, fresh.calendar, setup)
+      }
+
       store.save_docket(setup.state, court, fresh)
+      post_bookings(court, fresh, setup.roster)
       docket = fresh
-      post_bookings(court, docket, setup.roster)
       true
     }
   }
