@@ -1,4 +1,5 @@
 // These tests run the real main against two fake courts, on a simulated disk, network and clock.
+import json
 import tasks
 import time
 import server/scenarios {
@@ -232,6 +233,48 @@ test "a hearing that moves and changes hands is reported to both attorneys" {
         + "DROPPED Ada Lin: county CV-1 hearing 1 {at_nine}: change of attorneys\n"
         + "ADDED Bo Park: county CV-1 hearing 1 {at_two}: change of attorneys\n",
     }
+  })
+}
+
+// ## Hearings that can't be read
+
+// Returns the hearing's JSON, with one member changed, or left out if `value` is empty.
+fn spoiled(listed: Hearing, member: Str, value: Str = "null") -> Text {
+  var entry = json.parse(json.encode(listed)).tree()
+  _ = entry.remove(member)
+  if not value.is_empty() { _ = entry.put(member, json.parse(value).tree()) }
+  entry.json()
+}
+
+fn publish_entries(entries: [Text]) {
+  publish_body("county", json.object().raw_list("hearings", entries).finish())
+}
+
+test "another firm's bad hearings don't hide a move" {
+  after_first_calendar(() => {
+    twice = json.encode(hour_at("09:00", "CV-8", "NY-2002"))
+    no_room = spoiled(hour_at("09:00", "CV-9", "NY-2002"), "room")
+    publish_entries([no_room, twice, twice, json.encode(hour_at("14:00", "CV-1"))])
+    expect run_command(once) == CommandResult { stdout: ada_moved }
+    expect run_command(once) == CommandResult {} and statuses("county") == [200, 200, 304]
+  })
+}
+
+const unread = "docket-watch: county CV-1 hearing 1 couldn't be read: "
+
+test "a hearing of the firm's that can't be read goes on counting, and is warned of" {
+  after_first_calendar(() => {
+    second = hour_at("09:30", "CV-2")
+    publish_entries([spoiled(hour_at("09:00", "CV-1", ""), "end"), json.encode(second)])
+    shown = "county CV-2 hearing 1 (2099-03-04 09:30-10:30 UTC, Main room 4)"
+    overlap = "CONFLICT Ada Lin: county CV-1 hearing 1 {at_nine} and {shown}: they overlap\n"
+
+    pass = run_command(once)
+    expect pass.exit_code == 1 and pass.stdout == "ADDED Ada Lin: {shown}\n" + overlap
+    expect pass.stderr.starts_with(unread) and pass.stderr.lines().size == 1
+    expect run_command(once) == CommandResult { ..pass, stdout: overlap }
+    expect statuses("county") == [200, 200, 304]
+    expect pass_on([hour_at("14:00", "CV-1"), second]) == CommandResult { stdout: ada_moved }
   })
 }
 
