@@ -582,6 +582,65 @@ test "each pass tells of every move, and of everyone who's put on or taken off a
   })
 }
 
+table Fault          | member: Str | value: Str {
+  no_room            | "room"      | "null"
+  no_end             | "end"       | ""
+  blank_building     | "building"  | `" "`
+  start_without_zone | "start"     | `"2099-03-04T09:00:00"`
+  ends_before_start  | "end"       | `"2001-01-01T00:00:00Z"`
+  no_attorneys       | "attorneys" | ""
+  odd_attorney       | "attorneys" | `["NY-2002", 7]`
+}
+
+// Only an entry whose `luck` is 0 has its fault, so that most are sound.
+type Luck = Int where 0 <= it <= 3
+data DrawnEntry { row: Row, fault: Fault, luck: Luck }
+
+fn DrawnEntry.json(self) -> Text {
+  if @luck > 0 { return json.encode(@row.hearing()) }
+  spoiled(@row.hearing(), @fault.member, @fault.value)
+}
+
+fn DrawnEntry.may_be_ours(self) -> Bool {
+  not @row.names().is_empty() or (@luck == 0 and @fault.member == "attorneys")
+}
+
+test "whichever hearings are bad, the rest are reported, and the firm's are warned of" (
+  calendars: [[DrawnEntry?; 4]; 4],
+) {
+  set_time_limit(120s)
+  with_firm(() => {
+    var stored: List<Row>? = none
+    for drawn in calendars {
+      entries = drawn.filter_map(entry => entry)
+      var fresh = List<Row>(), warned = List<Text>()
+      for matter, group in entries.group_by(entry => entry.row.matter) {
+        if group.size == 1 and group[0].luck > 0 {
+          fresh.push(group[0].row)
+          continue
+        }
+
+        kept = version_in(stored else [], matter)
+        if kept is some(row) { fresh.push(row) }
+        if group.any(entry => entry.may_be_ours())
+            or (kept is some(row) and not row.names().is_empty()) {
+          warned.push("docket-watch: {group[0].row.title()}")
+        }
+      }
+
+      publish_entries(entries.map(entry => entry.json()))
+      pass = run_command(once)
+      expect pass.stdout == if stored is some(rows) { model_news(rows, fresh) } else { "" }
+      expect pass.stderr.lines().map(line => copy line.cut_text(" couldn't be read: ").0) == warned
+      expect pass.exit_code == if warned.is_empty() { 0 } else { 1 }
+
+      expect run_command(once) == CommandResult { ..pass, stdout: "" }
+      expect statuses("county").last() == 304
+      stored = fresh
+    }
+  })
+}
+
 // ## Failures
 
 // Each story makes at least four requests to a court, so that the fake can see a broken limit.
