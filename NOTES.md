@@ -1,9 +1,6 @@
 # Notes
 
 ## Open questions
-- **Should one bad hearing stop a whole calendar?** It does, even if it's another firm's, so that
-  court's moves go unseen until it's mended. Skipping it would keep the rest current, but a skipped
-  hearing of the firm's would look dropped.
 - **Are two courts' buildings with one name the same building?** They're taken to be, so back-to-back
   hearings in two different "Main"s raise nothing unless the config renames one. The alternative is
   to keep them apart unless the config joins them.
@@ -22,6 +19,8 @@
    removed state folder. Each can let a request go early, and the last also lets a second watcher start.
 7. After a court's first calendar, an attorney is told whenever it puts them on or takes them off an
    unended hearing. A kill can repeat that line, but never lose it.
+8. A set-aside hearing is never reported as added, dropped or moved, and never holds back news of
+   another hearing.
 
 ## Other rules
 - A calendar is the JSON that README.md describes. A court with another format needs an adapter.
@@ -48,8 +47,13 @@
   are from a second to 365 days. A court's name or URL, or an attorney's name or number, can't repeat.
   URLs count as the same if they differ only in the case of the scheme or host, a dot after the
   host, a default port or an empty path.
-- A calendar is refused whole if it's over 256 MiB, lists a hearing twice, or has a hearing that
-  lacks a field or doesn't end after it starts.
+- A calendar is refused whole if it's over 256 MiB. A case and an id are readable only if each is
+  given once, as a string that isn't blank.
+- A hearing is faulty if a field is missing, repeated or of the wrong form, if its building is blank,
+  or if it doesn't end after it starts. Two entries for it set it aside even if they're the same.
+- A set-aside hearing that may be the firm's gets one warning for each poll, even if it has ended.
+  That goes by the attorneys in today's config. Its stored version takes the place of its first entry
+  in the calendar's order. If there's no stored version, it's reported as added once it's mended.
 - An entity tag is dropped if the court's URL changes, or if it isn't 1 to 1,024 bytes of printable
   ASCII. The next poll then fetches the whole calendar.
 - A changed end or building counts as a move. A hearing that's dropped and later comes back is added,

@@ -48,6 +48,9 @@ A court's URL has to return JSON like this, preferably with an `ETag`. Other fie
    "building": "Annex", "room": "B", "attorneys": ["NY-1001"]}
 ]}
 ```
+A hearing that's faulty or listed twice is set aside, and the rest of the calendar is used. Any stored
+version of it goes on counting, and a later move is reported from that. **Broken JSON, or an entry
+with no readable `case` and `id`, gets the whole calendar refused,** so that court isn't checked.
 
 ## What it prints
 Each report is a line on standard output, with times in the machine's zone, or the one in `TZ`. If
@@ -70,10 +73,16 @@ poll prints `RESCHEDULED`, then `DROPPED`, then `ADDED`, each in its calendar's 
 `RESOLVED` says that a conflict or an unchecked pair from earlier in the run is gone. A court that
 couldn't be checked is named on standard error, and its last calendar goes on counting.
 
+A set-aside hearing may be the firm's if its stored version or any entry for it lists one of the
+firm's attorneys, or if an entry's attorneys can't be read. Each poll that takes that calendar, or
+finds it not modified, then says so on standard error. Others are passed over silently.
+
+    docket-watch: county CV-1 hearing 1 couldn't be read: "room": is null
+
 | Exit code | Meaning |
 |-|-|
 | 0 | `--once` checked every court, whether or not it found conflicts |
-| 1 | `--once` couldn't check some court |
+| 1 | `--once` couldn't check some court, or couldn't read a hearing that may be the firm's |
 | 2 | An option or a file is wrong, or another watcher is using the state folder |
 | 3 | It couldn't save or print |
 

@@ -47,10 +47,7 @@ pub fn Calendar.of(take listed: List<Hearing>) -> Calendar {
   Calendar { hearings }
 }
 
-data CalendarBody is Json { hearings: List<Hearing> }
-
-// Reads the body of a court's reply.
-pub fn parse(body: [u8]) -> Calendar { Calendar.of(json.decode<CalendarBody>(body).hearings) }
+pub fn Calendar.put(edit self, take hearing: Hearing) { @hearings[hearing.key()] = hearing }
 
 pub data Move { from: Hearing, to: Hearing }
 

@@ -1,28 +1,5 @@
 import ./samples { at, hearing }
 
-const body = `
-  {"court": "County", "hearings": [{"case": "CV-1", "id": "1", "judge": "Hale",
-    "start": "2027-03-02T04:00:00-05:00", "end": "2027-03-02T10:00:00Z",
-    "building": "Main", "room": "1", "attorneys": ["A1"]}]}
-  `
-
-test "a calendar is read whatever its offsets and extra fields" {
-  expect parse(body).hearings.values() == [hearing("CV-1", "09:00", "10:00")]
-}
-
-test "a body that isn't a whole, valid calendar is refused" {
-  bad = each(
-    "\{\}",
-    "<html>",
-    body.first_bytes(body.size - 1),
-    body.replace("10:00:00Z", "09:00:00Z"),
-    body.replace("10:00:00Z", "10:00:00"),
-    body.replace("Main", " "),
-    body.replace("attorneys", "counsel"),
-  )
-  expect parse(bad) fails json.Error { .. }
-}
-
 test "a hearing that's listed twice is refused" {
   listed: List<Hearing> = [hearing("CV-1", "09:00", "10:00"), hearing("CV-1", "11:00", "12:00")]
   expect Calendar.of(listed) fails RepeatedHearing { .. }

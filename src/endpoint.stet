@@ -4,7 +4,7 @@ import gzip
 import sha256
 import system
 import web
-import ./calendar { Calendar }
+import ./listings { Listing }
 
 pub const timeout = 30s
 
@@ -12,9 +12,9 @@ pub const timeout = 30s
 const max_calendar_bytes = 256 << 20
 
 // A calendar, with the entity tag that it came with.
-pub data Docket { calendar: Calendar, tag: Text? }
+pub data Fetched { listing: Listing, tag: Text? }
 
-pub type Answer = not_modified | fresh(Docket) | failed(LogLine)
+pub type Answer = not_modified | fresh(Fetched) | failed(LogLine)
 
 // `may_arrive_late` is set if the request could still be on its way to the court.
 pub data Reply { answer: Answer, may_arrive_late: Bool, retry_after: Duration }
@@ -40,9 +40,9 @@ fn is_gzipped(response: web.Response) -> Bool {
   response.header("content-encoding") is some(coding) and coding.lower_ascii() is "gzip" | "x-gzip"
 }
 
-fn calendar_in(response: web.Response) -> Calendar {
-  if not is_gzipped(response) { return calendar.parse(response.body) }
-  calendar.parse(gzip.decompress(response.body, max_output: max_calendar_bytes))
+fn listing_in(response: web.Response) -> Listing {
+  if not is_gzipped(response) { return listings.parse(response.body) }
+  listings.parse(gzip.decompress(response.body, max_output: max_calendar_bytes))
 }
 
 fn answer_in(response: web.Response, has_sent_tag: Bool) -> Answer {
@@ -50,20 +50,20 @@ fn answer_in(response: web.Response, has_sent_tag: Bool) -> Answer {
   claim if result is :fresh(_) { response.status == 200 }
   claim (result is :not_modified) == (response.status == 304 and has_sent_tag)
 
-  // A 200 with a whole, valid calendar is never passed over, and its tag is its own.
+  // A 200 with a whole calendar that can be read is never passed over, and its tag is its own.
   claim (result is :fresh(_))
-    == (response.status == 200 and not response.truncated and calendar_in(response) succeeds)
-  claim if result is :fresh(docket) {
-    identical(docket.calendar, calendar_in(response))
-      and (docket.tag is none or docket.tag == response.header("etag"))
+    == (response.status == 200 and not response.truncated and listing_in(response) succeeds)
+  claim if result is :fresh(fetched) {
+    identical(fetched.listing, listing_in(response))
+      and (fetched.tag is none or fetched.tag == response.header("etag"))
   }
 
   if response.status == 304 and has_sent_tag { return :not_modified }
   if response.status != 200 { return :failed("unexpected status {response.status}") }
   if response.truncated { return :failed("the calendar is too large") }
 
-  listed = calendar_in(response) catch e { return :failed("the calendar is invalid: {e}") }
-  :fresh(Docket { calendar: listed, tag: usable_tag(response) })
+  listing = listing_in(response) catch e { return :failed("the calendar is invalid: {e}") }
+  :fresh(Fetched { listing, tag: usable_tag(response) })
 }
 
 pub fn Endpoint.fetch(self, tag: Str?) -> Reply {

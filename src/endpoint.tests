@@ -37,9 +37,9 @@ test "the first fetch has no tag, and returns the calendar with its tag" {
   expect first.requests[0].starts_with("GET /calendar?division=civil HTTP/1.1\r\n")
   expect not first.requests[0].contains("if-none-match")
   expect first.requests[0].contains("accept-encoding: gzip\r\n")
-  expect first.replies[0].answer is :fresh(docket)
-    and docket.tag == `W/"v1"`
-    and docket.calendar.hearings.values() == [hearing("CV-1", "09:00", "10:00")]
+  expect first.replies[0].answer is :fresh(fetched)
+    and fetched.tag == `W/"v1"`
+    and fetched.listing.entries.values() == [:sound(hearing("CV-1", "09:00", "10:00"))]
 }
 
 test "the tag is sent back as it came, and a 304 means not modified" {
@@ -55,7 +55,7 @@ test "a 304 to a request with no tag is a failure" {
 test "a tag that's missing or can't be sent back isn't kept" {
   headers = each("", "etag: \r\n", "etag: \"é\"\r\n", "etag: {"x".repeat(1025)}\r\n")
   reply = exchange(`"v1"`, [http_reply(200, headers, one_hearing())]).replies[0]
-  expect reply.answer is :fresh(docket) and docket.tag is none
+  expect reply.answer is :fresh(fetched) and fetched.tag is none
 }
 
 test "any other status is a failure, with no retry and no redirect" {
@@ -87,8 +87,8 @@ test "a gzipped calendar is read, unless it's damaged" {
     steps
   })).replies
 
-  expect replies[0].answer is :fresh(docket)
-    and docket.calendar.hearings.values() == [hearing("CV-1", "09:00", "10:00")]
+  expect replies[0].answer is :fresh(fetched)
+    and fetched.listing.entries.values() == [:sound(hearing("CV-1", "09:00", "10:00"))]
   expect replies[1].answer is :failed(_)
 }
 

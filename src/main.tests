@@ -278,6 +278,45 @@ test "a hearing of the firm's that can't be read goes on counting, and is warned
   })
 }
 
+test "a hearing that was passed over is warned of once its attorney joins the firm" {
+  with_firm(() => {
+    publish_entries([spoiled(hour_at("09:00", "CV-1", "NY-2002"), "room")])
+    expect run_command(once) == CommandResult {}
+
+    original = read_file("config.json") else panic("the config is there")
+    write_file("config.json", original.replace("NY-1002", "NY-2002"))
+    pass = run_command(once)
+    expect pass.exit_code == 1
+      and pass.stderr.starts_with(unread)
+      and statuses("county") == [200, 304]
+  })
+}
+
+test "a running watcher warns at each poll that's answered, until the hearing is mended" {
+  with_firm(() => {
+    publish("county", [hour_at("09:00", "CV-1"), hour_at("14:00", "CV-1")])
+    watcher = start_command(continuously)
+    wait(50s)
+    set_peer("county", :status(404))
+    wait(20s)
+    set_peer("county", :ok)
+    publish("county", [hour_at("14:00", "CV-1")])
+    wait(1m)
+    expect watcher.stdout() == ada_added
+    expect watcher.stderr()
+      == "{unread}it's listed twice\n".repeat(3)
+        + "docket-watch: county wasn't checked: unexpected status 404\n"
+    watcher.signal(:term)
+  })
+}
+
+test "a court's text can't start a line of its own in a warning" {
+  with_firm(() => {
+    publish_entries([spoiled(hour_at("09:00", "CV-1\ndocket-watch: "), "room")])
+    expect run_command(once).stderr.lines().size == 1
+  })
+}
+
 // ## Watching
 
 const resolved = "RESOLVED Ada: county CV-1 hearing 1 and federal CR-2 hearing 1\n"

@@ -67,3 +67,8 @@ pub fn Roster.names_for(self, bar_numbers: [Text]) -> List<Text> {
 
   names
 }
+
+// Returns whether any of these numbers is the firm's.
+pub fn Roster.has_any(self, bar_numbers: [Text]) -> Bool {
+  bar_numbers.any(number => @names_by_number.has(unicode.name_key(number)))
+}

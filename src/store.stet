@@ -3,12 +3,22 @@ import io
 import json { Json }
 import ./calendar { Calendar, Hearing }
 import ./config { Court }
-import ./endpoint { Docket }
+import ./dockets { Docket }
+import ./listings { SetAside }
 import ./pacing { LastRequest }
 
-pub data SavedCalendar { url_hash: Text, tag: Text?, hearings: List<Hearing> }
+pub data SavedCalendar {
+  url_hash: Text,
+  tag: Text?,
+  hearings: List<Hearing>,
+  set_aside: List<SetAside> = [],
+}
 
-pub SavedCalendar is Json { is_saved = true }
+// A calendar with nothing set aside is saved in a form that earlier versions can read too.
+pub SavedCalendar is Json {
+  is_saved = true
+  omits_defaults = true
+}
 
 // A damaged file is never taken for a missing one, which could hide a move or break a limit.
 pub data Damaged { file_name: Text, reason: LogLine }
@@ -34,7 +44,7 @@ pub fn load_docket(folder: Path, court: Court) -> Docket? {
   // A tag means nothing at another URL, where it might match by chance.
   tag = if saved.url_hash == court.endpoint.url_hash { saved.tag } else { none }
   listed = Calendar.of(saved.hearings) catch e { fail Damaged { file_name, reason: "{e}" } }
-  Docket { calendar: listed, tag }
+  Docket { calendar: listed, set_aside: saved.set_aside, tag }
 }
 
 pub fn save_docket(folder: Path, court: Court, docket: Docket) {
@@ -42,6 +52,7 @@ pub fn save_docket(folder: Path, court: Court, docket: Docket) {
     url_hash: court.endpoint.url_hash,
     tag: docket.tag,
     hearings: docket.calendar.hearings.values(),
+    set_aside: docket.set_aside,
   }
 
   io.save("{folder}/{calendar_file(court)}", json.encode(saved))

@@ -1,4 +1,5 @@
 import system { FakeDisk }
+import ./endpoint
 import ./pacing { Limit }
 import ./samples { at, hearing }
 
@@ -32,9 +33,9 @@ test "what's saved is read back, and doesn't have the URL in it" {
 }
 
 // Anything that was lost or rounded here would be reported as a move after a restart.
-test "any hearing and tag are read back exactly" (listed: Hearing, tag: Text?) {
+test "any docket is read back exactly" (listed: Hearing, set_aside: List<SetAside>, tag: Text?) {
   io.make_folders("state")
-  docket = Docket { calendar: Calendar.of([listed]), tag }
+  docket = Docket { calendar: Calendar.of([listed]), set_aside, tag }
   save_docket("state", county(), docket)
   expect load_docket("state", county()) == docket
 }
@@ -50,6 +51,19 @@ test "a court whose URL has changed keeps its calendar, but not its tag" {
   save_docket("state", county(), sample_docket())
   expect load_docket("state", county_at("https://new.example"))
     == Docket { ..sample_docket(), tag: none }
+}
+
+test "a calendar from before hearings were set aside is read, and saved as it was" {
+  io.make_folders("state")
+  earlier = `{"url_hash":"HASH","tag":"\"v1\"","hearings":[{"case":"CV-1","id":"1",`
+    + `"start":"2027-03-02T09:00:00.000Z","end":"2027-03-02T10:00:00.000Z",`
+    + `"building":"Main","room":"1","attorneys":["A1"]}]}`
+  saved = earlier.replace("HASH", county().endpoint.url_hash)
+  io.save("state/county.calendar.json", saved)
+  expect load_docket("state", county()) == sample_docket()
+
+  save_docket("state", county(), sample_docket())
+  expect io.read_text("state/county.calendar.json") == saved
 }
 
 test "a damaged file is a failure" {

@@ -1,11 +1,13 @@
 // Polls the courts side by side, and prints what the firm has to know.
 import io
+import system
 import tasks
 import zone { Zone }
 import ./board { Board }
 import ./calendar { Calendar }
 import ./config { Court }
-import ./endpoint { Docket }
+import ./dockets { Docket }
+import ./listings { SetAside }
 import ./pacing { LastRequest }
 import ./report
 import ./requests { Turns }
@@ -84,7 +86,20 @@ fn report_conflicts(setup: Setup) {
   print(report.findings(Firm.review(Clock.now()), setup.local))
 }
 
-// Brings the stored calendar up to date, and reports its changes. Returns false if it may be stale.
+fn warn(court: Court, aside: SetAside) {
+  hearing = "{court.name} {aside.case} hearing {aside.id}"
+  Log.line(system.unquoted_line("docket-watch: {hearing} couldn't be read: {aside.reason}"))
+}
+
+// Warns of each set-aside hearing that may be the firm's. Returns true if there are none.
+fn check_set_aside(court: Court, docket: Docket, roster: Roster) -> Bool {
+  unread = docket.set_aside.filter(aside => docket.may_be_ours(aside, roster))
+  for aside in unread { warn(court, aside) }
+  unread.is_empty()
+}
+
+// Brings the stored calendar up to date, and reports its changes. Returns false if it may be stale,
+// as a whole or in a hearing of the firm's.
 fn poll(court: Court, edit docket: Docket?, setup: Setup, patience: Duration) -> Bool {
   // It asks this court once, with the tag of the stored calendar.
   claim requests.fetch_in_turn.calls.size == 1
@@ -96,7 +111,9 @@ fn poll(court: Court, edit docket: Docket?, setup: Setup, patience: Duration) ->
   claim identical(docket, old docket) or store.save_docket returned _
   claim before store.save_docket(_, _, saved) {
     any requests.fetch_in_turn(_, _, _, _) returned got {
-      got is some(reply) and reply.answer is :fresh(fresh) and identical(fresh, saved)
+      got is some(reply)
+        and reply.answer is :fresh(fresh)
+        and identical(saved, Docket.of(fresh.listing, fresh.tag, old docket))
     }
   }
 
@@ -114,10 +131,25 @@ fn poll(court: Court, edit docket: Docket?, setup: Setup, patience: Duration) ->
   claim if succeeds {
     any requests.fetch_in_turn(_, _, _, _) returned got {
       if got is some(reply) and reply.answer is :fresh(fresh) {
-        result and docket is some(kept) and identical(kept, fresh)
+        docket is some(kept) and identical(kept, Docket.of(fresh.listing, fresh.tag, old docket))
       } else {
         identical(docket, old docket)
-          and result == (got is some(reply) and reply.answer is :not_modified)
+      }
+    }
+  }
+
+  // A court counts as checked if it answered, unless a hearing of the firm's had to be warned of.
+  claim if succeeds {
+    any requests.fetch_in_turn(_, _, _, _) returned got {
+      if got is some(reply) and reply.answer is not :failed(_) and docket is some(kept) {
+        any check_set_aside(owner, checked, roster) returned are_all_read {
+          result == are_all_read
+            and identical(owner, court)
+            and identical(checked, kept)
+            and identical(roster, setup.roster)
+        }
+      } else {
+        not result
       }
     }
   }
@@ -139,8 +171,8 @@ fn poll(court: Court, edit docket: Docket?, setup: Setup, patience: Duration) ->
   // Those changes are all that's printed, and a court's first calendar has none.
   claim if succeeds {
     any requests.fetch_in_turn(_, _, _, _) returned got {
-      if got is some(reply) and reply.answer is :fresh(fresh) and old docket is some(stored) {
-        are_reported(court, stored.calendar, fresh.calendar, setup)
+      if got is some(reply) and reply.answer is :fresh(_) and old docket is some(stored) {
+        docket is some(kept) and are_reported(court, stored.calendar, kept.calendar, setup)
       } else {
         io.printed() == ""
       }
@@ -152,13 +184,14 @@ fn poll(court: Court, edit docket: Docket?, setup: Setup, patience: Duration) ->
     return false
   }
 
-  match reply.answer {
-    :not_modified => true
+  match take reply.answer {
+    :not_modified => {}
     :failed(reason) => {
       Log.line("docket-watch: {court.name} wasn't checked: {reason}")
-      false
+      return false
     }
-    :fresh(fresh) => {
+    :fresh(fetched) => {
+      fresh = Docket.of(fetched.listing, fetched.tag, docket)
       if docket is some(stored) {
         report_changes(court, stored.calendar, fresh.calendar, setup)
       }
@@ -166,9 +199,10 @@ fn poll(court: Court, edit docket: Docket?, setup: Setup, patience: Duration) ->
       store.save_docket(setup.state, court, fresh)
       post_bookings(court, fresh, setup.roster)
       docket = fresh
-      true
     }
   }
+
+  docket is some(current) and check_set_aside(court, current, setup.roster)
 }
 
 // The court's limiter began with the wait that an earlier run left.

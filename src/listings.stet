@@ -1,0 +1,90 @@
+// What a court's reply lists. A hearing that's faulty or listed twice is set aside.
+import json { Json, RawJson }
+import ./calendar { Hearing, HearingKey, Name }
+
+// `attorneys` has the bar numbers in all of the hearing's entries, or is none if some can't be
+// read.
+pub data SetAside { case: Text, id: Text, attorneys: List<Text>?, reason: Text }
+
+pub fn SetAside.key(self) -> HearingKey { HearingKey { case: @case, id: @id } }
+
+pub type Entry = sound(Hearing) | set_aside(SetAside)
+
+pub fn Entry.key(self) -> HearingKey {
+  match self {
+    :sound(hearing) => hearing.key()
+    :set_aside(aside) => aside.key()
+  }
+}
+
+fn Entry.attorneys(self) -> List<Text>? {
+  match self {
+    :sound(hearing) => hearing.attorneys
+    :set_aside(aside) => aside.attorneys
+  }
+}
+
+// One entry for each hearing, in the order in which the court first lists them.
+pub type Listing { pub readonly entries: Map<HearingKey, Entry> }
+  claim every key, entry in @entries { key == entry.key() }
+
+pub fn Listing.into_entries(take self) -> Map<HearingKey, Entry> { @entries }
+
+// Sets aside a hearing that's listed again, since there's no telling which of its entries is right.
+fn Entry.repeat(edit self, again: Entry) {
+  if self is :sound(Hearing { case, id, attorneys, .. }) {
+    self = :set_aside(SetAside { case, id, attorneys, reason: "" })
+  }
+
+  if edit self is :set_aside(aside) {
+    aside.reason = "it's listed twice"
+    match again.attorneys() {
+      some(more) => if edit aside.attorneys is some(numbers) { numbers.extend(more) }
+      none => aside.attorneys = none
+    }
+  }
+}
+
+pub fn Listing.of(take listed: List<Entry>) -> Listing {
+  var entries = Map<HearingKey, Entry>()
+  for entry in take listed {
+    key = entry.key()
+    if edit entries.get(key) is some(earlier) {
+      earlier.repeat(entry)
+    } else {
+      entries[key] = entry
+    }
+  }
+
+  Listing { entries }
+}
+
+data Body<T> { hearings: List<T> }
+
+Body<T: Json> is Json
+data Title is Json { case: Name, id: Name }
+data Counsel is Json { attorneys: List<Text> }
+
+fn read_entry(title: Title, raw: RawJson) -> Entry {
+  hearing = raw.decode<Hearing>() catch fault {
+    attorneys: List<Text>? = some(raw.decode<Counsel>().attorneys) catch _ { none }
+    return :set_aside(SetAside { case: title.case, id: title.id, attorneys, reason: "{fault}" })
+  }
+
+  :sound(hearing)
+}
+
+// Fails at the first entry with no readable case and id, since that could be any hearing.
+fn read_each(body: [u8]) -> List<Entry> {
+  titles = json.decode<Body<Title>>(body).hearings
+  raw = json.decode<Body<RawJson>>(body).hearings
+  List.filled_by(titles.size, i => read_entry(titles[i], raw[i]))
+}
+
+// Reads the body of a court's reply. One with no faults is read in a single pass, which is quicker.
+pub fn parse(body: [u8]) -> Listing {
+  whole = json.decode<Body<Hearing>>(body) catch _ { return Listing.of(read_each(body)) }
+  var entries = List<Entry>()
+  for hearing in take whole.hearings { entries.push(:sound(hearing)) }
+  Listing.of(entries)
+}
