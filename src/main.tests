@@ -317,6 +317,91 @@ test "a court's text can't start a line of its own in a warning" {
   })
 }
 
+// ## Buildings that share a name
+
+// Stores the court's calendar, takes the court down, and returns its entry for the config.
+fn stored_court(name: Str, hearings: [Hearing], buildings: Str = "") -> Text {
+  saved =
+    calendar_json(hearings).replace(`{"hearings"`, `{"url_hash": "0", "tag": null, "hearings"`)
+  write_file("state/{name}.calendar.json", saved)
+  entry = court_json(name, 300).replace(`"limit"`, "\"buildings\": \{{buildings}\}, \"limit\"")
+  set_peer(name, :down)
+  entry
+}
+
+fn output_when_down(courts: [Text]) -> Text {
+  write_firm(courts)
+  pass = run_command(once)
+  expect pass.exit_code == 1 and pass.stderr.contains("checked")
+  pass.stdout
+}
+
+fn Hearing.held_in(self, building: Str) -> Hearing { Hearing { ..self, building } }
+
+const ambiguous = "AMBIGUOUS building Main (county, federal): taken to be one building\n"
+
+test "a name that two courts use is pointed out" {
+  with_firm(() => {
+    federal = stored_court("federal", [hour_at("10:00", "CR-7")])
+    expect output_when_down([federal, stored_court("county", [hour_at("09:00", "CV-1")])])
+      == ambiguous
+  })
+}
+
+test "a name isn't pointed out if the config gives it for each court where the firm is due" {
+  with_firm(() => {
+    others = [hour_at("09:00", "CR-6", day: "2020-03-04"), hour_at("09:00", "CR-7", "NY-2002")]
+    expect output_when_down([
+      stored_court("county", [hour_at("09:00", "CV-1")], `"Main": "Main"`),
+      stored_court(
+        "family",
+        [hour_at("10:00", "FA-3").held_in("Courthouse")],
+        `"Courthouse": "Main"`,
+      ),
+      stored_court("federal", others),
+    ]) == ""
+  })
+}
+
+test "a name isn't pointed out once one court's building is renamed" {
+  with_firm(() => {
+    write_file("travel.csv", "from,to,minutes\nCounty Main,Main,25\n")
+    expect output_when_down([
+      stored_court("county", [hour_at("09:00", "CV-1")], `"Main": "County Main"`),
+      stored_court("federal", [hour_at("10:00", "CR-7")]),
+    ])
+      == "CONFLICT Ada Lin: county CV-1 hearing 1 (2099-03-04 09:00-10:00 UTC, County Main room 4) "
+        + "and federal CR-7 hearing 1 (2099-03-04 10:00-11:00 UTC, Main room 4): "
+        + "0 min apart, but travel takes 25 min\n"
+  })
+}
+
+test "shared names come in order, before the conflicts, whichever attorneys are due there" {
+  with_firm(() => {
+    county = [
+      hour_at("09:00", "CV-1"),
+      hour_at("09:00", "CV-2", "NY-1002", "2099-03-06").held_in("Annex"),
+    ]
+    federal = [
+      hour_at("09:00", "CR-7", "NY-1002", "2099-03-09"),
+      hour_at("09:00", "CR-8", day: "2099-03-10").held_in("Annex"),
+    ]
+    expect output_when_down([
+      stored_court("federal", federal),
+      stored_court("county", county, `"Main": "Main"`),
+      stored_court(
+        "family",
+        [hour_at("09:30", "FA-3").held_in("Courthouse")],
+        `"Courthouse": "Main"`,
+      ),
+    ])
+      == "AMBIGUOUS building Annex (county, federal): taken to be one building\n"
+        + "AMBIGUOUS building Main (county, family, federal): taken to be one building\n"
+        + "CONFLICT Ada Lin: county CV-1 hearing 1 {at_nine} "
+        + "and family FA-3 hearing 1 (2099-03-04 09:30-10:30 UTC, Main room 4): they overlap\n"
+  })
+}
+
 // ## Watching
 
 const resolved = "RESOLVED Ada: county CV-1 hearing 1 and federal CR-2 hearing 1\n"
