@@ -94,3 +94,78 @@ test "any two hearings make one line, which begins with its kind and attorney" (
   expect text.lines().map(each_line => copy each_line.cut(':').0)
     == ["RESCHEDULED Ada", "CONFLICT Ada", "RESOLVED Ada"]
 }
+
+// ## Shared building names, against a model
+
+// These aren't in character-code order, which the lines have to be.
+table ModelCourt | title: Str {
+  federal        | "federal"
+  county         | "county"
+  second         | "2nd"
+}
+
+table Place | title: Str {
+  annex     | "annex"
+  eglise    | "Église"
+  main      | "Main"
+}
+
+// A hearing is over from round `ends` on.
+type Round = Int where 0 <= it <= 12
+data Sitting { place: Place, ends: Round, is_ours: Bool, is_bos: Bool }
+data Posting { court: ModelCourt, sittings: [Sitting; 3] }
+
+// A court's config may give one of its buildings the firm's name for it, or its own name again.
+data Renaming { from: Place, to: Place }
+
+fn Sitting.hearing(self, id: Int) -> Hearing {
+  number = if not @is_ours { "X9" } else if @is_bos { "B2" } else { "A1" }
+  sample = hearing("CV-1", "08:00", "09:00", @place.title)
+  Hearing { ..sample, id: "{id}", end: at("09:00") + 1m * @ends, attorneys: [number] }
+}
+
+fn Posting.bookings(self, renaming: Renaming?) -> staffing.Bookings {
+  var buildings = Map<Text, calendar.Name>()
+  if renaming is some(Renaming { from, to }) { buildings[from.title] = to.title }
+  listed = Calendar.of(List.filled_by(3, i => @sittings[i].hearing(i)))
+  staffing.bookings_in(@court.title, listed, sample_roster(), buildings)
+}
+
+fn model_ambiguities(postings: [Posting], renamings: [Renaming?], round: Int) -> List<Text> {
+  var lines = List<Text>()
+  for place in [Place.main, Place.annex, Place.eglise] {
+    courts = [ModelCourt.second, ModelCourt.county, ModelCourt.federal].filter(court => {
+      latest = postings.last_where(posting => posting.court == court) else return false
+      latest.sittings.any(sitting => {
+        named = match renamings[Int(court)] {
+          some(renaming) if renaming.from == sitting.place => renaming.to
+          else => sitting.place
+        }
+
+        sitting.is_ours and round < sitting.ends and named == place
+      })
+    })
+
+    if courts.size < 2 or courts.all(court => renamings[Int(court)]?.to == place) { continue }
+    titles = courts.map(court => court.title).join(", ")
+    lines.push("AMBIGUOUS building {place.title} ({titles}): taken to be one building")
+  }
+
+  lines
+}
+
+test "each review begins with the shared names that are in doubt, and repeats none" (
+  renamings: [Renaming?; 3],
+  postings: [Posting; 10],
+) {
+  var all = Board.new(travel.parse("from,to,minutes")), told = List<Text>()
+  for round, posting in postings {
+    all.set_bookings(posting.bookings(renamings[Int(posting.court)]))
+    text = findings(all.review(at("09:00") + 1m * round), new_york())
+    expected =
+      model_ambiguities(postings[..round + 1], renamings, round).filter(one => not told.has(one))
+    expect text.starts_with(expected.map(one => "{one}\n").join(""))
+    expect text.count("AMBIGUOUS") == expected.size
+    told += expected
+  }
+}
