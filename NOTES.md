@@ -1,10 +1,5 @@
 # Notes
 
-## Open questions
-- **Are two courts' buildings with one name the same building?** They're taken to be, so back-to-back
-  hearings in two different "Main"s raise nothing unless the config renames one. The alternative is
-  to keep them apart unless the config joins them.
-
 ## Rules that must always hold
 1. A not-modified reply leaves the stored calendar exactly as it was.
 2. Two hearings conflict exactly when the gap between one's end and the other's start is less than
@@ -66,6 +61,8 @@
   exactly, apart from spaces around a cell of the travel table.
 - A running watcher reports a conflict once, and again if its hearings or travel time change. Each
   start reports all that stand. A conflict isn't reported once both of its hearings have ended.
+- Two `AMBIGUOUS` lines are the same only if they have the same building and courts, so a name is
+  pointed out again when its courts change.
 - A travel table that gives two times for one pair, or a time within one building other than 0, is
   refused. If that or any other fault appears during a run, the last good table stays in use.
 - A damaged file in the state folder stops the watcher from starting. Removing it starts it afresh,

@@ -70,9 +70,16 @@ version that has ended, or for a court's first calendar, and both name buildings
 poll prints `RESCHEDULED`, then `DROPPED`, then `ADDED`, each in its calendar's order.
 
 `UNCHECKED` marks two hearings less than 12 hours apart whose buildings have no row in the table.
-`RESOLVED` says that a conflict or an unchecked pair from earlier in the run is gone. A court that
-couldn't be checked is named on standard error, and its last calendar goes on counting.
+`RESOLVED` says that a conflict or an unchecked pair from earlier in the run is gone.
 
+`AMBIGUOUS` comes just before the conflicts, for each building name, after renaming, that has unended
+hearings of the firm's in two or more courts. A run prints each such line once, and they don't affect
+the exit code. If it really is one building, give its name as a value under `buildings` for each of
+those courts, as in `"Main": "Main"`, and the line is left out.
+
+    AMBIGUOUS building Main (county, federal): taken to be one building
+
+A court that couldn't be checked is named on standard error, and its last calendar goes on counting.
 A set-aside hearing may be the firm's if its stored version or any entry for it lists one of the
 firm's attorneys, or if an entry's attorneys can't be read. Each poll that takes that calendar, or
 finds it not modified, then says so on standard error. Others are passed over silently.

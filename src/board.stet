@@ -1,4 +1,5 @@
-// The firm's bookings in all of the courts, and the clashes that have been reported so far.
+// The firm's bookings in all of the courts, and what has been reported of them so far.
+import ./ambiguities { Ambiguity }
 import ./conflicts { Booking, Clash, Verdict }
 import ./staffing { Bookings, Diaries, is_each_once, is_in }
 import ./travel { TravelTable }
@@ -23,12 +24,17 @@ fn Finding.key(self) -> FindingKey { key_of(@attorney, @clash.first, @clash.seco
 type Findings = Map<FindingKey, Finding>
 
 // What has changed since the last review. `raised` has the findings that are new or different.
-pub data News { raised: List<Finding> = [], resolved: List<Finding> = [] }
+pub data News {
+  ambiguous: List<Ambiguity> = [],
+  raised: List<Finding> = [],
+  resolved: List<Finding> = [],
+}
 
 pub type Board {
   travel: TravelTable,
   by_court: Map<Text, Bookings> = Map(),
   reported: Findings = Map(),
+  pointed_out: Set<Ambiguity> = Set(),
 }
   claim every court, bookings in @by_court { bookings.court == court }
   claim every key, finding in @reported { key == finding.key() }
@@ -60,7 +66,7 @@ spec fn Board.bears_out_all(self, findings: Findings, now: Moment) -> Bool {
 
 pub fn Board.new(take travel: TravelTable) -> Board {
   claim identical(result.travel, travel)
-  claim result.by_court.is_empty() and result.reported.is_empty()
+  claim result.by_court.is_empty() and result.reported.is_empty() and result.pointed_out.is_empty()
 
   Board { travel }
 }
@@ -84,7 +90,7 @@ pub fn Board.set_bookings(edit self, take bookings: Bookings) {
     }
   }
 
-  claim identical(@travel, old @travel) and identical(@reported, old @reported)
+  claim identical(self, Board { ..old self, by_court: @by_court })
 
   @by_court[copy bookings.court] = bookings
 }
@@ -243,7 +249,7 @@ pub fn Board.review(edit self, now: Moment) -> News {
     }
   }
 
-  claim identical(self, Board { ..old self, reported: @reported })
+  claim identical(self, Board { ..old self, reported: @reported, pointed_out: @pointed_out })
 
   current = @findings(now)
   var raised = List<Finding>(), resolved = List<Finding>()
@@ -258,6 +264,8 @@ pub fn Board.review(edit self, now: Moment) -> News {
     if not current.has(key) and not is_over { resolved.push(finding) }
   }
 
+  ambiguous = ambiguities.find(@by_court, now).filter(ambiguity => not @pointed_out.has(ambiguity))
+  @pointed_out.extend(ambiguous)
   @reported = current
-  News { raised, resolved }
+  News { ambiguous, raised, resolved }
 }

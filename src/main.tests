@@ -158,7 +158,7 @@ test "two courts' buildings that share a name can be told apart" {
   with_courts(() => {
     move_into_conflict()
     publish("federal", [hearing("CR-2", "11:00", "12:00", "Main")])
-    expect run_command(once) == CommandResult {}
+    expect run_command(once) == CommandResult { stdout: ambiguous }
 
     original = read_file("config.json") else panic("the config is there")
     write_file(
@@ -471,6 +471,21 @@ test "a restarted watcher reports the standing conflicts at once" {
     watcher = start_command(continuously)
     wait(1s)
     expect watcher.stdout() == conflict and statuses("county") == [200]
+    watcher.signal(:term)
+  })
+}
+
+test "a running watcher points out a shared name once, even if it goes and comes back" {
+  with_courts(() => {
+    watcher = start_command(continuously)
+    for building in ["Main", "Annex", "Main"] {
+      publish("federal", [hearing("CR-2", "11:00", "12:00", building)])
+      wait(3m)
+    }
+
+    output = watcher.stdout()
+    expect output.starts_with(ambiguous) and output.count("AMBIGUOUS") == 1
+    expect output.count("RESCHEDULED") == 2
     watcher.signal(:term)
   })
 }

@@ -2,6 +2,7 @@
 import printf
 import time
 import zone { Zone }
+import ./ambiguities { Ambiguity }
 import ./assignments { Assignment }
 import ./board { Finding, News }
 import ./calendar { Calendar, Hearing, Move }
@@ -122,13 +123,20 @@ fn resolved_line(finding: Finding) -> Text {
   line("RESOLVED {finding.attorney}: {pair}")
 }
 
+fn ambiguous_line(ambiguity: Ambiguity) -> Text {
+  courts = ambiguity.courts.join(", ")
+  line("AMBIGUOUS building {ambiguity.building} ({courts}): taken to be one building")
+}
+
 pub fn findings(news: News, local: Zone) -> Text {
-  // There's a line for each finding, and nothing else.
+  // There's a line for each ambiguity and each finding, and nothing else.
   claim result
-    == news.raised.flat_map(finding => raised_line(finding, local).bytes)
+    == news.ambiguous.flat_map(ambiguity => ambiguous_line(ambiguity).bytes)
+      + news.raised.flat_map(finding => raised_line(finding, local).bytes)
       + news.resolved.flat_map(finding => resolved_line(finding).bytes)
 
   var lines = ""
+  for ambiguity in news.ambiguous { lines.add(ambiguous_line(ambiguity)) }
   for finding in news.raised { lines.add(raised_line(finding, local)) }
   for finding in news.resolved { lines.add(resolved_line(finding)) }
   lines

@@ -14,8 +14,13 @@ pub spec fn is_each_once(diary: [Booking]) -> Bool {
   diary.all_distinct(booking => (booking.court, booking.hearing.case, booking.hearing.id))
 }
 
-// The firm's bookings in one court. No attorney is booked for one hearing twice.
-pub type Bookings { pub readonly court: Text, pub readonly diaries: Diaries }
+// The firm's bookings in one court. No attorney is booked for one hearing twice. `given_names` has
+// the names that the config gives to that court's buildings.
+pub type Bookings {
+  pub readonly court: Text,
+  pub readonly diaries: Diaries,
+  pub readonly given_names: List<Name>,
+}
   claim every _, diary in @diaries {
     every booking in diary { booking.court == @court }
   }
@@ -48,7 +53,7 @@ pub fn bookings_in(
   roster: Roster,
   buildings: Map<Text, Name> = Map(),
 ) -> Bookings {
-  claim result.court == court
+  claim result.court == court and result.given_names == buildings.values()
 
   // An attorney is booked for every hearing that lists one of their numbers, and for no other.
   claim every _, hearing in calendar.hearings {
@@ -97,7 +102,7 @@ pub fn bookings_in(
     add_to_each(edit diaries, names, booking)
   }
 
-  Bookings { court, diaries }
+  Bookings { court, diaries, given_names: buildings.values() }
 }
 
 pub fn merge(edit diaries: Diaries, more: Diaries) {
