@@ -249,6 +249,14 @@ pub fn Board.review(edit self, now: Moment) -> News {
     }
   }
 
+  // Each ambiguity is raised by the first review that finds it, and never again.
+  claim every ambiguity: Ambiguity {
+    was_known = (old @pointed_out).has(ambiguity)
+    is_found = ambiguities.find(@by_court, now).has(ambiguity)
+    result.ambiguous.has(ambiguity) == (is_found and not was_known)
+      and @pointed_out.has(ambiguity) == (is_found or was_known)
+  }
+
   claim identical(self, Board { ..old self, reported: @reported, pointed_out: @pointed_out })
 
   current = @findings(now)

@@ -28,10 +28,23 @@ fn Entry.attorneys(self) -> List<Text>? {
 pub type Listing { pub readonly entries: Map<HearingKey, Entry> }
   claim every key, entry in @entries { key == entry.key() }
 
-pub fn Listing.into_entries(take self) -> Map<HearingKey, Entry> { @entries }
+pub fn Listing.into_entries(take self) -> List<(HearingKey, Entry)> { @entries.into_list() }
+
+// The entry lists this bar number, or may do so.
+spec fn Entry.may_list(self, number: Text) -> Bool {
+  match self {
+    :sound(hearing) => hearing.attorneys.has(number)
+    :set_aside(aside) => aside.attorneys is not some(numbers) or numbers.has(number)
+  }
+}
 
 // Sets aside a hearing that's listed again, since there's no telling which of its entries is right.
 fn Entry.repeat(edit self, again: Entry) {
+  claim self is :set_aside(_) and @key() == (old self).key()
+  claim every number: Text {
+    @may_list(number) == ((old self).may_list(number) or again.may_list(number))
+  }
+
   if self is :sound(Hearing { case, id, attorneys, .. }) {
     self = :set_aside(SetAside { case, id, attorneys, reason: "" })
   }
@@ -46,6 +59,24 @@ fn Entry.repeat(edit self, again: Entry) {
 }
 
 pub fn Listing.of(take listed: List<Entry>) -> Listing {
+  // No hearing is lost or made up. One that's listed once stays as it is, whatever the others are
+  // like, and one that's listed again is set aside.
+  claim every key: HearingKey {
+    own = listed.filter(entry => entry.key() == key)
+    match own.size {
+      0 => not result.entries.has(key)
+      1 => result.entries.get(key) == own[0]
+      else => result.entries.get(key) is some(:set_aside(_))
+    }
+  }
+
+  // It keeps the attorneys of all of a hearing's entries, and no others.
+  claim every key, kept in result.entries {
+    every number: Text {
+      kept.may_list(number) == any entry in listed { entry.key() == key and entry.may_list(number) }
+    }
+  }
+
   var entries = Map<HearingKey, Entry>()
   for entry in take listed {
     key = entry.key()
@@ -62,6 +93,8 @@ pub fn Listing.of(take listed: List<Entry>) -> Listing {
 data Body<T> { hearings: List<T> }
 
 Body<T: Json> is Json
+
+// The parts of a faulty entry that are read by themselves.
 data Title is Json { case: Name, id: Name }
 data Counsel is Json { attorneys: List<Text> }
 

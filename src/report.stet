@@ -93,6 +93,23 @@ pub fn changes(
   now: Moment,
   local: Zone,
 ) -> Text {
+  // The moves come first, then whom only the stored calendar lists, then whom only the fresh one
+  // does.
+  claim result.bytes
+    == moves(court, calendar.moves(stored, fresh), roster, local).bytes
+      + assignment_lines(
+        "DROPPED",
+        court,
+        assignments.only_in(stored, fresh, roster, now),
+        local,
+      ).bytes
+      + assignment_lines(
+        "ADDED",
+        court,
+        assignments.only_in(fresh, stored, roster, now),
+        local,
+      ).bytes
+
   moves(court, calendar.moves(stored, fresh), roster, local)
     + assignment_lines("DROPPED", court, assignments.only_in(stored, fresh, roster, now), local)
     + assignment_lines("ADDED", court, assignments.only_in(fresh, stored, roster, now), local)
@@ -128,15 +145,22 @@ fn ambiguous_line(ambiguity: Ambiguity) -> Text {
   line("AMBIGUOUS building {ambiguity.building} ({courts}): taken to be one building")
 }
 
+fn ambiguous_lines(ambiguous: [Ambiguity]) -> Text {
+  claim result == ambiguous.flat_map(ambiguity => ambiguous_line(ambiguity).bytes)
+
+  var lines = ""
+  for ambiguity in ambiguous { lines.add(ambiguous_line(ambiguity)) }
+  lines
+}
+
 pub fn findings(news: News, local: Zone) -> Text {
   // There's a line for each ambiguity and each finding, and nothing else.
   claim result
-    == news.ambiguous.flat_map(ambiguity => ambiguous_line(ambiguity).bytes)
+    == ambiguous_lines(news.ambiguous).bytes
       + news.raised.flat_map(finding => raised_line(finding, local).bytes)
       + news.resolved.flat_map(finding => resolved_line(finding).bytes)
 
-  var lines = ""
-  for ambiguity in news.ambiguous { lines.add(ambiguous_line(ambiguity)) }
+  var lines = ambiguous_lines(news.ambiguous)
   for finding in news.raised { lines.add(raised_line(finding, local)) }
   for finding in news.resolved { lines.add(resolved_line(finding)) }
   lines

@@ -67,8 +67,3 @@ pub fn Roster.names_for(self, bar_numbers: [Text]) -> List<Text> {
 
   names
 }
-
-// Returns whether any of these numbers is the firm's.
-pub fn Roster.has_any(self, bar_numbers: [Text]) -> Bool {
-  bar_numbers.any(number => @names_by_number.has(unicode.name_key(number)))
-}

@@ -19,7 +19,7 @@ pub spec fn is_each_once(diary: [Booking]) -> Bool {
 pub type Bookings {
   pub readonly court: Text,
   pub readonly diaries: Diaries,
-  pub readonly given_names: List<Name>,
+  pub readonly given_names: List<Text>,
 }
   claim every _, diary in @diaries {
     every booking in diary { booking.court == @court }
@@ -53,7 +53,10 @@ pub fn bookings_in(
   roster: Roster,
   buildings: Map<Text, Name> = Map(),
 ) -> Bookings {
-  claim result.court == court and result.given_names == buildings.values()
+  claim result.court == court
+  claim every name: Text {
+    result.given_names.has(name) == any _, given in buildings { given == name }
+  }
 
   // An attorney is booked for every hearing that lists one of their numbers, and for no other.
   claim every _, hearing in calendar.hearings {
@@ -102,7 +105,7 @@ pub fn bookings_in(
     add_to_each(edit diaries, names, booking)
   }
 
-  Bookings { court, diaries, given_names: buildings.values() }
+  Bookings { court, diaries, given_names: buildings.map((_, name) => Text(name)) }
 }
 
 pub fn merge(edit diaries: Diaries, more: Diaries) {

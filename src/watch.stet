@@ -93,6 +93,18 @@ fn warn(court: Court, aside: SetAside) {
 
 // Warns of each set-aside hearing that may be the firm's. Returns true if there are none.
 fn check_set_aside(court: Court, docket: Docket, roster: Roster) -> Bool {
+  claim every aside in docket.set_aside {
+    if docket.may_be_ours(aside, roster) {
+      any warn(_, warned) returned _ { warned == aside }
+    }
+  }
+
+  claim before warn(owner, aside) {
+    identical(owner, court) and docket.may_be_ours(aside, roster)
+  }
+
+  claim result == every aside in docket.set_aside { not docket.may_be_ours(aside, roster) }
+
   unread = docket.set_aside.filter(aside => docket.may_be_ours(aside, roster))
   for aside in unread { warn(court, aside) }
   unread.is_empty()
