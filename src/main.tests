@@ -814,6 +814,20 @@ test "whatever fails, an attorney is told of being put on or taken off a hearing
   })
 }
 
+test "a hearing that's back after a kill is added, once its attorney was told it was dropped" {
+  after_first_calendar(() => {
+    publish("county", [])
+    set_disk_fault(:slow(1s))
+    watcher = start_command(continuously)
+    while watcher.stdout() != ada_dropped { wait(100ms) }
+    watcher.signal(:kill)
+    _ = watcher.wait_for_exit(1m)
+
+    set_disk_fault(:ok)
+    expect pass_on([hour_at("09:00", "CV-1")]).stdout.ends_with(ada_added.replace(at_two, at_nine))
+  })
+}
+
 test "passes that start together stay within the limits" {
   with_courts(() => {
     move_into_conflict()
