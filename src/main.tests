@@ -828,6 +828,26 @@ test "a hearing that's back after a kill is added, once its attorney was told it
   })
 }
 
+// Ada's hearing is listed at one of these times, or not at all.
+fn cv1_at(time_of_day: Str?) -> List<Hearing> { [hour_at(time_of_day else return [], "CV-1")] }
+
+test "whatever fails, and whatever the court lists next, the attorney's last word is true" {
+  set_time_limit(120s)
+  during: Str? = each(none, "14:00")
+  next: Str? = each(none, "09:00", "14:00")
+  after_first_calendar(() => {
+    publish("county", cv1_at(during))
+    faulty = simulate(except: [:clock_jump], () => run_command(once))
+
+    output = faulty.stdout + pass_on(cv1_at(next)).stdout
+    last_word = output.lines().last() else at_nine
+    expect last_word.starts_with("DROPPED") == (next is none)
+    if next is some(start) {
+      expect last_word.ends_with(if start == "09:00" { at_nine } else { at_two })
+    }
+  })
+}
+
 test "passes that start together stay within the limits" {
   with_courts(() => {
     move_into_conflict()
