@@ -65,5 +65,8 @@
   pointed out again when its courts change.
 - A travel table that gives two times for one pair, or a time within one building other than 0, is
   refused. If that or any other fault appears during a run, the last good table stays in use.
+- A fresh calendar is saved as pending before its lines are printed, so nothing is printed for one
+  that can't be saved. If the watcher is stopped before it becomes the stored one, the next start
+  prints those lines first, and polls from there. So a change that's been undone since is news too.
 - A damaged file in the state folder stops the watcher from starting. Removing it starts it afresh,
   and a court's next calendar then counts as its first.

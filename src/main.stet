@@ -14,10 +14,13 @@ import ./travel
 import ./watch { Firm, Setup, Watched }
 
 // There's no way around the functions that the rules are proved of. News that's taken from the
-// board is printed, only a poll stores a calendar, and only a paced fetch reaches a court.
+// board is printed, only a poll saves a calendar, which is reported before it's stored, and only a
+// paced fetch reaches a court.
 claim never uses board.Board.review except [watch.report_conflicts]
 claim never uses board.Board.set_bookings except [watch.post_stored, watch.poll]
-claim never uses store.save_docket except [watch.poll]
+claim never uses store.save_pending except [watch.poll]
+claim never uses store.keep_pending except [watch.report_and_keep]
+claim never uses watch.report_and_keep except [watch.poll, watch.Watched.resume]
 claim never uses endpoint.Endpoint.fetch except [requests.fetch_in_turn]
 claim never uses network except [endpoint.Endpoint.fetch]
 
@@ -25,7 +28,8 @@ claim never uses files except [
   files.read,
   io.make_folders,
   io.lock,
-  store.save_docket,
+  store.save_pending,
+  store.keep_pending,
   store.save_last_request,
 ]
 
@@ -66,13 +70,14 @@ fn run(options: Options) -> Bool {
     fail Failure.cannot_start("{e}")
   }
 
-  courts = firm.courts.map(court => Watched.load(court, state)) catch e {
+  var courts = firm.courts.map(court => Watched.load(court, state)) catch e {
     fail Failure.cannot_start("{e}")
   }
 
   setup = Setup { roster: firm.roster, travel_file: options.travel.path(), state, local }
   with Firm = Board.new(times), Http = client.new_pool(quiet: true) {
     {
+      for edit watched in courts { watched.resume(setup) }
       if options.once { return watch.once(courts, setup) }
       watch.continuously(courts, setup)
       true

@@ -1,4 +1,5 @@
-// The state folder. Each court has two files, so that noting a request never touches its calendar.
+// The state folder. Each court has files of its own, and noting a request never touches its
+// calendar.
 import io
 import json { Json }
 import ./calendar { Calendar, Hearing }
@@ -29,6 +30,8 @@ Damaged is Shown {
 
 fn calendar_file(court: Court) -> Text { "{court.name}.calendar.json" }
 
+fn pending_file(court: Court) -> Text { "{court.name}.pending.json" }
+
 fn request_file(court: Court) -> Text { "{court.name}.request.json" }
 
 fn load<T: Json + Owned>(folder: Path, file_name: Str) -> T? {
@@ -36,9 +39,7 @@ fn load<T: Json + Owned>(folder: Path, file_name: Str) -> T? {
   json.decode_saved<T>(saved) catch e { fail Damaged { file_name, reason: "{e}" } }
 }
 
-// Returns none if the court has never been fetched, which isn't the same as an empty calendar.
-pub fn load_docket(folder: Path, court: Court) -> Docket? {
-  file_name = calendar_file(court)
+fn load_docket_from(folder: Path, file_name: Str, court: Court) -> Docket? {
   saved = try load<SavedCalendar>(folder, file_name)
 
   // A tag means nothing at another URL, where it might match by chance.
@@ -47,7 +48,17 @@ pub fn load_docket(folder: Path, court: Court) -> Docket? {
   Docket { calendar: listed, set_aside: saved.set_aside, tag }
 }
 
-pub fn save_docket(folder: Path, court: Court, docket: Docket) {
+// Returns none if the court has never been fetched, which isn't the same as an empty calendar.
+pub fn load_docket(folder: Path, court: Court) -> Docket? {
+  load_docket_from(folder, calendar_file(court), court)
+}
+
+pub fn load_pending(folder: Path, court: Court) -> Docket? {
+  load_docket_from(folder, pending_file(court), court)
+}
+
+// A fresh calendar waits beside the stored one while its changes are reported.
+pub fn save_pending(folder: Path, court: Court, docket: Docket) {
   saved = SavedCalendar {
     url_hash: court.endpoint.url_hash,
     tag: docket.tag,
@@ -55,7 +66,12 @@ pub fn save_docket(folder: Path, court: Court, docket: Docket) {
     set_aside: docket.set_aside,
   }
 
-  io.save("{folder}/{calendar_file(court)}", json.encode(saved))
+  io.save("{folder}/{pending_file(court)}", json.encode(saved))
+}
+
+// Makes the pending calendar the stored one.
+pub fn keep_pending(folder: Path, court: Court) {
+  io.rename("{folder}/{pending_file(court)}", "{folder}/{calendar_file(court)}")
 }
 
 pub fn load_last_request(folder: Path, court: Court) -> LastRequest? {

@@ -16,6 +16,21 @@ fn sample_docket() -> Docket {
   Docket { calendar: Calendar.of([hearing("CV-1", "09:00", "10:00")]), tag: `"v1"` }
 }
 
+fn save_docket(folder: Path, court: Court, docket: Docket) {
+  save_pending(folder, court, docket)
+  keep_pending(folder, court)
+}
+
+test "a pending calendar isn't the stored one until it's kept" {
+  io.make_folders("state")
+  save_pending("state", county(), sample_docket())
+  expect load_pending("state", county()) == sample_docket()
+    and load_docket("state", county()) is none
+  keep_pending("state", county())
+  expect load_docket("state", county()) == sample_docket()
+    and load_pending("state", county()) is none
+}
+
 test "a new court has no calendar and no last request" {
   io.make_folders("state")
   expect load_docket("state", county()) is none

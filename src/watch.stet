@@ -4,7 +4,6 @@ import system
 import tasks
 import zone { Zone }
 import ./board { Board }
-import ./calendar { Calendar }
 import ./config { Court }
 import ./dockets { Docket }
 import ./listings { SetAside }
@@ -23,14 +22,15 @@ pub shared port Firm = Board { set_bookings, set_travel, review }
 
 pub data Setup { roster: Roster, travel_file: Path, state: Path, local: Zone }
 
-// A court and its calendar, if one was ever fetched. `last_request` is the one that an earlier run
-// made.
-pub data Watched { court: Court, docket: Docket?, last_request: LastRequest? }
+// A court and its calendar, if one was ever fetched. An earlier run made `last_request`, and left
+// `pending` if it was stopped while it reported a fresh calendar.
+pub data Watched { court: Court, docket: Docket?, pending: Docket?, last_request: LastRequest? }
 
 pub fn Watched.load(take court: Court, state: Path) -> Watched {
   docket = store.load_docket(state, court)
+  pending = store.load_pending(state, court)
   last_request = store.load_last_request(state, court)
-  Watched { court, docket, last_request }
+  Watched { court, docket, pending, last_request }
 }
 
 fn print(lines: Str) {
@@ -62,17 +62,53 @@ fn post_stored(courts: [Watched], roster: Roster) {
   }
 }
 
-// The changes between these calendars, as of now, are all that has been printed.
-spec fn are_reported(court: Court, stored: Calendar, fresh: Calendar, setup: Setup) -> Bool {
-  any Clock.now returned now {
-    io.printed() == report.changes(court.name, stored, fresh, setup.roster, now, setup.local)
+// All that has been printed is the changes from the stored calendar, and a first calendar has none.
+spec fn are_reported(court: Court, stored: Docket?, fresh: Docket, setup: Setup) -> Bool {
+  if stored is some(earlier) {
+    any Clock.now returned now {
+      io.printed() == report.changes(
+        court.name, earlier.calendar, fresh.calendar, setup.roster, now, setup.local,
+      )
+    }
+  } else {
+    io.printed() == ""
   }
 }
 
-fn report_changes(court: Court, stored: Calendar, fresh: Calendar, setup: Setup) {
-  claim if succeeds { are_reported(court, stored, fresh, setup) }
+pub fn report_and_keep(court: Court, stored: Docket?, pending: Docket, setup: Setup) {
+  // The changes are printed first, so a crash can repeat a report but can't lose one.
+  claim before store.keep_pending(state, owner) {
+    state == setup.state and identical(owner, court) and are_reported(court, stored, pending, setup)
+  }
 
-  print(report.changes(court.name, stored, fresh, setup.roster, Clock.now(), setup.local))
+  claim if succeeds {
+    store.keep_pending returned _ and are_reported(court, stored, pending, setup)
+  }
+
+  if stored is some(earlier) {
+    now = Clock.now()
+    print(
+      report.changes(court.name, earlier.calendar, pending.calendar, setup.roster, now, setup.local)
+    )
+  }
+
+  store.keep_pending(setup.state, court)
+}
+
+// Finishes a report that an earlier run began. Its lines may have been read, so if the court has
+// undone a change since, the next poll has to see that as news.
+pub fn Watched.resume(edit self, setup: Setup) {
+  claim if succeeds {
+    if old @pending is some(pending) {
+      are_reported(@court, old @docket, pending, setup) and identical(@docket, old @pending)
+    } else {
+      identical(@docket, old @docket)
+    }
+  }
+
+  pending = @pending.take() else return
+  report_and_keep(@court, @docket, pending, setup)
+  @docket = pending
 }
 
 fn report_conflicts(setup: Setup) {
@@ -120,8 +156,8 @@ fn poll(court: Court, edit docket: Docket?, setup: Setup, patience: Duration) ->
   }
 
   // Only a fresh calendar changes the stored one, in memory or on disk.
-  claim identical(docket, old docket) or store.save_docket returned _
-  claim before store.save_docket(_, _, saved) {
+  claim identical(docket, old docket) or store.keep_pending returned _
+  claim before store.save_pending(_, _, saved) {
     any requests.fetch_in_turn(_, _, _, _) returned got {
       got is some(reply)
         and reply.answer is :fresh(fresh)
@@ -129,14 +165,14 @@ fn poll(court: Court, edit docket: Docket?, setup: Setup, patience: Duration) ->
     }
   }
 
-  // The changes from the stored calendar to the fresh one are printed first, so a crash can repeat
-  // a report but can't lose one.
-  claim before store.save_docket(state, owner, _) {
-    state == setup.state and identical(owner, court)
-  }
-
-  claim before store.save_docket(_, _, saved) {
-    if old docket is some(stored) { are_reported(court, stored.calendar, saved.calendar, setup) }
+  // The calendar that's reported and kept is pending first, for the next run to find after a crash.
+  claim before report_and_keep(owner, stored, fresh, given) {
+    identical(owner, court)
+      and identical(stored, old docket)
+      and identical(given, setup)
+      and any store.save_pending(state, saver, saved) returned _ {
+        state == setup.state and identical(saver, court) and identical(saved, fresh)
+      }
   }
 
   // A fresh calendar is kept, and any other reply leaves the stored one exactly as it was.
@@ -172,7 +208,7 @@ fn poll(court: Court, edit docket: Docket?, setup: Setup, patience: Duration) ->
   }
 
   claim before Firm.set_bookings(posted) {
-    any store.save_docket(_, _, saved) returned _ {
+    store.keep_pending returned _ and any store.save_pending(_, _, saved) returned _ {
       identical(
         posted,
         staffing.bookings_in(court.name, saved.calendar, setup.roster, court.buildings),
@@ -180,11 +216,11 @@ fn poll(court: Court, edit docket: Docket?, setup: Setup, patience: Duration) ->
     }
   }
 
-  // Those changes are all that's printed, and a court's first calendar has none.
+  // A fresh calendar's changes are all that's printed.
   claim if succeeds {
     any requests.fetch_in_turn(_, _, _, _) returned got {
-      if got is some(reply) and reply.answer is :fresh(_) and old docket is some(stored) {
-        docket is some(kept) and are_reported(court, stored.calendar, kept.calendar, setup)
+      if got is some(reply) and reply.answer is :fresh(_) {
+        docket is some(kept) and are_reported(court, old docket, kept, setup)
       } else {
         io.printed() == ""
       }
@@ -204,11 +240,8 @@ fn poll(court: Court, edit docket: Docket?, setup: Setup, patience: Duration) ->
     }
     :fresh(fetched) => {
       fresh = Docket.of(fetched.listing, fetched.tag, docket)
-      if docket is some(stored) {
-        report_changes(court, stored.calendar, fresh.calendar, setup)
-      }
-
-      store.save_docket(setup.state, court, fresh)
+      store.save_pending(setup.state, court, fresh)
+      report_and_keep(court, docket, fresh, setup)
       post_bookings(court, fresh, setup.roster)
       docket = fresh
     }
