@@ -101,3 +101,16 @@ for tag, shift in [(3, 0), (4, 50)]:
     publish("county", tag, [hearing(f"L-{n}", n // 100 * 240 + shift, "Main", f"N{n % 100}") for n in range(100_000)])
     output = run_once()
     assert kinds(output) == (["RESCHEDULED"] * 100_000 + ["CONFLICT"] if shift else []), output[-500:]
+
+# All of them are then faulty, and stay as they were stored, conflict and all, until they're replaced.
+large = [hearing(f"L-{n}", n // 100 * 240, "Main", f"N{n % 100}") for n in range(100_000)]
+publish("county", 5, [{**entry, "room": None} for entry in large])
+for status in [200, 304]:
+    result = subprocess.run(command + ["--once"], capture_output=True, text=True, timeout=120)
+    assert [seen for path, _, seen in visits if path == "/county"][-1] == status
+    assert result.returncode == 1 and kinds(result.stdout) == ["CONFLICT"], result.stdout[-500:]
+    assert result.stderr.count(" couldn't be read: ") == 100_000, result.stderr[-500:]
+
+publish("county", 6, [{**entry, "id": "2"} for entry in large])
+output = run_once()
+assert kinds(output) == ["DROPPED"] * 100_000 + ["ADDED"] * 100_000, output[-500:]
