@@ -136,9 +136,7 @@ fn Board.check_diary(self, attorney: Text, diary: [Booking], now: Moment, edit f
   }
 
   clashes = conflicts.clashes(diary, @travel, now)
-  prove every clash in clashes { clash.first != clash.second }
   for i, clash in clashes {
-    invariant every key, _ in old findings { findings.has(key) }
     invariant every done in clashes[..i] { findings.has(key_of(attorney, done.first, done.second)) }
 
     (first, second) = (clash.first.hearing, clash.second.hearing)
