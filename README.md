@@ -114,19 +114,37 @@ that a step ever finishes, or that it doesn't panic or run out of memory.
   when courts change together. So is that a running watcher polls every court, keeps doing so, and
   rereads the table.
 
-**Moves**
+**Building names**
+- Proved: each review finds exactly the names that two or more courts use for the firm's unended
+  hearings, and that the config doesn't give for all of them, with exactly those courts. It prints
+  the ones that no earlier review of the run did, before the conflicts.
+- Only tested: the wording, and the order of the lines and of the courts in them.
+
+**Moved, dropped and added hearings**
 - Proved: the moves between two calendars are exactly the hearings that are in both with another
   time, building or room, once each. Each has a line for every attorney of the firm who was listed
   before or after it.
-- Proved: a poll prints the moves from the stored calendar to the fresh one, and nothing else on
-  standard output. It does that before it saves the fresh one, which it then keeps.
-- Only tested: the wording, that each poll starts from the calendar that the last one kept, that a
-  saved calendar reads back the same, and that a move is still printed after a kill, a power cut or a
-  failing disk. A line that has been printed isn't synced, so a power cut can lose it from a log file.
+- Proved: there's a `DROPPED` or `ADDED` line for exactly the attorneys whom one calendar lists for an
+  unended hearing, and the other doesn't.
+- Proved: a poll saves a fresh calendar as pending, prints those lines, and only then makes it the
+  stored one. It prints nothing else on standard output, and nothing for a first calendar.
+- Only tested: the wording, the order within each kind of line, and that a `DROPPED` or `ADDED` line
+  comes just once. So is that each poll starts from the calendar that the last one kept, that a saved
+  calendar reads back the same, and that a pending one is reported at the next start, after a kill, a
+  power cut or a failing disk. A line that has been printed isn't synced, so a power cut can lose it
+  from a log file.
+
+**Set-aside hearings**
+- Proved: a sound entry that's listed once is used as it is, whatever the others are like. Any other
+  hearing is set aside, keeps its stored version, and is never reported as moved, dropped or added.
+- Proved: a poll that takes a calendar, or finds it not modified, warns of exactly the set-aside
+  hearings that may be the firm's. The court counts as checked only if there are none.
+- Only tested: telling a sound entry from a faulty one, reading a faulty one's case, id and attorneys,
+  the warning's wording, and that what's set aside survives a restart.
 
 **Not-modified replies**
-- Proved: the request has the stored calendar's tag. Only a 200 response with a valid calendar
-  replaces or saves the stored one, and any other reply leaves it exactly as it was.
+- Proved: the request has the stored calendar's tag. Only a 200 response with a calendar that isn't
+  refused replaces or saves the stored one, and any other reply leaves it exactly as it was.
 - Only tested: that a usable tag is kept and survives a restart, and that saving the note of a
   request doesn't touch the calendar's file.
 
@@ -150,5 +168,5 @@ that a step ever finishes, or that it doesn't panic or run out of memory.
 JSON and CSV are decoded rightly is only tested, as are the command line, the exit codes and how the
 files' contents, such as the config's attorneys and building names, reach the watcher.
 
-The board's news and a running watcher's whole output are also compared with plain models, on
-generated changes.
+The board's news, a running watcher's whole output, and passes on calendars with faulty hearings are
+also compared with plain models, on generated changes.
