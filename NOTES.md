@@ -23,8 +23,8 @@
   attorney makes 19,900 lines.
 - If the travel table has no row for two buildings, overlapping hearings still conflict. Others are
   reported as unchecked if they're less than 12 hours apart, and are otherwise taken to be clear.
-- Rules 5 and 7 end at standard output, which isn't synced. A power cut can lose a line that was sent to a
-  file or a pipe, while the calendar that it came from is kept.
+- Rules 5 and 7 end at standard output, which isn't synced. A power cut can lose a line that was sent
+  to a file or a pipe, while the calendar that it came from is kept.
 - Requests to a court are spread evenly over its window, so 60 an hour means a minute between them,
   even if `poll_seconds` is shorter. `poll_seconds` counts from the end of the previous poll.
 - A request times out after 30 seconds. After a 5xx or a lost reply, it's taken to reach the court

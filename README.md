@@ -140,7 +140,7 @@ that a step ever finishes, or that it doesn't panic or run out of memory.
 - Proved: a poll that takes a calendar, or finds it not modified, warns of exactly the set-aside
   hearings that may be the firm's. The court counts as checked only if there are none.
 - Only tested: telling a sound entry from a faulty one, reading a faulty one's case, id and attorneys,
-  the warning's wording, and that what's set aside survives a restart.
+  writing and wording the warning, and that what's set aside survives a restart.
 
 **Not-modified replies**
 - Proved: the request has the stored calendar's tag. Only a 200 response with a calendar that isn't

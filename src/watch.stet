@@ -136,7 +136,7 @@ fn check_set_aside(court: Court, docket: Docket, roster: Roster) -> Bool {
   }
 
   claim before warn(owner, aside) {
-    identical(owner, court) and docket.may_be_ours(aside, roster)
+    identical(owner, court) and docket.set_aside.has(aside) and docket.may_be_ours(aside, roster)
   }
 
   claim result == every aside in docket.set_aside { not docket.may_be_ours(aside, roster) }
