@@ -5,7 +5,8 @@
 2. Two hearings conflict exactly when the gap between one's end and the other's start is less than
    the travel time between their buildings, which is zero within one building. The answer is the
    same in either order.
-3. An attorney who is double-booked is told, whichever courts the hearings are in.
+3. An attorney who is double-booked is told, whichever courts the hearings are in. A hearing that's
+   covered counts as the colleague's.
 4. A hearing is reported as rescheduled only when the same case and hearing survive with a changed
    time or room, never when a hearing is new or dropped.
 5. A crash never swallows a move: it's reported before it's stored, so at worst it's reported twice.
@@ -16,6 +17,10 @@
    unended hearing. A kill can repeat that line, but never lose it.
 8. A set-aside hearing is never reported as added, dropped or moved, and never holds back news of
    another hearing.
+9. Cover never leaves a hearing unattended. Each of the firm's attorneys whom the court lists is
+   booked for it, or has a colleague booked instead, and whoever is then double-booked is told.
+10. Giving a hearing to someone whom its `FREE` line names never earns them a new `CONFLICT` or
+    `UNCHECKED` line.
 
 ## Other rules
 - A calendar is the JSON that README.md describes. A court with another format needs an adapter.
@@ -55,16 +60,28 @@
   and not moved.
 - A hearing has ended from the moment of its end. An attorney who's listed under another of their own
   bar numbers is neither dropped nor added.
-- A move is reported to the firm's attorneys who were listed before it or after it. It names the
-  buildings as the court does.
+- A move is reported to the firm's attorneys who were listed before it or after it, and then to the
+  colleagues whose rows hold before it or after it, in the cover file's order. That goes by the file as
+  it was last read, which is before that poll. It names the buildings as the court does.
 - Bar numbers match whatever their case or padding. Cases, ids, buildings and rooms have to match
-  exactly, apart from spaces around a cell of the travel table.
+  exactly, apart from spaces around a cell of the travel table or the cover file. So do the cover
+  file's courts and people.
 - A running watcher reports a conflict once, and again if its hearings or travel time change. Each
   start reports all that stand. A conflict isn't reported once both of its hearings have ended.
 - Two `AMBIGUOUS` lines are the same only if they have the same building and courts, so a name is
   pointed out again when its courts change.
 - A travel table that gives two times for one pair, or a time within one building other than 0, is
   refused. If that or any other fault appears during a run, the last good table stays in use.
+- The cover file needs its header even if it has no rows, and other columns are ignored. Its dates are
+  YYYY-MM-DD. An empty line is skipped, but a row of nothing but commas has blank cells, and is refused.
+- A cover row is known by all of its cells but `covered_by`. Its last line is remembered for the whole
+  run, so a lapsed row that's taken out and put back isn't printed again.
+- `row removed` is for a row that held at the previous check, whatever its date. Whether the hearing has
+  ended goes by the stored calendar, or by its last version if it has been dropped. A row that's taken
+  out between runs gets no line.
+- `FREE` counts a booking that has ended, since a conflict stands until both hearings have. A pair that's
+  only `UNCHECKED` gets no `FREE` lines. Each line stands alone, so someone who's free for two hearings
+  may not be free for both.
 - A fresh calendar is saved as pending before its lines are printed, so nothing is printed for one
   that can't be saved. If the watcher is stopped before it becomes the stored one, the next start
   prints those lines first, and polls from there. So a change that's been undone since is news too.
