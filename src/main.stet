@@ -1,4 +1,4 @@
-// docket-watch --config FILE --travel FILE --state FOLDER [--once]
+// docket-watch --config FILE --travel FILE --state FOLDER [--cover FILE] [--once]
 import cli
 import client
 import io
@@ -7,6 +7,7 @@ import system
 import zone
 import ./board { Board }
 import ./config { Config, ConfigFile }
+import ./cover
 import ./endpoint
 import ./requests
 import ./store
@@ -38,6 +39,7 @@ data Options {
   config: cli.File,  // the firm's attorneys and courts, in JSON
   travel: cli.File,  // the minutes of travel between buildings, in CSV
   state: cli.File,   // where the calendars are kept between runs
+  cover: cli.File?,  // the colleagues who cover hearings, in CSV
   once: Bool,        // poll each court once, and exit
 }
 
@@ -55,6 +57,13 @@ fn run(options: Options) -> Bool {
   firm = load_config() catch e { fail Failure.cannot_start("the config: {e}") }
   times = travel.parse(io.read_text(options.travel.path())) catch e {
     fail Failure.cannot_start("the travel table: {e}")
+  }
+
+  court_names = firm.courts.map(court => Text(court.name))
+  if options.cover is some(file) {
+    _ = cover.parse(io.read_text(file.path()), court_names, firm.roster) catch e {
+      fail Failure.cannot_start("the cover file: {e}")
+    }
   }
 
   local = zone.local(system.time_zone()) catch e { fail Failure.cannot_start("{e}") }

@@ -402,6 +402,37 @@ test "shared names come in order, before the conflicts, whichever attorneys are 
   })
 }
 
+// ## Cover
+
+const covered = " --cover cover.csv"
+
+fn write_cover(rows: [Text]) {
+  write_file("cover.csv", "court,case,id,date,attorney,covered_by\n{rows.join("\n")}")
+}
+
+fn write_firm_of_four(courts: [Text]) {
+  write_firm(courts)
+  di = `{"name": "Di Roy", "bar_numbers": ["NY-1004"]}`
+  cy = `{"name": "Cy Doe", "bar_numbers": ["NY-1003"]}`
+  original = read_file("config.json") else panic("the config is there")
+  write_file("config.json", original.replace(`"attorneys": [`, "\"attorneys\": [{di}, {cy}, "))
+}
+
+const bo_for_cr7 = "federal,CR-7,1,2099-03-04,Ada Lin,Bo Park"
+const cy_for_cr7 = "federal,CR-7,1,2099-03-04,Ada Lin,Cy Doe"
+
+test "a cover file that's faulty or missing stops the watcher from starting" {
+  (is_there, command) = (each(true, false), each(once, continuously))
+  with_firm(() => {
+    write_firm_of_four([court_json("federal", 300)])
+    if is_there { write_cover([bo_for_cr7, cy_for_cr7]) }
+    pass = run_command(command + covered)
+    expect pass.exit_code == 2 and pass.stdout == "" and Peers.visits.is_empty()
+    expect pass.stderr.starts_with("docket-watch: the cover file: ")
+    expect pass.stderr.contains(if is_there { "as an earlier row" } else { "no such file" })
+  })
+}
+
 // ## Watching
 
 const resolved = "RESOLVED Ada: county CV-1 hearing 1 and federal CR-2 hearing 1\n"

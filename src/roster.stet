@@ -18,6 +18,10 @@ pub spec fn Roster.is_among(self, name: Str, bar_numbers: [Text]) -> Bool {
   any number in bar_numbers { @has_number(name, number) }
 }
 
+pub spec fn Roster.has_name(self, name: Str) -> Bool {
+  any _, owner in @names_by_number { owner == name }
+}
+
 pub data ListedTwice { text: Text }
 
 ListedTwice is Shown {
@@ -66,4 +70,11 @@ pub fn Roster.names_for(self, bar_numbers: [Text]) -> List<Text> {
   }
 
   names
+}
+
+// Returns the names of all of the firm's attorneys, once each, in character-code order.
+pub fn Roster.names(self) -> List<Text> {
+  claim every name: Text { result.has(name) == @has_name(name) }
+
+  Set.of(@names_by_number.values()).keys().sorted()
 }

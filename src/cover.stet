@@ -1,0 +1,73 @@
+// The firm's table of colleagues who attend a hearing in place of an attorney of record.
+import csv
+import time
+import ./roster { Roster }
+
+// A court's listing of one attorney for a hearing that starts on this date.
+pub data Duty { court: Text, case: Text, id: Text, date: time.Date, attorney: Text }
+
+// Who covers each duty, in the file's order.
+pub data Cover { colleagues: Map<Duty, Text> = Map() }
+
+data Row is csv.Csv {
+  court: Text,
+  case: Text,
+  id: Text,
+  date: Text,
+  attorney: Text,
+  covered_by: Text,
+}
+
+pub table Fault   | message: LogLine {
+  blank_cell      | "has a blank cell"
+  impossible_date | "doesn't have a real date, written as YYYY-MM-DD"
+  unknown_court   | "names a court that isn't in the config"
+  unknown_person  | "names a person who isn't in the config"
+  covers_self     | "has someone covering for themselves"
+  repeated        | "has the same hearing, date and attorney as an earlier row"
+}
+
+// `cells` has the row as it was read, for the firm to find it by.
+pub data BadRow { cells: Text, fault: Fault }
+
+BadRow is Shown {
+  fn text(self) -> LogLine { "the row {@cells} {@fault.message}" }
+}
+
+fn Row.cells(self) -> List<Text> { [@court, @case, @id, @date, @attorney, @covered_by] }
+
+fn Row.refusal(self, fault: Fault) -> BadRow { BadRow { cells: @cells().join(","), fault } }
+
+fn Row.duty(self, courts: [Text], people: [Text]) -> Duty {
+  if @cells().any(cell => cell.is_blank()) { fail @refusal(:blank_cell) }
+  date = time.Date.parse(@date) else fail @refusal(:impossible_date)
+  if not courts.has(@court) { fail @refusal(:unknown_court) }
+  if not people.has(@attorney) or not people.has(@covered_by) { fail @refusal(:unknown_person) }
+  if @attorney == @covered_by { fail @refusal(:covers_self) }
+  Duty { court: @court, case: @case, id: @id, date, attorney: @attorney }
+}
+
+fn rows_in(text: Str) -> List<Row> {
+  options = csv.Options { leniency: csv.Leniency { trim_around_quotes: true } }
+  csv.decode_with<Row>(text, options, records: csv.RecordOptions { trim_cells: true })
+}
+
+// Reads CSV that has the columns court, case, id, date, attorney and covered_by.
+pub fn parse(text: Str, courts: [Text], roster: Roster) -> Cover {
+  // A hearing is only ever handed to another of the firm's attorneys.
+  claim if succeeds {
+    every duty, colleague in result.colleagues {
+      roster.has_name(colleague) and colleague != duty.attorney
+    }
+  }
+
+  people = roster.names()
+  var colleagues = Map<Duty, Text>()
+  for row in rows_in(text) {
+    duty = row.duty(courts, people)
+    if colleagues.has(duty) { fail row.refusal(:repeated) }
+    colleagues[duty] = row.covered_by
+  }
+
+  Cover { colleagues }
+}
