@@ -1,6 +1,10 @@
 // The firm's bookings in all of the courts, and what has been reported of them so far.
+import zone { Zone }
 import ./ambiguities { Ambiguity }
+import ./calendar { Calendar, Name }
 import ./conflicts { Booking, Clash, Verdict }
+import ./cover { Cover }
+import ./roster { Roster }
 import ./staffing { Bookings, Diaries, is_each_once, is_in }
 import ./travel { TravelTable }
 
@@ -30,13 +34,18 @@ pub data News {
   resolved: List<Finding> = [],
 }
 
+// `local` is the reports' time zone, which the dates in `cover` go by.
 pub type Board {
+  roster: Roster,
+  local: Zone,
   travel: TravelTable,
+  cover: Cover,
   by_court: Map<Text, Bookings> = Map(),
   reported: Findings = Map(),
   pointed_out: Set<Ambiguity> = Set(),
 }
   claim every court, bookings in @by_court { bookings.court == court }
+  claim every _, bookings in @by_court { bookings.follow(@roster, @cover, @local) }
   claim every key, finding in @reported { key == finding.key() }
 
 spec fn Board.is_booked(self, attorney: Str, booking: Booking) -> Bool {
@@ -64,11 +73,19 @@ spec fn Board.bears_out_all(self, findings: Findings, now: Moment) -> Bool {
   every key, finding in findings { key == finding.key() and @bears_out(finding, now) }
 }
 
-pub fn Board.new(take travel: TravelTable) -> Board {
-  claim identical(result.travel, travel)
+pub fn Board.new(
+  take roster: Roster,
+  take local: Zone,
+  take travel: TravelTable,
+  take cover: Cover = Cover {},
+) -> Board {
+  claim identical(
+    (result.roster, result.local, result.travel, result.cover),
+    (roster, local, travel, cover),
+  )
   claim result.by_court.is_empty() and result.reported.is_empty() and result.pointed_out.is_empty()
 
-  Board { travel }
+  Board { roster, local, travel, cover }
 }
 
 pub fn Board.set_travel(edit self, take travel: TravelTable) {
@@ -77,22 +94,21 @@ pub fn Board.set_travel(edit self, take travel: TravelTable) {
   @travel = travel
 }
 
-// Replaces one court's bookings.
-pub fn Board.set_bookings(edit self, take bookings: Bookings) {
-  claim every attorney: Text {
-    every booking: Booking {
-      @is_booked(attorney, booking)
-        == if booking.court == bookings.court {
-          bookings.has(attorney, booking)
-        } else {
-          (old self).is_booked(attorney, booking)
-        }
-    }
+// Replaces one court's calendar, and its bookings with it.
+pub fn Board.set_calendar(
+  edit self,
+  court: Str,
+  calendar: Calendar,
+  buildings: Map<Text, Name> = Map(),
+) {
+  claim @by_court.get(court) is some(bookings) and bookings.are_from(calendar, buildings)
+  claim every other: Text {
+    other == court or identical(@by_court.get(other), (old @by_court).get(other))
   }
 
   claim identical(self, Board { ..old self, by_court: @by_court })
 
-  @by_court[copy bookings.court] = bookings
+  @by_court[court] = staffing.bookings_in(court, calendar, buildings, @roster, @cover, @local)
 }
 
 // Gathers each attorney's bookings from all of the courts.

@@ -1,11 +1,11 @@
 import tasks
 import ./calendar { Calendar, Hearing, Name }
-import ./samples { at, hearing, sample_roster }
+import ./samples { at, hearing, sample_board, sample_roster }
 
 fn walk_of(minutes: Int) -> TravelTable { travel.parse("from,to,minutes\nMain,Annex,{minutes}") }
 
 fn Board.list(edit self, court: Str, take hearings: List<Hearing>) {
-  @set_bookings(staffing.bookings_in(court, Calendar.of(hearings), sample_roster()))
+  @set_calendar(court, Calendar.of(hearings))
 }
 
 // Reviews the board, and returns "+name" for each raised finding and "-name" for each resolved one.
@@ -17,7 +17,7 @@ fn Board.changes(edit self, now: Str = "06:00") -> Text {
 
 // Ada has ten minutes for a walk that takes twenty, and that has been reported.
 fn board_with_conflict() -> Board {
-  var board = Board.new(walk_of(20))
+  var board = sample_board(walk_of(20))
   board.list("county", [hearing("CV-1", "09:00", "10:00")])
   board.list("federal", [hearing("CV-1", "10:10", "11:00", "Annex")])
   expect board.changes() == "+Ada"
@@ -25,7 +25,7 @@ fn board_with_conflict() -> Board {
 }
 
 test "only an attorney of the firm who is in both hearings is double-booked" {
-  var board = Board.new(walk_of(20))
+  var board = sample_board(walk_of(20))
   first = Hearing { ..hearing("CV-1", "09:00", "10:00"), attorneys: ["A1", "FED-A", "B2", "X9"] }
   board.list("county", [first])
   expect board.changes() == ""
@@ -49,7 +49,7 @@ test "a conflict that changes is reported again, and isn't called resolved" {
 }
 
 test "hearings of one case are told apart by their ids" {
-  var board = Board.new(walk_of(20))
+  var board = sample_board(walk_of(20))
   first = hearing("CV-1", "09:00", "10:00")
   board.list("county", [first, Hearing { ..first, id: "2" }, Hearing { ..first, id: "3" }])
   expect board.changes() == "+Ada +Ada +Ada"
@@ -87,7 +87,7 @@ fn past_hearings(count: Int, per_day: Int) -> List<Hearing> {
 
 // Returns how many findings there are. The test fails if that needs over 16 MiB.
 fn count_in_little_memory(take listed: List<Hearing>, walk: Int) -> Int {
-  var board = Board.new(walk_of(walk))
+  var board = sample_board(walk_of(walk))
   board.list("county", listed)
   tasks.isolated(limits: tasks.Limits { memory: 16 << 20 }, () => board.findings(at("06:00")).size)
 }
@@ -232,12 +232,12 @@ fn Board.post_slots(edit self, court: ModelCourt, slots: [Slot]) {
   listed = Calendar.of(slots.filter(slot => slot.court == court).map(slot => slot.hearing()))
   var buildings = Map<Text, Name>()
   if court is :federal { buildings["main"] = "annex" }
-  @set_bookings(staffing.bookings_in(court.name, listed, sample_roster(), buildings))
+  @set_calendar(court.name, listed, buildings)
 }
 
 test "the news is what changed in a plain check of every pair" (rounds: Rounds) {
   var slots = List<Slot>(), walk = 2, now = 0, told = List<Notice>()
-  var board = Board.new(model_table(walk))
+  var board = sample_board(model_table(walk))
   for (scheduled, other_step) in rounds {
     var steps: List<Step> = [:schedule(scheduled)]
     if other_step is some(step) { steps.push(step) }

@@ -19,7 +19,8 @@ pub data HearingKey { case: Text, id: Text }
 
 pub fn Hearing.key(self) -> HearingKey { HearingKey { case: @case, id: @id } }
 
-pub type Calendar { pub readonly hearings: Map<HearingKey, Hearing> }
+// Copies share their hearings, so the board can keep a very large calendar at no cost.
+pub type Calendar { pub readonly hearings: Frozen<Map<HearingKey, Hearing>> }
   claim every key, hearing in @hearings { key.case == hearing.case and key.id == hearing.id }
 
 pub data RepeatedHearing { key: HearingKey }
@@ -28,7 +29,7 @@ RepeatedHearing is Shown {
   fn text(self) -> LogLine { "hearing {@key.id} of case {@key.case} is listed twice" }
 }
 
-pub fn Calendar.empty() -> Calendar { Calendar { hearings: Map() } }
+pub fn Calendar.empty() -> Calendar { Calendar { hearings: Frozen.of(Map<HearingKey, Hearing>()) } }
 
 // Refuses a hearing that's listed twice, since there's no telling which of its times is right.
 pub fn Calendar.of(take listed: List<Hearing>) -> Calendar {
@@ -44,10 +45,12 @@ pub fn Calendar.of(take listed: List<Hearing>) -> Calendar {
     hearings[key] = hearing
   }
 
-  Calendar { hearings }
+  Calendar { hearings: Frozen.of(hearings) }
 }
 
-pub fn Calendar.put(edit self, take hearing: Hearing) { @hearings[hearing.key()] = hearing }
+pub fn Calendar.put(edit self, take hearing: Hearing) {
+  @hearings.edit_value(hearings => { hearings[hearing.key()] = hearing })
+}
 
 pub data Move { from: Hearing, to: Hearing }
 

@@ -1,6 +1,8 @@
 // The firm's table of colleagues who attend a hearing in place of an attorney of record.
 import csv
 import time
+import zone { Zone }
+import ./calendar { Hearing }
 import ./roster { Roster }
 
 // A court's listing of one attorney for a hearing that starts on this date.
@@ -8,6 +10,43 @@ pub data Duty { court: Text, case: Text, id: Text, date: time.Date, attorney: Te
 
 // Who covers each duty, in the file's order.
 pub data Cover { colleagues: Map<Duty, Text> = Map() }
+
+pub fn day_of(moment: Moment, local: Zone) -> time.Date { local.to_local(moment).date }
+
+fn duty_for(court: Str, hearing: Hearing, attorney: Str, local: Zone) -> Duty {
+  Duty { court, case: hearing.case, id: hearing.id, date: day_of(hearing.start, local), attorney }
+}
+
+// Whoever attends the hearing for an attorney whom the court lists.
+pub spec fn Cover.attendee(self, court: Str, hearing: Hearing, listed: Text, local: Zone) -> Text {
+  date = day_of(hearing.start, local)
+  @colleagues.get(Duty { court, case: hearing.case, id: hearing.id, date, attorney: listed })
+    else listed
+}
+
+// Replaces each listed attorney who is covered with their colleague, and names nobody twice.
+pub fn Cover.attendees(
+  self,
+  court: Str,
+  hearing: Hearing,
+  take listed: List<Text>,
+  local: Zone,
+) -> List<Text> {
+  proved require listed.all_distinct(name => name)
+  claim every name: Text {
+    result.has(name) == any one in listed { @attendee(court, hearing, one, local) == name }
+  }
+
+  claim result.all_distinct(name => name)
+
+  if @colleagues.is_empty() { return listed }
+  var names = List<Text>()
+  for one in listed {
+    names.push_unique(@colleagues.get(duty_for(court, hearing, one, local)) else one)
+  }
+
+  names
+}
 
 data Row is csv.Csv {
   court: Text,

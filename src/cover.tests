@@ -26,7 +26,7 @@ test "a faulty row gets the file refused" {
     ("county,CV-2,1,2099-02-29,Ada,Bo", Fault.impossible_date),
     ("county,CV-2,1,3/4/2099,Ada,Bo", Fault.impossible_date),
     ("family,CV-2,1,2099-03-04,Ada,Bo", Fault.unknown_court),
-    ("county,CV-2,1,2099-03-04,Cy,Bo", Fault.unknown_person),
+    ("county,CV-2,1,2099-03-04,Di,Bo", Fault.unknown_person),
     ("county,CV-2,1,2099-03-04,Ada,bo", Fault.unknown_person),
     ("county,CV-2,1,2099-03-04,Ada, Ada", Fault.covers_self),
     ("county, CV-1,1,2099-03-04,Ada,Bo", Fault.repeated),

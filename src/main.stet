@@ -7,7 +7,7 @@ import system
 import zone
 import ./board { Board }
 import ./config { Config, ConfigFile }
-import ./cover
+import ./cover { Cover }
 import ./endpoint
 import ./requests
 import ./store
@@ -18,7 +18,7 @@ import ./watch { Firm, Setup, Watched }
 // board is printed, only a poll saves a calendar, which is reported before it's stored, and only a
 // paced fetch reaches a court.
 claim never uses board.Board.review except [watch.report_conflicts]
-claim never uses board.Board.set_bookings except [watch.post_stored, watch.poll]
+claim never uses board.Board.set_calendar except [watch.post_stored, watch.poll]
 claim never uses store.save_pending except [watch.poll]
 claim never uses store.keep_pending except [watch.report_and_keep]
 claim never uses watch.report_and_keep except [watch.poll, watch.Watched.resume]
@@ -60,8 +60,9 @@ fn run(options: Options) -> Bool {
   }
 
   court_names = firm.courts.map(court => Text(court.name))
+  var covered = Cover {}
   if options.cover is some(file) {
-    _ = cover.parse(io.read_text(file.path()), court_names, firm.roster) catch e {
+    covered = cover.parse(io.read_text(file.path()), court_names, firm.roster) catch e {
       fail Failure.cannot_start("the cover file: {e}")
     }
   }
@@ -84,7 +85,7 @@ fn run(options: Options) -> Bool {
   }
 
   setup = Setup { roster: firm.roster, travel_file: options.travel.path(), state, local }
-  with Firm = Board.new(times), Http = client.new_pool(quiet: true) {
+  with Firm = Board.new(firm.roster, local, times, covered), Http = client.new_pool(quiet: true) {
     {
       for edit watched in courts { watched.resume(setup) }
       if options.once { return watch.once(courts, setup) }

@@ -418,6 +418,37 @@ fn write_firm_of_four(courts: [Text]) {
   write_file("config.json", original.replace(`"attorneys": [`, "\"attorneys\": [{di}, {cy}, "))
 }
 
+fn Hearing.lasting(self, length: Duration) -> Hearing { Hearing { ..self, end: @start + length } }
+
+// Ada is due in both courts at once. Bo could just get from her federal hearing to his own, Cy
+// would be a minute late, and the table has no time to Di's. The courts are down.
+fn with_busy_day(scene: fn()) {
+  with_firm(() => {
+    write_file("travel.csv", "from,to,minutes\nMain,Fed,20\n")
+    county = [
+      hour_at("09:00", "CV-1", "NY-1001 NY-2002"),
+      hour_at("10:50", "CV-2", "NY-1002").lasting(40m),
+      hour_at("10:49", "CV-3", "NY-1003").lasting(41m),
+      hour_at("14:00", "CV-4", "NY-1004").held_in("Annex"),
+      hour_at("09:00", "CV-0", day: "2020-03-04"),
+    ]
+    federal = [hour_at("09:30", "CR-7").held_in("Courthouse")]
+    write_firm_of_four([
+      stored_court("county", county),
+      stored_court("federal", federal, `"Courthouse": "Fed"`),
+      court_json("family", 300),
+    ])
+    set_peer("family", :down)
+    scene()
+  })
+}
+
+fn output_with(options: Str) -> Text {
+  pass = run_command(once + options)
+  expect pass.exit_code == 1 and pass.stderr.contains("checked")
+  pass.stdout
+}
+
 const bo_for_cr7 = "federal,CR-7,1,2099-03-04,Ada Lin,Bo Park"
 const cy_for_cr7 = "federal,CR-7,1,2099-03-04,Ada Lin,Cy Doe"
 
@@ -430,6 +461,23 @@ test "a cover file that's faulty or missing stops the watcher from starting" {
     expect pass.exit_code == 2 and pass.stdout == "" and Peers.visits.is_empty()
     expect pass.stderr.starts_with("docket-watch: the cover file: ")
     expect pass.stderr.contains(if is_there { "as an earlier row" } else { "no such file" })
+  })
+}
+
+const cr7 = "federal CR-7 hearing 1 (2099-03-04 09:30-10:30 UTC, Fed room 4)"
+const ada_in_both = "CONFLICT Ada Lin: county CV-1 hearing 1 {at_nine} and {cr7}: they overlap\n"
+
+const cy_is_late = "CONFLICT Cy Doe: {cr7} and county CV-3 hearing 1 "
+  + "(2099-03-04 10:49-11:30 UTC, Main room 4): 19 min apart, but travel takes 20 min\n"
+
+test "cover settles a conflict, and the colleague's day is checked instead" {
+  with_busy_day(() => {
+    write_cover(["federal, CR-7 ,1,2099-03-04, Ada Lin, Bo Park"])
+    expect output_with("") == ada_in_both
+    expect output_with(covered) == ""
+
+    write_cover([cy_for_cr7])
+    expect output_with(covered) == cy_is_late
   })
 }
 

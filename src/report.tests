@@ -1,8 +1,7 @@
 import ./board { Board }
 import ./calendar { Calendar }
 import ./travel
-import ./samples { at, hearing, sample_roster }
-import ./staffing
+import ./samples { at, hearing, sample_board, sample_roster }
 
 fn new_york() -> Zone {
   zone.parse_posix("EST5EDT,M3.2.0,M11.1.0") else panic("that's a zone")
@@ -48,8 +47,8 @@ test "a hearing is added or dropped until the moment that it ends" {
 fn news_of(start: Str, building: Str) -> News {
   listed =
     Calendar.of([hearing("CV-1", "14:00", "15:00"), hearing("CV-2", start, "17:00", building)])
-  var all = Board.new(travel.parse("from,to,minutes\nMain,Annex,20"))
-  all.set_bookings(staffing.bookings_in("county", listed, sample_roster()))
+  var all = sample_board(travel.parse("from,to,minutes\nMain,Annex,20"))
+  all.set_calendar("county", listed)
   all.review(at("06:00"))
 }
 
@@ -124,11 +123,11 @@ fn Sitting.hearing(self, id: Int) -> Hearing {
   Hearing { ..sample, id: "{id}", end: at("09:00") + 1m * @ends, attorneys: [number] }
 }
 
-fn Posting.bookings(self, renaming: Renaming?) -> staffing.Bookings {
+fn Posting.post(self, renaming: Renaming?, edit all: Board) {
   var buildings = Map<Text, calendar.Name>()
   if renaming is some(Renaming { from, to }) { buildings[from.title] = to.title }
   listed = Calendar.of(List.filled_by(3, i => @sittings[i].hearing(i)))
-  staffing.bookings_in(@court.title, listed, sample_roster(), buildings)
+  all.set_calendar(@court.title, listed, buildings)
 }
 
 fn model_ambiguities(postings: [Posting], renamings: [Renaming?], round: Int) -> List<Text> {
@@ -158,9 +157,9 @@ test "each review begins with the shared names that are in doubt, and repeats no
   renamings: [Renaming?; 3],
   postings: [Posting; 10],
 ) {
-  var all = Board.new(travel.parse("from,to,minutes")), told = List<Text>()
+  var all = sample_board(travel.parse("from,to,minutes")), told = List<Text>()
   for round, posting in postings {
-    all.set_bookings(posting.bookings(renamings[Int(posting.court)]))
+    posting.post(renamings[Int(posting.court)], edit all)
     text = findings(all.review(at("09:00") + 1m * round), new_york())
     expected =
       model_ambiguities(postings[..round + 1], renamings, round).filter(one => not told.has(one))

@@ -3,8 +3,11 @@
 import json
 import test_peers { Step }
 import time
+import zone { Zone }
+import ./board { Board }
 import ./calendar { Hearing }
 import ./roster { Attorney, Roster }
+import ./travel { TravelTable }
 
 // Returns a time such as "09:30" on 2027-03-02, in UTC.
 pub fn at(time_of_day: Str) -> Moment {
@@ -19,7 +22,12 @@ pub fn hearing(case: Str, start: Str, end: Str, building: Str = "Main") -> Heari
 pub fn sample_roster() -> Roster {
   ada = Attorney { name: "Ada", bar_numbers: ["A1", "FED-A"] }
   bo = Attorney { name: "Bo", bar_numbers: ["B2"] }
-  Roster.of([ada, bo]) catch _ { panic("the sample roster is valid") }
+  cy = Attorney { name: "Cy", bar_numbers: ["C3"] }
+  Roster.of([ada, bo, cy]) catch _ { panic("the sample roster is valid") }
+}
+
+pub fn sample_board(take travel: TravelTable) -> Board {
+  Board.new(sample_roster(), Zone.new_utc(), travel)
 }
 
 pub fn calendar_json(hearings: [Hearing]) -> Text {

@@ -1,6 +1,8 @@
 // Which of the firm's attorneys have to attend which of a court's hearings.
+import zone { Zone }
 import ./calendar { Calendar, Hearing, Name }
 import ./conflicts { Booking }
+import ./cover { Cover }
 import ./roster { Roster }
 
 // Each attorney's bookings, by the attorney's name.
@@ -14,12 +16,13 @@ pub spec fn is_each_once(diary: [Booking]) -> Bool {
   diary.all_distinct(booking => (booking.court, booking.hearing.case, booking.hearing.id))
 }
 
-// The firm's bookings in one court. No attorney is booked for one hearing twice. `given_names` has
-// the names that the config gives to that court's buildings.
+// The firm's bookings in one court. No attorney is booked for one hearing twice. They were made
+// from `calendar`, and from the names that the config gives to that court's `buildings`.
 pub type Bookings {
   pub readonly court: Text,
+  pub readonly calendar: Calendar,
+  pub readonly buildings: Map<Text, Name>,
   pub readonly diaries: Diaries,
-  pub readonly given_names: List<Text>,
 }
   claim every _, diary in @diaries {
     every booking in diary { booking.court == @court }
@@ -30,8 +33,19 @@ pub spec fn Bookings.has(self, attorney: Str, booking: Booking) -> Bool {
   is_in(@diaries, attorney, booking)
 }
 
+pub spec fn Bookings.are_from(self, calendar: Calendar, buildings: Map<Text, Name>) -> Bool {
+  identical(@calendar, calendar) and identical(@buildings, buildings)
+}
+
+// Whether the config gives this name to one of the court's buildings.
+pub fn Bookings.is_given(self, name: Str) -> Bool {
+  claim result == any _, given in @buildings { given == name }
+
+  @buildings.any((_, given) => given == name)
+}
+
 // The hearing at the court's time and room, in the building as the firm knows it.
-spec fn booking_for(court: Str, hearing: Hearing, buildings: Map<Text, Name>) -> Booking {
+pub spec fn booking_for(court: Str, hearing: Hearing, buildings: Map<Text, Name>) -> Booking {
   building = buildings.get(hearing.building) else hearing.building
   Booking { court, hearing: Hearing { ..hearing, building, attorneys: [] } }
 }
@@ -46,34 +60,61 @@ fn add_to_each(edit diaries: Diaries, names: [Text], booking: Booking) {
   for name in names { diaries.get_or_insert(name, []).push(booking) }
 }
 
+// The court lists this attorney and no row covers them, or it lists one whom they cover.
+pub spec fn attends(
+  name: Text,
+  court: Str,
+  hearing: Hearing,
+  roster: Roster,
+  cover: Cover,
+  local: Zone,
+) -> Bool {
+  any listed: Text {
+    roster.is_among(listed, hearing.attorneys)
+      and cover.attendee(court, hearing, listed, local) == name
+  }
+}
+
+// An attorney is booked for every hearing that they attend, and for no other.
+pub spec fn Bookings.follow(self, roster: Roster, cover: Cover, local: Zone) -> Bool {
+  every _, hearing in @calendar.hearings {
+    every listed: Text {
+      if roster.is_among(listed, hearing.attorneys) {
+        @has(
+          cover.attendee(@court, hearing, listed, local),
+          booking_for(@court, hearing, @buildings),
+        )
+      }
+    }
+  }
+    and every name, diary in @diaries {
+      every booking in diary {
+        @calendar.hearings.get(booking.hearing.key()) is some(hearing)
+          and attends(name, @court, hearing, roster, cover, local)
+          and booking == booking_for(@court, hearing, @buildings)
+      }
+    }
+}
+
+// Who else attends is left out, so that a change of opposing counsel isn't news.
+pub fn booking_of(court: Str, hearing: Hearing, buildings: Map<Text, Name>) -> Booking {
+  claim result == booking_for(court, hearing, buildings)
+
+  building = buildings.get(hearing.building) else hearing.building
+  Booking { court, hearing: Hearing { ..hearing, building, attorneys: [] } }
+}
+
 // `buildings` maps the court's names for buildings to the firm's.
 pub fn bookings_in(
   court: Str,
   calendar: Calendar,
+  buildings: Map<Text, Name>,
   roster: Roster,
-  buildings: Map<Text, Name> = Map(),
+  cover: Cover,
+  local: Zone,
 ) -> Bookings {
-  claim result.court == court
-  claim every name: Text {
-    result.given_names.has(name) == any _, given in buildings { given == name }
-  }
-
-  // An attorney is booked for every hearing that lists one of their numbers, and for no other.
-  claim every _, hearing in calendar.hearings {
-    every name: Text {
-      if roster.is_among(name, hearing.attorneys) {
-        result.has(name, booking_for(court, hearing, buildings))
-      }
-    }
-  }
-
-  claim every name, diary in result.diaries {
-    every booking in diary {
-      calendar.hearings.get(booking.hearing.key()) is some(hearing)
-        and roster.is_among(name, hearing.attorneys)
-        and booking == booking_for(court, hearing, buildings)
-    }
-  }
+  claim result.court == court and result.are_from(calendar, buildings)
+  claim result.follow(roster, cover, local)
 
   var diaries = Diaries()
   for _, hearing in calendar.hearings {
@@ -81,31 +122,30 @@ pub fn bookings_in(
     invariant every name, diary in diaries {
       every booking in diary {
         not _rest.has(booking.hearing.key())
-          and calendar.hearings.get(booking.hearing.key()) is some(listed)
-          and roster.is_among(name, listed.attorneys)
-          and booking == booking_for(court, listed, buildings)
+          and calendar.hearings.get(booking.hearing.key()) is some(done)
+          and attends(name, court, done, roster, cover, local)
+          and booking == booking_for(court, done, buildings)
       }
     }
 
-    invariant every key, listed in calendar.hearings {
-      every name: Text {
-        if not _rest.has(key) and roster.is_among(name, listed.attorneys) {
-          is_in(diaries, name, booking_for(court, listed, buildings))
+    invariant every key, done in calendar.hearings {
+      every listed: Text {
+        if not _rest.has(key) and roster.is_among(listed, done.attorneys) {
+          is_in(
+            diaries,
+            cover.attendee(court, done, listed, local),
+            booking_for(court, done, buildings),
+          )
         }
       }
     }
 
-    names = roster.names_for(hearing.attorneys)
+    names = cover.attendees(court, hearing, roster.names_for(hearing.attorneys), local)
     if names.is_empty() { continue }
-
-    // Who else attends is left out, so that a change of opposing counsel isn't news.
-    building = buildings.get(hearing.building) else hearing.building
-    booking = Booking { court, hearing: Hearing { ..hearing, building, attorneys: [] } }
-
-    add_to_each(edit diaries, names, booking)
+    add_to_each(edit diaries, names, booking_of(court, hearing, buildings))
   }
 
-  Bookings { court, diaries, given_names: buildings.map((_, name) => Text(name)) }
+  Bookings { court, calendar, buildings, diaries }
 }
 
 pub fn merge(edit diaries: Diaries, more: Diaries) {

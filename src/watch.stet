@@ -11,14 +11,13 @@ import ./pacing { LastRequest }
 import ./report
 import ./requests { Turns }
 import ./roster { Roster }
-import ./staffing
 import ./store
 import ./travel
 
 // A single pass skips a court whose turn is further off than this, and doesn't hold up the others.
 const single_pass_patience = 2m
 
-pub shared port Firm = Board { set_bookings, set_travel, review }
+pub shared port Firm = Board { set_calendar, set_travel, review }
 
 pub data Setup { roster: Roster, travel_file: Path, state: Path, local: Zone }
 
@@ -39,26 +38,28 @@ fn print(lines: Str) {
   if not lines.is_empty() { io.write_stdout(lines) }
 }
 
-// The board was given the firm's bookings in this calendar.
-spec fn is_posted(court: Court, docket: Docket, roster: Roster) -> Bool {
-  any Firm.set_bookings(posted) returned _ {
-    identical(posted, staffing.bookings_in(court.name, docket.calendar, roster, court.buildings))
+// The board was given this calendar.
+spec fn is_posted(court: Court, docket: Docket) -> Bool {
+  any Firm.set_calendar(name, posted, buildings) returned _ {
+    name == court.name
+      and identical(posted, docket.calendar)
+      and identical(buildings, court.buildings)
   }
 }
 
-fn post_bookings(court: Court, docket: Docket, roster: Roster) {
-  claim is_posted(court, docket, roster) and Firm.set_bookings.calls.size == 1
+fn post(court: Court, docket: Docket) {
+  claim is_posted(court, docket) and Firm.set_calendar.calls.size == 1
 
-  Firm.set_bookings(staffing.bookings_in(court.name, docket.calendar, roster, court.buildings))
+  Firm.set_calendar(court.name, docket.calendar, court.buildings)
 }
 
-fn post_stored(courts: [Watched], roster: Roster) {
+fn post_stored(courts: [Watched]) {
   claim every watched in courts {
-    if watched.docket is some(docket) { is_posted(watched.court, docket, roster) }
+    if watched.docket is some(docket) { is_posted(watched.court, docket) }
   }
 
   for watched in courts {
-    if watched.docket is some(docket) { post_bookings(watched.court, docket, roster) }
+    if watched.docket is some(docket) { post(watched.court, docket) }
   }
 }
 
@@ -204,15 +205,14 @@ fn poll(court: Court, edit docket: Docket?, setup: Setup, patience: Duration) ->
 
   // What's kept is saved and posted to the board, and nothing else is posted.
   claim if succeeds and not identical(docket, old docket) {
-    docket is some(kept) and is_posted(court, kept, setup.roster)
+    docket is some(kept) and is_posted(court, kept)
   }
 
-  claim before Firm.set_bookings(posted) {
+  claim before Firm.set_calendar(name, posted, buildings) {
     store.keep_pending returned _ and any store.save_pending(_, _, saved) returned _ {
-      identical(
-        posted,
-        staffing.bookings_in(court.name, saved.calendar, setup.roster, court.buildings),
-      )
+      name == court.name
+        and identical(posted, saved.calendar)
+        and identical(buildings, court.buildings)
     }
   }
 
@@ -242,7 +242,7 @@ fn poll(court: Court, edit docket: Docket?, setup: Setup, patience: Duration) ->
       fresh = Docket.of(fetched.listing, fetched.tag, docket)
       store.save_pending(setup.state, court, fresh)
       report_and_keep(court, docket, fresh, setup)
-      post_bookings(court, fresh, setup.roster)
+      post(court, fresh)
       docket = fresh
     }
   }
@@ -278,9 +278,7 @@ fn poll_once(watched: Watched, setup: Setup) -> Bool {
 pub fn once(courts: [Watched], setup: Setup) -> Bool {
   // The stored calendars are posted first, so a court that fails still counts.
   claim before poll_once(_, _) {
-    any post_stored(posted, roster) returned _ {
-      identical(posted, courts) and identical(roster, setup.roster)
-    }
+    any post_stored(posted) returned _ { identical(posted, courts) }
   }
 
   claim post_stored.calls.size == 1
@@ -293,7 +291,7 @@ pub fn once(courts: [Watched], setup: Setup) -> Bool {
     }
   }
 
-  post_stored(courts, setup.roster)
+  post_stored(courts)
   checked = tasks.map(courts, watched => poll_once(watched, setup))
   report_conflicts(setup)
   not checked.has(false)
@@ -345,12 +343,10 @@ pub fn continuously(take courts: List<Watched>, setup: Setup) {
   // A court's first turn may be a long way off, so the known conflicts don't wait for it.
   claim before keep_polling(_, _) { report_conflicts returned _ }
   claim before report_conflicts(_) {
-    any post_stored(posted, roster) returned _ {
-      identical(posted, courts) and identical(roster, setup.roster)
-    }
+    any post_stored(posted) returned _ { identical(posted, courts) }
   }
 
-  post_stored(courts, setup.roster)
+  post_stored(courts)
   report_conflicts(setup)
   tasks.each(edit courts, (_, watched) => keep_polling(edit watched, setup))
 }
