@@ -4,6 +4,7 @@ import ./ambiguities { Ambiguity }
 import ./calendar { Calendar, Name }
 import ./conflicts { Booking, Clash, Verdict }
 import ./cover { Cover }
+import ./covering { Told }
 import ./roster { Roster }
 import ./staffing { Bookings, Diaries, is_each_once, is_in }
 import ./travel { TravelTable }
@@ -29,6 +30,7 @@ type Findings = Map<FindingKey, Finding>
 
 // What has changed since the last review. `raised` has the findings that are new or different.
 pub data News {
+  cover: List<covering.Notice> = [],
   ambiguous: List<Ambiguity> = [],
   raised: List<Finding> = [],
   resolved: List<Finding> = [],
@@ -43,6 +45,7 @@ pub type Board {
   by_court: Map<Text, Bookings> = Map(),
   reported: Findings = Map(),
   pointed_out: Set<Ambiguity> = Set(),
+  told: Told = Told.new(),
 }
   claim every court, bookings in @by_court { bookings.court == court }
   claim every _, bookings in @by_court { bookings.follow(@roster, @cover, @local) }
@@ -271,7 +274,12 @@ pub fn Board.review(edit self, now: Moment) -> News {
       and @pointed_out.has(ambiguity) == (is_found or was_known)
   }
 
-  claim identical(self, Board { ..old self, reported: @reported, pointed_out: @pointed_out })
+  claim identical(self, Board {
+    ..old self,
+    reported: @reported,
+    pointed_out: @pointed_out,
+    told: @told,
+  })
 
   current = @findings(now)
   var raised = List<Finding>(), resolved = List<Finding>()
@@ -289,5 +297,6 @@ pub fn Board.review(edit self, now: Moment) -> News {
   ambiguous = ambiguities.find(@by_court, now).filter(ambiguity => not @pointed_out.has(ambiguity))
   @pointed_out.extend(ambiguous)
   @reported = current
-  News { ambiguous, raised, resolved }
+  rows = @told.news(covering.notices(@cover, @by_court, @roster, @local), now, @local)
+  News { cover: rows, ambiguous, raised, resolved }
 }

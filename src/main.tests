@@ -465,6 +465,8 @@ test "a cover file that's faulty or missing stops the watcher from starting" {
 }
 
 const cr7 = "federal CR-7 hearing 1 (2099-03-04 09:30-10:30 UTC, Fed room 4)"
+const bo_covers = "COVERING Bo Park for Ada Lin: {cr7}\n"
+const cy_covers = "COVERING Cy Doe for Ada Lin: {cr7}\n"
 const ada_in_both = "CONFLICT Ada Lin: county CV-1 hearing 1 {at_nine} and {cr7}: they overlap\n"
 
 const cy_is_late = "CONFLICT Cy Doe: {cr7} and county CV-3 hearing 1 "
@@ -474,10 +476,28 @@ test "cover settles a conflict, and the colleague's day is checked instead" {
   with_busy_day(() => {
     write_cover(["federal, CR-7 ,1,2099-03-04, Ada Lin, Bo Park"])
     expect output_with("") == ada_in_both
-    expect output_with(covered) == ""
+    expect output_with(covered) == bo_covers
 
     write_cover([cy_for_cr7])
-    expect output_with(covered) == cy_is_late
+    expect output_with(covered) == cy_covers + cy_is_late
+  })
+}
+
+test "a row that doesn't hold says why, unless it's past or its court has no calendar" {
+  with_busy_day(() => {
+    write_cover([
+      "federal,CR-7,1,2099-03-03,Ada Lin,Bo Park",
+      "county,CV-1,2,2099-03-04,Ada Lin,Bo Park",
+      "county,CV-2,1,2099-03-04,Ada Lin,Cy Doe",
+      "county,CV-1,1,2020-03-04,Ada Lin,Bo Park",
+      "county,CV-0,1,2020-03-04,Ada Lin,Bo Park",
+      "family,FA-3,1,2099-03-04,Ada Lin,Bo Park",
+    ])
+    expect output_with(covered)
+      == "LAPSED Bo Park for Ada Lin: federal CR-7 hearing 1 on 2099-03-03: on another day\n"
+        + "LAPSED Bo Park for Ada Lin: county CV-1 hearing 2 on 2099-03-04: not on the calendar\n"
+        + "LAPSED Cy Doe for Ada Lin: county CV-2 hearing 1 on 2099-03-04: attorney not listed\n"
+        + ada_in_both
   })
 }
 

@@ -7,6 +7,7 @@ import ./assignments { Assignment }
 import ./board { Finding, News }
 import ./calendar { Calendar, Hearing, Move }
 import ./conflicts { Booking }
+import ./covering { Notice }
 import ./roster { Roster }
 
 // A court's text mustn't be able to forge a line or control the terminal.
@@ -153,14 +154,35 @@ fn ambiguous_lines(ambiguous: [Ambiguity]) -> Text {
   lines
 }
 
+fn cover_line(notice: Notice, local: Zone) -> Text {
+  duty = notice.duty
+  people = "{notice.colleague} for {duty.attorney}"
+  match notice.status {
+    :holds(booking) => line("COVERING {people}: {describe(booking, local)}")
+    :lapsed(lapse) => {
+      hearing = "{duty.court} {duty.case} hearing {duty.id} on {duty.date}"
+      line("LAPSED {people}: {hearing}: {lapse.reason}")
+    }
+  }
+}
+
+fn cover_lines(notices: [Notice], local: Zone) -> Text {
+  claim result == notices.flat_map(notice => cover_line(notice, local).bytes)
+
+  var lines = ""
+  for notice in notices { lines.add(cover_line(notice, local)) }
+  lines
+}
+
 pub fn findings(news: News, local: Zone) -> Text {
-  // There's a line for each ambiguity and each finding, and nothing else.
+  // There's a line for each cover notice, ambiguity and finding, and nothing else.
   claim result
-    == ambiguous_lines(news.ambiguous).bytes
+    == cover_lines(news.cover, local).bytes
+      + ambiguous_lines(news.ambiguous).bytes
       + news.raised.flat_map(finding => raised_line(finding, local).bytes)
       + news.resolved.flat_map(finding => resolved_line(finding).bytes)
 
-  var lines = ambiguous_lines(news.ambiguous)
+  var lines = cover_lines(news.cover, local) + ambiguous_lines(news.ambiguous)
   for finding in news.raised { lines.add(raised_line(finding, local)) }
   for finding in news.resolved { lines.add(resolved_line(finding)) }
   lines

@@ -1,0 +1,95 @@
+// Whether each row of the cover table holds, and what has been reported of it so far.
+import zone { Zone }
+import ./calendar { HearingKey }
+import ./conflicts { Booking }
+import ./cover { Cover, Duty, day_of }
+import ./roster { Roster }
+import ./staffing { Bookings }
+
+pub table Lapse       | reason: Str {
+  not_on_the_calendar | "not on the calendar"
+  on_another_day      | "on another day"
+  attorney_not_listed | "attorney not listed"
+}
+
+pub type Status = holds(Booking) | lapsed(Lapse)
+
+// What a row's line says.
+pub data Notice { duty: Duty, colleague: Text, status: Status }
+
+fn status_of(duty: Duty, bookings: Bookings, roster: Roster, local: Zone) -> Status {
+  claim match bookings.calendar.hearings.get(HearingKey { case: duty.case, id: duty.id }) {
+    none => result is :lapsed(:not_on_the_calendar)
+    some(hearing) if day_of(hearing.start, local) != duty.date => result is :lapsed(:on_another_day)
+    some(hearing) if roster.is_among(duty.attorney, hearing.attorneys) => result is :holds(booking)
+      and booking == staffing.booking_for(bookings.court, hearing, bookings.buildings)
+    some(_) => result is :lapsed(:attorney_not_listed)
+  }
+
+  hearing = bookings.calendar.hearings.get(HearingKey { case: duty.case, id: duty.id })
+    else return :lapsed(:not_on_the_calendar)
+  if day_of(hearing.start, local) != duty.date { return :lapsed(:on_another_day) }
+  if not roster.names_for(hearing.attorneys).has(duty.attorney) {
+    return :lapsed(:attorney_not_listed)
+  }
+
+  :holds(staffing.booking_of(bookings.court, hearing, bookings.buildings))
+}
+
+// Returns how each row stands, in the file's order, unless its court has no calendar yet.
+pub fn notices(
+  cover: Cover,
+  by_court: Map<Text, Bookings>,
+  roster: Roster,
+  local: Zone,
+) -> List<Notice> {
+  claim every notice: Notice {
+    result.has(notice)
+      == (cover.colleagues.get(notice.duty) == notice.colleague
+        and by_court.get(notice.duty.court) is some(bookings)
+        and notice.status == status_of(notice.duty, bookings, roster, local))
+  }
+
+  claim result.all_distinct(notice => notice.duty)
+
+  var found = List<Notice>()
+  for duty, colleague in cover.colleagues {
+    bookings = by_court.get(duty.court) else continue
+    found.push(Notice { duty, colleague, status: status_of(duty, bookings, roster, local) })
+  }
+
+  found
+}
+
+fn Notice.is_past(self, now: Moment, local: Zone) -> Bool {
+  match @status {
+    :holds(booking) => booking.hearing.end <= now
+    :lapsed(_) => @duty.date < day_of(now, local)
+  }
+}
+
+// `last_lines` keeps a row's even while it has no line, or is out of the file.
+pub type Told { pub readonly last_lines: Map<Duty, Notice> }
+
+pub fn Told.new() -> Told {
+  claim result.last_lines.is_empty()
+
+  Told { last_lines: Map() }
+}
+
+// Returns the notices that have to be printed, and counts them as reported.
+pub fn Told.news(edit self, current: [Notice], now: Moment, local: Zone) -> List<Notice> {
+  claim every notice: Notice {
+    result.has(notice)
+      == (current.has(notice)
+        and not notice.is_past(now, local)
+        and (old @last_lines).get(notice.duty) != notice)
+  }
+
+  news = current.filter(notice => {
+    not notice.is_past(now, local) and @last_lines.get(notice.duty) != notice
+  })
+
+  for notice in news { @last_lines[notice.duty] = notice }
+  news
+}

@@ -1,0 +1,59 @@
+import ./board { Board }
+import ./calendar { Calendar, Hearing }
+import ./report
+import ./samples { at, hearing, sample_roster }
+import ./travel { TravelTable }
+
+// Each row has a date, an attorney and a colleague, for the county's CV-1.
+fn cover_of(rows: [Text]) -> Cover {
+  body = rows.map(row => "county,CV-1,1,{row}\n").join("")
+  cover.parse("court,case,id,date,attorney,covered_by\n{body}", ["county"], sample_roster())
+}
+
+fn new_york() -> Zone { zone.parse_posix("EST5") else panic("that's a zone") }
+
+fn board_with(rows: [Text], take listed: List<Hearing>) -> Board {
+  var all = Board.new(sample_roster(), new_york(), TravelTable.empty(), cover_of(rows))
+  all.set_calendar("county", Calendar.of(listed))
+  all
+}
+
+fn Board.lines(edit self, now: Str = "06:00") -> Text {
+  report.findings(@review(at(now)), new_york())
+}
+
+fn cv1() -> Hearing { hearing("CV-1", "14:00", "15:00") }
+
+const bo_covers =
+  "COVERING Bo for Ada: county CV-1 hearing 1 (2027-03-02 09:00-10:00 EST, Main room 1)\n"
+
+fn lapsed(reason: Str, date: Str = "2027-03-02") -> Text {
+  "LAPSED Bo for Ada: county CV-1 hearing 1 on {date}: {reason}\n"
+}
+
+test "a row that holds is printed until the moment that its hearing ends" {
+  (now, expected) = each(("14:59", bo_covers), ("15:00", ""))
+  var all = board_with(["2027-03-02,Ada,Bo"], [cv1()])
+  expect all.lines(now) == expected
+}
+
+test "a lapsed row is printed until its date is over in the reports' time zone" {
+  (now, expected) = each(("04:59", lapsed("on another day", "2027-03-01")), ("05:00", ""))
+  var all = board_with(["2027-03-01,Ada,Bo"], [Hearing { ..cv1(), attorneys: ["X9"] }])
+  expect all.lines(now) == expected
+}
+
+test "a row's line is printed again only when it differs" {
+  var all = board_with(["2027-03-02,Ada,Bo"], [cv1()])
+  expect all.lines() == bo_covers
+  for (listed, expected) in [
+    (Hearing { ..cv1(), attorneys: ["FED-A", "X9"] }, ""),
+    (Hearing { ..cv1(), room: "2" }, bo_covers.replace("room 1", "room 2")),
+    (Hearing { ..cv1(), attorneys: ["X9"] }, lapsed("attorney not listed")),
+    (Hearing { ..cv1(), attorneys: ["B2"], room: "3" }, ""),
+    (cv1(), bo_covers),
+  ] {
+    all.set_calendar("county", Calendar.of([listed]))
+    expect all.lines() == expected
+  }
+}
