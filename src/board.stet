@@ -97,6 +97,30 @@ pub fn Board.set_travel(edit self, take travel: TravelTable) {
   @travel = travel
 }
 
+// Replaces the cover table, and books every court's hearings by it.
+pub fn Board.set_cover(edit self, take cover: Cover) {
+  claim every court: Text { @by_court.has(court) == (old @by_court).has(court) }
+  claim every court, earlier in old @by_court {
+    @by_court.get(court) is some(bookings)
+      and bookings.are_from(earlier.calendar, earlier.buildings)
+  }
+
+  claim identical(self, Board { ..old self, cover, by_court: @by_court })
+
+  // It's read after every poll, and has seldom changed.
+  if cover != @cover {
+    var rebooked = Map<Text, Bookings>()
+    for court, was in @by_court {
+      rebooked[court] =
+        staffing.bookings_in(court, was.calendar, was.buildings, @roster, cover, @local)
+    }
+
+    @by_court = rebooked
+  }
+
+  @cover = cover
+}
+
 // Replaces one court's calendar, and its bookings with it.
 pub fn Board.set_calendar(
   edit self,
@@ -297,6 +321,6 @@ pub fn Board.review(edit self, now: Moment) -> News {
   ambiguous = ambiguities.find(@by_court, now).filter(ambiguity => not @pointed_out.has(ambiguity))
   @pointed_out.extend(ambiguous)
   @reported = current
-  rows = @told.news(covering.notices(@cover, @by_court, @roster, @local), now, @local)
+  rows = @told.review(@cover, @by_court, @roster, @local, now)
   News { cover: rows, ambiguous, raised, resolved }
 }

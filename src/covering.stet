@@ -10,6 +10,7 @@ pub table Lapse       | reason: Str {
   not_on_the_calendar | "not on the calendar"
   on_another_day      | "on another day"
   attorney_not_listed | "attorney not listed"
+  row_removed         | "row removed"
 }
 
 pub type Status = holds(Booking) | lapsed(Lapse)
@@ -37,7 +38,7 @@ fn status_of(duty: Duty, bookings: Bookings, roster: Roster, local: Zone) -> Sta
 }
 
 // Returns how each row stands, in the file's order, unless its court has no calendar yet.
-pub fn notices(
+fn notices(
   cover: Cover,
   by_court: Map<Text, Bookings>,
   roster: Roster,
@@ -68,28 +69,49 @@ fn Notice.is_past(self, now: Moment, local: Zone) -> Bool {
   }
 }
 
-// `last_lines` keeps a row's even while it has no line, or is out of the file.
-pub type Told { pub readonly last_lines: Map<Duty, Notice> }
+// Returns the line for a row that held, if it's no longer this colleague's and its hearing isn't
+// over. The hearing may have moved since, or been dropped.
+fn Notice.removal(self, cover: Cover, by_court: Map<Text, Bookings>, now: Moment) -> Notice? {
+  :holds(booking) = @status else return none
+  if cover.colleagues.get(@duty) == @colleague { return none }
+
+  var end = booking.hearing.end
+  if by_court.get(@duty.court) is some(bookings)
+      and bookings.calendar.hearings.get(booking.hearing.key()) is some(stored) {
+    end = stored.end
+  }
+
+  if end <= now { return none }
+  Notice { duty: @duty, colleague: @colleague, status: :lapsed(:row_removed) }
+}
+
+// `previous` is how the rows stood at the last review. `last_lines` keeps a row's last line even
+// while it has none, or is out of the file.
+pub type Told { pub readonly previous: List<Notice>, pub readonly last_lines: Map<Duty, Notice> }
 
 pub fn Told.new() -> Told {
-  claim result.last_lines.is_empty()
+  claim result.previous.is_empty() and result.last_lines.is_empty()
 
-  Told { last_lines: Map() }
+  Told { previous: [], last_lines: Map() }
 }
 
 // Returns the notices that have to be printed, and counts them as reported.
-pub fn Told.news(edit self, current: [Notice], now: Moment, local: Zone) -> List<Notice> {
-  claim every notice: Notice {
-    result.has(notice)
-      == (current.has(notice)
-        and not notice.is_past(now, local)
-        and (old @last_lines).get(notice.duty) != notice)
-  }
-
-  news = current.filter(notice => {
+pub fn Told.review(
+  edit self,
+  cover: Cover,
+  by_court: Map<Text, Bookings>,
+  roster: Roster,
+  local: Zone,
+  now: Moment,
+) -> List<Notice> {
+  current = notices(cover, by_court, roster, local)
+  removed = @previous.filter_map(notice => notice.removal(cover, by_court, now))
+  changed = current.filter(notice => {
     not notice.is_past(now, local) and @last_lines.get(notice.duty) != notice
   })
 
+  news = removed + changed
   for notice in news { @last_lines[notice.duty] = notice }
+  @previous = current
   news
 }

@@ -57,3 +57,48 @@ test "a row's line is printed again only when it differs" {
     expect all.lines() == expected
   }
 }
+
+test "a row that's given to someone else is removed, ahead of the other rows' lines" {
+  var all = board_with(["2027-03-02,Ada,Bo"], [cv1()])
+  expect all.lines() == bo_covers
+  all.set_cover(cover_of(["2027-03-03,Ada,Bo", "2027-03-02,Ada,Cy"]))
+  expect all.lines()
+    == lapsed("row removed")
+      + lapsed("on another day", "2027-03-03")
+      + bo_covers.replace("Bo", "Cy")
+  expect all.lines() == ""
+}
+
+test "a row that's taken out as its hearing changes is removed, unless the hearing is over" {
+  var all = board_with(["2027-03-02,Ada,Bo"], [cv1()])
+  expect all.lines() == bo_covers
+  (end, now, is_removed) = each(
+    ("15:00", "14:59", true),
+    ("15:00", "15:00", false),
+    ("16:00", "15:00", true),
+    ("14:30", "14:30", false),
+    ("", "14:59", true),
+    ("", "15:00", false),
+  )
+  var listed = List<Hearing>()
+  if not end.is_empty() { listed.push(hearing("CV-1", "14:00", end)) }
+  all.set_calendar("county", Calendar.of(listed))
+  all.set_cover(Cover {})
+  expect all.lines(now) == if is_removed { lapsed("row removed") } else { "" }
+}
+
+test "a row for a trial that began on an earlier day is removed too" {
+  var all = board_with(["2027-03-01,Ada,Bo"], [Hearing { ..cv1(), start: at("14:00") - 24h }])
+  expect all.lines().starts_with("COVERING Bo for Ada: ")
+  all.set_cover(Cover {})
+  expect all.lines() == lapsed("row removed", "2027-03-01")
+}
+
+test "a lapsed row is taken out and put back silently" {
+  var all = board_with(["2027-03-02,Ada,Bo"], [])
+  expect all.lines() == lapsed("not on the calendar")
+  all.set_cover(Cover {})
+  expect all.lines() == ""
+  all.set_cover(cover_of(["2027-03-02,Ada,Bo"]))
+  expect all.lines() == ""
+}

@@ -60,9 +60,10 @@ fn run(options: Options) -> Bool {
   }
 
   court_names = firm.courts.map(court => Text(court.name))
+  cover_file = options.cover?.path()
   var covered = Cover {}
-  if options.cover is some(file) {
-    covered = cover.parse(io.read_text(file.path()), court_names, firm.roster) catch e {
+  if cover_file is some(file) {
+    covered = cover.parse(io.read_text(file), court_names, firm.roster) catch e {
       fail Failure.cannot_start("the cover file: {e}")
     }
   }
@@ -84,7 +85,15 @@ fn run(options: Options) -> Bool {
     fail Failure.cannot_start("{e}")
   }
 
-  setup = Setup { roster: firm.roster, travel_file: options.travel.path(), state, local }
+  setup = Setup {
+    roster: firm.roster,
+    court_names,
+    travel_file: options.travel.path(),
+    cover_file,
+    state,
+    local,
+  }
+
   with Firm = Board.new(firm.roster, local, times, covered), Http = client.new_pool(quiet: true) {
     {
       for edit watched in courts { watched.resume(setup) }

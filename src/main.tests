@@ -501,6 +501,59 @@ test "a row that doesn't hold says why, unless it's past or its court has no cal
   })
 }
 
+const bo_for_cv1 = "county,CV-1,1,2099-03-04,Ada Lin,Bo Park"
+const bo_covers_cv1 = "COVERING Bo Park for Ada Lin: county CV-1 hearing 1 {at_nine}\n"
+const cv1_lapsed = "LAPSED Bo Park for Ada Lin: county CV-1 hearing 1 on 2099-03-04: "
+
+// Ada's CV-1 at 09:00 overlaps her CV-2, and Bo covers it. The county hasn't been polled yet.
+fn with_cv1_covered(scene: fn()) {
+  with_firm(() => {
+    publish("county", [hour_at("09:00", "CV-1"), hour_at("09:30", "CV-2")])
+    write_cover([bo_for_cv1])
+    scene()
+  })
+}
+
+test "an edit of the cover file takes effect, unless it's broken" {
+  with_cv1_covered(() => {
+    watcher = start_command(continuously + covered)
+    wait(30s)
+    expect watcher.stdout() == bo_covers_cv1 and statuses("county") == [200, 304]
+
+    write_file("cover.csv", "nonsense")
+    wait(20s)
+    expect watcher.stdout() == bo_covers_cv1 and watcher.stderr().contains("last good cover file")
+
+    write_cover([])
+    wait(20s)
+    uncovered = "{cv1_lapsed}row removed\n"
+      + "CONFLICT Ada Lin: county CV-1 hearing 1 {at_nine} "
+      + "and county CV-2 hearing 1 (2099-03-04 09:30-10:30 UTC, Main room 4): they overlap\n"
+    expect watcher.stdout() == bo_covers_cv1 + uncovered
+
+    write_cover([bo_for_cv1])
+    wait(20s)
+    settled = "RESOLVED Ada Lin: county CV-1 hearing 1 and county CV-2 hearing 1\n"
+    expect watcher.stdout() == bo_covers_cv1 + uncovered + bo_covers_cv1 + settled
+    watcher.signal(:term)
+  })
+}
+
+test "a poll of one court brings in a row for another, which is still waiting for its turn" {
+  with_firm(() => {
+    county = stored_court("county", [hour_at("09:00", "CV-1")])
+    publish("federal", [])
+    write_firm([county, court_json("federal", 5)])
+    write_cover([])
+    watcher = start_command(continuously + covered)
+    wait(10s)
+    write_cover([bo_for_cv1])
+    wait(20s)
+    expect watcher.stdout() == bo_covers_cv1
+    watcher.signal(:term)
+  })
+}
+
 // ## Watching
 
 const resolved = "RESOLVED Ada: county CV-1 hearing 1 and federal CR-2 hearing 1\n"

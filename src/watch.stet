@@ -5,6 +5,7 @@ import tasks
 import zone { Zone }
 import ./board { Board }
 import ./config { Court }
+import ./cover
 import ./dockets { Docket }
 import ./listings { SetAside }
 import ./pacing { LastRequest }
@@ -17,9 +18,16 @@ import ./travel
 // A single pass skips a court whose turn is further off than this, and doesn't hold up the others.
 const single_pass_patience = 2m
 
-pub shared port Firm = Board { set_calendar, set_travel, review }
+pub shared port Firm = Board { set_calendar, set_travel, set_cover, review }
 
-pub data Setup { roster: Roster, travel_file: Path, state: Path, local: Zone }
+pub data Setup {
+  roster: Roster,
+  court_names: List<Text>,
+  travel_file: Path,
+  cover_file: Path?,
+  state: Path,
+  local: Zone,
+}
 
 // A court and its calendar, if one was ever fetched. An earlier run made `last_request`, and left
 // `pending` if it was stopped while it reported a fresh calendar.
@@ -314,6 +322,25 @@ fn reload_travel(file: Path) {
   Firm.set_travel(times)
 }
 
+fn reload_cover(setup: Setup) {
+  claim before Firm.set_cover(given) {
+    any io.read_text(path, _) returned text {
+      path == setup.cover_file
+        and cover.parse(text, setup.court_names, setup.roster) returns parsed
+        and identical(parsed, given)
+    }
+  }
+
+  claim after cover.parse(_, _, _) returned _ { Firm.set_cover called }
+
+  file = setup.cover_file else return
+  covered = cover.parse(io.read_text(file), setup.court_names, setup.roster) catch e {
+    return Log.line("docket-watch: keeping the last good cover file: {e}")
+  }
+
+  Firm.set_cover(covered)
+}
+
 // Returns false if the task was canceled.
 fn wait_for_next_poll(court: Court) -> Bool { tasks.sleep(court.poll_interval) is :woke }
 
@@ -331,6 +358,7 @@ fn keep_polling(edit watched: Watched, setup: Setup) {
     loop {
       _ = poll(watched.court, edit watched.docket, setup, patience: forever)
       reload_travel(setup.travel_file)
+      reload_cover(setup)
       report_conflicts(setup)
       if not wait_for_next_poll(watched.court) { break }
     }
