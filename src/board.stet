@@ -97,6 +97,12 @@ pub fn Board.set_travel(edit self, take travel: TravelTable) {
   @travel = travel
 }
 
+pub fn Board.current_cover(self) -> Cover {
+  claim identical(result, @cover)
+
+  @cover
+}
+
 // Replaces the cover table, and books every court's hearings by it.
 pub fn Board.set_cover(edit self, take cover: Cover) {
   claim every court: Text { @by_court.has(court) == (old @by_court).has(court) }

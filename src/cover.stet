@@ -2,7 +2,7 @@
 import csv
 import time
 import zone { Zone }
-import ./calendar { Hearing }
+import ./calendar { Hearing, Move }
 import ./roster { Roster }
 
 // A court's listing of one attorney for a hearing that starts on this date.
@@ -46,6 +46,48 @@ pub fn Cover.attendees(
   }
 
   names
+}
+
+// One of this colleague's rows holds for the hearing.
+pub spec fn Cover.sends(
+  self,
+  colleague: Text,
+  court: Str,
+  hearing: Hearing,
+  roster: Roster,
+  local: Zone,
+) -> Bool {
+  any duty, name in @colleagues {
+    name == colleague
+      and (duty.court == court and duty.case == hearing.case and duty.id == hearing.id)
+      and duty.date == day_of(hearing.start, local)
+      and roster.is_among(duty.attorney, hearing.attorneys)
+  }
+}
+
+// Returns the positions of the rows that hold for the hearing.
+fn Cover.rows_for(self, court: Str, hearing: Hearing, roster: Roster, local: Zone) -> List<Int> {
+  roster.names_for(hearing.attorneys)
+    .filter_map(name => @colleagues.position(duty_for(court, hearing, name, local)))
+}
+
+// Returns the colleague of each row that holds before a move or after it, in the file's order.
+pub fn Cover.colleagues_for(
+  self,
+  court: Str,
+  move: Move,
+  roster: Roster,
+  local: Zone,
+) -> List<Text> {
+  claim every name: Text {
+    result.has(name)
+      == (@sends(name, court, move.from, roster, local)
+        or @sends(name, court, move.to, roster, local))
+  }
+
+  if @colleagues.is_empty() { return [] }
+  rows = @rows_for(court, move.from, roster, local) + @rows_for(court, move.to, roster, local)
+  rows.sorted().map(row => @colleagues.value_at(row))
 }
 
 data Row is csv.Csv {

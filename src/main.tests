@@ -514,6 +514,54 @@ fn with_cv1_covered(scene: fn()) {
   })
 }
 
+test "a colleague is told of a move, for as long as their row holds" {
+  with_cv1_covered(() => {
+    expect run_command(once + covered) == CommandResult { stdout: bo_covers_cv1 }
+
+    ten = "(2099-03-04 10:00-11:00 UTC, Main room 4)"
+    next_ten = "(2099-03-05 10:00-11:00 UTC, Main room 4)"
+    next_eleven = "(2099-03-05 11:00-12:00 UTC, Main room 4)"
+    for (start, day, names, from, to, status) in [
+      ("10:00", "2099-03-04", "Ada Lin,Bo Park", at_nine, ten, bo_covers_cv1.replace(at_nine, ten)),
+      ("10:00", "2099-03-05", "Ada Lin,Bo Park", ten, next_ten, "{cv1_lapsed}on another day\n"),
+      ("11:00", "2099-03-05", "Ada Lin", next_ten, next_eleven, "{cv1_lapsed}on another day\n"),
+    ] {
+      publish("county", [hour_at(start, "CV-1", day: day), hour_at("09:30", "CV-2")])
+      moved = names.split(',')
+        .map(name => "RESCHEDULED {name}: county CV-1 hearing 1 moved from {from} to {to}\n")
+      expect run_command(once + covered) == CommandResult { stdout: moved.join("") + status }
+    }
+  })
+}
+
+test "a covered hearing is dropped and added for the attorney of record alone" {
+  after_first_calendar(() => {
+    write_cover([bo_for_cv1])
+    publish("county", [])
+    expect run_command(once + covered).stdout == "{ada_dropped}{cv1_lapsed}not on the calendar\n"
+    publish("county", cv1_at("14:00"))
+    expect run_command(once + covered).stdout == ada_added + bo_covers_cv1.replace(at_nine, at_two)
+  })
+}
+
+test "a running watcher tells a move to a colleague whose row was added since it started" {
+  after_first_calendar(() => {
+    write_cover([])
+    watcher = start_command(continuously + covered)
+    wait(1s)
+    write_cover([bo_for_cv1])
+    wait(30s)
+    publish("county", cv1_at("14:00"))
+    wait(30s)
+    expect watcher.stdout()
+      == bo_covers_cv1
+        + ada_moved
+        + ada_moved.replace("Ada Lin", "Bo Park")
+        + bo_covers_cv1.replace(at_nine, at_two)
+    watcher.signal(:term)
+  })
+}
+
 test "an edit of the cover file takes effect, unless it's broken" {
   with_cv1_covered(() => {
     watcher = start_command(continuously + covered)
@@ -963,6 +1011,19 @@ test "whatever fails, an attorney is told of being put on or taken off a hearing
     expect retried == CommandResult { stdout: news }
       or (faulty.stdout == news and retried == CommandResult {})
     expect run_command(once) == CommandResult {}
+  })
+}
+
+test "whatever fails, a colleague is told of a move" {
+  set_time_limit(120s)
+  after_first_calendar(() => {
+    write_cover([bo_for_cv1])
+    publish("county", cv1_at("14:00"))
+    faulty = simulate(except: [:clock_jump], () => run_command(once + covered))
+
+    output = faulty.stdout + run_command(once + covered).stdout
+    expect output.contains(ada_moved + ada_moved.replace("Ada Lin", "Bo Park"))
+    expect output.ends_with(bo_covers_cv1.replace(at_nine, at_two))
   })
 }
 

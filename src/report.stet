@@ -7,6 +7,7 @@ import ./assignments { Assignment }
 import ./board { Finding, News }
 import ./calendar { Calendar, Hearing, Move }
 import ./conflicts { Booking }
+import ./cover { Cover }
 import ./covering { Notice }
 import ./roster { Roster }
 
@@ -41,33 +42,41 @@ fn rescheduled_line(name: Str, court: Str, move: Move, local: Zone) -> Text {
   line("RESCHEDULED {name}: {title(court, move.to)} moved {change}")
 }
 
-// The firm's attorneys who were listed before a move or after it.
-fn names_to_tell(move: Move, roster: Roster) -> List<Text> {
+// The firm's attorneys who were listed before a move or after it, and then those who covered it.
+fn names_to_tell(court: Str, move: Move, roster: Roster, cover: Cover, local: Zone) -> List<Text> {
   claim every name: Text {
     result.has(name)
-      == (roster.is_among(name, move.from.attorneys) or roster.is_among(name, move.to.attorneys))
+      == (roster.is_among(name, move.from.attorneys)
+        or roster.is_among(name, move.to.attorneys)
+        or cover.sends(name, court, move.from, roster, local)
+        or cover.sends(name, court, move.to, roster, local))
   }
 
   claim result.all_distinct(name => name)
 
-  roster.names_for(move.from.attorneys + move.to.attorneys)
+  var names = roster.names_for(move.from.attorneys + move.to.attorneys)
+  for colleague in cover.colleagues_for(court, move, roster, local) { names.push_unique(colleague) }
+  names
 }
 
-fn lines_for(court: Str, move: Move, roster: Roster, local: Zone) -> Text {
-  claim result == names_to_tell(move, roster)
+fn lines_for(court: Str, move: Move, roster: Roster, cover: Cover, local: Zone) -> Text {
+  claim result == names_to_tell(court, move, roster, cover, local)
     .flat_map(name => rescheduled_line(name, court, move, local).bytes)
 
   var lines = ""
-  for name in names_to_tell(move, roster) { lines.add(rescheduled_line(name, court, move, local)) }
+  for name in names_to_tell(court, move, roster, cover, local) {
+    lines.add(rescheduled_line(name, court, move, local))
+  }
+
   lines
 }
 
-fn moves(court: Str, moved: [Move], roster: Roster, local: Zone) -> Text {
+fn moves(court: Str, moved: [Move], roster: Roster, cover: Cover, local: Zone) -> Text {
   // There's a line for each move and each attorney who has to be told of it, and nothing else.
-  claim result == moved.flat_map(move => lines_for(court, move, roster, local).bytes)
+  claim result == moved.flat_map(move => lines_for(court, move, roster, cover, local).bytes)
 
   var lines = ""
-  for move in moved { lines.add(lines_for(court, move, roster, local)) }
+  for move in moved { lines.add(lines_for(court, move, roster, cover, local)) }
   lines
 }
 
@@ -91,13 +100,14 @@ pub fn changes(
   stored: Calendar,
   fresh: Calendar,
   roster: Roster,
+  cover: Cover,
   now: Moment,
   local: Zone,
 ) -> Text {
   // The moves come first, then whom only the stored calendar lists, then whom only the fresh one
   // does.
   claim result.bytes
-    == moves(court, calendar.moves(stored, fresh), roster, local).bytes
+    == moves(court, calendar.moves(stored, fresh), roster, cover, local).bytes
       + assignment_lines(
         "DROPPED",
         court,
@@ -111,7 +121,7 @@ pub fn changes(
         local,
       ).bytes
 
-  moves(court, calendar.moves(stored, fresh), roster, local)
+  moves(court, calendar.moves(stored, fresh), roster, cover, local)
     + assignment_lines("DROPPED", court, assignments.only_in(stored, fresh, roster, now), local)
     + assignment_lines("ADDED", court, assignments.only_in(fresh, stored, roster, now), local)
 }

@@ -7,8 +7,10 @@ fn new_york() -> Zone {
   zone.parse_posix("EST5EDT,M3.2.0,M11.1.0") else panic("that's a zone")
 }
 
-fn move_lines(from: Hearing, to: Hearing) -> List<Text> {
-  moves("county", [Move { from, to }], sample_roster(), new_york()).lines().map(text => copy text)
+fn move_lines(from: Hearing, to: Hearing, covered: Cover = Cover {}) -> List<Text> {
+  moves("county", [Move { from, to }], sample_roster(), covered, new_york())
+    .lines()
+    .map(text => copy text)
 }
 
 test "a move is shown in local time" {
@@ -29,6 +31,27 @@ test "a move is told to the attorneys who were listed before or after it, and no
   expect move_lines(others, Hearing { ..others, room: "2" }).is_empty()
 }
 
+// Returns who's told that CV-1 has moved from March 2 to March 3, given rows that have a day in
+// March, an attorney and a colleague.
+fn told_of_move(before: [Text], after: [Text], rows: [Text]) -> Text {
+  from = Hearing { ..hearing("CV-1", "14:00", "15:00"), attorneys: before }
+  to = Hearing { ..from, start: from.start + 24h, end: from.end + 24h, attorneys: after }
+  body = rows.map(row => "county,CV-1,1,2027-03-{row}\n").join("")
+  covered =
+    cover.parse("court,case,id,date,attorney,covered_by\n{body}", ["county"], sample_roster())
+  move_lines(from, to, covered).map(text => text.cut(':').0.trim_prefix("RESCHEDULED ")).join(" ")
+}
+
+test "a move is also told to each colleague whose row holds before or after it, and to nobody twice" {
+  expect told_of_move(["A1"], ["A1"], ["03,Ada,Cy", "02,Ada,Bo"]) == "Ada Cy Bo"
+  expect told_of_move(["A1"], ["A1"], ["02,Ada,Bo", "03,Ada,Bo"]) == "Ada Bo"
+  expect told_of_move(["A1"], ["A1", "B2"], ["02,Ada,Cy", "03,Ada,Bo"]) == "Ada Bo Cy"
+  expect told_of_move(["A1"], ["A1"], ["04,Ada,Cy", "02,Bo,Cy"]) == "Ada"
+
+  // The date and the attorney have to match in the same version.
+  expect told_of_move(["A1"], ["B2"], ["03,Ada,Cy", "02,Bo,Cy"]) == "Ada Bo"
+}
+
 test "a court's text can't start a line of its own" {
   from = hearing("CV-1", "14:00", "15:00")
   expect move_lines(from, Hearing { ..from, room: "2\nRESOLVED Ada" }).size == 1
@@ -38,9 +61,9 @@ test "a hearing is added or dropped until the moment that it ends" {
   listed = Calendar.of([hearing("CV-1", "14:00", "15:00")])
   (kind, stored, fresh) =
     each(("ADDED", Calendar.empty(), listed), ("DROPPED", listed, Calendar.empty()))
-  expect changes("county", stored, fresh, sample_roster(), at("14:59"), new_york())
+  expect changes("county", stored, fresh, sample_roster(), Cover {}, at("14:59"), new_york())
     == "{kind} Ada: county CV-1 hearing 1 (2027-03-02 09:00-10:00 EST, Main room 1)\n"
-  expect changes("county", stored, fresh, sample_roster(), at("15:00"), new_york()) == ""
+  expect changes("county", stored, fresh, sample_roster(), Cover {}, at("15:00"), new_york()) == ""
 }
 
 // Returns what's reported of a second hearing, after one in Main from 14:00 to 15:00 UTC.
@@ -87,6 +110,7 @@ test "any two hearings make one line, which begins with its kind and attorney" (
     "county",
     [Move { from: Hearing { ..a, attorneys: ["A1"] }, to: Hearing { ..b, attorneys: [] } }],
     sample_roster(),
+    Cover {},
     new_york(),
   )
   text = moved + findings(News { raised: [finding], resolved: [finding] }, new_york())

@@ -18,7 +18,7 @@ import ./travel
 // A single pass skips a court whose turn is further off than this, and doesn't hold up the others.
 const single_pass_patience = 2m
 
-pub shared port Firm = Board { set_calendar, set_travel, set_cover, review }
+pub shared port Firm = Board { set_calendar, set_travel, set_cover, current_cover, review }
 
 pub data Setup {
   roster: Roster,
@@ -75,9 +75,11 @@ fn post_stored(courts: [Watched]) {
 spec fn are_reported(court: Court, stored: Docket?, fresh: Docket, setup: Setup) -> Bool {
   if stored is some(earlier) {
     any Clock.now returned now {
-      io.printed() == report.changes(
-        court.name, earlier.calendar, fresh.calendar, setup.roster, now, setup.local,
-      )
+      any Firm.current_cover returned covered {
+        io.printed() == report.changes(
+          court.name, earlier.calendar, fresh.calendar, setup.roster, covered, now, setup.local,
+        )
+      }
     }
   } else {
     io.printed() == ""
@@ -95,9 +97,11 @@ pub fn report_and_keep(court: Court, stored: Docket?, pending: Docket, setup: Se
   }
 
   if stored is some(earlier) {
-    now = Clock.now()
+    (covered, now) = (Firm.current_cover(), Clock.now())
     print(
-      report.changes(court.name, earlier.calendar, pending.calendar, setup.roster, now, setup.local)
+      report.changes(
+        court.name, earlier.calendar, pending.calendar, setup.roster, covered, now, setup.local,
+      )
     )
   }
 
