@@ -7,6 +7,7 @@ import ./cover { Cover }
 import ./covering { Told }
 import ./roster { Roster }
 import ./staffing { Bookings, Diaries, is_each_once, is_in }
+import ./suggestions { Suggestion }
 import ./travel { TravelTable }
 
 pub data Finding { attorney: Text, clash: Clash, verdict: Verdict, travel_time: Duration? }
@@ -34,6 +35,7 @@ pub data News {
   ambiguous: List<Ambiguity> = [],
   raised: List<Finding> = [],
   resolved: List<Finding> = [],
+  free: List<Suggestion> = [],
 }
 
 // `local` is the reports' time zone, which the dates in `cover` go by.
@@ -42,10 +44,12 @@ pub type Board {
   local: Zone,
   travel: TravelTable,
   cover: Cover,
+  should_suggest: Bool,
   by_court: Map<Text, Bookings> = Map(),
   reported: Findings = Map(),
   pointed_out: Set<Ambiguity> = Set(),
   told: Told = Told.new(),
+  suggested: Set<Suggestion> = Set(),
 }
   claim every court, bookings in @by_court { bookings.court == court }
   claim every _, bookings in @by_court { bookings.follow(@roster, @cover, @local) }
@@ -81,14 +85,16 @@ pub fn Board.new(
   take local: Zone,
   take travel: TravelTable,
   take cover: Cover = Cover {},
+  should_suggest: Bool = false,
 ) -> Board {
   claim identical(
     (result.roster, result.local, result.travel, result.cover),
     (roster, local, travel, cover),
   )
   claim result.by_court.is_empty() and result.reported.is_empty() and result.pointed_out.is_empty()
+  claim result.should_suggest == should_suggest and result.suggested.is_empty()
 
-  Board { roster, local, travel, cover }
+  Board { roster, local, travel, cover, should_suggest }
 }
 
 pub fn Board.set_travel(edit self, take travel: TravelTable) {
@@ -233,6 +239,25 @@ fn Board.findings(self, now: Moment) -> Findings {
   findings
 }
 
+// Returns the unended hearings that are in a conflict, once each.
+fn hearings_in_conflict(findings: Findings, now: Moment) -> List<Booking> {
+  var found = Set<Booking>()
+  for _, finding in findings {
+    if finding.verdict is not :conflict { continue }
+    if now < finding.clash.first.hearing.end { found.add(finding.clash.first) }
+    if now < finding.clash.second.hearing.end { found.add(finding.clash.second) }
+  }
+
+  found.keys()
+}
+
+fn Board.suggestions(self, findings: Findings, now: Moment) -> List<Suggestion> {
+  if not @should_suggest { return [] }
+  wanted = hearings_in_conflict(findings, now)
+  if wanted.is_empty() { return [] }
+  suggestions.find(wanted, @roster.names(), @diaries(), @travel)
+}
+
 spec fn is_same_hearing(a: Booking, b: Booking) -> Bool {
   a.court == b.court and a.hearing.case == b.hearing.case and a.hearing.id == b.hearing.id
 }
@@ -309,6 +334,7 @@ pub fn Board.review(edit self, now: Moment) -> News {
     reported: @reported,
     pointed_out: @pointed_out,
     told: @told,
+    suggested: @suggested,
   })
 
   current = @findings(now)
@@ -326,7 +352,10 @@ pub fn Board.review(edit self, now: Moment) -> News {
 
   ambiguous = ambiguities.find(@by_court, now).filter(ambiguity => not @pointed_out.has(ambiguity))
   @pointed_out.extend(ambiguous)
+  standing = @suggestions(current, now)
+  free = standing.filter(suggestion => not @suggested.has(suggestion))
+  @suggested = Set.of(standing)
   @reported = current
   rows = @told.review(@cover, @by_court, @roster, @local, now)
-  News { cover: rows, ambiguous, raised, resolved }
+  News { cover: rows, ambiguous, raised, resolved, free }
 }

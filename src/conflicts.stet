@@ -51,11 +51,14 @@ pub proof fn order_does_not_matter(a: Hearing, b: Hearing, travel: TravelTable) 
   claim judge(a, b, travel) == judge(b, a, travel)
 }
 
+// Hearings that are this far apart are clear, whatever their buildings.
+pub fn always_clear(travel: TravelTable) -> Duration { max(travel.longest, longest_unknown_travel) }
+
 // A hearing that an attorney has to attend.
 pub data Booking { court: Text, hearing: Hearing }
 
 // Bookings that start together get a fixed order too, so a pair always makes the same Clash.
-fn Booking.order(self) -> (Moment, Str, Str, Str) {
+pub fn Booking.order(self) -> (Moment, Str, Str, Str) {
   (@hearing.start, @court, @hearing.case, @hearing.id)
 }
 
@@ -134,7 +137,6 @@ pub fn clashes(bookings: [Booking], travel: TravelTable, now: Moment) -> List<Cl
   claim every clash in result { clash.first.hearing.start <= clash.second.hearing.start }
 
   sorted = bookings.sorted_by(booking => booking.order())
-  always_clear = max(travel.longest, longest_unknown_travel)
   var found = List<Clash>()
   spec var places: [(Int, Int)] = []
   for i, first in sorted {
@@ -151,7 +153,7 @@ pub fn clashes(bookings: [Booking], travel: TravelTable, now: Moment) -> List<Cl
       second = sorted[j]
 
       // The rest start later still, so they're all clear too.
-      if second.hearing.start - first.hearing.end >= always_clear { break }
+      if second.hearing.start - first.hearing.end >= always_clear(travel) { break }
       if are_over(first, second, now) { continue }
       if judge(first.hearing, second.hearing, travel) is not :clear {
         found.push(Clash { first, second })

@@ -1,4 +1,4 @@
-// docket-watch --config FILE --travel FILE --state FOLDER [--cover FILE] [--once]
+// docket-watch --config FILE --travel FILE --state FOLDER [--cover FILE] [--suggest] [--once]
 import cli
 import client
 import io
@@ -40,6 +40,7 @@ data Options {
   travel: cli.File,  // the minutes of travel between buildings, in CSV
   state: cli.File,   // where the calendars are kept between runs
   cover: cli.File?,  // the colleagues who cover hearings, in CSV
+  suggest: Bool,     // say who is free for each hearing that's in a conflict
   once: Bool,        // poll each court once, and exit
 }
 
@@ -94,7 +95,8 @@ fn run(options: Options) -> Bool {
     local,
   }
 
-  with Firm = Board.new(firm.roster, local, times, covered), Http = client.new_pool(quiet: true) {
+  with Firm = Board.new(firm.roster, local, times, covered, options.suggest),
+      Http = client.new_pool(quiet: true) {
     {
       for edit watched in courts { watched.resume(setup) }
       if options.once { return watch.once(courts, setup) }

@@ -483,6 +483,46 @@ test "cover settles a conflict, and the colleague's day is checked instead" {
   })
 }
 
+const suggesting = " --suggest"
+
+test "each hearing in a conflict gets a line of who's free for it, counting cover" {
+  with_busy_day(() => {
+    expect output_with(suggesting)
+      == ada_in_both
+        + "FREE for county CV-1 hearing 1: Bo Park, Cy Doe\n"
+        + "FREE for federal CR-7 hearing 1: Bo Park\n"
+
+    write_cover(["federal, CR-7 ,1,2099-03-04, Ada Lin, Bo Park"])
+    expect output_with(covered + suggesting) == bo_covers
+
+    write_cover([cy_for_cr7])
+    expect output_with(covered + suggesting)
+      == cy_covers
+        + cy_is_late
+        + "FREE for federal CR-7 hearing 1: Bo Park\n"
+        + "FREE for county CV-3 hearing 1: Ada Lin\n"
+  })
+}
+
+test "rows don't chain, their lines come first, and someone who's booked can be free" {
+  with_firm(() => {
+    federal = [hour_at("09:30", "CR-7"), hour_at("08:00", "CR-8", "NY-1003").lasting(75m)]
+    write_firm_of_four([
+      stored_court("county", [hour_at("09:00", "CV-1", "NY-1001 NY-1002 NY-1004")]),
+      stored_court("federal", federal, `"Courthouse": "Fed"`),
+    ])
+    write_cover([bo_for_cv1, bo_for_cr7, "federal,CR-7,1,2099-03-04,Bo Park,Cy Doe"])
+    expect output_with(covered + suggesting)
+      == bo_covers_cv1
+        + bo_covers.replace("Fed", "Main")
+        + "LAPSED Cy Doe for Bo Park: federal CR-7 hearing 1 on 2099-03-04: attorney not listed\n"
+        + ambiguous
+        + ada_in_both.replace("Ada Lin", "Bo Park").replace("Fed", "Main")
+        + "FREE for county CV-1 hearing 1: Ada Lin, Di Roy\n"
+        + "FREE for federal CR-7 hearing 1: Ada Lin, Cy Doe\n"
+  })
+}
+
 test "a row that doesn't hold says why, unless it's past or its court has no calendar" {
   with_busy_day(() => {
     write_cover([
@@ -564,7 +604,7 @@ test "a running watcher tells a move to a colleague whose row was added since it
 
 test "an edit of the cover file takes effect, unless it's broken" {
   with_cv1_covered(() => {
-    watcher = start_command(continuously + covered)
+    watcher = start_command(continuously + covered + suggesting)
     wait(30s)
     expect watcher.stdout() == bo_covers_cv1 and statuses("county") == [200, 304]
 
@@ -577,6 +617,8 @@ test "an edit of the cover file takes effect, unless it's broken" {
     uncovered = "{cv1_lapsed}row removed\n"
       + "CONFLICT Ada Lin: county CV-1 hearing 1 {at_nine} "
       + "and county CV-2 hearing 1 (2099-03-04 09:30-10:30 UTC, Main room 4): they overlap\n"
+      + "FREE for county CV-1 hearing 1: Bo Park\n"
+      + "FREE for county CV-2 hearing 1: Bo Park\n"
     expect watcher.stdout() == bo_covers_cv1 + uncovered
 
     write_cover([bo_for_cv1])

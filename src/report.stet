@@ -10,6 +10,7 @@ import ./conflicts { Booking }
 import ./cover { Cover }
 import ./covering { Notice }
 import ./roster { Roster }
+import ./suggestions { Suggestion }
 
 // A court's text mustn't be able to forge a line or control the terminal.
 fn line(text: Str) -> Text {
@@ -184,16 +185,23 @@ fn cover_lines(notices: [Notice], local: Zone) -> Text {
   lines
 }
 
+fn free_line(suggestion: Suggestion) -> Text {
+  names = if suggestion.names.is_empty() { "nobody" } else { suggestion.names.join(", ") }
+  line("FREE for {suggestion.court} {suggestion.case} hearing {suggestion.id}: {names}")
+}
+
 pub fn findings(news: News, local: Zone) -> Text {
-  // There's a line for each cover notice, ambiguity and finding, and nothing else.
+  // There's a line for each cover notice, ambiguity, finding and suggestion, and nothing else.
   claim result
     == cover_lines(news.cover, local).bytes
       + ambiguous_lines(news.ambiguous).bytes
       + news.raised.flat_map(finding => raised_line(finding, local).bytes)
       + news.resolved.flat_map(finding => resolved_line(finding).bytes)
+      + news.free.flat_map(suggestion => free_line(suggestion).bytes)
 
   var lines = cover_lines(news.cover, local) + ambiguous_lines(news.ambiguous)
   for finding in news.raised { lines.add(raised_line(finding, local)) }
   for finding in news.resolved { lines.add(resolved_line(finding)) }
+  for suggestion in news.free { lines.add(free_line(suggestion)) }
   lines
 }

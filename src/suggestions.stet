@@ -1,0 +1,88 @@
+// Who could attend a hearing without being double-booked.
+import ./conflicts { Booking }
+import ./staffing { Diaries }
+import ./travel { TravelTable }
+
+// What a hearing's line says. It leaves out the time, so a move alone doesn't make it news.
+pub data Suggestion { court: Text, case: Text, id: Text, names: List<Text> }
+
+pub spec fn Suggestion.is_for(self, booking: Booking) -> Bool {
+  @court == booking.court and @case == booking.hearing.case and @id == booking.hearing.id
+}
+
+// A booking that has ended counts too, since a conflict stands until both of its hearings have.
+pub spec fn fits(booking: Booking, diary: [Booking], travel: TravelTable) -> Bool {
+  every other in diary {
+    other == booking or conflicts.judge(booking.hearing, other.hearing, travel) is :clear
+  }
+}
+
+spec fn is_by_start(bookings: [Booking]) -> Bool {
+  every i, later in bookings {
+    every j in 0..i { bookings[j].hearing.start <= later.hearing.start }
+  }
+}
+
+fn fits_in_sorted(booking: Booking, diary: [Booking], travel: TravelTable) -> Bool {
+  proved require is_by_start(diary)
+  claim result == fits(booking, diary, travel)
+
+  for other in diary {
+    // The rest start later still, so they're all clear too.
+    if other.hearing.start - booking.hearing.end >= conflicts.always_clear(travel) { break }
+    if conflicts.judge(booking.hearing, other.hearing, travel) is not :clear and other != booking {
+      return false
+    }
+  }
+
+  true
+}
+
+// Returns whether each of the wanted hearings fits in one attorney's diary.
+fn which_fit(wanted: [Booking], diary: [Booking], travel: TravelTable) -> List<Bool> {
+  proved require is_by_start(wanted)
+  claim result.size == wanted.size
+  claim every i, booking in wanted { result[i] == fits(booking, diary, travel) }
+
+  sorted = diary.sorted_by(booking => booking.hearing.start)
+  always_clear = conflicts.always_clear(travel)
+  var answers = List<Bool>(), passed = 0
+  for booking in wanted {
+    // What's long over by the start of this hearing is clear of the later ones too.
+    while passed < sorted.size
+        and booking.hearing.start - sorted[passed].hearing.end >= always_clear {
+      passed += 1
+    }
+
+    answers.push(fits_in_sorted(booking, sorted[passed..], travel))
+  }
+
+  answers
+}
+
+// Returns a suggestion for each of the wanted hearings, by start, court, case and id. The names
+// keep the order of `attorneys`.
+pub fn find(
+  wanted: [Booking],
+  attorneys: [Text],
+  diaries: Diaries,
+  travel: TravelTable,
+) -> List<Suggestion> {
+  sorted = wanted.sorted_by(booking => booking.order())
+  var found = sorted.map(booking => {
+    Suggestion {
+      court: booking.court,
+      case: booking.hearing.case,
+      id: booking.hearing.id,
+      names: [],
+    }
+  })
+
+  for attorney in attorneys {
+    for i, is_free in which_fit(sorted, diaries.get(attorney) else [], travel) {
+      if is_free { found[i].names.push(attorney) }
+    }
+  }
+
+  found
+}
