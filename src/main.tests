@@ -1139,6 +1139,42 @@ test "courts that change together leave the attorney with the right last word" {
   })
 }
 
+test "courts that change together with the cover file tell the colleague each thing once" {
+  with_firm(() => {
+    write_firm([court_json("county", 60), court_json("federal", 60)])
+    write_file("travel.csv", "from,to,minutes\nMain,Fed,20\n")
+    publish("county", cv1_at("09:00"))
+    publish("federal", [hour_at("11:00", "CR-7").held_in("Fed")])
+    write_cover([bo_for_cv1])
+    simulate(only: [], () => {
+      watcher = start_command(continuously + covered + suggesting)
+      wait(30s)
+      expect watcher.stdout() == bo_covers_cv1
+
+      // Bo is given the federal hearing too, just as the two move together.
+      publish("county", cv1_at("14:00"))
+      publish("federal", [hour_at("14:30", "CR-7").held_in("Fed")])
+      write_cover([bo_for_cv1, bo_for_cr7])
+      wait(2m)
+      output = watcher.stdout()
+      for once_only in [
+        ada_moved.replace("Ada Lin", "Bo Park"),
+        bo_covers_cv1.replace(at_nine, at_two),
+        bo_covers.replace("09:30-10:30", "14:30-15:30"),
+        "CONFLICT Bo Park: ",
+      ] {
+        expect output.count(once_only) == 1
+      }
+
+      expect not output.contains("LAPSED") and not output.contains("CONFLICT Ada Lin")
+      expect output.ends_with(
+        "FREE for county CV-1 hearing 1: Ada Lin\nFREE for federal CR-7 hearing 1: Ada Lin\n"
+      )
+      watcher.signal(:term)
+    })
+  })
+}
+
 test "a watcher that's killed during each request stays within the limits" {
   with_courts(() => {
     set_peer("county", :slow(900ms))
