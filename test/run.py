@@ -114,3 +114,26 @@ for status in [200, 304]:
 publish("county", 6, [{**entry, "id": "2"} for entry in large])
 output = run_once()
 assert kinds(output) == ["DROPPED"] * 100_000 + ["ADDED"] * 100_000, output[-500:]
+
+
+def write_cover(step):
+    with open("cover.csv", "w") as file:
+        file.write("court,case,id,date,attorney,covered_by\n")
+        for n in range(100_000):
+            date = (FIRST_DAY + datetime.timedelta(minutes=n // 100 * 240, hours=-5)).date()
+            file.write(f"county,L-{n},2,{date},Attorney {n % 100},Attorney {(n + step(n)) % 100}\n")
+
+
+# Each of them is then covered by the next attorney along, and changes its room.
+command += ["--cover", "cover.csv", "--suggest"]
+write_cover(lambda n: 1)
+publish("county", 7, [{**entry, "id": "2", "room": "5"} for entry in large])
+output = run_once()
+assert kinds(output) == ["RESCHEDULED"] * 200_000 + ["COVERING"] * 100_000, output[-500:]
+
+# With two hearings each for half of the attorneys, all are in conflict, and the other half are free.
+write_cover(lambda n: 2 + n % 2)
+output = run_once()
+assert kinds(output) == ["COVERING"] * 100_000 + ["CONFLICT"] * 50_000 + ["FREE"] * 100_000, output[-500:]
+idle = ", ".join(sorted(f"Attorney {n}" for n in range(1, 100, 2)))
+assert output.endswith(f"FREE for county L-99999 hearing 2: {idle}\n"), output[-500:]
