@@ -3,7 +3,7 @@ import zone { Zone }
 import ./ambiguities { Ambiguity }
 import ./calendar { Calendar, Name }
 import ./conflicts { Booking, Clash, Verdict }
-import ./cover { Cover }
+import ./cover { Cover, Duty }
 import ./covering { Told }
 import ./roster { Roster }
 import ./staffing { Bookings, Diaries, is_each_once, is_in }
@@ -128,6 +128,10 @@ pub fn Board.set_cover(edit self, take cover: Cover) {
     }
 
     @by_court = rebooked
+  } else {
+    prove every _, bookings in @by_court { bookings.follow(@roster, cover, @local) } by {
+      staffing.follow_equal_cover(bookings, @roster, @cover, cover, @local)
+    }
   }
 
   @cover = cover
@@ -239,25 +243,6 @@ fn Board.findings(self, now: Moment) -> Findings {
   findings
 }
 
-// Returns the unended hearings that are in a conflict, once each.
-fn hearings_in_conflict(findings: Findings, now: Moment) -> List<Booking> {
-  var found = Set<Booking>()
-  for _, finding in findings {
-    if finding.verdict is not :conflict { continue }
-    if now < finding.clash.first.hearing.end { found.add(finding.clash.first) }
-    if now < finding.clash.second.hearing.end { found.add(finding.clash.second) }
-  }
-
-  found.keys()
-}
-
-fn Board.suggestions(self, findings: Findings, now: Moment) -> List<Suggestion> {
-  if not @should_suggest { return [] }
-  wanted = hearings_in_conflict(findings, now)
-  if wanted.is_empty() { return [] }
-  suggestions.find(wanted, @roster.names(), @diaries(), @travel)
-}
-
 spec fn is_same_hearing(a: Booking, b: Booking) -> Bool {
   a.court == b.court and a.hearing.case == b.hearing.case and a.hearing.id == b.hearing.id
 }
@@ -274,6 +259,167 @@ proof fn keys_tell_findings_apart(finding: Finding, attorney: Text, a: Booking, 
   about finding.is_about(attorney, a, b)
   claim (finding.key() == key_of(attorney, a, b)) == finding.is_about(attorney, a, b)
 }
+
+// ## Who's free
+
+// A hearing is the same booking in everyone's diary.
+proof fn one_booking_per_hearing(board: Board, name: Text, a: Booking, other: Text, b: Booking) {
+  require board.is_booked(name, a), board.is_booked(other, b), is_same_hearing(a, b)
+  claim a == b
+}
+
+// The hearing hasn't ended, and someone who's booked for it has a conflict with another.
+spec fn Board.is_in_conflict(self, booking: Booking, now: Moment) -> Bool {
+  opaque
+  now < booking.hearing.end and any attorney: Text {
+    any other: Booking {
+      @is_double_booked(attorney, booking, other, now)
+        and conflicts.judge(booking.hearing, other.hearing, @travel) is :conflict
+    }
+  }
+}
+
+spec fn Board.is_all_found(self, findings: Findings, now: Moment) -> Bool {
+  @bears_out_all(findings, now) and every attorney: Text {
+    every a: Booking {
+      every b: Booking {
+        if @is_double_booked(attorney, a, b, now) { findings.has(key_of(attorney, a, b)) }
+      }
+    }
+  }
+}
+
+spec fn Finding.is_conflict_of(self, booking: Booking) -> Bool {
+  @verdict is :conflict and (@clash.first == booking or @clash.second == booking)
+}
+
+proof fn conflict_is_found(
+  board: Board,
+  findings: Findings,
+  attorney: Text,
+  a: Booking,
+  b: Booking,
+  now: Moment,
+) {
+  require board.is_all_found(findings, now), board.is_double_booked(attorney, a, b, now)
+  require conflicts.judge(a.hearing, b.hearing, board.travel) is :conflict
+  claim any _, finding in findings { finding.is_conflict_of(a) }
+
+  finding = findings[key_of(attorney, a, b)]
+  (first, second) = (finding.clash.first, finding.clash.second)
+  keys_tell_findings_apart(finding, attorney, a, b)
+  conflicts.order_does_not_matter(a.hearing, b.hearing, board.travel)
+  if is_same_hearing(first, a) and is_same_hearing(second, b) {
+    one_booking_per_hearing(board, attorney, first, attorney, a)
+    one_booking_per_hearing(board, attorney, second, attorney, b)
+  } else {
+    one_booking_per_hearing(board, attorney, first, attorney, b)
+    one_booking_per_hearing(board, attorney, second, attorney, a)
+  }
+
+  prove finding.is_conflict_of(a)
+}
+
+proof fn finding_is_conflict(board: Board, finding: Finding, booking: Booking, now: Moment) {
+  require board.bears_out(finding, now), finding.is_conflict_of(booking), now < booking.hearing.end
+  claim board.is_in_conflict(booking, now)
+
+  (a, b) = (finding.clash.first, finding.clash.second)
+  conflicts.order_does_not_matter(a.hearing, b.hearing, board.travel)
+  prove board.is_double_booked(finding.attorney, a, b, now)
+  prove board.is_double_booked(finding.attorney, b, a, now)
+}
+
+proof fn findings_show_conflicts(board: Board, findings: Findings, booking: Booking, now: Moment) {
+  require board.is_all_found(findings, now)
+  claim board.is_in_conflict(booking, now)
+    == (now < booking.hearing.end
+      and any _, finding in findings { finding.is_conflict_of(booking) })
+
+  prove every _, finding in findings {
+    if finding.is_conflict_of(booking) and now < booking.hearing.end {
+      board.is_in_conflict(booking, now)
+    }
+  } by {
+    finding_is_conflict(board, finding, booking, now)
+  }
+
+  prove every attorney: Text {
+    every other: Booking {
+      if board.is_double_booked(attorney, booking, other, now)
+          and conflicts.judge(booking.hearing, other.hearing, board.travel) is :conflict {
+        any _, finding in findings { finding.is_conflict_of(booking) }
+      }
+    }
+  } by {
+    conflict_is_found(board, findings, attorney, booking, other, now)
+  }
+}
+
+// Returns the unended hearings that are in a conflict, once each.
+fn hearings_in_conflict(findings: Findings, now: Moment) -> List<Booking> {
+  claim every booking: Booking {
+    result.has(booking)
+      == (now < booking.hearing.end
+        and any _, finding in findings { finding.is_conflict_of(booking) })
+  }
+
+  var found = Set<Booking>()
+  for _, finding in findings {
+    if finding.verdict is not :conflict { continue }
+    if now < finding.clash.first.hearing.end { found.add(finding.clash.first) }
+    if now < finding.clash.second.hearing.end { found.add(finding.clash.second) }
+  }
+
+  found.keys()
+}
+
+spec fn Board.is_free(self, name: Text, booking: Booking) -> Bool {
+  opaque
+  @roster.has_name(name) and every other: Booking {
+    if @is_booked(name, other) and other != booking {
+      conflicts.judge(booking.hearing, other.hearing, @travel) is :clear
+    }
+  }
+}
+
+// The suggestion is for a hearing that's in a conflict, and names exactly who's free for it.
+spec fn Board.would_suggest(self, suggestion: Suggestion, now: Moment) -> Bool {
+  any booking: Booking {
+    suggestion.is_for(booking)
+      and @is_in_conflict(booking, now)
+      and every name: Text { suggestion.names.has(name) == @is_free(name, booking) }
+  }
+}
+
+fn Board.suggestions(self, findings: Findings, now: Moment) -> List<Suggestion> {
+  proved require @is_all_found(findings, now)
+  claim every suggestion in result { @should_suggest and @would_suggest(suggestion, now) }
+  claim every booking: Booking {
+    if @should_suggest and @is_in_conflict(booking, now) {
+      any suggestion in result { suggestion.is_for(booking) }
+    }
+  }
+
+  if not @should_suggest { return [] }
+  wanted = hearings_in_conflict(findings, now)
+  prove every booking: Booking { wanted.has(booking) == @is_in_conflict(booking, now) } by {
+    findings_show_conflicts(self, findings, booking, now)
+  }
+
+  if wanted.is_empty() { return [] }
+  (attorneys, diaries) = (@roster.names(), @diaries())
+  prove every booking: Booking {
+    every name: Text {
+      @is_free(name, booking)
+        == (attorneys.has(name) and suggestions.fits(booking, diaries.get(name) else [], @travel))
+    }
+  }
+
+  suggestions.find(wanted, attorneys, diaries, @travel)
+}
+
+// ## A review
 
 spec fn Board.has_reported(self, finding: Finding) -> Bool {
   @reported.get(finding.key()) == finding
@@ -329,6 +475,23 @@ pub fn Board.review(edit self, now: Moment) -> News {
       and @pointed_out.has(ambiguity) == (is_found or was_known)
   }
 
+  // The rows' lines are those for the current table and calendars.
+  claim @told.follows(old @told, result.cover, @cover, @by_court, @roster, @local, now)
+
+  // Each hearing that's in a conflict has a true suggestion, which is news unless the last review
+  // made it too.
+  claim every suggestion in @suggested { @should_suggest and @would_suggest(suggestion, now) }
+  claim every booking: Booking {
+    if @should_suggest and @is_in_conflict(booking, now) {
+      any suggestion in @suggested { suggestion.is_for(booking) }
+    }
+  }
+
+  claim every suggestion: Suggestion {
+    result.free.has(suggestion)
+      == (@suggested.has(suggestion) and not (old @suggested).has(suggestion))
+  }
+
   claim identical(self, Board {
     ..old self,
     reported: @reported,
@@ -358,4 +521,100 @@ pub fn Board.review(edit self, now: Moment) -> News {
   @reported = current
   rows = @told.review(@cover, @by_court, @roster, @local, now)
   News { cover: rows, ambiguous, raised, resolved, free }
+}
+
+// ## What cover must never do
+
+// Each attorney whom a court lists is booked for the hearing, or else the colleague in their row
+// is. A review tells anyone who's booked of their double bookings.
+pub proof fn cover_leaves_no_hearing_unattended(
+  board: Board,
+  court: Text,
+  key: calendar.HearingKey,
+  listed: Text,
+) {
+  claim if board.by_court.get(court) is some(posted)
+      and posted.calendar.hearings.get(key) is some(hearing)
+      and board.roster.is_among(listed, hearing.attorneys) {
+    booking = staffing.booking_for(court, hearing, posted.buildings)
+    board.is_booked(listed, booking) or any duty, colleague in board.cover.colleagues {
+      duty.attorney == listed
+        and duty.is_for(court, hearing, board.local)
+        and board.is_booked(colleague, booking)
+    }
+  }
+}
+
+// `after` is `before` with one row added or changed, as set_cover would leave it.
+spec fn is_given(before: Board, after: Board, duty: Duty, name: Text) -> Bool {
+  identical((after.roster, after.local, after.travel), (before.roster, before.local, before.travel))
+    and after.cover.colleagues.get(duty) == name
+    and every other: Duty {
+      other == duty or after.cover.colleagues.get(other) == before.cover.colleagues.get(other)
+    }
+    and every court, posted in after.by_court {
+      before.by_court.get(court) is some(earlier)
+        and posted.are_from(earlier.calendar, earlier.buildings)
+    }
+}
+
+proof fn only_that_hearing_is_gained(
+  before: Board,
+  after: Board,
+  duty: Duty,
+  name: Text,
+  holder: Text,
+  given: Booking,
+  booking: Booking,
+) {
+  require is_given(before, after, duty, name), before.is_booked(holder, given)
+  require duty.is_for(given.court, given.hearing, before.local), after.is_booked(name, booking)
+  claim before.is_booked(name, booking) or booking == given
+
+  (court, earlier) = (booking.court, before.by_court[booking.court])
+  hearing = earlier.calendar.hearings[booking.hearing.key()]
+  prove booking == staffing.booking_for(court, hearing, earlier.buildings)
+  prove staffing.attends(name, court, hearing, after.roster, after.cover, after.local)
+  if is_same_hearing(booking, given) {
+    prove booking == given
+  } else {
+    prove every listed: Text {
+      after.cover.attendee(court, hearing, listed, after.local)
+        == before.cover.attendee(court, hearing, listed, before.local)
+    }
+
+    prove before.is_booked(name, booking)
+  }
+}
+
+// Someone who's free for a hearing, and is given it, has no double booking that they didn't have.
+pub proof fn giving_to_the_free_is_safe(
+  before: Board,
+  after: Board,
+  duty: Duty,
+  name: Text,
+  holder: Text,
+  given: Booking,
+  now: Moment,
+) {
+  require before.is_booked(holder, given), before.is_free(name, given)
+  require duty.is_for(given.court, given.hearing, before.local), is_given(before, after, duty, name)
+  claim every a: Booking {
+    every b: Booking {
+      if after.is_double_booked(name, a, b, now) { before.is_double_booked(name, a, b, now) }
+    }
+  }
+
+  prove every booking: Booking {
+    if after.is_booked(name, booking) { before.is_booked(name, booking) or booking == given }
+  } by {
+    only_that_hearing_is_gained(before, after, duty, name, holder, given, booking)
+  }
+
+  prove every other: Booking {
+    conflicts.judge(given.hearing, other.hearing, before.travel)
+      == conflicts.judge(other.hearing, given.hearing, before.travel)
+  } by {
+    conflicts.order_does_not_matter(given.hearing, other.hearing, before.travel)
+  }
 }

@@ -48,6 +48,13 @@ pub fn Cover.attendees(
   names
 }
 
+pub spec fn Duty.is_for(self, court: Str, hearing: Hearing, local: Zone) -> Bool {
+  @court == court
+    and @case == hearing.case
+    and @id == hearing.id
+    and @date == day_of(hearing.start, local)
+}
+
 // One of this colleague's rows holds for the hearing.
 pub spec fn Cover.sends(
   self,
@@ -59,16 +66,41 @@ pub spec fn Cover.sends(
 ) -> Bool {
   any duty, name in @colleagues {
     name == colleague
-      and (duty.court == court and duty.case == hearing.case and duty.id == hearing.id)
-      and duty.date == day_of(hearing.start, local)
+      and duty.is_for(court, hearing, local)
       and roster.is_among(duty.attorney, hearing.attorneys)
   }
 }
 
 // Returns the positions of the rows that hold for the hearing.
 fn Cover.rows_for(self, court: Str, hearing: Hearing, roster: Roster, local: Zone) -> List<Int> {
-  roster.names_for(hearing.attorneys)
-    .filter_map(name => @colleagues.position(duty_for(court, hearing, name, local)))
+  claim every row in result {
+    0 <= row < @colleagues.size and @sends(@colleagues.value_at(row), court, hearing, roster, local)
+  }
+
+  claim every name: Text {
+    if @sends(name, court, hearing, roster, local) {
+      any row in result { @colleagues.value_at(row) == name }
+    }
+  }
+
+  var rows = List<Int>()
+  listed = roster.names_for(hearing.attorneys)
+  for i, name in listed {
+    invariant every row in rows {
+      0 <= row < @colleagues.size
+        and @sends(@colleagues.value_at(row), court, hearing, roster, local)
+    }
+
+    invariant every duty, colleague in @colleagues {
+      if duty.is_for(court, hearing, local) and listed[..i].has(duty.attorney) {
+        any row in rows { @colleagues.value_at(row) == colleague }
+      }
+    }
+
+    if @colleagues.position(duty_for(court, hearing, name, local)) is some(row) { rows.push(row) }
+  }
+
+  rows
 }
 
 // Returns the colleague of each row that holds before a move or after it, in the file's order.

@@ -55,6 +55,16 @@ fn notices(
 
   var found = List<Notice>()
   for duty, colleague in cover.colleagues {
+    invariant every notice: Notice {
+      found.has(notice)
+        == (not _rest.has(notice.duty)
+          and cover.colleagues.get(notice.duty) == notice.colleague
+          and by_court.get(notice.duty.court) is some(posted)
+          and notice.status == status_of(notice.duty, posted, roster, local))
+    }
+
+    invariant found.all_distinct(notice => notice.duty)
+
     bookings = by_court.get(duty.court) else continue
     found.push(Notice { duty, colleague, status: status_of(duty, bookings, roster, local) })
   }
@@ -72,6 +82,14 @@ fn Notice.is_past(self, now: Moment, local: Zone) -> Bool {
 // Returns the line for a row that held, if it's no longer this colleague's and its hearing isn't
 // over. The hearing may have moved since, or been dropped.
 fn Notice.removal(self, cover: Cover, by_court: Map<Text, Bookings>, now: Moment) -> Notice? {
+  claim (result is not none)
+    == (@status is :holds(booking)
+      and cover.colleagues.get(@duty) != @colleague
+      and now
+        < (by_court.get(@duty.court)?.calendar.hearings.get(booking.hearing.key())?.end
+          else booking.hearing.end))
+  claim if result is some(line) { line == Notice { ..self, status: :lapsed(:row_removed) } }
+
   :holds(booking) = @status else return none
   if cover.colleagues.get(@duty) == @colleague { return none }
 
@@ -95,6 +113,36 @@ pub fn Told.new() -> Told {
   Told { previous: [], last_lines: Map() }
 }
 
+// `lines` has one for each row that was removed, and for each whose line differs from its last. A
+// line only counts as a row's last by being among them.
+pub spec fn Told.follows(
+  self,
+  earlier: Told,
+  lines: [Notice],
+  cover: Cover,
+  by_court: Map<Text, Bookings>,
+  roster: Roster,
+  local: Zone,
+  now: Moment,
+) -> Bool {
+  opaque
+  @previous == notices(cover, by_court, roster, local)
+    and every line: Notice {
+      lines.has(line)
+        == (any was in earlier.previous { was.removal(cover, by_court, now) == line }
+          or (@previous.has(line)
+            and not line.is_past(now, local)
+            and earlier.last_lines.get(line.duty) != line))
+    }
+    and every duty: Duty {
+      if lines.any(line => line.duty == duty) {
+        @last_lines.get(duty) is some(last) and last.duty == duty and lines.has(last)
+      } else {
+        @last_lines.get(duty) == earlier.last_lines.get(duty)
+      }
+    }
+}
+
 // Returns the notices that have to be printed, and counts them as reported.
 pub fn Told.review(
   edit self,
@@ -104,6 +152,8 @@ pub fn Told.review(
   local: Zone,
   now: Moment,
 ) -> List<Notice> {
+  claim @follows(old self, result, cover, by_court, roster, local, now)
+
   current = notices(cover, by_court, roster, local)
   removed = @previous.filter_map(notice => notice.removal(cover, by_court, now))
   changed = current.filter(notice => {

@@ -19,6 +19,7 @@ import ./watch { Firm, Setup, Watched }
 // paced fetch reaches a court.
 claim never uses board.Board.review except [watch.report_conflicts]
 claim never uses board.Board.set_calendar except [watch.post_stored, watch.poll]
+claim never uses board.Board.set_cover except [watch.reload_cover]
 claim never uses store.save_pending except [watch.poll]
 claim never uses store.keep_pending except [watch.report_and_keep]
 claim never uses watch.report_and_keep except [watch.poll, watch.Watched.resume]

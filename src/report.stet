@@ -190,18 +190,32 @@ fn free_line(suggestion: Suggestion) -> Text {
   line("FREE for {suggestion.court} {suggestion.case} hearing {suggestion.id}: {names}")
 }
 
-pub fn findings(news: News, local: Zone) -> Text {
-  // There's a line for each cover notice, ambiguity, finding and suggestion, and nothing else.
+fn free_lines(free: [Suggestion]) -> Text {
+  claim result == free.flat_map(suggestion => free_line(suggestion).bytes)
+
+  var lines = ""
+  for suggestion in free { lines.add(free_line(suggestion)) }
+  lines
+}
+
+fn conflict_lines(news: News, local: Zone) -> Text {
+  // There's a line for each ambiguity and each finding, and nothing else.
   claim result
-    == cover_lines(news.cover, local).bytes
-      + ambiguous_lines(news.ambiguous).bytes
+    == ambiguous_lines(news.ambiguous).bytes
       + news.raised.flat_map(finding => raised_line(finding, local).bytes)
       + news.resolved.flat_map(finding => resolved_line(finding).bytes)
-      + news.free.flat_map(suggestion => free_line(suggestion).bytes)
 
-  var lines = cover_lines(news.cover, local) + ambiguous_lines(news.ambiguous)
+  var lines = ambiguous_lines(news.ambiguous)
   for finding in news.raised { lines.add(raised_line(finding, local)) }
   for finding in news.resolved { lines.add(resolved_line(finding)) }
-  for suggestion in news.free { lines.add(free_line(suggestion)) }
   lines
+}
+
+pub fn findings(news: News, local: Zone) -> Text {
+  claim result.bytes
+    == cover_lines(news.cover, local).bytes
+      + conflict_lines(news, local).bytes
+      + free_lines(news.free).bytes
+
+  cover_lines(news.cover, local) + conflict_lines(news, local) + free_lines(news.free)
 }

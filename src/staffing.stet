@@ -69,6 +69,7 @@ pub spec fn attends(
   cover: Cover,
   local: Zone,
 ) -> Bool {
+  opaque
   any listed: Text {
     roster.is_among(listed, hearing.attorneys)
       and cover.attendee(court, hearing, listed, local) == name
@@ -94,6 +95,45 @@ pub spec fn Bookings.follow(self, roster: Roster, cover: Cover, local: Zone) -> 
           and booking == booking_for(@court, hearing, @buildings)
       }
     }
+}
+
+proof fn attends_by_equal_cover(
+  name: Text,
+  court: Str,
+  hearing: Hearing,
+  roster: Roster,
+  a: Cover,
+  b: Cover,
+  local: Zone,
+) {
+  require a == b
+  claim attends(name, court, hearing, roster, a, local)
+    == attends(name, court, hearing, roster, b, local)
+
+  prove every listed: Text {
+    a.attendee(court, hearing, listed, local) == b.attendee(court, hearing, listed, local)
+  }
+}
+
+// The order of the rows makes no difference to who's booked.
+pub proof fn follow_equal_cover(
+  bookings: Bookings,
+  roster: Roster,
+  a: Cover,
+  b: Cover,
+  local: Zone,
+) {
+  require a == b, bookings.follow(roster, a, local)
+  claim bookings.follow(roster, b, local)
+
+  prove every _, hearing in bookings.calendar.hearings {
+    every name: Text {
+      attends(name, bookings.court, hearing, roster, a, local)
+        == attends(name, bookings.court, hearing, roster, b, local)
+    }
+  } by {
+    attends_by_equal_cover(name, bookings.court, hearing, roster, a, b, local)
+  }
 }
 
 // Who else attends is left out, so that a change of opposing counsel isn't news.
@@ -141,6 +181,13 @@ pub fn bookings_in(
     }
 
     names = cover.attendees(court, hearing, roster.names_for(hearing.attorneys), local)
+    prove every name in names { attends(name, court, hearing, roster, cover, local) }
+    prove every listed: Text {
+      if roster.is_among(listed, hearing.attorneys) {
+        names.has(cover.attendee(court, hearing, listed, local))
+      }
+    }
+
     if names.is_empty() { continue }
     add_to_each(edit diaries, names, booking_of(court, hearing, buildings))
   }

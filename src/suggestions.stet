@@ -47,13 +47,29 @@ fn which_fit(wanted: [Booking], diary: [Booking], travel: TravelTable) -> List<B
   sorted = diary.sorted_by(booking => booking.hearing.start)
   always_clear = conflicts.always_clear(travel)
   var answers = List<Bool>(), passed = 0
-  for booking in wanted {
+  for i, booking in wanted {
+    invariant answers.size == i and 0 <= passed <= sorted.size
+    invariant every j in 0..i { answers[j] == fits(wanted[j], diary, travel) }
+    invariant every j in i..wanted.size {
+      every k in 0..passed {
+        wanted[j].hearing.start - sorted[k].hearing.end >= always_clear
+      }
+    }
+
     // What's long over by the start of this hearing is clear of the later ones too.
     while passed < sorted.size
         and booking.hearing.start - sorted[passed].hearing.end >= always_clear {
+      invariant 0 <= passed <= sorted.size
+      invariant every k in 0..passed {
+        booking.hearing.start - sorted[k].hearing.end >= always_clear
+      }
+
       passed += 1
     }
 
+    prove fits(booking, sorted[..passed], travel)
+    prove fits(booking, sorted, travel) == fits(booking, sorted[passed..], travel)
+    prove fits(booking, sorted, travel) == fits(booking, diary, travel)
     answers.push(fits_in_sorted(booking, sorted[passed..], travel))
   }
 
@@ -68,6 +84,19 @@ pub fn find(
   diaries: Diaries,
   travel: TravelTable,
 ) -> List<Suggestion> {
+  claim every booking in wanted {
+    any found in result { found.is_for(booking) }
+  }
+
+  claim every found in result {
+    any booking in wanted {
+      found.is_for(booking) and every name: Text {
+        found.names.has(name)
+          == (attorneys.has(name) and fits(booking, diaries.get(name) else [], travel))
+      }
+    }
+  }
+
   sorted = wanted.sorted_by(booking => booking.order())
   var found = sorted.map(booking => {
     Suggestion {
@@ -78,8 +107,24 @@ pub fn find(
     }
   })
 
-  for attorney in attorneys {
-    for i, is_free in which_fit(sorted, diaries.get(attorney) else [], travel) {
+  for k, attorney in attorneys {
+    invariant found.size == sorted.size and every i, one in found {
+      one.is_for(sorted[i]) and every name: Text {
+        one.names.has(name)
+          == (attorneys[..k].has(name) and fits(sorted[i], diaries.get(name) else [], travel))
+      }
+    }
+
+    spec before = found
+    answers = which_fit(sorted, diaries.get(attorney) else [], travel)
+    for i, is_free in answers {
+      invariant found.size == sorted.size and every j, one in found {
+        one.is_for(sorted[j]) and every name: Text {
+          one.names.has(name)
+            == (before[j].names.has(name) or (name == attorney and j < i and answers[j]))
+        }
+      }
+
       if is_free { found[i].names.push(attorney) }
     }
   }
