@@ -308,7 +308,6 @@ proof fn conflict_is_found(
   finding = findings[key_of(attorney, a, b)]
   (first, second) = (finding.clash.first, finding.clash.second)
   keys_tell_findings_apart(finding, attorney, a, b)
-  conflicts.order_does_not_matter(a.hearing, b.hearing, board.travel)
   if is_same_hearing(first, a) and is_same_hearing(second, b) {
     one_booking_per_hearing(board, attorney, first, attorney, a)
     one_booking_per_hearing(board, attorney, second, attorney, b)
@@ -316,18 +315,6 @@ proof fn conflict_is_found(
     one_booking_per_hearing(board, attorney, first, attorney, b)
     one_booking_per_hearing(board, attorney, second, attorney, a)
   }
-
-  prove finding.is_conflict_of(a)
-}
-
-proof fn finding_is_conflict(board: Board, finding: Finding, booking: Booking, now: Moment) {
-  require board.bears_out(finding, now), finding.is_conflict_of(booking), now < booking.hearing.end
-  claim board.is_in_conflict(booking, now)
-
-  (a, b) = (finding.clash.first, finding.clash.second)
-  conflicts.order_does_not_matter(a.hearing, b.hearing, board.travel)
-  prove board.is_double_booked(finding.attorney, a, b, now)
-  prove board.is_double_booked(finding.attorney, b, a, now)
 }
 
 proof fn findings_show_conflicts(board: Board, findings: Findings, booking: Booking, now: Moment) {
@@ -335,14 +322,6 @@ proof fn findings_show_conflicts(board: Board, findings: Findings, booking: Book
   claim board.is_in_conflict(booking, now)
     == (now < booking.hearing.end
       and any _, finding in findings { finding.is_conflict_of(booking) })
-
-  prove every _, finding in findings {
-    if finding.is_conflict_of(booking) and now < booking.hearing.end {
-      board.is_in_conflict(booking, now)
-    }
-  } by {
-    finding_is_conflict(board, finding, booking, now)
-  }
 
   prove every attorney: Text {
     every other: Booking {

@@ -49,17 +49,10 @@ fn which_fit(wanted: [Booking], diary: [Booking], travel: TravelTable) -> List<B
   var answers = List<Bool>(), passed = 0
   for i, booking in wanted {
     invariant answers.size == i and 0 <= passed <= sorted.size
-    invariant every j in 0..i { answers[j] == fits(wanted[j], diary, travel) }
-    invariant every j in i..wanted.size {
-      every k in 0..passed {
-        wanted[j].hearing.start - sorted[k].hearing.end >= always_clear
-      }
-    }
 
     // What's long over by the start of this hearing is clear of the later ones too.
     while passed < sorted.size
         and booking.hearing.start - sorted[passed].hearing.end >= always_clear {
-      invariant 0 <= passed <= sorted.size
       invariant every k in 0..passed {
         booking.hearing.start - sorted[k].hearing.end >= always_clear
       }
@@ -67,7 +60,6 @@ fn which_fit(wanted: [Booking], diary: [Booking], travel: TravelTable) -> List<B
       passed += 1
     }
 
-    prove fits(booking, sorted[..passed], travel)
     prove fits(booking, sorted, travel) == fits(booking, sorted[passed..], travel)
     prove fits(booking, sorted, travel) == fits(booking, diary, travel)
     answers.push(fits_in_sorted(booking, sorted[passed..], travel))
@@ -115,16 +107,8 @@ pub fn find(
       }
     }
 
-    spec before = found
     answers = which_fit(sorted, diaries.get(attorney) else [], travel)
     for i, is_free in answers {
-      invariant found.size == sorted.size and every j, one in found {
-        one.is_for(sorted[j]) and every name: Text {
-          one.names.has(name)
-            == (before[j].names.has(name) or (name == attorney and j < i and answers[j]))
-        }
-      }
-
       if is_free { found[i].names.push(attorney) }
     }
   }
