@@ -92,6 +92,7 @@ pub fn Board.new(
     (roster, local, travel, cover),
   )
   claim result.by_court.is_empty() and result.reported.is_empty() and result.pointed_out.is_empty()
+  claim result.told.previous.is_empty() and result.told.last_lines.is_empty()
   claim result.should_suggest == should_suggest and result.suggested.is_empty()
 
   Board { roster, local, travel, cover, should_suggest }
