@@ -76,9 +76,9 @@
   YYYY-MM-DD. An empty line is skipped, but a row of nothing but commas has blank cells, and is refused.
 - A cover row is known by all of its cells but `covered_by`. Its last line is remembered for the whole
   run, so a lapsed row that's taken out and put back isn't printed again.
-- `row removed` is for a row that held at the previous check, whatever its date. Whether the hearing has
-  ended goes by the stored calendar, or by its last version if it has been dropped. A row that's taken
-  out between runs gets no line.
+- `row removed` is for a row that held at the previous check, whatever its date. Whether the hearing
+  has ended goes by the stored calendar, or by its last version if it has been dropped. A row that's
+  taken out between runs gets no line.
 - `FREE` counts a booking that has ended, since a conflict stands until both hearings have. A pair that's
   only `UNCHECKED` gets no `FREE` lines. Each line stands alone, so someone who's free for two hearings
   may not be free for both.

@@ -1,7 +1,7 @@
 # Docket Reschedule Watcher
 Polls court calendars, each within its own request limit, and reports the firm's hearings that have
 been moved, dropped or added, and the attorneys who are double-booked, counting the travel time
-between buildings.
+between buildings. It can also keep track of which colleague covers a hearing, and say who's free to.
 
 ## Running it
 Build it with `stet build`, write the two files below, and run:
@@ -93,6 +93,46 @@ finds it not modified, then says so on standard error. Others are passed over si
 | 2 | An option or a file is wrong, or another watcher is using the state folder |
 | 3 | It couldn't save or print |
 
+## Covering a hearing
+These two options each work alone, with or without `--once`, and their lines don't affect the exit code.
+
+**`--cover FILE`** names a table of colleagues who attend in place of the attorney of record:
+```csv
+court,case,id,date,attorney,covered_by
+county,CV-1,1,2030-03-04,Ada Lin,Bo Park
+```
+Spaces around cells are ignored. The file is refused for a blank cell, an impossible date, a court or
+person that isn't in the config, someone covering for themselves, or two rows that are alike in all but
+perhaps `covered_by`. It's read again after each poll, and a fault then is named on standard error and
+leaves the last good table in use.
+
+A row holds while the court's stored calendar has the hearing, starting on that date in the reports'
+time zone, and listing `attorney`. The colleague is then booked for it instead, for `CONFLICT`,
+`UNCHECKED` and `RESOLVED`. Other listed attorneys stay booked. Rows don't chain, since each replaces
+only a listing by the court. `RESCHEDULED` goes to the colleague too, if the row holds before or after
+the move, while `DROPPED` and `ADDED` go by the court's lists alone.
+
+Each check of conflicts begins with a line for each row, in the file's order:
+
+    COVERING Bo Park for Ada Lin: county CV-1 hearing 1 (2030-03-04 09:00-10:00 EST, County Main room 4)
+    LAPSED Bo Park for Ada Lin: county CV-1 hearing 1 on 2030-03-04: on another day
+
+`COVERING` is for a row that holds, unless its hearing has ended. `LAPSED` is for any other, unless its
+date is before today or its court has no calendar yet. The reason is the first that applies of `not on
+the calendar`, `on another day` and `attorney not listed`. A running watcher prints a row's line again
+only when it differs from the last. If a row that held for an unended hearing is taken out or given to
+someone else, it prints `LAPSED` with `row removed`, ahead of the other rows' lines.
+
+**`--suggest`** ends each check with a line for each unended hearing that's in a standing `CONFLICT`, by
+start, court, case and id:
+
+    FREE for county CV-1 hearing 1: Bo Park, Cy Doe
+
+It names every attorney for whom that hearing would be neither a `CONFLICT` nor `UNCHECKED` with any of
+their other bookings, counting cover, or else `nobody`. That can include someone who's already booked
+for it. A running watcher prints it again only when the names change, or when the hearing is back in
+conflict. **`FREE` knows nothing of leave, or of who's admitted to which court.**
+
 ## What's proved, and what's tested
 The proofs go a step at a time, from a court's response to the text that's printed. They don't say
 that a step ever finishes, or that it doesn't panic or run out of memory.
@@ -102,8 +142,8 @@ that a step ever finishes, or that it doesn't panic or run out of memory.
   overlapping hearings always conflict, and the order doesn't matter.
 - Proved: the travel table has each row's time in both directions, and no other times. Rows that
   agree with each other aren't refused.
-- Proved: an attorney is booked for exactly the hearings that list one of their bar numbers, in the
-  buildings as the firm names them.
+- Proved: an attorney is booked for exactly the hearings that list one of their bar numbers, apart
+  from cover, in the buildings as the firm names them.
 - Proved: each review finds every double booking, in whichever courts, unless both hearings have
   ended. It finds nothing false, and never pairs a hearing with itself. A finding is printed once,
   when it's new or has changed, and is never called resolved while its hearings still clash.
@@ -123,7 +163,7 @@ that a step ever finishes, or that it doesn't panic or run out of memory.
 **Moved, dropped and added hearings**
 - Proved: the moves between two calendars are exactly the hearings that are in both with another
   time, building or room, once each. Each has a line for every attorney of the firm who was listed
-  before or after it.
+  before or after it, and every colleague whose row held then, and no two for one person.
 - Proved: there's a `DROPPED` or `ADDED` line for exactly the attorneys whom one calendar lists for an
   unended hearing, and the other doesn't.
 - Proved: a poll saves a fresh calendar as pending, prints those lines, and only then makes it the
@@ -133,6 +173,26 @@ that a step ever finishes, or that it doesn't panic or run out of memory.
   calendar reads back the same, and that a pending one is reported at the next start, after a kill, a
   power cut or a failing disk. A line that has been printed isn't synced, so a power cut can lose it
   from a log file.
+
+**Cover**
+- Proved: each attorney whom a stored calendar lists for a hearing is booked for it, or the colleague in
+  their row is instead. Nobody else is, and nobody twice. That holds after every change of a calendar or
+  of the table, and the rules on conflicts above apply to whoever is booked.
+- Proved: a table that's accepted only hands a hearing to another of the firm's attorneys.
+- Proved: whether each row holds, or else why not. Each review prints exactly the rows' lines that are
+  due and differ from their last, and the `row removed` ones, before any other line.
+- Only tested: reading the file and the other reasons for refusing it, rereading it after each poll,
+  turning a time into a local date, telling that a row is too far past to have a line, the wording, the
+  order of the rows' lines, and that colleagues hear of a move after the listed attorneys.
+
+**Who's free**
+- Proved: with `--suggest`, each review finds who's free for exactly the unended hearings that are in a
+  conflict, and names exactly those attorneys. It prints, last, the lines that the previous review
+  didn't have. Without the option it prints none.
+- Proved: adding or changing one row, to give a hearing to someone who's free for it, gives them no
+  conflict or unchecked pair that they didn't have. That's as long as nothing else changes, so giving
+  them two hearings at once isn't covered.
+- Only tested: the wording, the order of the lines and of the names, and that each comes just once.
 
 **Set-aside hearings**
 - Proved: a sound entry that's listed once is used as it is, whatever the others are like. Any other
@@ -168,5 +228,5 @@ that a step ever finishes, or that it doesn't panic or run out of memory.
 JSON and CSV are decoded rightly is only tested, as are the command line, the exit codes and how the
 files' contents, such as the config's attorneys and building names, reach the watcher.
 
-The board's news, a running watcher's whole output, and passes on calendars with faulty hearings are
-also compared with plain models, on generated changes.
+The board's news, including cover and who's free, a running watcher's whole output, and passes on
+calendars with faulty hearings are also compared with plain models, on generated changes.
