@@ -1,5 +1,11 @@
 # Notes
 
+## Open question
+Should a run with `--attorney` keep the other attorneys' news for later? `RESCHEDULED`, `DROPPED` and
+`ADDED` are printed only by the poll that sees the change, so just leaving them out would lose them for
+good, against rules 5 and 7. They're held instead (rule 12), so a later run can print lines that its own
+poll didn't find. The attorney's own lines count as told, and the firm's next run doesn't repeat them.
+
 ## Rules that must always hold
 1. A not-modified reply leaves the stored calendar exactly as it was.
 2. Two hearings conflict exactly when the gap between one's end and the other's start is less than
@@ -21,6 +27,10 @@
    booked for it, or has a colleague booked instead, and whoever is then double-booked is told.
 10. Giving a hearing to someone whom its `FREE` line names never earns them a new `CONFLICT` or
     `UNCHECKED` line.
+11. A run with `--attorney` prints every line of that attorney's that the same run without it would
+    print, and no line that it wouldn't.
+12. Rules 5 and 7 hold for everyone else too. A line of theirs that `--attorney` leaves out is held in
+    the state folder before the calendar is stored, and stays there until a run has printed it.
 
 ## Other rules
 - A calendar is the JSON that README.md describes. A court with another format needs an adapter.
@@ -85,5 +95,9 @@
 - A fresh calendar is saved as pending before its lines are printed, so nothing is printed for one
   that can't be saved. If the watcher is stopped before it becomes the stored one, the next start
   prints those lines first, and polls from there. So a change that's been undone since is news too.
+- A held line is printed as it was first worded, in that run's time zone, even if its hearing has since
+  changed or ended. A court's held lines come oldest first, and before those of its pending calendar.
+- Lines are held under the court's name, so they wait while it's out of the config. Those for a name
+  that's no longer an attorney's are printed by the next run without `--attorney`.
 - A damaged file in the state folder stops the watcher from starting. Removing it starts it afresh,
-  and a court's next calendar then counts as its first.
+  and a court's next calendar then counts as its first. Removing a file of held lines loses just those.
