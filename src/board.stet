@@ -15,7 +15,7 @@ pub data Finding { attorney: Text, clash: Clash, verdict: Verdict, travel_time: 
 // This stays the same while the two hearings move, even if they swap places.
 data FindingKey { attorney: Text, low: (Text, Text, Text), high: (Text, Text, Text) }
 
-fn identity(booking: Booking) -> (Text, Text, Text) {
+pub fn identity(booking: Booking) -> (Text, Text, Text) {
   (booking.court, booking.hearing.case, booking.hearing.id)
 }
 

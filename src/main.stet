@@ -1,15 +1,18 @@
-// docket-watch --config FILE --travel FILE --state FOLDER [--cover FILE] [--suggest] [--once]
+// docket-watch --config FILE --travel FILE --state FOLDER [--cover FILE] [--suggest]
+//   [--once [--attorney NAME]]
 import cli
 import client
 import io
 import settings
 import system
 import zone
+import ./audience { Audience }
 import ./board { Board }
 import ./config { Config, ConfigFile }
 import ./cover { Cover }
 import ./endpoint
 import ./requests
+import ./roster { Roster }
 import ./store
 import ./travel
 import ./watch { Firm, Setup, Watched }
@@ -43,9 +46,10 @@ data Options {
   cover: cli.File?,  // the colleagues who cover hearings, in CSV
   suggest: Bool,     // say who is free for each hearing that's in a conflict
   once: Bool,        // poll each court once, and exit
-}
+  attorney: Text?,   // with --once, print only this attorney's lines
+} where once or attorney is none, "--attorney needs --once"
 
-Options is cli.Cli { state as "--state FOLDER" }
+Options is cli.Cli { state as "--state FOLDER", attorney as "--attorney NAME" }
 
 type Failure = cannot_start(LogLine) | cannot_go_on(LogLine)
 
@@ -54,9 +58,24 @@ fn load_config() -> Config {
   file.checked()
 }
 
+fn audience_for(attorney: Text?, roster: Roster) -> Audience {
+  claim succeeds == (attorney is none or (attorney is some(name) and roster.has_name(name)))
+  claim if succeeds {
+    if attorney is some(name) { result == :attorney(name) } else { result is :firm }
+  }
+
+  name = attorney else return :firm
+  if not roster.names().has(name) {
+    fail Failure.cannot_start("--attorney: {name} isn't an attorney's name in the config")
+  }
+
+  :attorney(name)
+}
+
 // Returns whether every court was checked.
 fn run(options: Options) -> Bool {
   firm = load_config() catch e { fail Failure.cannot_start("the config: {e}") }
+  shown_to = audience_for(options.attorney, firm.roster)
   times = travel.parse(io.read_text(options.travel.path())) catch e {
     fail Failure.cannot_start("the travel table: {e}")
   }
@@ -94,6 +113,7 @@ fn run(options: Options) -> Bool {
     cover_file,
     state,
     local,
+    audience: shown_to,
   }
 
   with Firm = Board.new(firm.roster, local, times, covered, options.suggest),

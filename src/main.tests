@@ -644,6 +644,111 @@ test "a poll of one court brings in a row for another, which is still waiting fo
   })
 }
 
+// ## One attorney's lines
+
+fn only(name: Str) -> Text { " --attorney '{name}'" }
+
+fn write_firm_with_namesake(courts: [Text]) {
+  write_firm_of_four(courts)
+  original = read_file("config.json") else panic("the config is there")
+  write_file("config.json", original.replace("Di Roy", "Ada Lind"))
+}
+
+fn Hearing.in_room(self, room: Str) -> Hearing { Hearing { ..self, room } }
+
+// Ada Lin and Ada Lind each have a conflict. Bo's row holds, and Cy's doesn't. The courts are down.
+fn with_two_adas(federal_building: Str, scene: fn()) {
+  with_firm(() => {
+    write_file("travel.csv", "from,to,minutes\nMain,Fed,20\nAnnex,Fed,30\n")
+    county = [
+      hour_at("09:00", "CV-1"),
+      hour_at("13:00", "CV-2", "NY-1004"),
+      hour_at("13:30", "CV-3", "NY-1004").in_room("5"),
+      hour_at("16:00", "CV-4").held_in("Annex").in_room("B"),
+      hour_at("10:40", "CV-5", "NY-1002").lasting(50m).in_room("6"),
+    ]
+    federal = [hour_at("09:30", "CR-7").held_in(federal_building).in_room("2")]
+    write_firm_with_namesake([stored_court("county", county), stored_court("federal", federal)])
+    write_cover([bo_for_cr7, "county,CV-2,1,2099-03-05,Ada Lind,Cy Doe"])
+    scene()
+  })
+}
+
+const ada_unchecked =
+  "UNCHECKED Ada Lin: county CV-1 hearing 1 {at_nine} and county CV-4 hearing 1 "
+    + "(2099-03-04 16:00-17:00 UTC, Annex room B): "
+    + "360 min apart, and the travel table has no time between these buildings\n"
+
+test "an attorney gets their own findings, and not those of a longer name" {
+  with_two_adas("Fed", () => {
+    expect output_with(only("Ada Lin"))
+      == ada_in_both.replace("Fed room 4", "Fed room 2") + ada_unchecked
+    expect output_with(only("Cy Doe")) == ""
+  })
+}
+
+test "an attorney gets the FREE lines of their own conflicts, and not those that name them" {
+  with_two_adas("Fed", () => {
+    expect output_with(suggesting + only("Ada Lind"))
+      == "CONFLICT Ada Lind: county CV-2 hearing 1 (2099-03-04 13:00-14:00 UTC, Main room 4) "
+        + "and county CV-3 hearing 1 (2099-03-04 13:30-14:30 UTC, Main room 5): they overlap\n"
+        + "FREE for county CV-2 hearing 1: Bo Park, Cy Doe\n"
+        + "FREE for county CV-3 hearing 1: Bo Park, Cy Doe\n"
+  })
+}
+
+test "a row's line goes to the colleague and the attorney of record, and its conflict to the first" {
+  with_two_adas("Fed", () => {
+    covering = bo_covers.replace("room 4", "room 2")
+    expect output_with(covered + suggesting + only("Bo Park"))
+      == covering
+        + "CONFLICT Bo Park: federal CR-7 hearing 1 (2099-03-04 09:30-10:30 UTC, Fed room 2) "
+        + "and county CV-5 hearing 1 (2099-03-04 10:40-11:30 UTC, Main room 6): "
+        + "10 min apart, but travel takes 20 min\n"
+        + "FREE for federal CR-7 hearing 1: Ada Lind, Cy Doe\n"
+        + "FREE for county CV-5 hearing 1: Ada Lind, Cy Doe\n"
+    expect output_with(covered + suggesting + only("Ada Lin")) == covering + ada_unchecked
+  })
+}
+
+test "an attorney gets their lapsed row, and every shared building name" {
+  with_two_adas("Main", () => {
+    expect output_with(covered + suggesting + only("Cy Doe"))
+      == "LAPSED Cy Doe for Ada Lind: county CV-2 hearing 1 on 2099-03-05: on another day\n"
+        + ambiguous
+  })
+}
+
+test "a hearing that's only unchecked for an attorney gets them no FREE line" {
+  with_firm(() => {
+    publish("county", [
+      hour_at("09:00", "CV-1", "NY-1001 NY-1002"),
+      hour_at("09:30", "CV-2", "NY-1002"),
+      hour_at("16:00", "CV-4").held_in("Annex").in_room("B"),
+    ])
+    expect run_command(once + suggesting).stdout.contains("FREE for county CV-1 ")
+    expect run_command(once + suggesting + only("Ada Lin"))
+      == CommandResult { stdout: ada_unchecked }
+  })
+}
+
+test "a name that isn't exactly an attorney's is refused, as is --attorney without --once" {
+  unknown = "isn't an attorney's name in the config"
+  (command, reason) = each(
+    (once + only("ada lin"), unknown),
+    (once + only("Ada"), unknown),
+    (once + only("Ada Lin "), unknown),
+    (once + only("NY-1001"), unknown),
+    (once + only(""), unknown),
+    (continuously + only("Ada Lin"), "needs --once"),
+  )
+  with_firm(() => {
+    pass = run_command(command)
+    expect pass.exit_code == 2 and pass.stdout == "" and Peers.visits.is_empty()
+    expect pass.stderr.contains("--attorney") and pass.stderr.contains(reason)
+  })
+}
+
 // ## Watching
 
 const resolved = "RESOLVED Ada: county CV-1 hearing 1 and federal CR-2 hearing 1\n"

@@ -3,6 +3,7 @@ import io
 import system
 import tasks
 import zone { Zone }
+import ./audience { Audience }
 import ./board { Board }
 import ./config { Court }
 import ./cover
@@ -27,6 +28,7 @@ pub data Setup {
   cover_file: Path?,
   state: Path,
   local: Zone,
+  audience: Audience,
 }
 
 // A court and its calendar, if one was ever fetched. An earlier run made `last_request`, and left
@@ -125,14 +127,16 @@ pub fn Watched.resume(edit self, setup: Setup) {
 }
 
 fn report_conflicts(setup: Setup) {
-  // The board is reviewed once, as of now, and all of its news is printed.
+  // The board is reviewed once, as of now, and all of the audience's news is printed.
   claim Firm.review.calls.size == 1
   claim before Firm.review(now) { last Clock.now returned time and time == now }
   claim if succeeds {
-    any Firm.review(_) returned news { io.printed() == report.findings(news, setup.local) }
+    any Firm.review(_) returned news {
+      io.printed() == report.findings(setup.audience.share_of(news), setup.local)
+    }
   }
 
-  print(report.findings(Firm.review(Clock.now()), setup.local))
+  print(report.findings(setup.audience.share_of(Firm.review(Clock.now())), setup.local))
 }
 
 fn warn(court: Court, aside: SetAside) {

@@ -1,0 +1,56 @@
+// Whose lines a run prints.
+import ./board { Finding, News }
+import ./suggestions { Suggestion }
+
+pub type Audience = firm | attorney(Text)
+
+// The suggestion is for a hearing in one of these conflicts. An unchecked pair isn't one.
+spec fn is_for_any(suggestion: Suggestion, findings: [Finding]) -> Bool {
+  any finding in findings {
+    finding.verdict is :conflict
+      and (suggestion.is_for(finding.clash.first) or suggestion.is_for(finding.clash.second))
+  }
+}
+
+fn suggestions_for(findings: [Finding], free: [Suggestion]) -> List<Suggestion> {
+  claim every suggestion: Suggestion {
+    result.has(suggestion) == (free.has(suggestion) and is_for_any(suggestion, findings))
+  }
+
+  var hearings = Set<(Text, Text, Text)>()
+  for finding in findings {
+    if finding.verdict is not :conflict { continue }
+    hearings.add(board.identity(finding.clash.first))
+    hearings.add(board.identity(finding.clash.second))
+  }
+
+  free.filter(suggestion => hearings.has((suggestion.court, suggestion.case, suggestion.id)))
+}
+
+// Returns the part of a review's news that's for this audience. The rest needn't be kept, since
+// each run reports afresh all that stands.
+pub fn Audience.share_of(self, take news: News) -> News {
+  claim if self is :firm { identical(result, old news) }
+  claim if self is :attorney(name) {
+    result.cover
+        == (old news).cover.filter(row => row.colleague == name or row.duty.attorney == name)
+      and result.ambiguous == (old news).ambiguous
+      and result.raised == (old news).raised.filter(finding => finding.attorney == name)
+      and result.resolved == (old news).resolved.filter(finding => finding.attorney == name)
+      and every suggestion: Suggestion {
+        result.free.has(suggestion)
+          == ((old news).free.has(suggestion) and is_for_any(suggestion, result.raised))
+      }
+  }
+
+  :attorney(name) = self else return news
+  raised = news.raised.filter(finding => finding.attorney == name)
+  free = suggestions_for(raised, news.free)
+  News {
+    cover: news.cover.filter(row => row.colleague == name or row.duty.attorney == name),
+    ambiguous: news.ambiguous,
+    raised,
+    resolved: news.resolved.filter(finding => finding.attorney == name),
+    free,
+  }
+}
