@@ -12,6 +12,9 @@ import ./covering { Notice }
 import ./roster { Roster }
 import ./suggestions { Suggestion }
 
+// A RESCHEDULED, DROPPED or ADDED line, and whom it's addressed to.
+pub data Line { attorney: Text, text: Text }
+
 // A court's text mustn't be able to forge a line or control the terminal.
 fn line(text: Str) -> Text {
   claim result.ends_with("\n") and every byte in result.bytes[..result.size - 1] { byte >= ' ' }
@@ -60,39 +63,33 @@ fn names_to_tell(court: Str, move: Move, roster: Roster, cover: Cover, local: Zo
   names
 }
 
-fn lines_for(court: Str, move: Move, roster: Roster, cover: Cover, local: Zone) -> Text {
+fn lines_for(court: Str, move: Move, roster: Roster, cover: Cover, local: Zone) -> List<Line> {
   claim result == names_to_tell(court, move, roster, cover, local)
-    .flat_map(name => rescheduled_line(name, court, move, local).bytes)
+    .map(name => Line { attorney: name, text: rescheduled_line(name, court, move, local) })
 
-  var lines = ""
-  for name in names_to_tell(court, move, roster, cover, local) {
-    lines.add(rescheduled_line(name, court, move, local))
-  }
-
-  lines
+  names_to_tell(court, move, roster, cover, local)
+    .map(name => Line { attorney: name, text: rescheduled_line(name, court, move, local) })
 }
 
-fn moves(court: Str, moved: [Move], roster: Roster, cover: Cover, local: Zone) -> Text {
+fn moves(court: Str, moved: [Move], roster: Roster, cover: Cover, local: Zone) -> List<Line> {
   // There's a line for each move and each attorney who has to be told of it, and nothing else.
-  claim result == moved.flat_map(move => lines_for(court, move, roster, cover, local).bytes)
+  claim result == moved.flat_map(move => lines_for(court, move, roster, cover, local))
 
-  var lines = ""
-  for move in moved { lines.add(lines_for(court, move, roster, cover, local)) }
-  lines
+  moved.flat_map(move => lines_for(court, move, roster, cover, local))
 }
 
-fn assignment_line(kind: Str, court: Str, assignment: Assignment, local: Zone) -> Text {
+fn assignment_line(kind: Str, court: Str, assignment: Assignment, local: Zone) -> Line {
+  claim result.attorney == assignment.attorney
+
   hearing = "{title(court, assignment.hearing)} ({time_and_place(assignment.hearing, local)})"
   why = if assignment.is_in_both { ": change of attorneys" } else { "" }
-  line("{kind} {assignment.attorney}: {hearing}{why}")
+  Line { attorney: assignment.attorney, text: line("{kind} {assignment.attorney}: {hearing}{why}") }
 }
 
-fn assignment_lines(kind: Str, court: Str, changed: [Assignment], local: Zone) -> Text {
-  claim result == changed.flat_map(one => assignment_line(kind, court, one, local).bytes)
+fn assignment_lines(kind: Str, court: Str, changed: [Assignment], local: Zone) -> List<Line> {
+  claim result == changed.map(one => assignment_line(kind, court, one, local))
 
-  var lines = ""
-  for one in changed { lines.add(assignment_line(kind, court, one, local)) }
-  lines
+  changed.map(one => assignment_line(kind, court, one, local))
 }
 
 // All that the firm has to know of a fresh calendar, apart from conflicts.
@@ -104,27 +101,25 @@ pub fn changes(
   cover: Cover,
   now: Moment,
   local: Zone,
-) -> Text {
+) -> List<Line> {
   // The moves come first, then whom only the stored calendar lists, then whom only the fresh one
   // does.
-  claim result.bytes
-    == moves(court, calendar.moves(stored, fresh), roster, cover, local).bytes
-      + assignment_lines(
-        "DROPPED",
-        court,
-        assignments.only_in(stored, fresh, roster, now),
-        local,
-      ).bytes
-      + assignment_lines(
-        "ADDED",
-        court,
-        assignments.only_in(fresh, stored, roster, now),
-        local,
-      ).bytes
+  claim result
+    == moves(court, calendar.moves(stored, fresh), roster, cover, local)
+      + assignment_lines("DROPPED", court, assignments.only_in(stored, fresh, roster, now), local)
+      + assignment_lines("ADDED", court, assignments.only_in(fresh, stored, roster, now), local)
 
   moves(court, calendar.moves(stored, fresh), roster, cover, local)
     + assignment_lines("DROPPED", court, assignments.only_in(stored, fresh, roster, now), local)
     + assignment_lines("ADDED", court, assignments.only_in(fresh, stored, roster, now), local)
+}
+
+pub fn text_of(lines: [Line]) -> Text {
+  claim result == lines.flat_map(one => one.text.bytes)
+
+  var text = ""
+  for one in lines { text.add(one.text) }
+  text
 }
 
 fn reason(finding: Finding) -> Text {

@@ -8,7 +8,7 @@ fn new_york() -> Zone {
 }
 
 fn move_lines(from: Hearing, to: Hearing, covered: Cover = Cover {}) -> List<Text> {
-  moves("county", [Move { from, to }], sample_roster(), covered, new_york())
+  text_of(moves("county", [Move { from, to }], sample_roster(), covered, new_york()))
     .lines()
     .map(text => copy text)
 }
@@ -52,6 +52,14 @@ test "a move is also told to each colleague whose row holds before or after it, 
   expect told_of_move(["A1"], ["B2"], ["03,Ada,Cy", "02,Bo,Cy"]) == "Ada Bo"
 }
 
+test "each line of a move is addressed to the attorney whom it names" {
+  from = hearing("CV-1", "14:00", "15:00")
+  move = Move { from, to: Hearing { ..from, room: "2", attorneys: ["B2"] } }
+  lines = moves("county", [move], sample_roster(), Cover {}, new_york())
+  expect lines.map(one => one.attorney) == ["Ada", "Bo"]
+  expect lines.all(one => one.text.starts_with("RESCHEDULED {one.attorney}: "))
+}
+
 test "a court's text can't start a line of its own" {
   from = hearing("CV-1", "14:00", "15:00")
   expect move_lines(from, Hearing { ..from, room: "2\nRESOLVED Ada" }).size == 1
@@ -61,9 +69,11 @@ test "a hearing is added or dropped until the moment that it ends" {
   listed = Calendar.of([hearing("CV-1", "14:00", "15:00")])
   (kind, stored, fresh) =
     each(("ADDED", Calendar.empty(), listed), ("DROPPED", listed, Calendar.empty()))
+  text = "{kind} Ada: county CV-1 hearing 1 (2027-03-02 09:00-10:00 EST, Main room 1)\n"
   expect changes("county", stored, fresh, sample_roster(), Cover {}, at("14:59"), new_york())
-    == "{kind} Ada: county CV-1 hearing 1 (2027-03-02 09:00-10:00 EST, Main room 1)\n"
-  expect changes("county", stored, fresh, sample_roster(), Cover {}, at("15:00"), new_york()) == ""
+    == [Line { attorney: "Ada", text }]
+  expect changes("county", stored, fresh, sample_roster(), Cover {}, at("15:00"), new_york())
+    .is_empty()
 }
 
 // Returns what's reported of a second hearing, after one in Main from 14:00 to 15:00 UTC.
@@ -113,7 +123,7 @@ test "any two hearings make one line, which begins with its kind and attorney" (
     Cover {},
     new_york(),
   )
-  text = moved + findings(News { raised: [finding], resolved: [finding] }, new_york())
+  text = text_of(moved) + findings(News { raised: [finding], resolved: [finding] }, new_york())
   expect text.lines().map(each_line => copy each_line.cut(':').0)
     == ["RESCHEDULED Ada", "CONFLICT Ada", "RESOLVED Ada"]
 }

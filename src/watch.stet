@@ -78,8 +78,10 @@ spec fn are_reported(court: Court, stored: Docket?, fresh: Docket, setup: Setup)
   if stored is some(earlier) {
     any Clock.now returned now {
       any Firm.current_cover returned covered {
-        io.printed() == report.changes(
-          court.name, earlier.calendar, fresh.calendar, setup.roster, covered, now, setup.local,
+        io.printed() == report.text_of(
+          report.changes(
+            court.name, earlier.calendar, fresh.calendar, setup.roster, covered, now, setup.local,
+          )
         )
       }
     }
@@ -100,11 +102,11 @@ pub fn report_and_keep(court: Court, stored: Docket?, pending: Docket, setup: Se
 
   if stored is some(earlier) {
     (covered, now) = (Firm.current_cover(), Clock.now())
-    print(
-      report.changes(
-        court.name, earlier.calendar, pending.calendar, setup.roster, covered, now, setup.local,
-      )
+    lines = report.changes(
+      court.name, earlier.calendar, pending.calendar, setup.roster, covered, now, setup.local,
     )
+
+    print(report.text_of(lines))
   }
 
   store.keep_pending(setup.state, court)
