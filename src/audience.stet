@@ -1,8 +1,24 @@
 // Whose lines a run prints.
 import ./board { Finding, News }
+import ./report { Line }
 import ./suggestions { Suggestion }
 
 pub type Audience = firm | attorney(Text)
+
+// Returns the lines that are addressed to this audience.
+pub fn Audience.own(self, take lines: List<Line>) -> List<Line> {
+  claim result == (old lines).filter(line => self is :firm or self == :attorney(line.attorney))
+
+  if self is :attorney(name) { lines.retain(line => line.attorney == name) }
+  lines
+}
+
+// Returns the lines that are addressed to anyone else.
+pub fn Audience.others(self, lines: [Line]) -> List<Line> {
+  claim result == lines.filter(line => self is :attorney(name) and line.attorney != name)
+
+  lines.filter(line => self is :attorney(name) and line.attorney != name)
+}
 
 // The suggestion is for a hearing in one of these conflicts. An unchecked pair isn't one.
 spec fn is_for_any(suggestion: Suggestion, findings: [Finding]) -> Bool {

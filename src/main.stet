@@ -26,6 +26,7 @@ claim never uses board.Board.set_cover except [watch.reload_cover]
 claim never uses store.save_pending except [watch.poll]
 claim never uses store.keep_pending except [watch.report_and_keep]
 claim never uses watch.report_and_keep except [watch.poll, watch.Watched.resume]
+claim never uses store.save_held except [watch.hold, watch.Watched.release_held]
 claim never uses endpoint.Endpoint.fetch except [requests.fetch_in_turn]
 claim never uses network except [endpoint.Endpoint.fetch]
 
@@ -35,6 +36,7 @@ claim never uses files except [
   io.lock,
   store.save_pending,
   store.keep_pending,
+  store.save_held,
   store.save_last_request,
 ]
 
@@ -119,7 +121,11 @@ fn run(options: Options) -> Bool {
   with Firm = Board.new(firm.roster, local, times, covered, options.suggest),
       Http = client.new_pool(quiet: true) {
     {
-      for edit watched in courts { watched.resume(setup) }
+      for edit watched in courts {
+        watched.release_held(setup)
+        watched.resume(setup)
+      }
+
       if options.once { return watch.once(courts, setup) }
       watch.continuously(courts, setup)
       true

@@ -146,6 +146,7 @@ test "a bad file stops the watcher before it sends anything" {
     ("config.json", `{"attorneys": [], "courts": [], "cuorts": []}`, "the config: "),
     ("travel.csv", "from,to,minutes\nMain,Main,5", "the time within Main has to be 0"),
     ("state/county.request.json", "\{", `"county.request.json" in the state folder is damaged`),
+    ("state/county.held.json", "\{", `"county.held.json" in the state folder is damaged`),
   )
   with_courts(() => {
     write_file(file, text)
@@ -746,6 +747,65 @@ test "a name that isn't exactly an attorney's is refused, as is --attorney witho
     pass = run_command(command)
     expect pass.exit_code == 2 and pass.stdout == "" and Peers.visits.is_empty()
     expect pass.stderr.contains("--attorney") and pass.stderr.contains(reason)
+  })
+}
+
+test "an attorney is told of their move, once" {
+  after_first_calendar(() => {
+    publish("county", cv1_at("10:00"))
+    expect run_command(once + only("Ada Lin")) == CommandResult {
+      stdout: "RESCHEDULED Ada Lin: county CV-1 hearing 1 moved from "
+        + "(2099-03-04 09:00-10:00 UTC, Main room 4) to (2099-03-04 10:00-11:00 UTC, Main room 4)\n",
+    }
+
+    expect run_command(once) == CommandResult {} and statuses("county") == [200, 200, 304]
+  })
+}
+
+test "what a pass for one attorney leaves out is printed by the next run that shows it" {
+  next = each(once, once + only("Ada Lin"))
+  after_first_calendar(() => {
+    for hearings in [cv1_at("14:00"), [], cv1_at("14:00")] {
+      publish("county", hearings)
+      expect run_command(once + only("Bo Park")) == CommandResult {}
+    }
+
+    // The lines come even if the court is down by then.
+    set_peer("county", :down)
+    expect run_command(next).stdout == ada_moved + ada_dropped.replace(at_nine, at_two) + ada_added
+    expect run_command(once).stdout == "" and read_file("state/county.held.json") is none
+  })
+}
+
+test "a running watcher begins with the held lines" {
+  after_first_calendar(() => {
+    publish("county", [])
+    expect run_command(once + only("Bo Park")) == CommandResult {}
+    publish("county", cv1_at("14:00"))
+    watcher = start_command(continuously)
+    wait(1m)
+    expect watcher.stdout() == ada_dropped + ada_added
+    watcher.signal(:term)
+  })
+}
+
+test "a move is held for the colleague who covers it, and for the attorney of record" {
+  bo_moved = ada_moved.replace("Ada Lin", "Bo Park")
+  (name, own, held) = each(("Ada Lin", ada_moved, bo_moved), ("Bo Park", bo_moved, ada_moved))
+  after_first_calendar(() => {
+    write_cover([bo_for_cv1])
+    publish("county", cv1_at("14:00"))
+    covering = bo_covers_cv1.replace(at_nine, at_two)
+    expect run_command(once + covered + only(name)) == CommandResult { stdout: own + covering }
+    expect run_command(once + covered) == CommandResult { stdout: held + covering }
+  })
+}
+
+test "a pass for one attorney still warns of another's hearing that can't be read" {
+  with_firm(() => {
+    publish_entries([spoiled(hour_at("09:00", "CV-1"), "room")])
+    pass = run_command(once + only("Bo Park"))
+    expect pass.exit_code == 1 and pass.stderr.starts_with(unread) and run_command(once) == pass
   })
 }
 

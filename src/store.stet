@@ -7,6 +7,7 @@ import ./config { Court }
 import ./dockets { Docket }
 import ./listings { SetAside }
 import ./pacing { LastRequest }
+import ./report { Line }
 
 pub data SavedCalendar {
   url_hash: Text,
@@ -21,6 +22,11 @@ pub SavedCalendar is Json {
   omits_defaults = true
 }
 
+// The lines that runs for one attorney have left out, and no run has printed yet, oldest first.
+pub data HeldLines { lines: List<Line> }
+
+pub HeldLines is Json { is_saved = true }
+
 // A damaged file is never taken for a missing one, which could hide a move or break a limit.
 pub data Damaged { file_name: Text, reason: LogLine }
 
@@ -31,6 +37,8 @@ Damaged is Shown {
 fn calendar_file(court: Court) -> Text { "{court.name}.calendar.json" }
 
 fn pending_file(court: Court) -> Text { "{court.name}.pending.json" }
+
+fn held_file(court: Court) -> Text { "{court.name}.held.json" }
 
 fn request_file(court: Court) -> Text { "{court.name}.request.json" }
 
@@ -72,6 +80,17 @@ pub fn save_pending(folder: Path, court: Court, docket: Docket) {
 // Makes the pending calendar the stored one.
 pub fn keep_pending(folder: Path, court: Court) {
   io.rename("{folder}/{pending_file(court)}", "{folder}/{calendar_file(court)}")
+}
+
+pub fn load_held(folder: Path, court: Court) -> List<Line> {
+  held = load<HeldLines>(folder, held_file(court)) else return []
+  held.lines
+}
+
+// Replaces the court's held lines. There's only a file while there are some.
+pub fn save_held(folder: Path, court: Court, take lines: List<Line>) {
+  if lines.is_empty() { return io.remove("{folder}/{held_file(court)}") }
+  io.save("{folder}/{held_file(court)}", json.encode(HeldLines { lines }))
 }
 
 pub fn load_last_request(folder: Path, court: Court) -> LastRequest? {

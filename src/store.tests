@@ -55,6 +55,17 @@ test "any docket is read back exactly" (listed: Hearing, set_aside: List<SetAsid
   expect load_docket("state", county()) == docket
 }
 
+test "any held lines are read back exactly, in place of the earlier ones" (
+  earlier: Line,
+  lines: List<Line>,
+) {
+  io.make_folders("state")
+  save_held("state", county(), [earlier])
+  save_held("state", county(), lines)
+  expect load_held("state", county()) == lines
+  expect io.exists("state/county.held.json") == not lines.is_empty()
+}
+
 test "any note of a request is read back exactly" (last: LastRequest) {
   io.make_folders("state")
   save_last_request("state", county(), last)

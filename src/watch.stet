@@ -10,7 +10,7 @@ import ./cover
 import ./dockets { Docket }
 import ./listings { SetAside }
 import ./pacing { LastRequest }
-import ./report
+import ./report { Line }
 import ./requests { Turns }
 import ./roster { Roster }
 import ./store
@@ -32,14 +32,22 @@ pub data Setup {
 }
 
 // A court and its calendar, if one was ever fetched. An earlier run made `last_request`, and left
-// `pending` if it was stopped while it reported a fresh calendar.
-pub data Watched { court: Court, docket: Docket?, pending: Docket?, last_request: LastRequest? }
+// `pending` if it was stopped while it reported a fresh calendar. `held` has the lines that earlier
+// runs left out, as they were another attorney's.
+pub data Watched {
+  court: Court,
+  docket: Docket?,
+  pending: Docket?,
+  held: List<Line>,
+  last_request: LastRequest?,
+}
 
 pub fn Watched.load(take court: Court, state: Path) -> Watched {
   docket = store.load_docket(state, court)
   pending = store.load_pending(state, court)
+  held = store.load_held(state, court)
   last_request = store.load_last_request(state, court)
-  Watched { court, docket, pending, last_request }
+  Watched { court, docket, pending, held, last_request }
 }
 
 fn print(lines: Str) {
@@ -73,16 +81,38 @@ fn post_stored(courts: [Watched]) {
   }
 }
 
-// All that has been printed is the changes from the stored calendar, and a first calendar has none.
+// Adds the lines to those that the court already has held.
+fn hold(court: Court, lines: [Line], state: Path) {
+  claim before store.save_held(folder, owner, saved) {
+    folder == state and identical(owner, court) and any store.load_held(from, of) returned earlier {
+      from == state and identical(of, court) and saved == earlier + lines
+    }
+  }
+
+  claim if succeeds and not lines.is_empty() { store.save_held returned _ }
+
+  if lines.is_empty() { return }
+  store.save_held(state, court, store.load_held(state, court) + lines)
+}
+
+// The audience's lines are all that has been printed, and everyone else's have been held.
+spec fn are_told(court: Court, lines: List<Line>, setup: Setup) -> Bool {
+  io.printed() == report.text_of(setup.audience.own(lines))
+    and any hold(owner, held, state) returned _ {
+      identical(owner, court) and held == setup.audience.others(lines) and state == setup.state
+    }
+}
+
+// The changes from the stored calendar have been told, and a first calendar has none.
 spec fn are_reported(court: Court, stored: Docket?, fresh: Docket, setup: Setup) -> Bool {
   if stored is some(earlier) {
     any Clock.now returned now {
       any Firm.current_cover returned covered {
-        io.printed() == report.text_of(
-          report.changes(
-            court.name, earlier.calendar, fresh.calendar, setup.roster, covered, now, setup.local,
-          )
+        lines = report.changes(
+          court.name, earlier.calendar, fresh.calendar, setup.roster, covered, now, setup.local,
         )
+
+        are_told(court, lines, setup)
       }
     }
   } else {
@@ -91,7 +121,7 @@ spec fn are_reported(court: Court, stored: Docket?, fresh: Docket, setup: Setup)
 }
 
 pub fn report_and_keep(court: Court, stored: Docket?, pending: Docket, setup: Setup) {
-  // The changes are printed first, so a crash can repeat a report but can't lose one.
+  // The changes are printed or held first, so a crash can repeat a report but can't lose one.
   claim before store.keep_pending(state, owner) {
     state == setup.state and identical(owner, court) and are_reported(court, stored, pending, setup)
   }
@@ -106,10 +136,35 @@ pub fn report_and_keep(court: Court, stored: Docket?, pending: Docket, setup: Se
       court.name, earlier.calendar, pending.calendar, setup.roster, covered, now, setup.local,
     )
 
-    print(report.text_of(lines))
+    others = setup.audience.others(lines)
+    print(report.text_of(setup.audience.own(lines)))
+    hold(court, others, setup.state)
   }
 
   store.keep_pending(setup.state, court)
+}
+
+// Prints the audience's held lines. They're older than any other news, so this has to come first.
+pub fn Watched.release_held(edit self, setup: Setup) {
+  claim if succeeds {
+    io.printed() == report.text_of(setup.audience.own(old @held))
+  }
+
+  // A line is only let go once it has been printed.
+  claim before store.save_held(state, owner, kept) {
+    io.printed() == report.text_of(setup.audience.own(old @held))
+      and kept == setup.audience.others(old @held)
+      and state == setup.state
+      and identical(owner, old @court)
+  }
+
+  claim identical(self, Watched { ..old self, held: [] })
+
+  held = replace(edit @held, [])
+  others = setup.audience.others(held)
+  own = setup.audience.own(held)
+  print(report.text_of(own))
+  if not own.is_empty() { store.save_held(setup.state, @court, others) }
 }
 
 // Finishes a report that an earlier run began. Its lines may have been read, so if the court has
@@ -234,7 +289,7 @@ fn poll(court: Court, edit docket: Docket?, setup: Setup, patience: Duration) ->
     }
   }
 
-  // A fresh calendar's changes are all that's printed.
+  // A fresh calendar's changes are printed or held, and nothing else is printed.
   claim if succeeds {
     any requests.fetch_in_turn(_, _, _, _) returned got {
       if got is some(reply) and reply.answer is :fresh(_) {
