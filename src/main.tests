@@ -1187,6 +1187,119 @@ test "whichever hearings are bad, the rest are reported, and the firm's are warn
   })
 }
 
+// ## Passes for one attorney against a model
+
+table Asker | title: Str {
+  ada       | "Ada Lin"
+  bo        | "Bo Park"
+  cy        | "Cy Doe"
+  namesake  | "Ada Lind"
+}
+
+fn Asker.is_addressed_by(self, line: Str) -> Bool { line.cut(':').0.cut(' ').1 == @title }
+
+data Pass { rows: [Row?; 3], asker: Asker? }
+
+test "whoever each pass is for, every change is printed once, in order, as soon as it can be" (
+  passes: [Pass; 5],
+) {
+  set_time_limit(120s)
+  with_firm(() => {
+    write_firm_with_namesake([court_json("county", 5)])
+    _ = pass_on([])
+    var stored = List<Row>(), untold = List<Text>()
+    for pass in passes {
+      var fresh = List<Row>()
+      for row in pass.rows.filter_map(row => row) {
+        if version_in(fresh, row.matter) is none { fresh.push(row) }
+      }
+
+      untold += model_news(stored, fresh).lines().map(line => "{line}\n")
+      stored = fresh
+      due = untold.filter(line => pass.asker?.is_addressed_by(line) else true)
+      untold.retain(line => not due.has(line))
+
+      publish("county", fresh.map(row => row.hearing()))
+      option = if pass.asker is some(asker) { only(asker.title) } else { "" }
+      expect run_command(once + option) == CommandResult { stdout: due.join("") }
+    }
+
+    expect run_command(once) == CommandResult { stdout: untold.join("") }
+  })
+}
+
+// Picks an attorney's lines out of the whole firm's, going by their words.
+fn Asker.lines_in(self, output: Str) -> Text {
+  conflicts = output.lines().filter(line => line.starts_with("CONFLICT {@title}: "))
+  own = output.lines().filter(line => {
+    (kind, some(people)) = line.cut(':').0.cut(' ') else panic("a line has a kind")
+    match kind {
+      "AMBIGUOUS" => true
+      "COVERING" | "LAPSED" => people.split_text(" for ").has(@title)
+      "FREE" => conflicts.any(found => found.contains("{people.trim_prefix("for")} ("))
+      else => people == @title
+    }
+  })
+
+  own.map(line => "{line}\n").join("")
+}
+
+data Slot { hour: Hour, is_in_annex: Bool, first: Asker, second: Asker, colleague: Asker }
+
+fn Slot.hearing(self, case: Str) -> Hearing {
+  counsel = "NY-{1001 + Int(@first)} NY-{1001 + Int(@second)}"
+  hour_at("{@hour}:00", case, counsel)
+    .lasting(90m)
+    .held_in(if @is_in_annex { "Annex" } else { "Main" })
+}
+
+// Both courts use the same cases. A row for a hearing at 13:00 has the wrong date, and lapses.
+fn publish_slots(courts: [[Slot?; 3]; 2]) {
+  var rows = List<Text>()
+  for i, court in ["county", "federal"] {
+    var hearings = List<Hearing>()
+    for n, drawn in courts[i] {
+      slot = drawn else continue
+      hearings.push(slot.hearing("CV-{n}"))
+      date = if slot.hour == 13 { "2099-03-05" } else { "2099-03-04" }
+      if slot.first != slot.colleague {
+        rows.push("{court},CV-{n},1,{date},{slot.first.title},{slot.colleague.title}")
+      }
+    }
+
+    publish(court, hearings)
+  }
+
+  write_cover(rows)
+}
+
+test "a pass for one attorney prints just their lines of what it would print for the firm" (
+  rounds: [([[Slot?; 3]; 2], Asker); 3],
+) {
+  set_time_limit(120s)
+  with_firm(() => {
+    write_firm_with_namesake([court_json("county", 5), court_json("federal", 5)])
+
+    // The county always answers first, so that two passes have their lines in the same order.
+    set_peer("federal", :slow(5s))
+    for round, (courts, asker) in rounds {
+      publish_slots(courts)
+      for file in ["county.calendar", "county.held", "federal.calendar", "federal.held"] {
+        if read_file("state/{file}.json") is some(saved) {
+          write_file("copy{round}/{file}.json", saved)
+        }
+      }
+
+      command = once + covered + suggesting
+      whole = run_command(command.replace("--state state", "--state copy{round}"))
+      expect run_command(command + only(asker.title))
+        == CommandResult { ..whole, stdout: asker.lines_in(whole.stdout) }
+      expect whole.exit_code == 0
+      wait(2m)
+    }
+  })
+}
+
 // ## Failures
 
 // Each story makes at least four requests to a court, so that the fake can see a broken limit.
@@ -1265,6 +1378,66 @@ test "whatever fails, and whatever the court lists next, the attorney's last wor
     if next is some(start) {
       expect last_word.ends_with(if start == "09:00" { at_nine } else { at_two })
     }
+  })
+}
+
+test "whatever fails in a pass for one attorney, both they and the others are told" {
+  set_time_limit(120s)
+  name = each("Ada Lin", "Bo Park")
+  after_first_calendar(() => {
+    // Ada has a line held already when her hearing is given to Bo.
+    publish("county", cv1_at("14:00"))
+    _ = run_command(once + only("Bo Park"))
+    publish("county", [hour_at("14:00", "CV-1", "NY-1002")])
+    faulty = simulate(except: [:clock_jump], () => run_command(once + only(name)))
+    expect faulty.stdout.lines().all(line => line.contains(name))
+
+    change = "county CV-1 hearing 1 {at_two}: change of attorneys"
+    told = (faulty.stdout + run_command(once).stdout).lines().map(line => "{line}\n")
+    expect Set.of(told)
+      == Set.of([ada_moved, "DROPPED Ada Lin: {change}\n", "ADDED Bo Park: {change}\n"])
+    expect told.filter(line => line.contains("Ada Lin")).last() == "DROPPED Ada Lin: {change}\n"
+    expect told.all(line => told.count(other => other == line) <= 2)
+    expect run_command(once) == CommandResult {}
+  })
+}
+
+test "a pass for one attorney that finishes an interrupted report holds the others' lines of it" {
+  after_first_calendar(() => {
+    watcher = start_command(continuously)
+    watcher.close_output()
+    publish("county", cv1_at("14:00"))
+    expect watcher.wait_for_exit(1m) == 3
+
+    publish("county", [])
+    expect run_command(once + only("Bo Park")) == CommandResult {}
+    expect run_command(once)
+      == CommandResult { stdout: ada_moved + ada_dropped.replace(at_nine, at_two) }
+  })
+}
+
+test "a held line that can't be printed stays held" {
+  after_first_calendar(() => {
+    publish("county", [])
+    _ = run_command(once + only("Bo Park"))
+    set_disk_fault(:slow(1s))
+    watcher = start_command(once)
+    watcher.close_output()
+    expect watcher.wait_for_exit(1m) == 3
+
+    set_disk_fault(:ok)
+    expect run_command(once) == CommandResult { stdout: ada_dropped }
+  })
+}
+
+test "passes for different attorneys that start together lose no line, and repeat none" {
+  after_first_calendar(() => {
+    publish("county", [hour_at("09:00", "CV-1", "NY-1002")])
+    names = ["Ada Lin", "Bo Park", "Ada Lin", "Bo Park"]
+    passes = simulate(only: [], () => tasks.map(names, name => run_command(once + only(name))))
+    output = passes.map(pass => pass.stdout).join("") + run_command(once).stdout
+    expect output.lines().map(line => copy line.cut(':').0).sorted()
+      == ["ADDED Bo Park", "DROPPED Ada Lin"]
   })
 }
 
