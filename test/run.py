@@ -137,3 +137,16 @@ output = run_once()
 assert kinds(output) == ["COVERING"] * 100_000 + ["CONFLICT"] * 50_000 + ["FREE"] * 100_000, output[-500:]
 idle = ", ".join(sorted(f"Attorney {n}" for n in range(1, 100, 2)))
 assert output.endswith(f"FREE for county L-99999 hearing 2: {idle}\n"), output[-500:]
+
+# They all change rooms again. One attorney's pass has just their lines, and the firm's next has the
+# other moves.
+publish("county", 8, [{**entry, "id": "2", "room": "6"} for entry in large])
+command += ["--attorney", "Attorney 2"]
+output = run_once()
+assert kinds(output) == ["RESCHEDULED"] * 3000 + ["COVERING"] * 3000 + ["CONFLICT"] * 1000 + ["FREE"] * 2000, output[-500:]
+assert output.count("RESCHEDULED Attorney 2: ") == 3000, output[:500]
+
+del command[-2:]
+output = run_once()
+assert kinds(output) == ["RESCHEDULED"] * 197_000 + ["COVERING"] * 100_000 + ["CONFLICT"] * 50_000 + ["FREE"] * 100_000, output[-500:]
+assert "RESCHEDULED Attorney 2: " not in output
