@@ -5,9 +5,11 @@ import ./suggestions { Suggestion }
 
 pub type Audience = firm | attorney(Text)
 
+spec fn Audience.includes(self, name: Text) -> Bool { self is :firm or self == :attorney(name) }
+
 // Returns the lines that are addressed to this audience.
 pub fn Audience.own(self, take lines: List<Line>) -> List<Line> {
-  claim result == (old lines).filter(line => self is :firm or self == :attorney(line.attorney))
+  claim result == (old lines).filter(line => @includes(line.attorney))
 
   if self is :attorney(name) { lines.retain(line => line.attorney == name) }
   lines
@@ -15,9 +17,18 @@ pub fn Audience.own(self, take lines: List<Line>) -> List<Line> {
 
 // Returns the lines that are addressed to anyone else.
 pub fn Audience.others(self, lines: [Line]) -> List<Line> {
-  claim result == lines.filter(line => self is :attorney(name) and line.attorney != name)
+  claim result == lines.filter(line => not @includes(line.attorney))
 
   lines.filter(line => self is :attorney(name) and line.attorney != name)
+}
+
+// Whoever a run is for, each line is either printed or held, and nothing else is.
+pub proof fn no_line_is_lost(audience: Audience, lines: List<Line>) {
+  claim every line: Line {
+    lines.has(line) == (audience.own(lines).has(line) or audience.others(lines).has(line))
+  }
+
+  claim every line in audience.own(lines) { not audience.others(lines).has(line) }
 }
 
 // The suggestion is for a hearing in one of these conflicts. An unchecked pair isn't one.
@@ -34,7 +45,11 @@ fn suggestions_for(findings: [Finding], free: [Suggestion]) -> List<Suggestion> 
   }
 
   var hearings = Set<(Text, Text, Text)>()
-  for finding in findings {
+  for i, finding in findings {
+    invariant every one: Suggestion {
+      hearings.has((one.court, one.case, one.id)) == is_for_any(one, findings[..i])
+    }
+
     if finding.verdict is not :conflict { continue }
     hearings.add(board.identity(finding.clash.first))
     hearings.add(board.identity(finding.clash.second))
