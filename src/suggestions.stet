@@ -60,6 +60,7 @@ fn which_fit(wanted: [Booking], diary: [Booking], travel: TravelTable) -> List<B
       passed += 1
     }
 
+    // Neither skipping those nor sorting the diary changes the answer.
     prove fits(booking, sorted, travel) == fits(booking, sorted[passed..], travel)
     prove fits(booking, sorted, travel) == fits(booking, diary, travel)
     answers.push(fits_in_sorted(booking, sorted[passed..], travel))
