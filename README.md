@@ -110,7 +110,9 @@ A row holds while the court's stored calendar has the hearing, starting on that 
 time zone, and listing `attorney`. The colleague is then booked for it instead, for `CONFLICT`,
 `UNCHECKED` and `RESOLVED`. Other listed attorneys stay booked. Rows don't chain, since each replaces
 only a listing by the court. `RESCHEDULED` goes to the colleague too, if the row holds before or after
-the move, while `DROPPED` and `ADDED` go by the court's lists alone.
+the move, while `DROPPED` and `ADDED` go by the court's lists alone. **A colleague gets no `DROPPED` line,
+so the attorney of record has to pass that on.** If a dropped hearing began on an earlier day, its row
+gets no `LAPSED` line either.
 
 Each check of conflicts begins with a line for each row, in the file's order:
 
@@ -133,9 +135,25 @@ their other bookings, counting cover, or else `nobody`. That can include someone
 for it. A running watcher prints it again only when the names change, or when the hearing is back in
 conflict. **`FREE` knows nothing of leave, or of who's admitted to which court.**
 
+## One attorney's lines
+**`--once --attorney NAME`** polls the courts as usual, and prints only these lines, in the usual order:
+- `RESCHEDULED`, `DROPPED`, `ADDED`, `CONFLICT` and `UNCHECKED` lines that are addressed to that attorney.
+- `COVERING` and `LAPSED` lines in which they're the colleague or the attorney of record.
+- With `--suggest`, the `FREE` line of each hearing that's in one of their own `CONFLICT` lines.
+- Every `AMBIGUOUS` line.
+
+Standard error and the exit code are the same as without it. NAME has to be exactly as in the config.
+Any other name, or `--attorney` without `--once`, is exit 2, and no court is polled.
+
+**The other attorneys' `RESCHEDULED`, `DROPPED` and `ADDED` lines are held,** in `COURT.held.json` in the
+state folder, since no later poll would find those changes again. The next run that's for the whole firm,
+or for their attorney, prints them before that court's other news. The lines that a run does print count
+as told, so pass them on: the firm's next run won't repeat them.
+
 ## What's proved, and what's tested
 The proofs go a step at a time, from a court's response to the text that's printed. They don't say
-that a step ever finishes, or that it doesn't panic or run out of memory.
+that a step ever finishes, or that it doesn't panic or run out of memory. What they say
+is printed is for a run without `--attorney`, and the part on that option says what it changes.
 
 **Conflicts**
 - Proved: two hearings with a known travel time conflict exactly when the gap is shorter than it,
@@ -194,6 +212,17 @@ that a step ever finishes, or that it doesn't panic or run out of memory.
   them two hearings at once isn't covered.
 - Only tested: the wording, the order of the lines and of the names, and that each comes just once.
 
+**One attorney's lines**
+- Proved: a review prints exactly the lines listed above of those that it would print for the firm.
+- Proved: a poll prints exactly that attorney's lines of those that it would print for the firm, in order.
+  It adds all of the others to the court's held lines before it stores the calendar.
+- Proved: releasing a court's held lines prints exactly those that the run is for, in order, and only then
+  lets them go. It keeps the rest. Nothing but that and a poll's report changes the held lines.
+- Proved: a name is accepted exactly when it's an attorney's.
+- Only tested: that the name on the command line is the one that's used, that each start releases the held
+  lines first, and that they read back the same after a kill, a power cut or a failing disk. So are the
+  order of the `FREE` lines, and that standard error and the exit code don't change.
+
 **Set-aside hearings**
 - Proved: a sound entry that's listed once is used as it is, whatever the others are like. Any other
   hearing is set aside, keeps its stored version, and is never reported as moved, dropped or added.
@@ -228,5 +257,6 @@ that a step ever finishes, or that it doesn't panic or run out of memory.
 JSON and CSV are decoded rightly is only tested, as are the command line, the exit codes and how the
 files' contents, such as the config's attorneys and building names, reach the watcher.
 
-The board's news, including cover and who's free, a running watcher's whole output, and passes on
-calendars with faulty hearings are also compared with plain models, on generated changes.
+The board's news, including cover and who's free, a running watcher's whole output, passes on
+calendars with faulty hearings and passes for one attorney are also compared with plain models, on
+generated changes.
