@@ -152,8 +152,11 @@ as told, so pass them on: the firm's next run won't repeat them.
 
 ## What's proved, and what's tested
 The proofs go a step at a time, from a court's response to the text that's printed. They don't say
-that a step ever finishes, or that it doesn't panic or run out of memory. What they say
-is printed is for a run without `--attorney`, and the part on that option says what it changes.
+that a step ever finishes, or that it doesn't panic or run out of memory.
+
+Below, a *poll* asks one court for its calendar and reports what changed. A *review* is a check of all
+the stored calendars for conflicts, and a *finding* is a conflict or an unchecked pair. The rules are for
+a run without `--attorney`, except under "One attorney's lines".
 
 **Conflicts**
 - Proved: two hearings with a known travel time conflict exactly when the gap is shorter than it,
@@ -213,23 +216,27 @@ is printed is for a run without `--attorney`, and the part on that option says w
 - Only tested: the wording, the order of the lines and of the names, and that each comes just once.
 
 **One attorney's lines**
-- Proved: a review prints exactly the lines listed above of those that it would print for the firm.
-- Proved: a poll prints exactly that attorney's lines of those that it would print for the firm, in order.
-  It adds all of the others to the court's held lines before it stores the calendar.
-- Proved: releasing a court's held lines prints exactly those that the run is for, in order, and only then
-  lets them go. It keeps the rest. Nothing but that and a poll's report changes the held lines.
+- Proved: of the lines that a review would print for the firm, it prints exactly the attorney's own, the
+  `FREE` lines of their conflicts, and every `AMBIGUOUS` line. A cover row's line belongs to both people.
+- Proved: of the lines that a poll would print for the firm, it prints exactly the attorney's own, in
+  order. It holds all of the others before it stores the calendar.
+- Proved: of the held lines that a run has read, it prints exactly those that are for it, in order. It
+  removes none before printing it, and keeps the rest.
 - Proved: a name is accepted exactly when it's an attorney's.
-- Only tested: that the name on the command line is the one that's used, that each start releases the held
-  lines first, and that they read back the same after a kill, a power cut or a failing disk. So are the
-  order of the `FREE` lines, and that standard error and the exit code don't change.
+- Only tested: that held lines stay in their file unchanged, even after a kill, a power cut or a failing
+  disk, and that each start reads them all and prints its share first. So is that a held line is removed
+  once it's printed, and doesn't come again.
+- Only tested: that the name on the command line is the one that's used, and that the option changes
+  nothing else, such as the polling, standard error, the exit code or the order of the `FREE` lines.
 
 **Set-aside hearings**
-- Proved: a sound entry that's listed once is used as it is, whatever the others are like. Any other
-  hearing is set aside, keeps its stored version, and is never reported as moved, dropped or added.
+- Proved: unless the whole calendar is refused, a sound entry that's listed once is used as it is. Any
+  other hearing is set aside, keeps its stored version, and is never reported as moved, dropped or added.
 - Proved: a poll that takes a calendar, or finds it not modified, warns of exactly the set-aside
   hearings that may be the firm's. The court counts as checked only if there are none.
-- Only tested: telling a sound entry from a faulty one, reading a faulty one's case, id and attorneys,
-  writing and wording the warning, and that what's set aside survives a restart.
+- Only tested: that every entry in a reply is read, and that a faulty one gets the calendar refused only
+  if it has no readable case and id. So are telling a sound entry from a faulty one, reading a faulty
+  one's attorneys, writing and wording the warning, and that what's set aside survives a restart.
 
 **Not-modified replies**
 - Proved: the request has the stored calendar's tag. Only a 200 response with a calendar that isn't
@@ -238,16 +245,16 @@ is printed is for a run without `--attorney`, and the part on that option says w
   request doesn't touch the calendar's file.
 
 **Request limits**
-- Proved: nothing but the paced fetch reaches the network. It waits for a turn, saves a note, and
-  then sends one request at most, with retries, redirects and reused connections turned off.
-- Proved: it then pauses the court's limiter until a whole spacing after the request's latest
-  arrival, and for as long as the court asked. A new run's limiter is paused for the rest of the wait
-  in the note that it loaded.
-- Proved: requests that sit out those waits never exceed the limit in any window. That assumes that
+- Proved: every request waits for its court's turn, and a note of it is saved before it's sent. A turn
+  sends one request at most, with retries, redirects and reused connections turned off.
+- Proved: a pause is then set before the court's next turn. It lasts for the limit's window divided by
+  its requests, counted from the latest time that the request can have arrived. After an error it also
+  lasts for the court's `Retry-After`, up to a day. A new run sets the rest of the pause from the note.
+- Proved: requests that sit out those pauses never exceed the limit in any window. That assumes that
   each arrives within the time that its note allows. Across a restart, it also assumes that the limit
   is the same, and that the wall clock wasn't set forward after the last note, even while that run
   was still going.
-- Only tested: that the limiter really holds a request back for the pause, that a request is given up
+- Only tested: that a request is really held back for the pause, that a request is given up
   after 30 seconds, that the note reads back the same, and that a second watcher is locked out. So is
   that `Retry-After` gets through with a broken error page, that a court still gets its turn after
   the clock is set back, and that a URL can't be listed twice. The tests have slow and failing
