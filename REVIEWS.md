@@ -44,3 +44,48 @@ the attorney of record, and Bo a colleague.
     Ada's conflict, with exit 0.
 11. **The travel table is stricter about spaces than the cover file.** The header `from, to, minutes` and
     the row `Main, "Annex",20` are each refused with exit 2, while the cover file takes both forms.
+
+## 2027-01-07, at 41905f1
+**No bug found.** This looked where the review above didn't, again on the built program with scripted
+courts. Power cuts and real changes of the clock still weren't tried.
+
+- **A running watcher:** 36 runs in which eight courts, the cover file and the travel table all changed
+  together, with a slow reader of the output. Each run's last word on every conflict, hearing, cover row
+  and `FREE` line matched a separate model.
+- **Limits:** 40 slow and failing courts got 6,874 requests in seven minutes, with the watcher suspended
+  twice. None got more than its limit, and memory stayed under 15 MB. Saved notes dated from 1970 to 9999
+  gave the right wait.
+- **Connections:** HTTPS with good and bad certificates, IPv6, HTTP/1.0, chunks, 1xx replies, a 304 that
+  gives a length, odd tags, and signals during a request.
+- **Text:** times down to nanoseconds, odd JSON in ignored fields, tables as spreadsheets save them, odd
+  numbers and dates in them, 19 values of `TZ`, and odd paths.
+- **Size:** 100 courts of 100,000 hearings, all moved at once, took 36 s, and no request timed out.
+
+### For the owner to decide
+Each of these was seen, and none goes against the spec or the notes. The likeliest to hurt come first.
+
+12. **A cover row with last year's date is ignored without a word.** The row says 2026-03-04 for Ada's
+    hearing on 2027-03-04. There's no `COVERING` or `LAPSED` line, and when it moves, Bo isn't told.
+13. **A bar number that's spelled another way hides a conflict.** The config has `NY-1001`, and one of two
+    overlapping hearings lists `NY-01001` or `NY 1001`. Nothing is printed, with exit 0. The "padding" that
+    NOTES.md allows is only spaces at the ends.
+14. **Edits to the tables wait for a poll, which can be a day away.** The only court answers 429 with
+    `Retry-After: 86400`, and Bo's row is then taken out. The running watcher prints neither `row removed`
+    nor Ada's conflict. A restart shows the conflict, but doesn't say that the court isn't being polled.
+15. **`--attorney` can't be used beside a running watcher.** With the same state folder it's exit 2.
+16. **A court's other fields can change what its calendar means.** With a `next` page, Ada's hearing that
+    slips off the first page is `DROPPED`. One marked `"status": "vacated"` still conflicts.
+17. **Removing a damaged state file has a silent cost.** Without county.calendar.json, a move and a new
+    hearing went unreported, with exit 0. Without county.request.json, a court that allows one request an
+    hour got a second at once. Rule 6 names only the removal of the whole folder.
+18. **Some courts can never be checked.** Over HTTPS, a whole calendar with no `Content-Length` or chunks
+    is refused if the server closes without TLS's `close_notify`. That's named on standard error. Also,
+    `http_proxy` is ignored, and the request goes straight to the court.
+19. **One huge travel time makes `--suggest` slow.** With 100 attorneys and 100,000 hearings, a pass takes
+    1 s. A row of 99999 minutes, for a building that nobody uses, makes it 10 s, and 999999 makes it 58 s,
+    for the same output. With 20,000 hearings it's still about a second.
+20. **Very many courts stop the whole pass.** Under a hard limit of 1,024 open files, 400 courts work, but
+    600 give exit 3 before any is polled. Under 256, so do 200.
+21. **Three gaps that NOTES.md names behave as it says.** Hearings in New York and Honolulu, 12 hours apart
+    with no travel row, get no line. A limit lowered to 5 in 10 s let a seventh request go within 3 s. Bo is
+    `FREE` for both hearings of a conflict, and is double-booked if he's given both.
