@@ -320,11 +320,13 @@ test "a court's text can't start a line of its own in a warning" {
 
 // ## Buildings that share a name
 
+fn saved_json(hearings: [Hearing]) -> Text {
+  calendar_json(hearings).replace(`{"hearings"`, `{"url_hash": "0", "tag": null, "hearings"`)
+}
+
 // Stores the court's calendar, takes the court down, and returns its entry for the config.
 fn stored_court(name: Str, hearings: [Hearing], buildings: Str = "") -> Text {
-  saved =
-    calendar_json(hearings).replace(`{"hearings"`, `{"url_hash": "0", "tag": null, "hearings"`)
-  write_file("state/{name}.calendar.json", saved)
+  write_file("state/{name}.calendar.json", saved_json(hearings))
   entry = court_json(name, 300).replace(`"limit"`, "\"buildings\": \{{buildings}\}, \"limit\"")
   set_peer(name, :down)
   entry
@@ -572,6 +574,44 @@ test "a colleague is told of a move, for as long as their row holds" {
         .map(name => "RESCHEDULED {name}: county CV-1 hearing 1 moved from {from} to {to}\n")
       expect run_command(once + covered) == CommandResult { stdout: moved.join("") + status }
     }
+  })
+}
+
+const long_past = "(2020-01-06 09:00-10:00 UTC, Main room 4)"
+
+const ada_adjourned =
+  "RESCHEDULED Ada Lin: county CV-1 hearing 1 moved from {long_past} to {at_nine}\n"
+
+test "cover lapses when a past hearing is adjourned" {
+  with_firm(() => {
+    write_firm([stored_court("county", [hour_at("09:00", "CV-1", day: "2020-01-06")])])
+    write_file("state/county.pending.json", saved_json(cv1_at("09:00")))
+    write_cover(["county,CV-1,1,2020-01-06,Ada Lin,Bo Park"])
+    expect output_with(covered)
+      == ada_adjourned
+        + ada_adjourned.replace("Ada Lin", "Bo Park")
+        + "LAPSED Bo Park for Ada Lin: county CV-1 hearing 1 on 2020-01-06: on another day\n"
+  })
+}
+
+test "a row with a past date has a line only if its hearing is still to come" {
+  with_firm(() => {
+    county = [
+      hour_at("09:00", "CV-1"),
+      hour_at("09:00", "CV-2", day: "2020-02-03"),
+      hour_at("09:00", "CV-4", day: "2020-01-06"),
+    ]
+    write_firm_of_four([stored_court("county", county)])
+    write_cover([
+      "county,CV-1,1,2020-03-04,Ada Lin,Bo Park",
+      "county,CV-2,1,2020-01-06,Ada Lin,Bo Park",
+      "county,CV-3,1,2020-01-06,Ada Lin,Bo Park",
+      "county,CV-4,1,2020-01-06,Ada Lin,Bo Park",
+      "county,CV-1,1,2099-03-04,Ada Lin,Cy Doe",
+    ])
+    expect output_with(covered)
+      == "LAPSED Bo Park for Ada Lin: county CV-1 hearing 1 on 2020-03-04: on another day\n"
+        + bo_covers_cv1.replace("Bo Park", "Cy Doe")
   })
 }
 
