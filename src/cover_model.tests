@@ -111,7 +111,8 @@ fn World.free_lines(self) -> List<Text> {
 fn World.line(self, row: Row) -> Text? {
   who = "{row.title()} {row.colleague.title}"
   if @status(row) != "holds" {
-    return if row.day < @now / 6 { none } else { "{who} {@status(row)}" }
+    is_to_come = @slots[Int(row.matter)] is some(stored) and @now < stored.end()
+    return if row.day < @now / 6 and not is_to_come { none } else { "{who} {@status(row)}" }
   }
 
   slot = try @slots[Int(row.matter)]

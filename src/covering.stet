@@ -154,6 +154,17 @@ pub fn Told.review(
 ) -> List<Notice> {
   claim @follows(old self, result, cover, by_court, roster, local, now)
 
+  // Whatever a row's date, nobody is left guessing who goes to a hearing that hasn't ended.
+  claim every duty, colleague in cover.colleagues {
+    if by_court.get(duty.court) is some(bookings)
+        and bookings.calendar.hearings.get(HearingKey { case: duty.case, id: duty.id })
+          is some(hearing)
+        and now < hearing.end {
+      line = Notice { duty, colleague, status: status_of(duty, bookings, roster, local) }
+      result.has(line) or (old @last_lines).get(duty) == line
+    }
+  }
+
   current = notices(cover, by_court, roster, local)
   removed = @previous.filter_map(notice => notice.removal(cover, by_court, now))
   changed = current.filter(notice => {
