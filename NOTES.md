@@ -31,6 +31,7 @@ poll didn't find. The attorney's own lines count as told, and the firm's next ru
     print, and no line that it wouldn't.
 12. Rules 5 and 7 hold for everyone else too. A line of theirs that `--attorney` leaves out is held in
     the state folder before the calendar is stored, and stays there until a run has printed it.
+13. A row whose stored hearing hasn't ended has a `COVERING` or `LAPSED` line, whatever its date.
 
 ## Other rules
 - A calendar is the JSON that README.md describes. A court with another format needs an adapter.

@@ -119,8 +119,9 @@ Each check of conflicts begins with a line for each row, in the file's order:
     COVERING Bo Park for Ada Lin: county CV-1 hearing 1 (2030-03-04 09:00-10:00 EST, County Main room 4)
     LAPSED Bo Park for Ada Lin: county CV-1 hearing 1 on 2030-03-04: on another day
 
-`COVERING` is for a row that holds, unless its hearing has ended. `LAPSED` is for any other, unless its
-date is before today or its court has no calendar yet. The reason is the first that applies of `not on
+`COVERING` is for a row that holds, unless its hearing has ended. `LAPSED` is for a row that doesn't
+hold, once its court has a calendar. If the row's date is before today, it gets that line only while the
+stored calendar has its hearing and that hasn't ended. The reason is the first that applies of `not on
 the calendar`, `on another day` and `attorney not listed`. A running watcher prints a row's line again
 only when it differs from the last. If a row that held for an unended hearing is taken out or given to
 someone else, it prints `LAPSED` with `row removed`, ahead of the other rows' lines.
@@ -202,9 +203,11 @@ a run without `--attorney`, except under "One attorney's lines".
 - Proved: a table that's accepted only hands a hearing to another of the firm's attorneys.
 - Proved: whether each row holds, or else why not. Each review prints exactly the rows' lines that are
   due and differ from their last, and the `row removed` ones, before any other line.
+- Proved: a row whose stored hearing hasn't ended has its line printed, whatever its date, unless that
+  was already its last line.
 - Only tested: reading the file and the other reasons for refusing it, rereading it after each poll,
-  turning a time into a local date, telling that a row is too far past to have a line, the wording, the
-  order of the rows' lines, and that colleagues hear of a move after the listed attorneys.
+  turning a time into a local date, telling that any other row is too far past to have a line, the
+  wording, the order of the rows' lines, and that colleagues hear of a move after the listed attorneys.
 
 **Who's free**
 - Proved: with `--suggest`, each review finds who's free for exactly the unended hearings that are in a

@@ -2,11 +2,13 @@
 import csv
 import time
 import zone { Zone }
-import ./calendar { Hearing, Move }
+import ./calendar { Hearing, HearingKey, Move }
 import ./roster { Roster }
 
 // A court's listing of one attorney for a hearing that starts on this date.
 pub data Duty { court: Text, case: Text, id: Text, date: time.Date, attorney: Text }
+
+pub fn Duty.key(self) -> HearingKey { HearingKey { case: @case, id: @id } }
 
 // Who covers each duty, in the file's order.
 pub data Cover { colleagues: Map<Duty, Text> = Map() }

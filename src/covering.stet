@@ -1,6 +1,5 @@
 // Whether each row of the cover table holds, and what has been reported of it so far.
 import zone { Zone }
-import ./calendar { HearingKey }
 import ./conflicts { Booking }
 import ./cover { Cover, Duty, day_of }
 import ./roster { Roster }
@@ -19,7 +18,7 @@ pub type Status = holds(Booking) | lapsed(Lapse)
 pub data Notice { duty: Duty, colleague: Text, status: Status }
 
 fn status_of(duty: Duty, bookings: Bookings, roster: Roster, local: Zone) -> Status {
-  claim match bookings.calendar.hearings.get(HearingKey { case: duty.case, id: duty.id }) {
+  claim match bookings.calendar.hearings.get(duty.key()) {
     none => result is :lapsed(:not_on_the_calendar)
     some(hearing) if day_of(hearing.start, local) != duty.date => result is :lapsed(:on_another_day)
     some(hearing) if roster.is_among(duty.attorney, hearing.attorneys) => result is :holds(booking)
@@ -27,8 +26,7 @@ fn status_of(duty: Duty, bookings: Bookings, roster: Roster, local: Zone) -> Sta
     some(_) => result is :lapsed(:attorney_not_listed)
   }
 
-  hearing = bookings.calendar.hearings.get(HearingKey { case: duty.case, id: duty.id })
-    else return :lapsed(:not_on_the_calendar)
+  hearing = bookings.calendar.hearings.get(duty.key()) else return :lapsed(:not_on_the_calendar)
   if day_of(hearing.start, local) != duty.date { return :lapsed(:on_another_day) }
   if not roster.names_for(hearing.attorneys).has(duty.attorney) {
     return :lapsed(:attorney_not_listed)
@@ -72,11 +70,16 @@ fn notices(
   found
 }
 
-fn Notice.is_past(self, now: Moment, local: Zone) -> Bool {
-  match @status {
-    :holds(booking) => booking.hearing.end <= now
-    :lapsed(_) => @duty.date < day_of(now, local)
+// A row's date isn't enough to go by, since it may be mistyped, or its hearing adjourned.
+fn Notice.is_past(self, by_court: Map<Text, Bookings>, now: Moment, local: Zone) -> Bool {
+  if @status is :holds(booking) { return booking.hearing.end <= now }
+  if by_court.get(@duty.court) is some(bookings)
+      and bookings.calendar.hearings.get(@duty.key()) is some(stored)
+      and now < stored.end {
+    return false
   }
+
+  @duty.date < day_of(now, local)
 }
 
 // Returns the line for a row that held, if it's no longer this colleague's and its hearing isn't
@@ -131,7 +134,7 @@ pub spec fn Told.follows(
       lines.has(line)
         == (any was in earlier.previous { was.removal(cover, by_court, now) == line }
           or (@previous.has(line)
-            and not line.is_past(now, local)
+            and not line.is_past(by_court, now, local)
             and earlier.last_lines.get(line.duty) != line))
     }
     and every duty: Duty {
@@ -157,18 +160,19 @@ pub fn Told.review(
   // Whatever a row's date, nobody is left guessing who goes to a hearing that hasn't ended.
   claim every duty, colleague in cover.colleagues {
     if by_court.get(duty.court) is some(bookings)
-        and bookings.calendar.hearings.get(HearingKey { case: duty.case, id: duty.id })
-          is some(hearing)
+        and bookings.calendar.hearings.get(duty.key()) is some(hearing)
         and now < hearing.end {
-      line = Notice { duty, colleague, status: status_of(duty, bookings, roster, local) }
-      result.has(line) or (old @last_lines).get(duty) == line
+      if status_of(duty, bookings, roster, local) returns status {
+        line = Notice { duty, colleague, status }
+        result.has(line) or (old @last_lines).get(duty) == line
+      }
     }
   }
 
   current = notices(cover, by_court, roster, local)
   removed = @previous.filter_map(notice => notice.removal(cover, by_court, now))
   changed = current.filter(notice => {
-    not notice.is_past(now, local) and @last_lines.get(notice.duty) != notice
+    not notice.is_past(by_court, now, local) and @last_lines.get(notice.duty) != notice
   })
 
   news = removed + changed

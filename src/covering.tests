@@ -38,7 +38,15 @@ test "a row that holds is printed until the moment that its hearing ends" {
 }
 
 test "a lapsed row is printed until its date is over in the reports' time zone" {
-  (now, expected) = each(("04:59", lapsed("on another day", "2027-03-01")), ("05:00", ""))
+  (now, is_printed) = each(("04:59", true), ("05:00", false))
+  ended = Hearing { ..hearing("CV-1", "01:00", "02:00"), attorneys: ["X9"] }
+  (listed, reason) = each(([ended][..], "attorney not listed"), ([], "not on the calendar"))
+  var all = board_with(["2027-03-01,Ada,Bo"], listed)
+  expect all.lines(now) == if is_printed { lapsed(reason, "2027-03-01") } else { "" }
+}
+
+test "a lapsed row with a past date is printed until the moment that its hearing ends" {
+  (now, expected) = each(("14:59", lapsed("on another day", "2027-03-01")), ("15:00", ""))
   var all = board_with(["2027-03-01,Ada,Bo"], [Hearing { ..cv1(), attorneys: ["X9"] }])
   expect all.lines(now) == expected
 }

@@ -533,6 +533,7 @@ test "a row that doesn't hold says why, unless it's past or its court has no cal
       "county,CV-1,2,2099-03-04,Ada Lin,Bo Park",
       "county,CV-2,1,2099-03-04,Ada Lin,Cy Doe",
       "county,CV-1,1,2020-03-04,Ada Lin,Bo Park",
+      "county,CV-0,1,2020-03-03,Ada Lin,Cy Doe",
       "county,CV-0,1,2020-03-04,Ada Lin,Bo Park",
       "family,FA-3,1,2099-03-04,Ada Lin,Bo Park",
     ])
@@ -540,6 +541,7 @@ test "a row that doesn't hold says why, unless it's past or its court has no cal
       == "LAPSED Bo Park for Ada Lin: federal CR-7 hearing 1 on 2099-03-03: on another day\n"
         + "LAPSED Bo Park for Ada Lin: county CV-1 hearing 2 on 2099-03-04: not on the calendar\n"
         + "LAPSED Cy Doe for Ada Lin: county CV-2 hearing 1 on 2099-03-04: attorney not listed\n"
+        + "LAPSED Bo Park for Ada Lin: county CV-1 hearing 1 on 2020-03-04: on another day\n"
         + ada_in_both
   })
 }
