@@ -405,6 +405,65 @@ test "shared names come in order, before the conflicts, whichever attorneys are 
   })
 }
 
+// ## Bar numbers
+
+fn edit_config(from: Str, to: Str) {
+  original = read_file("config.json") else panic("the config is there")
+  write_file("config.json", original.replace(from, to))
+}
+
+fn Hearing.listing(self, number: Text) -> Hearing { Hearing { ..self, attorneys: [number] } }
+
+const ada_overlaps = "CONFLICT Ada Lin: county CV-1 hearing 1 {at_nine} "
+  + "and county CV-2 hearing 1 (2099-03-04 09:30-10:30 UTC, Main room 4): they overlap\n"
+
+test "a bar number that's spelled another way doesn't hide a conflict" {
+  numbers = each(`"NY-1001"`, `"NY-1001", "NY 001001"`)
+  with_firm(() => {
+    county = [
+      hour_at("09:00", "CV-1"),
+      hour_at("09:30", "CV-2", "NY-01001"),
+      hour_at("13:00", "CV-3").listing("NY 1001"),
+      hour_at("13:30", "CV-4", "ny1001"),
+      hour_at("09:00", "CV-5", "NY-10010"),
+      hour_at("09:00", "CV-6", "1001"),
+      hour_at("09:00", "CV-7", "NY-101"),
+    ]
+    write_firm([stored_court("county", county)])
+    edit_config(`"NY-1001"`, numbers)
+    expect output_with("")
+      == ada_overlaps
+        + "CONFLICT Ada Lin: county CV-3 hearing 1 (2099-03-04 13:00-14:00 UTC, Main room 4) "
+        + "and county CV-4 hearing 1 (2099-03-04 13:30-14:30 UTC, Main room 4): they overlap\n"
+  })
+}
+
+test "a bar number that's respelled is no news, and its cover still holds" {
+  after_first_calendar(() => {
+    write_cover([bo_for_cv1])
+    publish("county", [hour_at("09:00", "CV-1").listing("ny 01001")])
+    expect run_command(once + covered) == CommandResult { stdout: bo_covers_cv1 }
+  })
+}
+
+test "a bar number that's spelled another way doesn't hide a faulty hearing" {
+  with_firm(() => {
+    publish_entries([spoiled(hour_at("09:00", "CV-1", "NY-01001"), "room")])
+    pass = run_command(once)
+    expect pass.exit_code == 1 and pass.stderr.starts_with(unread)
+  })
+}
+
+test "a bar number can't be two attorneys', however it's spelled" {
+  with_firm(() => {
+    publish("county", [])
+    edit_config("NY-1002", "NY 01001")
+    pass = run_command(once)
+    expect pass.exit_code == 2 and pass.stdout == "" and Peers.visits.is_empty()
+    expect pass.stderr.contains("twice")
+  })
+}
+
 // ## Cover
 
 const covered = " --cover cover.csv"
