@@ -55,7 +55,7 @@ poll didn't find. The attorney's own lines count as told, and the firm's next ru
 - A limit is kept for each court's name in one state folder. Renaming a court starts it afresh, and
   two entries that share a server's limit have to split it between them.
 - A court's name is 1 to 100 lower-case letters, digits or hyphens. `poll_seconds` and `per_seconds`
-  are from a second to 365 days. A court's name or URL, or an attorney's name or number, can't repeat.
+  are from a second to 365 days. A court's name or URL, or an attorney's name, can't repeat.
   URLs count as the same if they differ only in the case of the scheme or host, a dot after the
   host, a default port or an empty path.
 - A calendar is refused whole if it's over 256 MiB. A case and an id are readable only if each is
@@ -74,9 +74,10 @@ poll didn't find. The attorney's own lines count as told, and the firm's next ru
 - A move is reported to the firm's attorneys who were listed before it or after it, and then to the
   colleagues whose rows hold before it or after it, in the cover file's order. That goes by the file as
   it was last read, which is before that poll. It names the buildings as the court does.
-- Bar numbers match whatever their case or padding. Cases, ids, buildings and rooms have to match
-  exactly, apart from spaces around a cell of the travel table or the cover file. So do the cover
-  file's courts and people.
+- In a bar number, any Unicode white space is a space, and U+2010 and U+2011 are hyphens too, but a dash
+  isn't. A run of nothing but zeros counts as one zero.
+- Cases, ids, buildings and rooms have to match exactly, apart from spaces around a cell of the travel
+  table or the cover file. So do the cover file's courts and people.
 - A running watcher reports a conflict once, and again if its hearings or travel time change. Each
   start reports all that stand. A conflict isn't reported once both of its hearings have ended.
 - Two `AMBIGUOUS` lines are the same only if they have the same building and courts, so a name is

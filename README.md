@@ -27,6 +27,11 @@ watcher after you change it.
   ]
 }
 ```
+Bar numbers match if they're the same after ignoring case, leaving out all spaces and hyphens, and then
+leaving out the leading zeros of each run of digits. So `NY-01001`, `NY 1001` and `ny1001` are all Ada's,
+while `NY-10010` and `1001` aren't. **Any other spelling has to be listed in the config.** One attorney
+may list a number more than once, in any spelling, but two attorneys whose numbers match are refused.
+
 `buildings` is optional, and gives the firm's name for a building that the court calls something
 else. **Buildings with the same name are taken to be one building,** so use it if two courts each
 have a "Main".
@@ -172,6 +177,7 @@ a run without `--attorney`, except under "One attorney's lines".
 - Proved: the stored calendars count from the start, and a fresh one replaces only its own court's
   bookings. A review follows each poll, or with `--once` the last of them, unless a save or a print
   has failed.
+- Only tested: which spellings of a bar number match, here and in the rules below.
 - Only tested: the wording of a line, including the attorney's name in it, and the order of the lines
   when courts change together. So is that a running watcher polls every court, keeps doing so, and
   rereads the table.

@@ -9,9 +9,23 @@ pub data Attorney is Json { name: Name, bar_numbers: List<Name> }
 
 pub type Roster { names_by_number: Map<Text, Text> }
 
-// Whether this bar number, whatever its case or padding, is the named attorney's.
+// Two bar numbers match if they have the same key. It ignores case, and leaves out spaces, hyphens
+// and then the leading zeros of each run of digits. A run of nothing but zeros keeps one.
+fn key_of(number: Str) -> Text {
+  var key = "", is_after_leading_zero = false
+  for char in unicode.name_key(number).chars {
+    if char.is_space() or char is '-' | '\u{2010}' | '\u{2011}' { continue }
+    if is_after_leading_zero and char.is_digit() { _ = key.pop() }
+    is_after_leading_zero = char == '0' and key.bytes.last() is not some('0'..='9')
+    key.push_char(char)
+  }
+
+  key
+}
+
+// Whether this bar number, however it's spelled, is the named attorney's.
 pub spec fn Roster.has_number(self, name: Str, number: Str) -> Bool {
-  @names_by_number.get(unicode.name_key(number)) is some(owner) and owner == name
+  @names_by_number.get(key_of(number)) is some(owner) and owner == name
 }
 
 pub spec fn Roster.is_among(self, name: Str, bar_numbers: [Text]) -> Bool {
@@ -40,8 +54,7 @@ pub fn Roster.of(attorneys: [Attorney]) -> Roster {
   claim if succeeds {
     every key, name in result.names_by_number {
       any attorney in attorneys {
-        attorney.name == name
-          and any number in attorney.bar_numbers { unicode.name_key(number) == key }
+        attorney.name == name and any number in attorney.bar_numbers { key_of(number) == key }
       }
     }
   }
@@ -50,8 +63,11 @@ pub fn Roster.of(attorneys: [Attorney]) -> Roster {
   for attorney in attorneys {
     if not names.add(attorney.name) { fail ListedTwice { text: attorney.name } }
     for number in attorney.bar_numbers {
-      key = unicode.name_key(number)
-      if names_by_number.has(key) { fail ListedTwice { text: number } }
+      key = key_of(number)
+      if names_by_number.get(key) is some(owner) and owner != attorney.name {
+        fail ListedTwice { text: number }
+      }
+
       names_by_number[key] = attorney.name
     }
   }
@@ -66,7 +82,7 @@ pub fn Roster.names_for(self, bar_numbers: [Text]) -> List<Text> {
 
   var names = List<Text>()
   for number in bar_numbers {
-    if @names_by_number.get(unicode.name_key(number)) is some(name) { names.push_unique(name) }
+    if @names_by_number.get(key_of(number)) is some(name) { names.push_unique(name) }
   }
 
   names

@@ -5,7 +5,7 @@ test "attorneys are found by any of their numbers, whatever the case or padding"
   expect sample_roster().names_for(["A", "A11", ""]).is_empty()
 }
 
-test "a name or a number can't be listed twice" {
+test "two attorneys can't have one name or one number" {
   ada = Attorney { name: "Ada", bar_numbers: ["A1"] }
   other = each(
     Attorney { name: "Ada", bar_numbers: ["B2"] },
