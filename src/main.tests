@@ -237,6 +237,29 @@ test "a hearing that moves and changes hands is reported to both attorneys" {
   })
 }
 
+const long_past = "(2020-01-06 09:00-10:00 UTC, Main room 4)"
+
+const ada_adjourned =
+  "RESCHEDULED Ada Lin: county CV-1 hearing 1 moved from {long_past} to {at_nine}\n"
+
+test "an attorney who's taken off a past hearing as it's adjourned is told" {
+  with_firm(() => {
+    past = [("09:00", "CV-1"), ("11:00", "CV-2"), ("13:00", "CV-3")].map(
+      ((start, case)) => hour_at(start, case, day: "2020-01-06")
+    )
+    write_firm([stored_court("county", past)])
+
+    // Bo is also given CV-2, and CV-3 is dropped, but those two are over.
+    fresh = [hour_at("09:00", "CV-1", "NY-1002"), hour_at("11:00", "CV-2", "NY-1002", "2020-01-06")]
+    write_file("state/county.pending.json", saved_json(fresh))
+    expect output_with("")
+      == ada_adjourned
+        + ada_adjourned.replace("Ada Lin", "Bo Park")
+        + "DROPPED Ada Lin: county CV-1 hearing 1 {long_past}: change of attorneys\n"
+        + "ADDED Bo Park: county CV-1 hearing 1 {at_nine}: change of attorneys\n"
+  })
+}
+
 // ## Hearings that can't be read
 
 // Returns the hearing's JSON, with one member changed, or left out if `value` is empty.
@@ -637,11 +660,6 @@ test "a colleague is told of a move, for as long as their row holds" {
     }
   })
 }
-
-const long_past = "(2020-01-06 09:00-10:00 UTC, Main room 4)"
-
-const ada_adjourned =
-  "RESCHEDULED Ada Lin: county CV-1 hearing 1 moved from {long_past} to {at_nine}\n"
 
 test "cover lapses when a past hearing is adjourned" {
   with_firm(() => {
