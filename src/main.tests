@@ -1205,8 +1205,10 @@ fn model_changes(kind: Str, rows: [Row], others: [Row]) -> Text {
   var lines = ""
   for row in rows {
     other = version_in(others, row.matter)
+    is_adjourned = kind == "DROPPED" and other is some(fresh) and fresh.sitting is not :past
+    is_over = row.sitting is :past and not is_adjourned
     for name in row.names() {
-      if row.sitting is :past or (other is some(listed) and listed.names().has(name)) { continue }
+      if is_over or (other is some(listed) and listed.names().has(name)) { continue }
       why = if other is none { "" } else { ": change of attorneys" }
       lines += "{kind} {name}: {row.title()} {row.shown()}{why}\n"
     }

@@ -76,6 +76,37 @@ test "a hearing is added or dropped until the moment that it ends" {
     .is_empty()
 }
 
+// A version of CV-1 that ends at this minute past 15:00, and lists these of Ada, Bo and Cy.
+type Minute = Int where 0 <= it <= 2
+data Version { ends: Minute, lists: [Bool; 3] }
+
+fn calendar_with(version: Version?) -> Calendar {
+  drawn = version else return Calendar.empty()
+  attorneys =
+    List.filled_by(3, i => Text(if drawn.lists[i] { ["A1", "B2", "C3"][i] } else { "X9" }))
+  Calendar.of([Hearing { ..hearing("CV-1", "14:00", "15:0{drawn.ends}"), attorneys }])
+}
+
+test "whoever is taken off a hearing is told, unless it's over in both calendars" (
+  stored: Version?,
+  fresh: Version?,
+  now: Minute,
+) {
+  (older, newer) = (calendar_with(stored), calendar_with(fresh))
+  text =
+    text_of(changes("county", older, newer, sample_roster(), Cover {}, at("15:0{now}"), new_york()))
+
+  was_to_come = stored is some(version) and now < version.ends
+  is_to_come = fresh is some(version) and now < version.ends
+  for i, name in ["Ada", "Bo", "Cy"] {
+    was_listed = stored is some(version) and version.lists[i]
+    is_listed = fresh is some(version) and version.lists[i]
+    expect text.contains("DROPPED {name}: ")
+      == (was_listed and not is_listed and (was_to_come or is_to_come))
+    expect text.contains("ADDED {name}: ") == (is_listed and not was_listed and is_to_come)
+  }
+}
+
 // Returns what's reported of a second hearing, after one in Main from 14:00 to 15:00 UTC.
 fn news_of(start: Str, building: Str) -> News {
   listed =
