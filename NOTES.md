@@ -20,7 +20,7 @@ poll didn't find. The attorney's own lines count as told, and the firm's next ru
    are a clock that's set forward after the last request, a renamed court, a lowered limit and a
    removed state folder. Each can let a request go early, and the last also lets a second watcher start.
 7. After a court's first calendar, an attorney is told whenever it puts them on or takes them off an
-   unended hearing. A kill can repeat that line, but never lose it.
+   unended hearing, even if its old date has passed. A kill can repeat that line, but never lose it.
 8. A set-aside hearing is never reported as added, dropped or moved, and never holds back news of
    another hearing.
 9. Cover never leaves a hearing unattended. Each of the firm's attorneys whom the court lists is

@@ -70,9 +70,10 @@ and shows the stored version. `ADDED` is the reverse, and shows the fresh one:
     DROPPED Ada Lin: county CV-1 hearing 1 (2030-03-04 09:00-10:00 EST, Main room 4)
     ADDED Ada Lin: county CV-3 hearing 1 (2030-03-05 14:00-15:00 EST, Main room 4): change of attorneys
 
-`change of attorneys` means that both calendars have the hearing. Neither line is printed for a
-version that has ended, or for a court's first calendar, and both name buildings as the court does. A
-poll prints `RESCHEDULED`, then `DROPPED`, then `ADDED`, each in its calendar's order.
+`change of attorneys` means that both calendars have the hearing. `DROPPED` is printed if either
+version hasn't ended, so it can show a past date for a hearing that was adjourned. `ADDED` is printed if
+the fresh one hasn't. Neither is printed for a court's first calendar, and both name buildings as the
+court does. A poll prints `RESCHEDULED`, then `DROPPED`, then `ADDED`, each in its calendar's order.
 
 `UNCHECKED` marks two hearings less than 12 hours apart whose buildings have no row in the table.
 `RESOLVED` says that a conflict or an unchecked pair from earlier in the run is gone.
@@ -192,8 +193,9 @@ a run without `--attorney`, except under "One attorney's lines".
 - Proved: the moves between two calendars are exactly the hearings that are in both with another
   time, building or room, once each. Each has a line for every attorney of the firm who was listed
   before or after it, and every colleague whose row held then, and no two for one person.
-- Proved: there's a `DROPPED` or `ADDED` line for exactly the attorneys whom one calendar lists for an
-  unended hearing, and the other doesn't.
+- Proved: there's a `DROPPED` line for exactly the attorneys whom only the stored calendar lists for a
+  hearing, if either version hasn't ended. There's an `ADDED` line for exactly those whom only the fresh
+  one lists, if its version hasn't ended.
 - Proved: a poll saves a fresh calendar as pending, prints those lines, and only then makes it the
   stored one. It prints nothing else on standard output, and nothing for a first calendar.
 - Only tested: the wording, the order within each kind of line, and that a `DROPPED` or `ADDED` line

@@ -25,18 +25,26 @@ fn names_only_in(hearing: Hearing, other: read Hearing?, roster: Roster) -> List
   roster.names_for(hearing.attorneys).filter(name => not shared.has(name))
 }
 
+// Which version of a hearing has to be unended, for an assignment to be news.
+type Unended = this_version | either_version
+
+spec fn Unended.holds(self, hearing: Hearing, other: Hearing?, now: Moment) -> Bool {
+  now < hearing.end or (self is :either_version and other is some(version) and now < version.end)
+}
+
 // Returns the assignments to unended hearings that `calendar` has and `other` lacks, in its order.
-pub fn only_in(
+fn only_in(
   calendar: Calendar,
   other: Calendar,
   roster: Roster,
   now: Moment,
+  unended: Unended,
 ) -> List<Assignment> {
   // Each is true, so nobody is told to stay away from a hearing that still lists them.
   claim every found in result {
     key = found.hearing.key()
     calendar.hearings.get(key) == found.hearing
-      and now < found.hearing.end
+      and unended.holds(found.hearing, other.hearings.get(key), now)
       and roster.is_among(found.attorney, found.hearing.attorneys)
       and not is_listed(found.attorney, other.hearings.get(key), roster)
       and found.is_in_both == other.hearings.has(key)
@@ -45,7 +53,7 @@ pub fn only_in(
   // No attorney is left out.
   claim every key, hearing in calendar.hearings {
     every attorney: Text {
-      if now < hearing.end
+      if unended.holds(hearing, other.hearings.get(key), now)
           and roster.is_among(attorney, hearing.attorneys)
           and not is_listed(attorney, other.hearings.get(key), roster) {
         result.has(Assignment { attorney, hearing, is_in_both: other.hearings.has(key) })
@@ -55,11 +63,43 @@ pub fn only_in(
 
   var found = List<Assignment>()
   for key, hearing in calendar.hearings {
-    if hearing.end <= now { continue }
+    var end = hearing.end
+    if unended is :either_version and other.hearings.get(key) is some(version) {
+      end = max(end, version.end)
+    }
+
+    if end <= now { continue }
     for attorney in names_only_in(hearing, other.hearings.get(key), roster) {
       found.push(Assignment { attorney, hearing, is_in_both: other.hearings.has(key) })
     }
   }
 
   found
+}
+
+// Returns who was taken off each hearing, with its stored version. That may have ended, if the
+// court has adjourned it to a time that's still to come.
+pub fn dropped(stored: Calendar, fresh: Calendar, roster: Roster, now: Moment) -> List<Assignment> {
+  claim result == only_in(stored, fresh, roster, now, :either_version)
+
+  // Whoever is taken off a hearing that's still to come is told, even if its old date has passed.
+  claim every key, hearing in stored.hearings {
+    every attorney: Text {
+      if fresh.hearings.get(key) is some(coming)
+          and now < coming.end
+          and roster.is_among(attorney, hearing.attorneys)
+          and not roster.is_among(attorney, coming.attorneys) {
+        result.has(Assignment { attorney, hearing, is_in_both: true })
+      }
+    }
+  }
+
+  only_in(stored, fresh, roster, now, :either_version)
+}
+
+// Returns who was put on each hearing, with its fresh version.
+pub fn added(stored: Calendar, fresh: Calendar, roster: Roster, now: Moment) -> List<Assignment> {
+  claim result == only_in(fresh, stored, roster, now, :this_version)
+
+  only_in(fresh, stored, roster, now, :this_version)
 }

@@ -71,10 +71,10 @@ pub proof fn set_aside_is_no_news(
   spec fresh = Docket.of(listing, tag, stored)
   claim every aside in fresh.set_aside {
     every move in calendar.moves(stored.calendar, fresh.calendar) { move.to.key() != aside.key() }
-      and every dropped in assignments.only_in(stored.calendar, fresh.calendar, roster, now) {
+      and every dropped in assignments.dropped(stored.calendar, fresh.calendar, roster, now) {
         dropped.hearing.key() != aside.key()
       }
-      and every added in assignments.only_in(fresh.calendar, stored.calendar, roster, now) {
+      and every added in assignments.added(stored.calendar, fresh.calendar, roster, now) {
         added.hearing.key() != aside.key()
       }
   }

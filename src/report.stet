@@ -106,12 +106,12 @@ pub fn changes(
   // does.
   claim result
     == moves(court, calendar.moves(stored, fresh), roster, cover, local)
-      + assignment_lines("DROPPED", court, assignments.only_in(stored, fresh, roster, now), local)
-      + assignment_lines("ADDED", court, assignments.only_in(fresh, stored, roster, now), local)
+      + assignment_lines("DROPPED", court, assignments.dropped(stored, fresh, roster, now), local)
+      + assignment_lines("ADDED", court, assignments.added(stored, fresh, roster, now), local)
 
   moves(court, calendar.moves(stored, fresh), roster, cover, local)
-    + assignment_lines("DROPPED", court, assignments.only_in(stored, fresh, roster, now), local)
-    + assignment_lines("ADDED", court, assignments.only_in(fresh, stored, roster, now), local)
+    + assignment_lines("DROPPED", court, assignments.dropped(stored, fresh, roster, now), local)
+    + assignment_lines("ADDED", court, assignments.added(stored, fresh, roster, now), local)
 }
 
 pub fn text_of(lines: [Line]) -> Text {
