@@ -15,8 +15,13 @@ with scenarios
 
 data Visit { court: Text, at: MonotonicTime, status: Int }
 
-// A court's entity tag is the number of calendars that it has published.
-shared type Courts { published: Map<Text, List<Text>> = Map(), visits: List<Visit> = [] }
+// A court's entity tag is the number of calendars that it has published. One that's in `busy`
+// answers 429, and asks the watcher to stay away for that many seconds.
+shared type Courts {
+  published: Map<Text, List<Text>> = Map(),
+  busy: Map<Text, Int> = Map(),
+  visits: List<Visit> = [],
+}
 
 Courts is Peers {
   fn respond(edit self, request: PeerRequest) -> FakeResponse {
@@ -24,6 +29,11 @@ Courts is Peers {
     // by elapsed time, and not by `request.at`, which jumps with the watcher's clock.
     now = Clock.monotonic()
     expect @visits.count(visit => visit.court == request.peer and now - visit.at <= 1m) < 3
+
+    if @busy.get(request.peer) is some(seconds) {
+      @visits.push(Visit { court: request.peer, at: now, status: 429 })
+      return FakeResponse { status: 429, headers: [("retry-after", "{seconds}")] }
+    }
 
     versions = @published[request.peer]
     tag = "\"{versions.size}\""
@@ -1025,6 +1035,51 @@ test "a second watcher is refused" {
       stderr: "docket-watch: another watcher is using the state folder\n",
     }
 
+    watcher.signal(:term)
+  })
+}
+
+// ## While no court may be asked
+
+// Bo covers Ada's CV-1, which overlaps her CV-2. The county will say to stay away for a day.
+fn with_county_busy(scene: fn()) {
+  with_firm(() => {
+    county = [hour_at("09:00", "CV-1"), hour_at("09:30", "CV-2")]
+    write_file("state/county.calendar.json", saved_json(county))
+    write_firm([court_json("county", 1)])
+    edit_config(`"requests": 3, "per_seconds": 60`, `"requests": 10, "per_seconds": 1`)
+    write_cover([bo_for_cv1])
+    Peers.busy["county"] = 86400
+    scene()
+  })
+}
+
+const too_soon = "docket-watch: county wasn't checked: it's too soon for another request\n"
+
+test "a row that's taken out is noticed while the only court can't be asked" {
+  with_county_busy(() => {
+    watcher = start_command(continuously + covered)
+    wait(2s)
+    expect watcher.stdout() == bo_covers_cv1
+    write_cover([])
+    wait(5s)
+    expect watcher.stdout() == "{bo_covers_cv1}{cv1_lapsed}row removed\n{ada_overlaps}"
+    expect statuses("county") == [429]
+    watcher.signal(:term)
+  })
+}
+
+test "a restarted watcher says that a court can't be asked yet, and keeps running" {
+  with_county_busy(() => {
+    _ = run_command(once + covered)
+    write_cover([])
+    watcher = start_command(continuously + covered)
+    for pause in [1s, 5m] {
+      wait(pause)
+      expect watcher.stdout() == ada_overlaps and watcher.stderr() == too_soon
+    }
+
+    expect watcher.exit_code() is none and statuses("county") == [429]
     watcher.signal(:term)
   })
 }
