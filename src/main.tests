@@ -1084,6 +1084,96 @@ test "a restarted watcher says that a court can't be asked yet, and keeps runnin
   })
 }
 
+type Trouble = answers | busy | strict | hangs | down
+type PollSeconds = Int where 5 <= it <= 45
+type Pause = Int where 0 <= it <= 40_000  // in milliseconds
+
+fn troubled_court(name: Str, hearings: [Hearing], poll: PollSeconds, trouble: Trouble) -> Text {
+  write_file("state/{name}.calendar.json", saved_json(hearings))
+  publish(name, hearings)
+  entry = court_json(name, poll)
+  match trouble {
+    :answers => {}
+    :busy => Peers.busy[name] = 86400
+    :strict => return entry.replace(`"per_seconds": 60`, `"per_seconds": 86400`)
+    :hangs => set_peer(name, :stall)
+    :down => set_peer(name, :down)
+  }
+
+  entry
+}
+
+test "whatever the courts do, an edit of either table shows within the shortest poll_seconds" (
+  polls: [PollSeconds; 2],
+  troubles: [Trouble; 2],
+  pauses: [Pause; 4],
+) {
+  set_time_limit(120s)
+  with_firm(() => {
+    federal = [hearing("CR-2", "11:00", "12:00", "Annex").listing("NY-1001")]
+    county = [hearing("CV-1", "09:50", "10:50").listing("NY-1001")]
+    write_firm([
+      troubled_court("county", county, polls[0], troubles[0]),
+      troubled_court("federal", federal, polls[1], troubles[1]),
+    ])
+    write_file("travel.csv", "from,to,minutes\nMain,Annex,10\n")
+    write_cover([])
+    watcher = start_command(continuously + covered)
+
+    header = "court,case,id,date,attorney,covered_by\n"
+    edits: [(Str, Str, Str)] = [
+      ("travel.csv", "from,to,minutes\nMain,Annex,20\n", "CONFLICT"),
+      ("cover.csv", "{header}county,CV-1,1,2027-03-02,Ada Lin,Bo Park", "COVERING RESOLVED"),
+      ("cover.csv", header, "LAPSED CONFLICT"),
+      ("travel.csv", "from,to,minutes\nMain,Annex,10\n", "RESOLVED"),
+    ]
+    var expected = List<Text>()
+    for i, (file, text, kinds) in edits {
+      wait(1ms * pauses[i])
+      write_file(file, text)
+      wait(1s * min(polls[0], polls[1]) + 100ms)
+      expected += kinds.words().map(kind => copy kind)
+      expect watcher.stdout().lines().map(line => copy line.cut(' ').0) == expected
+    }
+
+    for i, name in ["county", "federal"] {
+      if troubles[i] is :busy | :strict { expect statuses(name).size == 1 }
+    }
+
+    watcher.signal(:term)
+  })
+}
+
+// In tens of seconds. Five more keep it clear of two minutes exactly.
+type RetryAfter = Int where 3 <= it <= 30
+
+test "a watcher says once if a first turn is over two minutes off, and takes it when it comes" (
+  retry_after: RetryAfter,
+  is_polled_seldom: Bool,
+) {
+  set_time_limit(120s)
+  seconds = retry_after * 10 + 5
+  with_firm(() => {
+    write_firm([court_json("county", if is_polled_seldom { 3600 } else { 10 })])
+    Peers.busy["county"] = seconds
+    _ = run_command(once)
+
+    watcher = start_command(continuously)
+    said = if seconds > 120 { too_soon } else { "" }
+    wait(1s)
+    expect watcher.stderr() == said
+    wait(1s * (seconds - 3))
+    expect watcher.stderr() == said and statuses("county") == [429]
+    wait(4s)
+    expect statuses("county") == [429, 429]
+
+    // The wait for a later turn follows a line of its own, which says why.
+    wait(1s * seconds)
+    expect watcher.stderr().count("too soon") == said.lines().size
+    watcher.signal(:term)
+  })
+}
+
 // ## Against a model
 
 // Ada has one hearing at most in each court. It lasts an hour, and starts at `hour`.
