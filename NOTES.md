@@ -16,9 +16,10 @@ poll didn't find. The attorney's own lines count as told, and the firm's next ru
 4. A hearing is reported as rescheduled only when the same case and hearing survive with a changed
    time or room, never when a hearing is new or dropped.
 5. A crash never swallows a move: it's reported before it's stored, so at worst it's reported twice.
-6. No court receives more requests in any window than its limit, even across restarts. The exceptions
-   are a clock that's set forward after the last request, a renamed court, a lowered limit and a
-   removed state folder. Each can let a request go early, and the last also lets a second watcher start.
+6. No court receives more requests in any window than its limit, even across restarts, and however often
+   the tables are read. The exceptions are a clock that's set forward after the last request, a renamed
+   court, a lowered limit and a removed state folder. Each can let a request go early, and the last also
+   lets a second watcher start.
 7. After a court's first calendar, an attorney is told whenever it puts them on or takes them off an
    unended hearing, even if its old date has passed. A kill can repeat that line, but never lose it.
 8. A set-aside hearing is never reported as added, dropped or moved, and never holds back news of
@@ -73,7 +74,7 @@ poll didn't find. The attorney's own lines count as told, and the firm's next ru
   bar numbers is neither dropped nor added.
 - A move is reported to the firm's attorneys who were listed before it or after it, and then to the
   colleagues whose rows hold before it or after it, in the cover file's order. That goes by the file as
-  it was last read, which is before that poll. It names the buildings as the court does.
+  it was last read. It names the buildings as the court does.
 - In a bar number, any Unicode white space is a space, and U+2010 and U+2011 are hyphens too, but a dash
   isn't. A run of nothing but zeros counts as one zero.
 - Cases, ids, buildings and rooms have to match exactly, apart from spaces around a cell of the travel
@@ -83,7 +84,10 @@ poll didn't find. The attorney's own lines count as told, and the firm's next ru
 - Two `AMBIGUOUS` lines are the same only if they have the same building and courts, so a name is
   pointed out again when its courts change.
 - A travel table that gives two times for one pair, or a time within one building other than 0, is
-  refused. If that or any other fault appears during a run, the last good table stays in use.
+  refused. If that or any other fault appears during a run, the last good table stays in use. The
+  fault is named each time that the file is read, as is one in the cover file.
+- If reading the tables and checking for conflicts takes over half of the shortest `poll_seconds`, the
+  next timed check waits for half of it anyway, so that the polls aren't crowded out.
 - The cover file needs its header even if it has no rows, and other columns are ignored. Its dates are
   YYYY-MM-DD. An empty line is skipped, but a row of nothing but commas has blank cells, and is refused.
 - A cover row is known by all of its cells but `covered_by`. Its last line is remembered for the whole

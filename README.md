@@ -11,6 +11,9 @@ Build it with `stet build`, write the two files below, and run:
 It keeps watching until it's stopped, which is safe at any moment. With `--once` it polls each court
 once, prints every conflict that stands, and exits.
 
+A running watcher reads the travel table and any cover file again, and checks for conflicts, after each
+poll. It also does so as often as the config's shortest `poll_seconds`, even while no court may be asked.
+
 config.json lists the attorneys and the courts. Keep it outside the state folder, and restart the
 watcher after you change it.
 ```json
@@ -36,8 +39,7 @@ may list a number more than once, in any spelling, but two attorneys whose numbe
 else. **Buildings with the same name are taken to be one building,** so use it if two courts each
 have a "Main".
 
-travel.csv has a row for each pair of buildings, which counts in both directions. It's read again
-after each poll.
+travel.csv has a row for each pair of buildings, which counts in both directions.
 ```csv
 from,to,minutes
 County Main,Annex,20
@@ -86,6 +88,11 @@ those courts, as in `"Main": "Main"`, and the line is left out.
     AMBIGUOUS building Main (county, federal): taken to be one building
 
 A court that couldn't be checked is named on standard error, and its last calendar goes on counting.
+If a court's first turn after a start is more than two minutes off, a running watcher says so once, in
+the words that `--once` uses, and keeps waiting.
+
+    docket-watch: county wasn't checked: it's too soon for another request
+
 A set-aside hearing may be the firm's if its stored version or any entry for it lists one of the
 firm's attorneys, or if an entry's attorneys can't be read. Each poll that takes that calendar, or
 finds it not modified, then says so on standard error. Others are passed over silently.
@@ -109,8 +116,8 @@ county,CV-1,1,2030-03-04,Ada Lin,Bo Park
 ```
 Spaces around cells are ignored. The file is refused for a blank cell, an impossible date, a court or
 person that isn't in the config, someone covering for themselves, or two rows that are alike in all but
-perhaps `covered_by`. It's read again after each poll, and a fault then is named on standard error and
-leaves the last good table in use.
+perhaps `covered_by`. A fault that appears during a run is named on standard error, and leaves the last
+good table in use.
 
 A row holds while the court's stored calendar has the hearing, starting on that date in the reports'
 time zone, and listing `attorney`. The colleague is then booked for it instead, for `CONFLICT`,
@@ -181,7 +188,7 @@ a run without `--attorney`, except under "One attorney's lines".
 - Only tested: which spellings of a bar number match, here and in the rules below.
 - Only tested: the wording of a line, including the attorney's name in it, and the order of the lines
   when courts change together. So is that a running watcher polls every court, keeps doing so, and
-  rereads the table.
+  rereads the tables and reviews on time, even while no court may be asked.
 
 **Building names**
 - Proved: each review finds exactly the names that two or more courts use for the firm's unended
@@ -213,7 +220,7 @@ a run without `--attorney`, except under "One attorney's lines".
   due and differ from their last, and the `row removed` ones, before any other line.
 - Proved: a row whose stored hearing hasn't ended has its line printed, whatever its date, unless that
   was already its last line.
-- Only tested: reading the file and the other reasons for refusing it, rereading it after each poll,
+- Only tested: reading the file and the other reasons for refusing it, rereading it during a run,
   turning a time into a local date, telling that any other row is too far past to have a line, the
   wording, the order of the rows' lines, and that colleagues hear of a move after the listed attorneys.
 
@@ -265,6 +272,8 @@ a run without `--attorney`, except under "One attorney's lines".
   each arrives within the time that its note allows. Across a restart, it also assumes that the limit
   is the same, and that the wall clock wasn't set forward after the last note, even while that run
   was still going.
+- Proved: reading the tables again, and the review that follows, never send a request.
+- Only tested: that a running watcher names a court whose first turn is far off, and then takes that turn.
 - Only tested: that a request is really held back for the pause, that a request is given up
   after 30 seconds, that the note reads back the same, and that a second watcher is locked out. So is
   that `Retry-After` gets through with a broken error page, that a court still gets its turn after

@@ -120,7 +120,7 @@ pub fn Board.set_cover(edit self, take cover: Cover) {
 
   claim identical(self, Board { ..old self, cover, by_court: @by_court })
 
-  // It's read after every poll, and has seldom changed.
+  // It's read again and again, and has seldom changed.
   if cover != @cover {
     var rebooked = Map<Text, Bookings>()
     for court, was in @by_court {

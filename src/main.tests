@@ -1144,6 +1144,36 @@ test "whatever the courts do, an edit of either table shows within the shortest 
   })
 }
 
+test "a timed check that can't be printed stops the watcher, though no poll is due" {
+  with_county_busy(() => {
+    watcher = start_command(continuously + covered)
+    wait(2s)
+    watcher.close_output()
+    write_cover([])
+    expect watcher.wait_for_exit(5s) == 3
+  })
+}
+
+test "a timed check and a poll that come together tell each thing once" {
+  with_cv1_covered(() => {
+    write_firm([court_json("county", 30)])
+    simulate(only: [], () => {
+      watcher = start_command(continuously + covered)
+      wait(20s)
+      write_cover([])
+      publish("county", [
+        hour_at("09:00", "CV-1"),
+        hour_at("09:30", "CV-2"),
+        hour_at("14:00", "CV-3"),
+      ])
+      wait(1m)
+      news = "{cv1_lapsed}row removed\n{ada_overlaps}{ada_added.replace("CV-1", "CV-3")}"
+      expect watcher.stdout().lines().sorted() == "{bo_covers_cv1}{news}".lines().sorted()
+      watcher.signal(:term)
+    })
+  })
+}
+
 // In tens of seconds. Five more keep it clear of two minutes exactly.
 type RetryAfter = Int where 3 <= it <= 30
 

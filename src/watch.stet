@@ -16,8 +16,9 @@ import ./roster { Roster }
 import ./store
 import ./travel
 
-// A single pass skips a court whose turn is further off than this, and doesn't hold up the others.
-const single_pass_patience = 2m
+// If a court's first turn is further off than this, the firm is told. A single pass then skips the
+// court, and doesn't hold up the others.
+const first_turn_patience = 2m
 
 pub shared port Firm = Board { set_calendar, set_travel, set_cover, current_cover, review }
 
@@ -220,6 +221,10 @@ fn check_set_aside(court: Court, docket: Docket, roster: Roster) -> Bool {
   unread.is_empty()
 }
 
+fn warn_too_soon(court: Court) {
+  Log.line("docket-watch: {court.name} wasn't checked: it's too soon for another request")
+}
+
 // Brings the stored calendar up to date, and reports its changes. Returns false if it may be stale,
 // as a whole or in a hearing of the firm's.
 fn poll(court: Court, edit docket: Docket?, setup: Setup, patience: Duration) -> Bool {
@@ -301,7 +306,7 @@ fn poll(court: Court, edit docket: Docket?, setup: Setup, patience: Duration) ->
   }
 
   reply = requests.fetch_in_turn(court, docket?.tag, setup.state, patience) else {
-    Log.line("docket-watch: {court.name} wasn't checked: it's too soon for another request")
+    warn_too_soon(court)
     return false
   }
 
@@ -343,7 +348,7 @@ fn poll_once(watched: Watched, setup: Setup) -> Bool {
 
   var docket = watched.docket
   with Turns = requests.limiter_for(watched.court, watched.last_request, setup.state) {
-    poll(watched.court, edit docket, setup, single_pass_patience)
+    poll(watched.court, edit docket, setup, first_turn_patience)
   }
 }
 
@@ -406,6 +411,31 @@ fn reload_cover(setup: Setup) {
   Firm.set_cover(covered)
 }
 
+// Reads both tables again, and reports the conflicts as they then stand.
+fn recheck(setup: Setup) {
+  claim before report_conflicts(_) { reload_travel returned _ and reload_cover returned _ }
+  claim if succeeds { report_conflicts returned _ }
+
+  reload_travel(setup.travel_file)
+  reload_cover(setup)
+  report_conflicts(setup)
+}
+
+// The next poll may be a day away, so the tables have a schedule of their own.
+fn keep_rechecking(interval: Duration, setup: Setup) {
+  // However often that is, it costs no court a request.
+  claim never uses network
+
+  var pause = interval
+  while tasks.sleep(pause) is :woke {
+    began = Clock.monotonic()
+    recheck(setup)
+
+    // Tasks share a core, so slow checks with no break between them would time the polls out.
+    pause = max(interval - (Clock.monotonic() - began), interval / 2)
+  }
+}
+
 // Returns false if the task was canceled.
 fn wait_for_next_poll(court: Court) -> Bool { tasks.sleep(court.poll_interval) is :woke }
 
@@ -419,12 +449,15 @@ fn keep_polling(edit watched: Watched, setup: Setup) {
     after poll(_, _, _, _) returned _ { report_conflicts returned _ }
   }
 
+  if watched.last_request is some(earlier)
+      and earlier.wait(watched.court.limit, earlier.age(Clock.now())) > first_turn_patience {
+    warn_too_soon(watched.court)
+  }
+
   with Turns = requests.limiter_for(watched.court, watched.last_request, setup.state) {
     loop {
       _ = poll(watched.court, edit watched.docket, setup, patience: forever)
-      reload_travel(setup.travel_file)
-      reload_cover(setup)
-      report_conflicts(setup)
+      recheck(setup)
       if not wait_for_next_poll(watched.court) { break }
     }
   }
@@ -441,5 +474,10 @@ pub fn continuously(take courts: List<Watched>, setup: Setup) {
 
   post_stored(courts)
   report_conflicts(setup)
-  tasks.each(edit courts, (_, watched) => keep_polling(edit watched, setup))
+  shortest = courts.map(watched => watched.court.poll_interval).min()
+    else panic("a config lists at least one court")
+  _ = tasks.all(
+    () => tasks.each(edit courts, (_, watched) => keep_polling(edit watched, setup)),
+    () => keep_rechecking(shortest, setup),
+  )
 }
