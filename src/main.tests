@@ -879,6 +879,29 @@ test "a name that isn't exactly an attorney's is refused, as is --attorney witho
   })
 }
 
+test "an option that's given twice is refused, and no court is polled" {
+  (option, more) = each(
+    ("--attorney", only("Ada Lin") + only("Bo Park")),
+    ("--attorney", only("Ada Lin") + only("Ada Lin")),
+    ("--cover", covered + " --cover more.csv"),
+    ("--config", " --config config.json"),
+    ("--travel", " --travel=travel.csv"),
+    ("--state", " --state other"),
+  )
+  with_cv1_covered(() => {
+    write_file("more.csv", "court,case,id,date,attorney,covered_by\n")
+    pass = run_command(once + more)
+    expect pass.exit_code == 2 and pass.stdout == "" and Peers.visits.is_empty()
+    expect pass.stderr.contains("{option} was given twice")
+  })
+}
+
+test "a flag may be given twice, since that loses nothing" {
+  after_first_calendar(() => {
+    expect run_command(once + " --once" + suggesting + suggesting) == CommandResult {}
+  })
+}
+
 test "an attorney is told of their move, once" {
   after_first_calendar(() => {
     publish("county", cv1_at("10:00"))
