@@ -9,7 +9,7 @@ Build it with `stet build`, write the two files below, and run:
     tmp/main --config config.json --travel travel.csv --state state
 
 It keeps watching until it's stopped, which is safe at any moment. With `--once` it polls each court
-once, prints every conflict that stands, and exits.
+once, prints every conflict that stands, and exits. An option that takes a value can be given only once.
 
 A running watcher reads the travel table and any cover file again, and checks for conflicts, after each
 poll. It also does so as often as the config's shortest `poll_seconds`, even while no court may be asked.

@@ -136,7 +136,7 @@ fn run(options: Options) -> Bool {
 }
 
 fn main() -> u8 {
-  options = cli.read<Options>("docket-watch") catch e { return cli.report(e) }
+  options = cli.read<Options>("docket-watch", reject_repeats: true) catch e { return cli.report(e) }
   are_all_checked = run(options) catch failure {
     return match failure {
       :cannot_start(reason) => io.report(2, "docket-watch: {reason}")
