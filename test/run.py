@@ -1,5 +1,6 @@
 #!/usr/bin/env python3
 # Runs the built watcher, $PROGRAM, against two courts on a real socket.
+import contextlib
 import datetime
 import gzip
 import http.server
@@ -10,12 +11,20 @@ import threading
 import time
 
 FIRST_DAY = datetime.datetime(2099, 3, 2, 14, tzinfo=datetime.timezone.utc)
-published = {}  # a court's entity tag and body, by its path
+published = {}  # a court's entity tag and body, by its path. One that isn't here is busy for a day.
 visits = []  # the path, time and status of each request
 
 
 class Courts(http.server.BaseHTTPRequestHandler):
     def do_GET(self):
+        if self.path not in published:
+            visits.append((self.path, time.monotonic(), 429))
+            self.send_response(429)
+            self.send_header("Retry-After", "86400")
+            self.send_header("Content-Length", "0")
+            self.end_headers()
+            return
+
         tag, body = published[self.path]
         status = 304 if self.headers["If-None-Match"] == tag else 200
         visits.append((self.path, time.monotonic(), status))
@@ -70,6 +79,23 @@ def run_once():
     return subprocess.run(command + ["--once"], check=True, stdout=subprocess.PIPE, text=True, timeout=120).stdout
 
 
+@contextlib.contextmanager
+def running_watcher(**options):
+    watcher = subprocess.Popen(command, stdout=subprocess.PIPE, text=True, **options)
+    watchdog = threading.Timer(60, watcher.kill)
+    watchdog.start()
+    try:
+        yield watcher
+    finally:
+        watchdog.cancel()
+        watcher.kill()
+        watcher.wait()
+
+
+def next_lines(stream, count):
+    return "".join(stream.readline() for _ in range(count))
+
+
 # Passes that follow each other at once revalidate the calendars.
 publish("county", 1, [hearing("CV-1", 0, "Main", "N0")])
 publish("federal", 1, [hearing("CR-2", 120, "Annex", "N0")])
@@ -77,18 +103,11 @@ assert [run_once() for _ in range(4)] == [""] * 4
 assert [status for path, _, status in visits if path == "/county"] == [200, 304, 304, 304], visits
 
 # A running watcher's reports reach a pipe as they happen.
-watcher = subprocess.Popen(command, stdout=subprocess.PIPE, text=True)
-watchdog = threading.Timer(60, watcher.kill)
-watchdog.start()
-try:
+with running_watcher() as watcher:
     publish("county", 2, [hearing("CV-1", 50, "Main", "N0")])
-    output = watcher.stdout.readline() + watcher.stdout.readline()
+    output = next_lines(watcher.stdout, 2)
     assert kinds(output) == ["RESCHEDULED", "CONFLICT"], output
     assert "to (2099-03-02 09:50-10:50 EST, Main room 4)" in output, output
-finally:
-    watchdog.cancel()
-    watcher.kill()
-    watcher.wait()
 
 for court in published:
     times = [at for path, at, _ in visits if path == court]
@@ -150,3 +169,20 @@ del command[-2:]
 output = run_once()
 assert kinds(output) == ["RESCHEDULED"] * 197_000 + ["COVERING"] * 100_000 + ["CONFLICT"] * 50_000 + ["FREE"] * 100_000, output[-500:]
 assert "RESCHEDULED Attorney 2: " not in output
+
+# Both courts then say to stay away for a day. A running watcher still notices that every row is taken out.
+published.clear()
+visits.clear()
+with running_watcher(stderr=subprocess.PIPE) as watcher:
+    assert kinds(next_lines(watcher.stdout, 250_000))[-1] == "FREE"
+    assert next_lines(watcher.stderr, 2).count(" 429") == 2
+    with open("new-cover.csv", "w") as file:
+        file.write("court,case,id,date,attorney,covered_by\n")
+    os.replace("new-cover.csv", "cover.csv")
+    output = next_lines(watcher.stdout, 150_000)
+    assert kinds(output) == ["LAPSED"] * 100_000 + ["RESOLVED"] * 50_000, output[-500:]
+
+with running_watcher(stderr=subprocess.PIPE) as watcher:
+    assert next_lines(watcher.stderr, 2).count("it's too soon for another request") == 2
+
+assert len(visits) == 2, visits
