@@ -1,11 +1,5 @@
 # Notes
 
-## Open question
-Should a run with `--attorney` keep the other attorneys' news for later? `RESCHEDULED`, `DROPPED` and
-`ADDED` are printed only by the poll that sees the change, so just leaving them out would lose them for
-good, against rules 5 and 7. They're held instead (rule 12), so a later run can print lines that its own
-poll didn't find. The attorney's own lines count as told, and the firm's next run doesn't repeat them.
-
 ## Rules that must always hold
 1. A not-modified reply leaves the stored calendar exactly as it was.
 2. Two hearings conflict exactly when the gap between one's end and the other's start is less than
@@ -18,8 +12,9 @@ poll didn't find. The attorney's own lines count as told, and the firm's next ru
 5. A crash never swallows a move: it's reported before it's stored, so at worst it's reported twice.
 6. No court receives more requests in any window than its limit, even across restarts, and however often
    the tables are read. The exceptions are a clock that's set forward after the last request, a renamed
-   court, a lowered limit and a removed state folder. Each can let a request go early, and the last also
-   lets a second watcher start.
+   court, a lowered limit, removing the saved note of a court's last request (`COURT.request.json`) and
+   removing the state folder. Each can let a request go early, and the last also lets a second watcher
+   start.
 7. After a court's first calendar, an attorney is told whenever it puts them on or takes them off an
    unended hearing, even if its old date has passed. A kill can repeat that line, but never lose it.
 8. A set-aside hearing is never reported as added, dropped or moved, and never holds back news of

@@ -1,4 +1,6 @@
 # Reviews
+Gaps 1, 10, 12, 13 and 14 below have since been mended. The owner has chosen to leave the others as they
+are, and rule 6 in NOTES.md now names the removed file of gap 17.
 
 ## 2027-01-07, at 5553991
 **No bug found.** All of this was tried on the built program, against scripted courts.
