@@ -5,29 +5,26 @@
 2. Two hearings conflict exactly when the gap between one's end and the other's start is less than
    the travel time between their buildings, which is zero within one building. The answer is the
    same in either order.
-3. An attorney who is double-booked is told, whichever courts the hearings are in. A hearing that's
-   covered counts as the colleague's.
+3. Each of the firm's attorneys whom a court lists for a hearing is booked for it, or has a colleague
+   booked instead. Whoever is then double-booked is told, whichever courts the hearings are in.
 4. A hearing is reported as rescheduled only when the same case and hearing survive with a changed
    time or room, never when a hearing is new or dropped.
-5. A crash never swallows a move: it's reported before it's stored, so at worst it's reported twice.
+5. News of a change is never lost. After a court's first calendar, an attorney is told whenever it moves
+   their hearing, or puts them on or takes them off an unended one, even if its old date has passed.
+   Before the calendar is stored, that line is printed, or else held in the state folder until a run has
+   printed it. So a crash can at worst repeat it. This ends at standard output, which isn't synced.
 6. No court receives more requests in any window than its limit, even across restarts, and however often
    the tables are read. The exceptions are a clock that's set forward after the last request, a renamed
    court, a lowered limit, removing the saved note of a court's last request (`COURT.request.json`) and
    removing the state folder. Each can let a request go early, and the last also lets a second watcher
    start.
-7. After a court's first calendar, an attorney is told whenever it puts them on or takes them off an
-   unended hearing, even if its old date has passed. A kill can repeat that line, but never lose it.
-8. A set-aside hearing is never reported as added, dropped or moved, and never holds back news of
+7. A set-aside hearing is never reported as added, dropped or moved, and never holds back news of
    another hearing.
-9. Cover never leaves a hearing unattended. Each of the firm's attorneys whom the court lists is
-   booked for it, or has a colleague booked instead, and whoever is then double-booked is told.
-10. Giving a hearing to someone whom its `FREE` line names never earns them a new `CONFLICT` or
-    `UNCHECKED` line.
-11. A run with `--attorney` prints every line of that attorney's that the same run without it would
+8. A cover row whose stored hearing hasn't ended has a `COVERING` or `LAPSED` line, whatever its date.
+9. Giving a hearing to someone whom its `FREE` line names never earns them a new `CONFLICT` or
+   `UNCHECKED` line.
+10. A run with `--attorney` prints every line of that attorney's that the same run without it would
     print, and no line that it wouldn't.
-12. Rules 5 and 7 hold for everyone else too. A line of theirs that `--attorney` leaves out is held in
-    the state folder before the calendar is stored, and stays there until a run has printed it.
-13. A row whose stored hearing hasn't ended has a `COVERING` or `LAPSED` line, whatever its date.
 
 ## Other rules
 - A calendar is the JSON that README.md describes. A court with another format needs an adapter.
@@ -35,8 +32,6 @@
   attorney makes 19,900 lines.
 - If the travel table has no row for two buildings, overlapping hearings still conflict. Others are
   reported as unchecked if they're less than 12 hours apart, and are otherwise taken to be clear.
-- Rules 5 and 7 end at standard output, which isn't synced. A power cut can lose a line that was sent
-  to a file or a pipe, while the calendar that it came from is kept.
 - Requests to a court are spread evenly over its window, so 60 an hour means a minute between them,
   even if `poll_seconds` is shorter. `poll_seconds` counts from the end of the previous poll.
 - A request times out after 30 seconds. After a 5xx or a lost reply, it's taken to reach the court
