@@ -1,5 +1,5 @@
 // These tests run the real main against two fake courts, on a simulated disk, network and clock.
-import json
+import json { Json }
 import tasks
 import time
 import server/scenarios {
@@ -53,33 +53,73 @@ fn statuses(court: Str) -> List<Int> {
   Peers.visits.filter(visit => visit.court == court).map(visit => visit.status)
 }
 
+// ## The config
+
+// These repeat the program's own types, so that a change to the file's format fails the tests.
+data AttorneyEntry { name: Text, bar_numbers: List<Text> }
+data RequestLimit { requests: Int, per_seconds: Int }
+
+data CourtEntry {
+  name: Text,
+  url: Text,
+  poll_seconds: Int,
+  limit: RequestLimit,
+  buildings: Map<Text, Text> = Map(),
+}
+
+data ConfigJson { attorneys: List<AttorneyEntry>, courts: List<CourtEntry> }
+
+ConfigJson is Json
+CourtEntry is Json { omits_defaults = true }
+
+const ada = AttorneyEntry { name: "Ada Lin", bar_numbers: ["NY-1001", "SDNY-77"] }
+const bo = AttorneyEntry { name: "Bo Park", bar_numbers: ["NY-1002"] }
+const cy = AttorneyEntry { name: "Cy Doe", bar_numbers: ["NY-1003"] }
+const di = AttorneyEntry { name: "Di Roy", bar_numbers: ["NY-1004"] }
+
+const ada_and_bo: List<AttorneyEntry> = [ada, bo]
+const all_four: List<AttorneyEntry> = [di, cy, ada, bo]
+
+const three_a_minute = RequestLimit { requests: 3, per_seconds: 60 }
+
+fn court_entry(
+  name: Str,
+  poll_seconds: Int = 5,
+  limit: RequestLimit = three_a_minute,
+  buildings: [(Text, Text)] = [],
+) -> CourtEntry {
+  url = peer_address(name)
+  CourtEntry { name, url, poll_seconds, limit, buildings: Map.of_pairs(buildings) }
+}
+
+fn write_config(courts: [CourtEntry], attorneys: [AttorneyEntry] = ada_and_bo) {
+  write_file("config.json", json.encode(ConfigJson { attorneys, courts }))
+}
+
 // ## Running the watcher
 
 const continuously = "--config config.json --travel travel.csv --state state"
 const once = continuously + " --once"
 
-fn court_json(name: Str, poll_seconds: Int) -> Text {
-  `{"name": "NAME", "url": "URL", "poll_seconds": POLL, "limit": {"requests": 3, "per_seconds": 60}}`
-    .replace("NAME", name)
-    .replace("URL", peer_address(name))
-    .replace("POLL", "{poll_seconds}")
+// Returns the output of a pass in which some court is down, so that its stored calendar counts.
+fn output_when_down(options: Str = "") -> Text {
+  pass = run_command(once + options)
+  expect pass.exit_code == 1 and pass.stderr.contains("checked")
+  pass.stdout
 }
+
+const only_ada: List<AttorneyEntry> = [AttorneyEntry { name: "Ada", bar_numbers: ["A1"] }]
 
 // Ada has an hour between her two hearings, and needs twenty minutes. The county court is set to be
 // polled more often than its limit allows.
 fn with_courts(scene: fn()) {
   publish("county", [hearing("CV-1", "09:00", "10:00")])
   publish("federal", [hearing("CR-2", "11:00", "12:00", "Annex")])
-  config_json =
-    `{"attorneys": [{"name": "Ada", "bar_numbers": ["A1"]}], "courts": [COURTS]}`.replace(
-      "COURTS",
-      "{court_json("county", 5)}, {court_json("federal", 60)}",
-    )
-  files: [(Str, [u8])] = [
-    ("config.json", config_json),
-    ("travel.csv", "from,to,minutes\nMain,Annex,20\n"),
-  ]
-  scenarios.run(main, autostart: false, files: files, scene)
+  files: [(Str, [u8])] = [("travel.csv", "from,to,minutes\nMain,Annex,20\n")]
+  scenarios.run(main, autostart: false, files: files, () => {
+    write_config([court_entry("county"), court_entry("federal", 60)], only_ada)
+    scene()
+  })
 }
 
 fn move_into_conflict() { publish("county", [hearing("CV-1", "09:50", "10:50")]) }
@@ -133,14 +173,8 @@ test "a court whose turn is far off is left unchecked, and its calendar still co
   with_courts(() => {
     move_into_conflict()
     _ = run_command(once)
-    original = read_file("config.json") else panic("the config is there")
-    write_file(
-      "config.json",
-      original.replace(
-        `60, "limit": {"requests": 3, "per_seconds": 60}`,
-        `60, "limit": {"requests": 3, "per_seconds": 600}`,
-      ),
-    )
+    strict = RequestLimit { requests: 3, per_seconds: 600 }
+    write_config([court_entry("county"), court_entry("federal", 60, strict)], only_ada)
     expect run_command(once) == CommandResult {
       exit_code: 1,
       stdout: conflict,
@@ -171,28 +205,19 @@ test "two courts' buildings that share a name can be told apart" {
     publish("federal", [hearing("CR-2", "11:00", "12:00", "Main")])
     expect run_command(once) == CommandResult { stdout: ambiguous }
 
-    original = read_file("config.json") else panic("the config is there")
-    write_file(
-      "config.json",
-      original.replace(`"federal",`, `"federal", "buildings": {"Main": "Annex"},`),
-    )
+    federal = court_entry("federal", 60, buildings: [("Main", "Annex")])
+    write_config([court_entry("county"), federal], only_ada)
     expect run_command(once) == CommandResult { stdout: conflict }
   })
 }
 
 // ## Hearings that come and go
 
-fn write_firm(courts: [Text]) {
-  ada = `{"name": "Ada Lin", "bar_numbers": ["NY-1001", "SDNY-77"]}`
-  bo = `{"name": "Bo Park", "bar_numbers": ["NY-1002"]}`
-  write_file("config.json", "\{\"attorneys\": [{ada}, {bo}], \"courts\": [{courts.join(", ")}]\}")
-}
-
 // Ada Lin and Bo Park appear in the county court, which hasn't been polled yet.
 fn with_firm(scene: fn()) {
   files: [(Str, [u8])] = [("travel.csv", "from,to,minutes\n")]
   scenarios.run(main, autostart: false, files: files, () => {
-    write_firm([court_json("county", 5)])
+    write_config([court_entry("county")])
     scene()
   })
 }
@@ -257,12 +282,12 @@ test "an attorney who's taken off a past hearing as it's adjourned is told" {
     past = [("09:00", "CV-1"), ("11:00", "CV-2"), ("13:00", "CV-3")].map(
       ((start, case)) => hour_at(start, case, day: "2020-01-06")
     )
-    write_firm([stored_court("county", past)])
+    write_config([stored_court("county", past)])
 
     // Bo is also given CV-2, and CV-3 is dropped, but those two are over.
     fresh = [hour_at("09:00", "CV-1", "NY-1002"), hour_at("11:00", "CV-2", "NY-1002", "2020-01-06")]
     write_file("state/county.pending.json", saved_json(fresh))
-    expect output_with("")
+    expect output_when_down()
       == ada_adjourned
         + ada_adjourned.replace("Ada Lin", "Bo Park")
         + "DROPPED Ada Lin: county CV-1 hearing 1 {long_past}: change of attorneys\n"
@@ -317,8 +342,7 @@ test "a hearing that was passed over is warned of once its attorney joins the fi
     publish_entries([spoiled(hour_at("09:00", "CV-1", "NY-2002"), "room")])
     expect run_command(once) == CommandResult {}
 
-    original = read_file("config.json") else panic("the config is there")
-    write_file("config.json", original.replace("NY-1002", "NY-2002"))
+    write_config([court_entry("county")], [ada, AttorneyEntry { ..bo, bar_numbers: ["NY-2002"] }])
     pass = run_command(once)
     expect pass.exit_code == 1
       and pass.stderr.starts_with(unread)
@@ -354,22 +378,16 @@ test "a court's text can't start a line of its own in a warning" {
 // ## Buildings that share a name
 
 fn saved_json(hearings: [Hearing]) -> Text {
-  calendar_json(hearings).replace(`{"hearings"`, `{"url_hash": "0", "tag": null, "hearings"`)
+  entries = hearings.map(listed => json.encode(listed))
+  json.object().text("url_hash", "0").raw("tag", "null").raw_list("hearings", entries).finish()
 }
 
 // Stores the court's calendar, takes the court down, and returns its entry for the config.
-fn stored_court(name: Str, hearings: [Hearing], buildings: Str = "") -> Text {
+fn stored_court(name: Str, hearings: [Hearing], buildings: [(Text, Text)] = []) -> CourtEntry {
   write_file("state/{name}.calendar.json", saved_json(hearings))
-  entry = court_json(name, 300).replace(`"limit"`, "\"buildings\": \{{buildings}\}, \"limit\"")
+  entry = court_entry(name, 300, buildings: buildings)
   set_peer(name, :down)
   entry
-}
-
-fn output_when_down(courts: [Text]) -> Text {
-  write_firm(courts)
-  pass = run_command(once)
-  expect pass.exit_code == 1 and pass.stderr.contains("checked")
-  pass.stdout
 }
 
 fn Hearing.held_in(self, building: Str) -> Hearing { Hearing { ..self, building } }
@@ -379,33 +397,35 @@ const ambiguous = "AMBIGUOUS building Main (county, federal): taken to be one bu
 test "a name that two courts use is pointed out" {
   with_firm(() => {
     federal = stored_court("federal", [hour_at("10:00", "CR-7")])
-    expect output_when_down([federal, stored_court("county", [hour_at("09:00", "CV-1")])])
-      == ambiguous
+    write_config([federal, stored_court("county", [hour_at("09:00", "CV-1")])])
+    expect output_when_down() == ambiguous
   })
 }
 
 test "a name isn't pointed out if the config gives it for each court where the firm is due" {
   with_firm(() => {
     others = [hour_at("09:00", "CR-6", day: "2020-03-04"), hour_at("09:00", "CR-7", "NY-2002")]
-    expect output_when_down([
-      stored_court("county", [hour_at("09:00", "CV-1")], `"Main": "Main"`),
+    write_config([
+      stored_court("county", [hour_at("09:00", "CV-1")], [("Main", "Main")]),
       stored_court(
         "family",
         [hour_at("10:00", "FA-3").held_in("Courthouse")],
-        `"Courthouse": "Main"`,
+        [("Courthouse", "Main")],
       ),
       stored_court("federal", others),
-    ]) == ""
+    ])
+    expect output_when_down() == ""
   })
 }
 
 test "a name isn't pointed out once one court's building is renamed" {
   with_firm(() => {
     write_file("travel.csv", "from,to,minutes\nCounty Main,Main,25\n")
-    expect output_when_down([
-      stored_court("county", [hour_at("09:00", "CV-1")], `"Main": "County Main"`),
+    write_config([
+      stored_court("county", [hour_at("09:00", "CV-1")], [("Main", "County Main")]),
       stored_court("federal", [hour_at("10:00", "CR-7")]),
     ])
+    expect output_when_down()
       == "CONFLICT Ada Lin: county CV-1 hearing 1 (2099-03-04 09:00-10:00 UTC, County Main room 4) "
         + "and federal CR-7 hearing 1 (2099-03-04 10:00-11:00 UTC, Main room 4): "
         + "0 min apart, but travel takes 25 min\n"
@@ -422,15 +442,16 @@ test "shared names come in order, before the conflicts, whichever attorneys are 
       hour_at("09:00", "CR-7", "NY-1002", "2099-03-09"),
       hour_at("09:00", "CR-8", day: "2099-03-10").held_in("Annex"),
     ]
-    expect output_when_down([
+    write_config([
       stored_court("federal", federal),
-      stored_court("county", county, `"Main": "Main"`),
+      stored_court("county", county, [("Main", "Main")]),
       stored_court(
         "family",
         [hour_at("09:30", "FA-3").held_in("Courthouse")],
-        `"Courthouse": "Main"`,
+        [("Courthouse", "Main")],
       ),
     ])
+    expect output_when_down()
       == "AMBIGUOUS building Annex (county, federal): taken to be one building\n"
         + "AMBIGUOUS building Main (county, family, federal): taken to be one building\n"
         + "CONFLICT Ada Lin: county CV-1 hearing 1 {at_nine} "
@@ -440,18 +461,13 @@ test "shared names come in order, before the conflicts, whichever attorneys are 
 
 // ## Bar numbers
 
-fn edit_config(from: Str, to: Str) {
-  original = read_file("config.json") else panic("the config is there")
-  write_file("config.json", original.replace(from, to))
-}
-
 fn Hearing.listing(self, number: Text) -> Hearing { Hearing { ..self, attorneys: [number] } }
 
 const ada_overlaps = "CONFLICT Ada Lin: county CV-1 hearing 1 {at_nine} "
   + "and county CV-2 hearing 1 (2099-03-04 09:30-10:30 UTC, Main room 4): they overlap\n"
 
 test "a bar number that's spelled another way doesn't hide a conflict" {
-  numbers = each(`"NY-1001"`, `"NY-1001", "NY 001001"`)
+  bar_numbers: List<Text> = each(["NY-1001", "SDNY-77"], ["NY-1001", "NY 001001", "SDNY-77"])
   with_firm(() => {
     county = [
       hour_at("09:00", "CV-1"),
@@ -462,9 +478,8 @@ test "a bar number that's spelled another way doesn't hide a conflict" {
       hour_at("09:00", "CV-6", "1001"),
       hour_at("09:00", "CV-7", "NY-101"),
     ]
-    write_firm([stored_court("county", county)])
-    edit_config(`"NY-1001"`, numbers)
-    expect output_with("")
+    write_config([stored_court("county", county)], [AttorneyEntry { ..ada, bar_numbers }, bo])
+    expect output_when_down()
       == ada_overlaps
         + "CONFLICT Ada Lin: county CV-3 hearing 1 (2099-03-04 13:00-14:00 UTC, Main room 4) "
         + "and county CV-4 hearing 1 (2099-03-04 13:30-14:30 UTC, Main room 4): they overlap\n"
@@ -490,7 +505,7 @@ test "a bar number that's spelled another way doesn't hide a faulty hearing" {
 test "a bar number can't be two attorneys', however it's spelled" {
   with_firm(() => {
     publish("county", [])
-    edit_config("NY-1002", "NY 01001")
+    write_config([court_entry("county")], [ada, AttorneyEntry { ..bo, bar_numbers: ["NY 01001"] }])
     pass = run_command(once)
     expect pass.exit_code == 2 and pass.stdout == "" and Peers.visits.is_empty()
     expect pass.stderr.contains("twice")
@@ -503,14 +518,6 @@ const covered = " --cover cover.csv"
 
 fn write_cover(rows: [Text]) {
   write_file("cover.csv", "court,case,id,date,attorney,covered_by\n{rows.join("\n")}")
-}
-
-fn write_firm_of_four(courts: [Text]) {
-  write_firm(courts)
-  di = `{"name": "Di Roy", "bar_numbers": ["NY-1004"]}`
-  cy = `{"name": "Cy Doe", "bar_numbers": ["NY-1003"]}`
-  original = read_file("config.json") else panic("the config is there")
-  write_file("config.json", original.replace(`"attorneys": [`, "\"attorneys\": [{di}, {cy}, "))
 }
 
 fn Hearing.lasting(self, length: Duration) -> Hearing { Hearing { ..self, end: @start + length } }
@@ -528,20 +535,17 @@ fn with_busy_day(scene: fn()) {
       hour_at("09:00", "CV-0", day: "2020-03-04"),
     ]
     federal = [hour_at("09:30", "CR-7").held_in("Courthouse")]
-    write_firm_of_four([
-      stored_court("county", county),
-      stored_court("federal", federal, `"Courthouse": "Fed"`),
-      court_json("family", 300),
-    ])
+    write_config(
+      [
+        stored_court("county", county),
+        stored_court("federal", federal, [("Courthouse", "Fed")]),
+        court_entry("family", 300),
+      ],
+      all_four,
+    )
     set_peer("family", :down)
     scene()
   })
-}
-
-fn output_with(options: Str) -> Text {
-  pass = run_command(once + options)
-  expect pass.exit_code == 1 and pass.stderr.contains("checked")
-  pass.stdout
 }
 
 const bo_for_cr7 = "federal,CR-7,1,2099-03-04,Ada Lin,Bo Park"
@@ -550,7 +554,7 @@ const cy_for_cr7 = "federal,CR-7,1,2099-03-04,Ada Lin,Cy Doe"
 test "a cover file that's faulty or missing stops the watcher from starting" {
   (is_there, command) = (each(true, false), each(once, continuously))
   with_firm(() => {
-    write_firm_of_four([court_json("federal", 300)])
+    write_config([court_entry("federal", 300)], all_four)
     if is_there { write_cover([bo_for_cr7, cy_for_cr7]) }
     pass = run_command(command + covered)
     expect pass.exit_code == 2 and pass.stdout == "" and Peers.visits.is_empty()
@@ -570,11 +574,11 @@ const cy_is_late = "CONFLICT Cy Doe: {cr7} and county CV-3 hearing 1 "
 test "cover settles a conflict, and the colleague's day is checked instead" {
   with_busy_day(() => {
     write_cover(["federal, CR-7 ,1,2099-03-04, Ada Lin, Bo Park"])
-    expect output_with("") == ada_in_both
-    expect output_with(covered) == bo_covers
+    expect output_when_down() == ada_in_both
+    expect output_when_down(covered) == bo_covers
 
     write_cover([cy_for_cr7])
-    expect output_with(covered) == cy_covers + cy_is_late
+    expect output_when_down(covered) == cy_covers + cy_is_late
   })
 }
 
@@ -582,16 +586,16 @@ const suggesting = " --suggest"
 
 test "each hearing in a conflict gets a line of who's free for it, counting cover" {
   with_busy_day(() => {
-    expect output_with(suggesting)
+    expect output_when_down(suggesting)
       == ada_in_both
         + "FREE for county CV-1 hearing 1: Bo Park, Cy Doe\n"
         + "FREE for federal CR-7 hearing 1: Bo Park\n"
 
     write_cover(["federal, CR-7 ,1,2099-03-04, Ada Lin, Bo Park"])
-    expect output_with(covered + suggesting) == bo_covers
+    expect output_when_down(covered + suggesting) == bo_covers
 
     write_cover([cy_for_cr7])
-    expect output_with(covered + suggesting)
+    expect output_when_down(covered + suggesting)
       == cy_covers
         + cy_is_late
         + "FREE for federal CR-7 hearing 1: Bo Park\n"
@@ -602,12 +606,15 @@ test "each hearing in a conflict gets a line of who's free for it, counting cove
 test "rows don't chain, their lines come first, and someone who's booked can be free" {
   with_firm(() => {
     federal = [hour_at("09:30", "CR-7"), hour_at("08:00", "CR-8", "NY-1003").lasting(75m)]
-    write_firm_of_four([
-      stored_court("county", [hour_at("09:00", "CV-1", "NY-1001 NY-1002 NY-1004")]),
-      stored_court("federal", federal, `"Courthouse": "Fed"`),
-    ])
+    write_config(
+      [
+        stored_court("county", [hour_at("09:00", "CV-1", "NY-1001 NY-1002 NY-1004")]),
+        stored_court("federal", federal, [("Courthouse", "Fed")]),
+      ],
+      all_four,
+    )
     write_cover([bo_for_cv1, bo_for_cr7, "federal,CR-7,1,2099-03-04,Bo Park,Cy Doe"])
-    expect output_with(covered + suggesting)
+    expect output_when_down(covered + suggesting)
       == bo_covers_cv1
         + bo_covers.replace("Fed", "Main")
         + "LAPSED Cy Doe for Bo Park: federal CR-7 hearing 1 on 2099-03-04: attorney not listed\n"
@@ -629,7 +636,7 @@ test "a row that doesn't hold says why, unless it's past or its court has no cal
       "county,CV-0,1,2020-03-04,Ada Lin,Bo Park",
       "family,FA-3,1,2099-03-04,Ada Lin,Bo Park",
     ])
-    expect output_with(covered)
+    expect output_when_down(covered)
       == "LAPSED Bo Park for Ada Lin: federal CR-7 hearing 1 on 2099-03-03: on another day\n"
         + "LAPSED Bo Park for Ada Lin: county CV-1 hearing 2 on 2099-03-04: not on the calendar\n"
         + "LAPSED Cy Doe for Ada Lin: county CV-2 hearing 1 on 2099-03-04: attorney not listed\n"
@@ -673,10 +680,10 @@ test "a colleague is told of a move, for as long as their row holds" {
 
 test "cover lapses when a past hearing is adjourned" {
   with_firm(() => {
-    write_firm([stored_court("county", [hour_at("09:00", "CV-1", day: "2020-01-06")])])
+    write_config([stored_court("county", [hour_at("09:00", "CV-1", day: "2020-01-06")])])
     write_file("state/county.pending.json", saved_json(cv1_at("09:00")))
     write_cover(["county,CV-1,1,2020-01-06,Ada Lin,Bo Park"])
-    expect output_with(covered)
+    expect output_when_down(covered)
       == ada_adjourned
         + ada_adjourned.replace("Ada Lin", "Bo Park")
         + "LAPSED Bo Park for Ada Lin: county CV-1 hearing 1 on 2020-01-06: on another day\n"
@@ -690,7 +697,7 @@ test "a row with a past date has a line only if its hearing is still to come" {
       hour_at("09:00", "CV-2", day: "2020-02-03"),
       hour_at("09:00", "CV-4", day: "2020-01-06"),
     ]
-    write_firm_of_four([stored_court("county", county)])
+    write_config([stored_court("county", county)], all_four)
     write_cover([
       "county,CV-1,1,2020-03-04,Ada Lin,Bo Park",
       "county,CV-2,1,2020-01-06,Ada Lin,Bo Park",
@@ -698,7 +705,7 @@ test "a row with a past date has a line only if its hearing is still to come" {
       "county,CV-4,1,2020-01-06,Ada Lin,Bo Park",
       "county,CV-1,1,2099-03-04,Ada Lin,Cy Doe",
     ])
-    expect output_with(covered)
+    expect output_when_down(covered)
       == "LAPSED Bo Park for Ada Lin: county CV-1 hearing 1 on 2020-03-04: on another day\n"
         + bo_covers_cv1.replace("Bo Park", "Cy Doe")
   })
@@ -763,7 +770,7 @@ test "a poll of one court brings in a row for another, which is still waiting fo
   with_firm(() => {
     county = stored_court("county", [hour_at("09:00", "CV-1")])
     publish("federal", [])
-    write_firm([county, court_json("federal", 5)])
+    write_config([county, court_entry("federal")])
     write_cover([])
     watcher = start_command(continuously + covered)
     wait(10s)
@@ -778,11 +785,7 @@ test "a poll of one court brings in a row for another, which is still waiting fo
 
 fn only(name: Str) -> Text { " --attorney '{name}'" }
 
-fn write_firm_with_namesake(courts: [Text]) {
-  write_firm_of_four(courts)
-  original = read_file("config.json") else panic("the config is there")
-  write_file("config.json", original.replace("Di Roy", "Ada Lind"))
-}
+const namesake_firm: List<AttorneyEntry> = [AttorneyEntry { ..di, name: "Ada Lind" }, cy, ada, bo]
 
 fn Hearing.in_room(self, room: Str) -> Hearing { Hearing { ..self, room } }
 
@@ -798,7 +801,7 @@ fn with_two_adas(federal_building: Str, scene: fn()) {
       hour_at("10:40", "CV-5", "NY-1002").lasting(50m).in_room("6"),
     ]
     federal = [hour_at("09:30", "CR-7").held_in(federal_building).in_room("2")]
-    write_firm_with_namesake([stored_court("county", county), stored_court("federal", federal)])
+    write_config([stored_court("county", county), stored_court("federal", federal)], namesake_firm)
     write_cover([bo_for_cr7, "county,CV-2,1,2099-03-05,Ada Lind,Cy Doe"])
     scene()
   })
@@ -811,15 +814,15 @@ const ada_unchecked =
 
 test "an attorney gets their own findings, and not those of a longer name" {
   with_two_adas("Fed", () => {
-    expect output_with(only("Ada Lin"))
+    expect output_when_down(only("Ada Lin"))
       == ada_in_both.replace("Fed room 4", "Fed room 2") + ada_unchecked
-    expect output_with(only("Cy Doe")) == ""
+    expect output_when_down(only("Cy Doe")) == ""
   })
 }
 
 test "an attorney gets the FREE lines of their own conflicts, and not those that name them" {
   with_two_adas("Fed", () => {
-    expect output_with(suggesting + only("Ada Lind"))
+    expect output_when_down(suggesting + only("Ada Lind"))
       == "CONFLICT Ada Lind: county CV-2 hearing 1 (2099-03-04 13:00-14:00 UTC, Main room 4) "
         + "and county CV-3 hearing 1 (2099-03-04 13:30-14:30 UTC, Main room 5): they overlap\n"
         + "FREE for county CV-2 hearing 1: Bo Park, Cy Doe\n"
@@ -830,20 +833,20 @@ test "an attorney gets the FREE lines of their own conflicts, and not those that
 test "a row's line goes to the colleague and the attorney of record, and its conflict to the first" {
   with_two_adas("Fed", () => {
     covering = bo_covers.replace("room 4", "room 2")
-    expect output_with(covered + suggesting + only("Bo Park"))
+    expect output_when_down(covered + suggesting + only("Bo Park"))
       == covering
         + "CONFLICT Bo Park: federal CR-7 hearing 1 (2099-03-04 09:30-10:30 UTC, Fed room 2) "
         + "and county CV-5 hearing 1 (2099-03-04 10:40-11:30 UTC, Main room 6): "
         + "10 min apart, but travel takes 20 min\n"
         + "FREE for federal CR-7 hearing 1: Ada Lind, Cy Doe\n"
         + "FREE for county CV-5 hearing 1: Ada Lind, Cy Doe\n"
-    expect output_with(covered + suggesting + only("Ada Lin")) == covering + ada_unchecked
+    expect output_when_down(covered + suggesting + only("Ada Lin")) == covering + ada_unchecked
   })
 }
 
 test "an attorney gets their lapsed row, and every shared building name" {
   with_two_adas("Main", () => {
-    expect output_with(covered + suggesting + only("Cy Doe"))
+    expect output_when_down(covered + suggesting + only("Cy Doe"))
       == "LAPSED Cy Doe for Ada Lind: county CV-2 hearing 1 on 2099-03-05: on another day\n"
         + ambiguous
   })
@@ -1069,8 +1072,7 @@ fn with_county_busy(scene: fn()) {
   with_firm(() => {
     county = [hour_at("09:00", "CV-1"), hour_at("09:30", "CV-2")]
     write_file("state/county.calendar.json", saved_json(county))
-    write_firm([court_json("county", 1)])
-    edit_config(`"requests": 3, "per_seconds": 60`, `"requests": 10, "per_seconds": 1`)
+    write_config([court_entry("county", 1, RequestLimit { requests: 10, per_seconds: 1 })])
     write_cover([bo_for_cv1])
     Peers.busy["county"] = 86400
     scene()
@@ -1111,14 +1113,22 @@ type Trouble = answers | busy | strict | hangs | down
 type PollSeconds = Int where 5 <= it <= 45
 type Pause = Int where 0 <= it <= 40_000  // in milliseconds
 
-fn troubled_court(name: Str, hearings: [Hearing], poll: PollSeconds, trouble: Trouble) -> Text {
+fn troubled_court(
+  name: Str,
+  hearings: [Hearing],
+  poll: PollSeconds,
+  trouble: Trouble,
+) -> CourtEntry {
   write_file("state/{name}.calendar.json", saved_json(hearings))
   publish(name, hearings)
-  entry = court_json(name, poll)
+  entry = court_entry(name, poll)
   match trouble {
     :answers => {}
     :busy => Peers.busy[name] = 86400
-    :strict => return entry.replace(`"per_seconds": 60`, `"per_seconds": 86400`)
+    :strict => return CourtEntry {
+      ..entry,
+      limit: RequestLimit { requests: 3, per_seconds: 86400 },
+    }
     :hangs => set_peer(name, :stall)
     :down => set_peer(name, :down)
   }
@@ -1135,7 +1145,7 @@ test "whatever the courts do, an edit of either table shows within the shortest 
   with_firm(() => {
     federal = [hearing("CR-2", "11:00", "12:00", "Annex").listing("NY-1001")]
     county = [hearing("CV-1", "09:50", "10:50").listing("NY-1001")]
-    write_firm([
+    write_config([
       troubled_court("county", county, polls[0], troubles[0]),
       troubled_court("federal", federal, polls[1], troubles[1]),
     ])
@@ -1179,7 +1189,7 @@ test "a timed check that can't be printed stops the watcher, though no poll is d
 
 test "a timed check and a poll that come together tell each thing once" {
   with_cv1_covered(() => {
-    write_firm([court_json("county", 30)])
+    write_config([court_entry("county", 30)])
     simulate(only: [], () => {
       watcher = start_command(continuously + covered)
       wait(20s)
@@ -1207,7 +1217,7 @@ test "a watcher says once if a first turn is over two minutes off, and takes it 
   set_time_limit(120s)
   seconds = retry_after * 10 + 5
   with_firm(() => {
-    write_firm([court_json("county", if is_polled_seldom { 3600 } else { 10 })])
+    write_config([court_entry("county", if is_polled_seldom { 3600 } else { 10 })])
     Peers.busy["county"] = seconds
     _ = run_command(once)
 
@@ -1524,7 +1534,7 @@ test "whoever each pass is for, every change is printed once, in order, as soon 
 ) {
   set_time_limit(120s)
   with_firm(() => {
-    write_firm_with_namesake([court_json("county", 5)])
+    write_config([court_entry("county")], namesake_firm)
     _ = pass_on([])
     var stored = List<Row>(), untold = List<Text>()
     for pass in passes {
@@ -1597,7 +1607,7 @@ test "a pass for one attorney prints just their lines of what it would print for
 ) {
   set_time_limit(120s)
   with_firm(() => {
-    write_firm_with_namesake([court_json("county", 5), court_json("federal", 5)])
+    write_config([court_entry("county"), court_entry("federal")], namesake_firm)
 
     // The county always answers first, so that two passes have their lines in the same order.
     set_peer("federal", :slow(5s))
@@ -1774,8 +1784,7 @@ test "passes that start together stay within the limits" {
 test "courts that change together leave the attorney with the right last word" {
   with_courts(() => {
     // Both courts are now polled once a minute, in step.
-    original = read_file("config.json") else panic("the config is there")
-    write_file("config.json", original.replace(`"poll_seconds": 5,`, `"poll_seconds": 60,`))
+    write_config([court_entry("county", 60), court_entry("federal", 60)], only_ada)
     move_into_conflict()
     simulate(only: [], () => {
       watcher = start_command(continuously)
@@ -1798,7 +1807,7 @@ test "courts that change together leave the attorney with the right last word" {
 
 test "courts that change together with the cover file tell the colleague each thing once" {
   with_firm(() => {
-    write_firm([court_json("county", 60), court_json("federal", 60)])
+    write_config([court_entry("county", 60), court_entry("federal", 60)])
     write_file("travel.csv", "from,to,minutes\nMain,Fed,20\n")
     publish("county", cv1_at("09:00"))
     publish("federal", [hour_at("11:00", "CR-7").held_in("Fed")])
@@ -1887,9 +1896,8 @@ test "a clock that's set back between runs neither stops the polling nor breaks 
 
 // Each court then gets one request in this many seconds.
 fn limit_courts_to_one_in(seconds: Int) {
-  original = read_file("config.json") else panic("the config is there")
-  limit = "\"requests\": 1, \"per_seconds\": {seconds}"
-  write_file("config.json", original.replace(`"requests": 3, "per_seconds": 60`, limit))
+  limit = RequestLimit { requests: 1, per_seconds: seconds }
+  write_config([court_entry("county", 5, limit), court_entry("federal", 60, limit)], only_ada)
 }
 
 test "single passes go on checking a court with a long spacing after the clock is set back" {
