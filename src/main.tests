@@ -7,7 +7,7 @@ import server/scenarios {
   set_disk_fault, set_peer, start_command, wait, write_file,
 }
 import ./calendar { Hearing }
-import ./samples { calendar_json, hearing }
+import ./samples { calendar_json }
 
 with scenarios
 
@@ -108,33 +108,32 @@ fn output_when_down(options: Str = "") -> Text {
   pass.stdout
 }
 
-const only_ada: List<AttorneyEntry> = [AttorneyEntry { name: "Ada", bar_numbers: ["A1"] }]
-
 // Ada has an hour between her two hearings, and needs twenty minutes. The county court is set to be
 // polled more often than its limit allows.
-fn with_courts(scene: fn()) {
-  publish("county", [hearing("CV-1", "09:00", "10:00")])
-  publish("federal", [hearing("CR-2", "11:00", "12:00", "Annex")])
-  files: [(Str, [u8])] = [("travel.csv", "from,to,minutes\nMain,Annex,20\n")]
-  scenarios.run(main, autostart: false, files: files, () => {
-    write_config([court_entry("county"), court_entry("federal", 60)], only_ada)
+fn with_two_courts(scene: fn()) {
+  with_firm(() => {
+    publish("county", cv1_at("09:00"))
+    publish("federal", [hearing_at("11:00", "CR-2", building: "Annex")])
+    write_config([court_entry("county"), court_entry("federal", 60)])
+    write_file("travel.csv", "from,to,minutes\nMain,Annex,20\n")
     scene()
   })
 }
 
-fn move_into_conflict() { publish("county", [hearing("CV-1", "09:50", "10:50")]) }
+fn move_into_conflict() { publish("county", cv1_at("09:50")) }
 
-const rescheduled = "RESCHEDULED Ada: county CV-1 hearing 1 moved "
-  + "from (2027-03-02 09:00-10:00 UTC, Main room 1) to (2027-03-02 09:50-10:50 UTC, Main room 1)\n"
+const rescheduled = "RESCHEDULED Ada Lin: county CV-1 hearing 1 moved "
+  + "from (2099-03-04 09:00-10:00 UTC, Main room 4) to (2099-03-04 09:50-10:50 UTC, Main room 4)\n"
 
-const conflict = "CONFLICT Ada: county CV-1 hearing 1 (2027-03-02 09:50-10:50 UTC, Main room 1) "
-  + "and federal CR-2 hearing 1 (2027-03-02 11:00-12:00 UTC, Annex room 1): "
-  + "10 min apart, but travel takes 20 min\n"
+const conflict =
+  "CONFLICT Ada Lin: county CV-1 hearing 1 (2099-03-04 09:50-10:50 UTC, Main room 4) "
+    + "and federal CR-2 hearing 1 (2099-03-04 11:00-12:00 UTC, Annex room 4): "
+    + "10 min apart, but travel takes 20 min\n"
 
 // ## A single pass
 
 test "a move is reported once, and its conflict for as long as it stands" {
-  with_courts(() => {
+  with_two_courts(() => {
     expect run_command(once) == CommandResult {}
     move_into_conflict()
     expect run_command(once) == CommandResult { stdout: rescheduled + conflict }
@@ -144,7 +143,7 @@ test "a move is reported once, and its conflict for as long as it stands" {
 }
 
 test "a not-modified reply leaves the stored calendar as it was" {
-  with_courts(() => {
+  with_two_courts(() => {
     _ = run_command(once)
     stored = read_file("state/county.calendar.json")
     expect run_command(once) == CommandResult {} and statuses("county") == [200, 304]
@@ -153,7 +152,7 @@ test "a not-modified reply leaves the stored calendar as it was" {
 }
 
 test "a court that fails keeps its last calendar, and the others are still checked" {
-  with_courts(() => {
+  with_two_courts(() => {
     _ = run_command(once)
     move_into_conflict()
     match each(0..4) {
@@ -170,11 +169,11 @@ test "a court that fails keeps its last calendar, and the others are still check
 }
 
 test "a court whose turn is far off is left unchecked, and its calendar still counts" {
-  with_courts(() => {
+  with_two_courts(() => {
     move_into_conflict()
     _ = run_command(once)
     strict = RequestLimit { requests: 3, per_seconds: 600 }
-    write_config([court_entry("county"), court_entry("federal", 60, strict)], only_ada)
+    write_config([court_entry("county"), court_entry("federal", 60, strict)])
     expect run_command(once) == CommandResult {
       exit_code: 1,
       stdout: conflict,
@@ -192,7 +191,7 @@ test "a bad file stops the watcher before it sends anything" {
     ("state/county.request.json", "\{", `"county.request.json" in the state folder is damaged`),
     ("state/county.held.json", "\{", `"county.held.json" in the state folder is damaged`),
   )
-  with_courts(() => {
+  with_two_courts(() => {
     write_file(file, text)
     pass = run_command(once)
     expect pass.exit_code == 2 and pass.stderr.contains(message) and Peers.visits.is_empty()
@@ -200,13 +199,13 @@ test "a bad file stops the watcher before it sends anything" {
 }
 
 test "two courts' buildings that share a name can be told apart" {
-  with_courts(() => {
+  with_two_courts(() => {
     move_into_conflict()
-    publish("federal", [hearing("CR-2", "11:00", "12:00", "Main")])
+    publish("federal", [hearing_at("11:00", "CR-2")])
     expect run_command(once) == CommandResult { stdout: ambiguous }
 
     federal = court_entry("federal", 60, buildings: [("Main", "Annex")])
-    write_config([court_entry("county"), federal], only_ada)
+    write_config([court_entry("county"), federal])
     expect run_command(once) == CommandResult { stdout: conflict }
   })
 }
@@ -222,15 +221,17 @@ fn with_firm(scene: fn()) {
   })
 }
 
-fn hour_at(
+fn hearing_at(
   time_of_day: Str,
   case: Str,
-  counsel: Str = "NY-1001",
+  counsel: [Text] = ["NY-1001"],
   day: Str = "2099-03-04",
+  length: Duration = 1h,
+  building: Str = "Main",
+  room: Str = "4",
 ) -> Hearing {
   start = time.parse("{day}T{time_of_day}:00Z") else panic("a test gave a bad time")
-  attorneys = counsel.words().map(number => copy number)
-  Hearing { case, id: "1", start, end: start + 1h, building: "Main", room: "4", attorneys }
+  Hearing { case, id: "1", start, end: start + length, building, room, attorneys: counsel }
 }
 
 fn pass_on(hearings: [Hearing]) -> CommandResult {
@@ -241,7 +242,7 @@ fn pass_on(hearings: [Hearing]) -> CommandResult {
 // The county's first calendar has just Ada's CV-1, at 09:00.
 fn after_first_calendar(scene: fn()) {
   with_firm(() => {
-    expect pass_on([hour_at("09:00", "CV-1")]) == CommandResult {}
+    expect pass_on(cv1_at("09:00")) == CommandResult {}
     scene()
   })
 }
@@ -255,7 +256,7 @@ const ada_moved = "RESCHEDULED Ada Lin: county CV-1 hearing 1 moved from {at_nin
 test "a hearing that's relisted is reported as dropped, and then as added" {
   after_first_calendar(() => {
     expect pass_on([]) == CommandResult { stdout: ada_dropped }
-    expect pass_on([hour_at("14:00", "CV-1"), hour_at("09:00", "CV-0", day: "2020-03-04")])
+    expect pass_on([hearing_at("14:00", "CV-1"), hearing_at("09:00", "CV-0", day: "2020-03-04")])
       == CommandResult { stdout: ada_added }
     expect run_command(once) == CommandResult {} and statuses("county") == [200, 200, 200, 304]
   })
@@ -263,7 +264,7 @@ test "a hearing that's relisted is reported as dropped, and then as added" {
 
 test "a hearing that moves and changes hands is reported to both attorneys" {
   after_first_calendar(() => {
-    expect pass_on([hour_at("14:00", "CV-1", "NY-1002")]) == CommandResult {
+    expect pass_on([hearing_at("14:00", "CV-1", ["NY-1002"])]) == CommandResult {
       stdout: ada_moved
         + ada_moved.replace("Ada Lin", "Bo Park")
         + "DROPPED Ada Lin: county CV-1 hearing 1 {at_nine}: change of attorneys\n"
@@ -280,12 +281,15 @@ const ada_adjourned =
 test "an attorney who's taken off a past hearing as it's adjourned is told" {
   with_firm(() => {
     past = [("09:00", "CV-1"), ("11:00", "CV-2"), ("13:00", "CV-3")].map(
-      ((start, case)) => hour_at(start, case, day: "2020-01-06")
+      ((start, case)) => hearing_at(start, case, day: "2020-01-06")
     )
     write_config([stored_court("county", past)])
 
     // Bo is also given CV-2, and CV-3 is dropped, but those two are over.
-    fresh = [hour_at("09:00", "CV-1", "NY-1002"), hour_at("11:00", "CV-2", "NY-1002", "2020-01-06")]
+    fresh = [
+      hearing_at("09:00", "CV-1", ["NY-1002"]),
+      hearing_at("11:00", "CV-2", ["NY-1002"], "2020-01-06"),
+    ]
     write_file("state/county.pending.json", saved_json(fresh))
     expect output_when_down()
       == ada_adjourned
@@ -311,9 +315,9 @@ fn publish_entries(entries: [Text]) {
 
 test "another firm's bad hearings don't hide a move" {
   after_first_calendar(() => {
-    twice = json.encode(hour_at("09:00", "CV-8", "NY-2002"))
-    no_room = spoiled(hour_at("09:00", "CV-9", "NY-2002"), "room")
-    publish_entries([no_room, twice, twice, json.encode(hour_at("14:00", "CV-1"))])
+    twice = json.encode(hearing_at("09:00", "CV-8", ["NY-2002"]))
+    no_room = spoiled(hearing_at("09:00", "CV-9", ["NY-2002"]), "room")
+    publish_entries([no_room, twice, twice, json.encode(hearing_at("14:00", "CV-1"))])
     expect run_command(once) == CommandResult { stdout: ada_moved }
     expect run_command(once) == CommandResult {} and statuses("county") == [200, 200, 304]
   })
@@ -323,8 +327,8 @@ const unread = "docket-watch: county CV-1 hearing 1 couldn't be read: "
 
 test "a hearing of the firm's that can't be read goes on counting, and is warned of" {
   after_first_calendar(() => {
-    second = hour_at("09:30", "CV-2")
-    publish_entries([spoiled(hour_at("09:00", "CV-1", ""), "end"), json.encode(second)])
+    second = hearing_at("09:30", "CV-2")
+    publish_entries([spoiled(hearing_at("09:00", "CV-1", []), "end"), json.encode(second)])
     shown = "county CV-2 hearing 1 (2099-03-04 09:30-10:30 UTC, Main room 4)"
     overlap = "CONFLICT Ada Lin: county CV-1 hearing 1 {at_nine} and {shown}: they overlap\n"
 
@@ -333,13 +337,13 @@ test "a hearing of the firm's that can't be read goes on counting, and is warned
     expect pass.stderr.starts_with(unread) and pass.stderr.lines().size == 1
     expect run_command(once) == CommandResult { ..pass, stdout: overlap }
     expect statuses("county") == [200, 200, 304]
-    expect pass_on([hour_at("14:00", "CV-1"), second]) == CommandResult { stdout: ada_moved }
+    expect pass_on([hearing_at("14:00", "CV-1"), second]) == CommandResult { stdout: ada_moved }
   })
 }
 
 test "a hearing that was passed over is warned of once its attorney joins the firm" {
   with_firm(() => {
-    publish_entries([spoiled(hour_at("09:00", "CV-1", "NY-2002"), "room")])
+    publish_entries([spoiled(hearing_at("09:00", "CV-1", ["NY-2002"]), "room")])
     expect run_command(once) == CommandResult {}
 
     write_config([court_entry("county")], [ada, AttorneyEntry { ..bo, bar_numbers: ["NY-2002"] }])
@@ -352,13 +356,13 @@ test "a hearing that was passed over is warned of once its attorney joins the fi
 
 test "a running watcher warns at each poll that's answered, until the hearing is mended" {
   with_firm(() => {
-    publish("county", [hour_at("09:00", "CV-1"), hour_at("14:00", "CV-1")])
+    publish("county", [hearing_at("09:00", "CV-1"), hearing_at("14:00", "CV-1")])
     watcher = start_command(continuously)
     wait(50s)
     set_peer("county", :status(404))
     wait(20s)
     set_peer("county", :ok)
-    publish("county", [hour_at("14:00", "CV-1")])
+    publish("county", cv1_at("14:00"))
     wait(1m)
     expect watcher.stdout() == ada_added
     expect watcher.stderr()
@@ -370,7 +374,7 @@ test "a running watcher warns at each poll that's answered, until the hearing is
 
 test "a court's text can't start a line of its own in a warning" {
   with_firm(() => {
-    publish_entries([spoiled(hour_at("09:00", "CV-1\ndocket-watch: "), "room")])
+    publish_entries([spoiled(hearing_at("09:00", "CV-1\ndocket-watch: "), "room")])
     expect run_command(once).stderr.lines().size == 1
   })
 }
@@ -390,26 +394,27 @@ fn stored_court(name: Str, hearings: [Hearing], buildings: [(Text, Text)] = []) 
   entry
 }
 
-fn Hearing.held_in(self, building: Str) -> Hearing { Hearing { ..self, building } }
-
 const ambiguous = "AMBIGUOUS building Main (county, federal): taken to be one building\n"
 
 test "a name that two courts use is pointed out" {
   with_firm(() => {
-    federal = stored_court("federal", [hour_at("10:00", "CR-7")])
-    write_config([federal, stored_court("county", [hour_at("09:00", "CV-1")])])
+    federal = stored_court("federal", [hearing_at("10:00", "CR-7")])
+    write_config([federal, stored_court("county", cv1_at("09:00"))])
     expect output_when_down() == ambiguous
   })
 }
 
 test "a name isn't pointed out if the config gives it for each court where the firm is due" {
   with_firm(() => {
-    others = [hour_at("09:00", "CR-6", day: "2020-03-04"), hour_at("09:00", "CR-7", "NY-2002")]
+    others = [
+      hearing_at("09:00", "CR-6", day: "2020-03-04"),
+      hearing_at("09:00", "CR-7", ["NY-2002"]),
+    ]
     write_config([
-      stored_court("county", [hour_at("09:00", "CV-1")], [("Main", "Main")]),
+      stored_court("county", cv1_at("09:00"), [("Main", "Main")]),
       stored_court(
         "family",
-        [hour_at("10:00", "FA-3").held_in("Courthouse")],
+        [hearing_at("10:00", "FA-3", building: "Courthouse")],
         [("Courthouse", "Main")],
       ),
       stored_court("federal", others),
@@ -422,8 +427,8 @@ test "a name isn't pointed out once one court's building is renamed" {
   with_firm(() => {
     write_file("travel.csv", "from,to,minutes\nCounty Main,Main,25\n")
     write_config([
-      stored_court("county", [hour_at("09:00", "CV-1")], [("Main", "County Main")]),
-      stored_court("federal", [hour_at("10:00", "CR-7")]),
+      stored_court("county", cv1_at("09:00"), [("Main", "County Main")]),
+      stored_court("federal", [hearing_at("10:00", "CR-7")]),
     ])
     expect output_when_down()
       == "CONFLICT Ada Lin: county CV-1 hearing 1 (2099-03-04 09:00-10:00 UTC, County Main room 4) "
@@ -435,19 +440,19 @@ test "a name isn't pointed out once one court's building is renamed" {
 test "shared names come in order, before the conflicts, whichever attorneys are due there" {
   with_firm(() => {
     county = [
-      hour_at("09:00", "CV-1"),
-      hour_at("09:00", "CV-2", "NY-1002", "2099-03-06").held_in("Annex"),
+      hearing_at("09:00", "CV-1"),
+      hearing_at("09:00", "CV-2", ["NY-1002"], "2099-03-06", building: "Annex"),
     ]
     federal = [
-      hour_at("09:00", "CR-7", "NY-1002", "2099-03-09"),
-      hour_at("09:00", "CR-8", day: "2099-03-10").held_in("Annex"),
+      hearing_at("09:00", "CR-7", ["NY-1002"], "2099-03-09"),
+      hearing_at("09:00", "CR-8", day: "2099-03-10", building: "Annex"),
     ]
     write_config([
       stored_court("federal", federal),
       stored_court("county", county, [("Main", "Main")]),
       stored_court(
         "family",
-        [hour_at("09:30", "FA-3").held_in("Courthouse")],
+        [hearing_at("09:30", "FA-3", building: "Courthouse")],
         [("Courthouse", "Main")],
       ),
     ])
@@ -461,8 +466,6 @@ test "shared names come in order, before the conflicts, whichever attorneys are 
 
 // ## Bar numbers
 
-fn Hearing.listing(self, number: Text) -> Hearing { Hearing { ..self, attorneys: [number] } }
-
 const ada_overlaps = "CONFLICT Ada Lin: county CV-1 hearing 1 {at_nine} "
   + "and county CV-2 hearing 1 (2099-03-04 09:30-10:30 UTC, Main room 4): they overlap\n"
 
@@ -470,13 +473,13 @@ test "a bar number that's spelled another way doesn't hide a conflict" {
   bar_numbers: List<Text> = each(["NY-1001", "SDNY-77"], ["NY-1001", "NY 001001", "SDNY-77"])
   with_firm(() => {
     county = [
-      hour_at("09:00", "CV-1"),
-      hour_at("09:30", "CV-2", "NY-01001"),
-      hour_at("13:00", "CV-3").listing("NY 1001"),
-      hour_at("13:30", "CV-4", "ny1001"),
-      hour_at("09:00", "CV-5", "NY-10010"),
-      hour_at("09:00", "CV-6", "1001"),
-      hour_at("09:00", "CV-7", "NY-101"),
+      hearing_at("09:00", "CV-1"),
+      hearing_at("09:30", "CV-2", ["NY-01001"]),
+      hearing_at("13:00", "CV-3", ["NY 1001"]),
+      hearing_at("13:30", "CV-4", ["ny1001"]),
+      hearing_at("09:00", "CV-5", ["NY-10010"]),
+      hearing_at("09:00", "CV-6", ["1001"]),
+      hearing_at("09:00", "CV-7", ["NY-101"]),
     ]
     write_config([stored_court("county", county)], [AttorneyEntry { ..ada, bar_numbers }, bo])
     expect output_when_down()
@@ -489,14 +492,14 @@ test "a bar number that's spelled another way doesn't hide a conflict" {
 test "a bar number that's respelled is no news, and its cover still holds" {
   after_first_calendar(() => {
     write_cover([bo_for_cv1])
-    publish("county", [hour_at("09:00", "CV-1").listing("ny 01001")])
+    publish("county", [hearing_at("09:00", "CV-1", ["ny 01001"])])
     expect run_command(once + covered) == CommandResult { stdout: bo_covers_cv1 }
   })
 }
 
 test "a bar number that's spelled another way doesn't hide a faulty hearing" {
   with_firm(() => {
-    publish_entries([spoiled(hour_at("09:00", "CV-1", "NY-01001"), "room")])
+    publish_entries([spoiled(hearing_at("09:00", "CV-1", ["NY-01001"]), "room")])
     pass = run_command(once)
     expect pass.exit_code == 1 and pass.stderr.starts_with(unread)
   })
@@ -520,21 +523,19 @@ fn write_cover(rows: [Text]) {
   write_file("cover.csv", "court,case,id,date,attorney,covered_by\n{rows.join("\n")}")
 }
 
-fn Hearing.lasting(self, length: Duration) -> Hearing { Hearing { ..self, end: @start + length } }
-
 // Ada is due in both courts at once. Bo could just get from her federal hearing to his own, Cy
 // would be a minute late, and the table has no time to Di's. The courts are down.
 fn with_busy_day(scene: fn()) {
   with_firm(() => {
     write_file("travel.csv", "from,to,minutes\nMain,Fed,20\n")
     county = [
-      hour_at("09:00", "CV-1", "NY-1001 NY-2002"),
-      hour_at("10:50", "CV-2", "NY-1002").lasting(40m),
-      hour_at("10:49", "CV-3", "NY-1003").lasting(41m),
-      hour_at("14:00", "CV-4", "NY-1004").held_in("Annex"),
-      hour_at("09:00", "CV-0", day: "2020-03-04"),
+      hearing_at("09:00", "CV-1", ["NY-1001", "NY-2002"]),
+      hearing_at("10:50", "CV-2", ["NY-1002"], length: 40m),
+      hearing_at("10:49", "CV-3", ["NY-1003"], length: 41m),
+      hearing_at("14:00", "CV-4", ["NY-1004"], building: "Annex"),
+      hearing_at("09:00", "CV-0", day: "2020-03-04"),
     ]
-    federal = [hour_at("09:30", "CR-7").held_in("Courthouse")]
+    federal = [hearing_at("09:30", "CR-7", building: "Courthouse")]
     write_config(
       [
         stored_court("county", county),
@@ -605,10 +606,10 @@ test "each hearing in a conflict gets a line of who's free for it, counting cove
 
 test "rows don't chain, their lines come first, and someone who's booked can be free" {
   with_firm(() => {
-    federal = [hour_at("09:30", "CR-7"), hour_at("08:00", "CR-8", "NY-1003").lasting(75m)]
+    federal = [hearing_at("09:30", "CR-7"), hearing_at("08:00", "CR-8", ["NY-1003"], length: 75m)]
     write_config(
       [
-        stored_court("county", [hour_at("09:00", "CV-1", "NY-1001 NY-1002 NY-1004")]),
+        stored_court("county", [hearing_at("09:00", "CV-1", ["NY-1001", "NY-1002", "NY-1004"])]),
         stored_court("federal", federal, [("Courthouse", "Fed")]),
       ],
       all_four,
@@ -652,7 +653,7 @@ const cv1_lapsed = "LAPSED Bo Park for Ada Lin: county CV-1 hearing 1 on 2099-03
 // Ada's CV-1 at 09:00 overlaps her CV-2, and Bo covers it. The county hasn't been polled yet.
 fn with_cv1_covered(scene: fn()) {
   with_firm(() => {
-    publish("county", [hour_at("09:00", "CV-1"), hour_at("09:30", "CV-2")])
+    publish("county", [hearing_at("09:00", "CV-1"), hearing_at("09:30", "CV-2")])
     write_cover([bo_for_cv1])
     scene()
   })
@@ -670,7 +671,7 @@ test "a colleague is told of a move, for as long as their row holds" {
       ("10:00", "2099-03-05", "Ada Lin,Bo Park", ten, next_ten, "{cv1_lapsed}on another day\n"),
       ("11:00", "2099-03-05", "Ada Lin", next_ten, next_eleven, "{cv1_lapsed}on another day\n"),
     ] {
-      publish("county", [hour_at(start, "CV-1", day: day), hour_at("09:30", "CV-2")])
+      publish("county", [hearing_at(start, "CV-1", day: day), hearing_at("09:30", "CV-2")])
       moved = names.split(',')
         .map(name => "RESCHEDULED {name}: county CV-1 hearing 1 moved from {from} to {to}\n")
       expect run_command(once + covered) == CommandResult { stdout: moved.join("") + status }
@@ -680,7 +681,7 @@ test "a colleague is told of a move, for as long as their row holds" {
 
 test "cover lapses when a past hearing is adjourned" {
   with_firm(() => {
-    write_config([stored_court("county", [hour_at("09:00", "CV-1", day: "2020-01-06")])])
+    write_config([stored_court("county", [hearing_at("09:00", "CV-1", day: "2020-01-06")])])
     write_file("state/county.pending.json", saved_json(cv1_at("09:00")))
     write_cover(["county,CV-1,1,2020-01-06,Ada Lin,Bo Park"])
     expect output_when_down(covered)
@@ -693,9 +694,9 @@ test "cover lapses when a past hearing is adjourned" {
 test "a row with a past date has a line only if its hearing is still to come" {
   with_firm(() => {
     county = [
-      hour_at("09:00", "CV-1"),
-      hour_at("09:00", "CV-2", day: "2020-02-03"),
-      hour_at("09:00", "CV-4", day: "2020-01-06"),
+      hearing_at("09:00", "CV-1"),
+      hearing_at("09:00", "CV-2", day: "2020-02-03"),
+      hearing_at("09:00", "CV-4", day: "2020-01-06"),
     ]
     write_config([stored_court("county", county)], all_four)
     write_cover([
@@ -768,7 +769,7 @@ test "an edit of the cover file takes effect, unless it's broken" {
 
 test "a poll of one court brings in a row for another, which is still waiting for its turn" {
   with_firm(() => {
-    county = stored_court("county", [hour_at("09:00", "CV-1")])
+    county = stored_court("county", cv1_at("09:00"))
     publish("federal", [])
     write_config([county, court_entry("federal")])
     write_cover([])
@@ -787,20 +788,18 @@ fn only(name: Str) -> Text { " --attorney '{name}'" }
 
 const namesake_firm: List<AttorneyEntry> = [AttorneyEntry { ..di, name: "Ada Lind" }, cy, ada, bo]
 
-fn Hearing.in_room(self, room: Str) -> Hearing { Hearing { ..self, room } }
-
 // Ada Lin and Ada Lind each have a conflict. Bo's row holds, and Cy's doesn't. The courts are down.
 fn with_two_adas(federal_building: Str, scene: fn()) {
   with_firm(() => {
     write_file("travel.csv", "from,to,minutes\nMain,Fed,20\nAnnex,Fed,30\n")
     county = [
-      hour_at("09:00", "CV-1"),
-      hour_at("13:00", "CV-2", "NY-1004"),
-      hour_at("13:30", "CV-3", "NY-1004").in_room("5"),
-      hour_at("16:00", "CV-4").held_in("Annex").in_room("B"),
-      hour_at("10:40", "CV-5", "NY-1002").lasting(50m).in_room("6"),
+      hearing_at("09:00", "CV-1"),
+      hearing_at("13:00", "CV-2", ["NY-1004"]),
+      hearing_at("13:30", "CV-3", ["NY-1004"], room: "5"),
+      hearing_at("16:00", "CV-4", building: "Annex", room: "B"),
+      hearing_at("10:40", "CV-5", ["NY-1002"], length: 50m, room: "6"),
     ]
-    federal = [hour_at("09:30", "CR-7").held_in(federal_building).in_room("2")]
+    federal = [hearing_at("09:30", "CR-7", building: federal_building, room: "2")]
     write_config([stored_court("county", county), stored_court("federal", federal)], namesake_firm)
     write_cover([bo_for_cr7, "county,CV-2,1,2099-03-05,Ada Lind,Cy Doe"])
     scene()
@@ -855,9 +854,9 @@ test "an attorney gets their lapsed row, and every shared building name" {
 test "a hearing that's only unchecked for an attorney gets them no FREE line" {
   with_firm(() => {
     publish("county", [
-      hour_at("09:00", "CV-1", "NY-1001 NY-1002"),
-      hour_at("09:30", "CV-2", "NY-1002"),
-      hour_at("16:00", "CV-4").held_in("Annex").in_room("B"),
+      hearing_at("09:00", "CV-1", ["NY-1001", "NY-1002"]),
+      hearing_at("09:30", "CV-2", ["NY-1002"]),
+      hearing_at("16:00", "CV-4", building: "Annex", room: "B"),
     ])
     expect run_command(once + suggesting).stdout.contains("FREE for county CV-1 ")
     expect run_command(once + suggesting + only("Ada Lin"))
@@ -958,7 +957,7 @@ test "a move is held for the colleague who covers it, and for the attorney of re
 
 test "a pass for one attorney still warns of another's hearing that can't be read" {
   with_firm(() => {
-    publish_entries([spoiled(hour_at("09:00", "CV-1"), "room")])
+    publish_entries([spoiled(hearing_at("09:00", "CV-1"), "room")])
     pass = run_command(once + only("Bo Park"))
     expect pass.exit_code == 1 and pass.stderr.starts_with(unread) and run_command(once) == pass
   })
@@ -966,10 +965,10 @@ test "a pass for one attorney still warns of another's hearing that can't be rea
 
 // ## Watching
 
-const resolved = "RESOLVED Ada: county CV-1 hearing 1 and federal CR-2 hearing 1\n"
+const resolved = "RESOLVED Ada Lin: county CV-1 hearing 1 and federal CR-2 hearing 1\n"
 
 test "each court is polled on its schedule, or as often as its limit allows" {
-  with_courts(() => {
+  with_two_courts(() => {
     watcher = start_command(continuously)
     wait(290s)
     expect statuses("federal") == [200, 304, 304, 304, 304] and statuses("county").size == 15
@@ -979,7 +978,7 @@ test "each court is polled on its schedule, or as often as its limit allows" {
 }
 
 test "a conflict is reported when it appears and when it's resolved" {
-  with_courts(() => {
+  with_two_courts(() => {
     watcher = start_command(continuously)
     wait(1m)
     move_into_conflict()
@@ -988,14 +987,14 @@ test "a conflict is reported when it appears and when it's resolved" {
 
     publish("federal", [])
     wait(2m)
-    dropped = "DROPPED Ada: federal CR-2 hearing 1 (2027-03-02 11:00-12:00 UTC, Annex room 1)\n"
+    dropped = "DROPPED Ada Lin: federal CR-2 hearing 1 (2099-03-04 11:00-12:00 UTC, Annex room 4)\n"
     expect watcher.stdout() == rescheduled + conflict + dropped + resolved
     watcher.signal(:term)
   })
 }
 
 test "a court that hangs holds up no other, and is caught up with afterward" {
-  with_courts(() => {
+  with_two_courts(() => {
     set_peer("federal", :stall)
     watcher = start_command(continuously)
     wait(5s)
@@ -1011,7 +1010,7 @@ test "a court that hangs holds up no other, and is caught up with afterward" {
 }
 
 test "an edit of the travel table takes effect, unless it's broken" {
-  with_courts(() => {
+  with_two_courts(() => {
     move_into_conflict()
     watcher = start_command(continuously)
     wait(5s)
@@ -1027,7 +1026,7 @@ test "an edit of the travel table takes effect, unless it's broken" {
 }
 
 test "a restarted watcher reports the standing conflicts at once" {
-  with_courts(() => {
+  with_two_courts(() => {
     move_into_conflict()
     _ = run_command(once)
     watcher = start_command(continuously)
@@ -1038,10 +1037,10 @@ test "a restarted watcher reports the standing conflicts at once" {
 }
 
 test "a running watcher points out a shared name once, even if it goes and comes back" {
-  with_courts(() => {
+  with_two_courts(() => {
     watcher = start_command(continuously)
     for building in ["Main", "Annex", "Main"] {
-      publish("federal", [hearing("CR-2", "11:00", "12:00", building)])
+      publish("federal", [hearing_at("11:00", "CR-2", building: building)])
       wait(3m)
     }
 
@@ -1053,7 +1052,7 @@ test "a running watcher points out a shared name once, even if it goes and comes
 }
 
 test "a second watcher is refused" {
-  with_courts(() => {
+  with_two_courts(() => {
     watcher = start_command(continuously)
     wait(1s)
     expect run_command(once) == CommandResult {
@@ -1070,7 +1069,7 @@ test "a second watcher is refused" {
 // Bo covers Ada's CV-1, which overlaps her CV-2. The county will say to stay away for a day.
 fn with_county_busy(scene: fn()) {
   with_firm(() => {
-    county = [hour_at("09:00", "CV-1"), hour_at("09:30", "CV-2")]
+    county = [hearing_at("09:00", "CV-1"), hearing_at("09:30", "CV-2")]
     write_file("state/county.calendar.json", saved_json(county))
     write_config([court_entry("county", 1, RequestLimit { requests: 10, per_seconds: 1 })])
     write_cover([bo_for_cv1])
@@ -1143,8 +1142,8 @@ test "whatever the courts do, an edit of either table shows within the shortest 
 ) {
   set_time_limit(120s)
   with_firm(() => {
-    federal = [hearing("CR-2", "11:00", "12:00", "Annex").listing("NY-1001")]
-    county = [hearing("CV-1", "09:50", "10:50").listing("NY-1001")]
+    federal = [hearing_at("11:00", "CR-2", building: "Annex")]
+    county = cv1_at("09:50")
     write_config([
       troubled_court("county", county, polls[0], troubles[0]),
       troubled_court("federal", federal, polls[1], troubles[1]),
@@ -1156,7 +1155,7 @@ test "whatever the courts do, an edit of either table shows within the shortest 
     header = "court,case,id,date,attorney,covered_by\n"
     edits: [(Str, Str, Str)] = [
       ("travel.csv", "from,to,minutes\nMain,Annex,20\n", "CONFLICT"),
-      ("cover.csv", "{header}county,CV-1,1,2027-03-02,Ada Lin,Bo Park", "COVERING RESOLVED"),
+      ("cover.csv", "{header}county,CV-1,1,2099-03-04,Ada Lin,Bo Park", "COVERING RESOLVED"),
       ("cover.csv", header, "LAPSED CONFLICT"),
       ("travel.csv", "from,to,minutes\nMain,Annex,10\n", "RESOLVED"),
     ]
@@ -1195,9 +1194,9 @@ test "a timed check and a poll that come together tell each thing once" {
       wait(20s)
       write_cover([])
       publish("county", [
-        hour_at("09:00", "CV-1"),
-        hour_at("09:30", "CV-2"),
-        hour_at("14:00", "CV-3"),
+        hearing_at("09:00", "CV-1"),
+        hearing_at("09:30", "CV-2"),
+        hearing_at("14:00", "CV-3"),
       ])
       wait(1m)
       news = "{cv1_lapsed}row removed\n{ada_overlaps}{ada_added.replace("CV-1", "CV-3")}"
@@ -1260,15 +1259,16 @@ fn Listing.room(self) -> Str {
 }
 
 fn Listing.shown(self, court: ModelCourt) -> Text {
-  "(2027-03-02 {@hour}:00-{@hour + 1}:00 UTC, {court.building} room {@room()})"
+  "(2099-03-04 {@hour}:00-{@hour + 1}:00 UTC, {court.building} room {@room()})"
 }
 
 fn ModelCourt.title(self) -> Text { "{@name} {@case} hearing 1" }
 
 fn publish_listing(court: ModelCourt, listing: Listing?) {
   listed = listing else return publish(court.name, [])
-  sample = hearing(court.case, "{listed.hour}:00", "{listed.hour + 1}:00", court.building)
-  publish(court.name, [Hearing { ..sample, room: listed.room() }])
+  hearing =
+    hearing_at("{listed.hour}:00", court.case, building: court.building, room: listed.room())
+  publish(court.name, [hearing])
 }
 
 // The line for the conflict between these listings, and the one for when it's gone.
@@ -1288,14 +1288,14 @@ fn model_conflict(listings: [Listing?]) -> Standing? {
   }
 
   Standing {
-    raised: "CONFLICT Ada: {pair}: {why}\n",
-    resolved: "RESOLVED Ada: {sides[0].0.title()} and {sides[1].0.title()}\n",
+    raised: "CONFLICT Ada Lin: {pair}: {why}\n",
+    resolved: "RESOLVED Ada Lin: {sides[0].0.title()} and {sides[1].0.title()}\n",
   }
 }
 
 test "a watcher prints what a model does, as courts change, fail and recover" (events: [Event; 8]) {
   set_time_limit(120s)
-  with_courts(() => {
+  with_two_courts(() => {
     var published: List<Listing?> = [
       Listing { hour: 10, is_upstairs: false },
       Listing { hour: 12, is_upstairs: false },
@@ -1334,15 +1334,15 @@ test "a watcher prints what a model does, as courts change, fail and recover" (e
       for i, court in ModelCourt.all {
         if is_down[i] { continue }
         if known[i] is some(from) and published[i] is some(to) and from != to {
-          expected += "RESCHEDULED Ada: {court.title()} moved from {from.shown(court)} to {to.shown(court)}\n"
+          expected += "RESCHEDULED Ada Lin: {court.title()} moved from {from.shown(court)} to {to.shown(court)}\n"
         }
 
         if known[i] is some(from) and published[i] is none {
-          expected += "DROPPED Ada: {court.title()} {from.shown(court)}\n"
+          expected += "DROPPED Ada Lin: {court.title()} {from.shown(court)}\n"
         }
 
         if known[i] is none and published[i] is some(to) {
-          expected += "ADDED Ada: {court.title()} {to.shown(court)}\n"
+          expected += "ADDED Ada Lin: {court.title()} {to.shown(court)}\n"
         }
 
         known[i] = published[i]
@@ -1392,7 +1392,8 @@ data Row { matter: Matter, sitting: Sitting, counsel: Counsel }
 fn Row.day(self) -> Text { "{@sitting.year}-{@matter.day}" }
 
 fn Row.hearing(self) -> Hearing {
-  listed = hour_at("{@sitting.hour}:00", @matter.case, @counsel.numbers, @day())
+  counsel = @counsel.numbers.words().map(number => copy number)
+  listed = hearing_at("{@sitting.hour}:00", @matter.case, counsel, @day())
   Hearing { ..listed, id: @matter.id }
 }
 
@@ -1576,10 +1577,9 @@ fn Asker.lines_in(self, output: Str) -> Text {
 data Slot { hour: Hour, is_in_annex: Bool, first: Asker, second: Asker, colleague: Asker }
 
 fn Slot.hearing(self, case: Str) -> Hearing {
-  counsel = "NY-{1001 + Int(@first)} NY-{1001 + Int(@second)}"
-  hour_at("{@hour}:00", case, counsel)
-    .lasting(90m)
-    .held_in(if @is_in_annex { "Annex" } else { "Main" })
+  counsel: List<Text> = ["NY-{1001 + Int(@first)}", "NY-{1001 + Int(@second)}"]
+  building = if @is_in_annex { "Annex" } else { "Main" }
+  hearing_at("{@hour}:00", case, counsel, length: 90m, building: building)
 }
 
 // Both courts use the same cases. A row for a hearing at 13:00 has the wrong date, and lapses.
@@ -1634,7 +1634,7 @@ test "a pass for one attorney prints just their lines of what it would print for
 // Each story makes at least four requests to a court, so that the fake can see a broken limit.
 test "whatever fails, the move is reported and the limits hold" {
   set_time_limit(120s)
-  with_courts(() => {
+  with_two_courts(() => {
     _ = run_command(once)
     move_into_conflict()
 
@@ -1652,7 +1652,7 @@ test "whatever fails, the move is reported and the limits hold" {
 test "whatever fails, an attorney is told of being put on or taken off a hearing" {
   set_time_limit(120s)
   after_first_calendar(() => {
-    publish("county", [hour_at("14:00", "CV-2")])
+    publish("county", [hearing_at("14:00", "CV-2")])
     faulty = simulate(except: [:clock_jump], () => run_command(once))
 
     news = ada_dropped + ada_added.replace("CV-1", "CV-2")
@@ -1686,12 +1686,12 @@ test "a hearing that's back after a kill is added, once its attorney was told it
     _ = watcher.wait_for_exit(1m)
 
     set_disk_fault(:ok)
-    expect pass_on([hour_at("09:00", "CV-1")]).stdout.ends_with(ada_added.replace(at_two, at_nine))
+    expect pass_on(cv1_at("09:00")).stdout.ends_with(ada_added.replace(at_two, at_nine))
   })
 }
 
 // Ada's hearing is listed at one of these times, or not at all.
-fn cv1_at(time_of_day: Str?) -> List<Hearing> { [hour_at(time_of_day else return [], "CV-1")] }
+fn cv1_at(time_of_day: Str?) -> List<Hearing> { [hearing_at(time_of_day else return [], "CV-1")] }
 
 test "whatever fails, and whatever the court lists next, the attorney's last word is true" {
   set_time_limit(120s)
@@ -1717,7 +1717,7 @@ test "whatever fails in a pass for one attorney, both they and the others are to
     // Ada has a line held already when her hearing is given to Bo.
     publish("county", cv1_at("14:00"))
     _ = run_command(once + only("Bo Park"))
-    publish("county", [hour_at("14:00", "CV-1", "NY-1002")])
+    publish("county", [hearing_at("14:00", "CV-1", ["NY-1002"])])
     faulty = simulate(except: [:clock_jump], () => run_command(once + only(name)))
     expect faulty.stdout.lines().all(line => line.contains(name))
 
@@ -1761,7 +1761,7 @@ test "a held line that can't be printed stays held" {
 
 test "passes for different attorneys that start together lose no line, and repeat none" {
   after_first_calendar(() => {
-    publish("county", [hour_at("09:00", "CV-1", "NY-1002")])
+    publish("county", [hearing_at("09:00", "CV-1", ["NY-1002"])])
     names = ["Ada Lin", "Bo Park", "Ada Lin", "Bo Park"]
     passes = simulate(only: [], () => tasks.map(names, name => run_command(once + only(name))))
     output = passes.map(pass => pass.stdout).join("") + run_command(once).stdout
@@ -1771,7 +1771,7 @@ test "passes for different attorneys that start together lose no line, and repea
 }
 
 test "passes that start together stay within the limits" {
-  with_courts(() => {
+  with_two_courts(() => {
     move_into_conflict()
     passes = simulate(only: [], () => tasks.map_index(4, _ => run_command(once)))
     expect passes.any(pass => pass.exit_code == 0)
@@ -1782,9 +1782,9 @@ test "passes that start together stay within the limits" {
 }
 
 test "courts that change together leave the attorney with the right last word" {
-  with_courts(() => {
+  with_two_courts(() => {
     // Both courts are now polled once a minute, in step.
-    write_config([court_entry("county", 60), court_entry("federal", 60)], only_ada)
+    write_config([court_entry("county", 60), court_entry("federal", 60)])
     move_into_conflict()
     simulate(only: [], () => {
       watcher = start_command(continuously)
@@ -1792,8 +1792,8 @@ test "courts that change together leave the attorney with the right last word" {
       expect watcher.stdout() == conflict
 
       // Either move alone would resolve the conflict, but together they make it again.
-      publish("county", [hearing("CV-1", "14:00", "15:00")])
-      publish("federal", [hearing("CR-2", "15:10", "16:00", "Annex")])
+      publish("county", cv1_at("14:00"))
+      publish("federal", [hearing_at("15:10", "CR-2", length: 50m, building: "Annex")])
       wait(1m)
       output = watcher.stdout()
       expect output.count("RESCHEDULED") == 2 and output.count("CONFLICT") == 2
@@ -1810,7 +1810,7 @@ test "courts that change together with the cover file tell the colleague each th
     write_config([court_entry("county", 60), court_entry("federal", 60)])
     write_file("travel.csv", "from,to,minutes\nMain,Fed,20\n")
     publish("county", cv1_at("09:00"))
-    publish("federal", [hour_at("11:00", "CR-7").held_in("Fed")])
+    publish("federal", [hearing_at("11:00", "CR-7", building: "Fed")])
     write_cover([bo_for_cv1])
     simulate(only: [], () => {
       watcher = start_command(continuously + covered + suggesting)
@@ -1819,7 +1819,7 @@ test "courts that change together with the cover file tell the colleague each th
 
       // Bo is given the federal hearing too, just as the two move together.
       publish("county", cv1_at("14:00"))
-      publish("federal", [hour_at("14:30", "CR-7").held_in("Fed")])
+      publish("federal", [hearing_at("14:30", "CR-7", building: "Fed")])
       write_cover([bo_for_cv1, bo_for_cr7])
       wait(2m)
       output = watcher.stdout()
@@ -1842,7 +1842,7 @@ test "courts that change together with the cover file tell the colleague each th
 }
 
 test "a watcher that's killed during each request stays within the limits" {
-  with_courts(() => {
+  with_two_courts(() => {
     set_peer("county", :slow(900ms))
     for _ in 0..200 {
       watcher = start_command(continuously)
@@ -1856,7 +1856,7 @@ test "a watcher that's killed during each request stays within the limits" {
 }
 
 test "a move that can't be printed isn't stored" {
-  with_courts(() => {
+  with_two_courts(() => {
     watcher = start_command(continuously)
     wait(1s)
     watcher.close_output()
@@ -1867,7 +1867,7 @@ test "a move that can't be printed isn't stored" {
 }
 
 test "no request is sent unless it can be noted" {
-  with_courts(() => {
+  with_two_courts(() => {
     _ = run_command(once)
     set_disk_fault(:full)
     expect run_command(once).exit_code == 3 and Peers.visits.size == 2
@@ -1875,7 +1875,7 @@ test "no request is sent unless it can be noted" {
 }
 
 test "no request is sent once a slow disk has used up the time that its note allows" {
-  with_courts(() => {
+  with_two_courts(() => {
     _ = run_command(once)
     set_disk_fault(:slow(31s))
     watcher = start_command(once)
@@ -1884,7 +1884,7 @@ test "no request is sent once a slow disk has used up the time that its note all
 }
 
 test "a clock that's set back between runs neither stops the polling nor breaks a limit" {
-  with_courts(() => {
+  with_two_courts(() => {
     for _ in 0..4 {
       expect run_command(once) == CommandResult {}
       move_clock(-240h)
@@ -1897,11 +1897,11 @@ test "a clock that's set back between runs neither stops the polling nor breaks 
 // Each court then gets one request in this many seconds.
 fn limit_courts_to_one_in(seconds: Int) {
   limit = RequestLimit { requests: 1, per_seconds: seconds }
-  write_config([court_entry("county", 5, limit), court_entry("federal", 60, limit)], only_ada)
+  write_config([court_entry("county", 5, limit), court_entry("federal", 60, limit)])
 }
 
 test "single passes go on checking a court with a long spacing after the clock is set back" {
-  with_courts(() => {
+  with_two_courts(() => {
     limit_courts_to_one_in(300)
     _ = run_command(once)
     move_clock(-240h)
@@ -1920,7 +1920,7 @@ test "however the clock is set back, regular passes check a court soon and withi
   setbacks: [Setback; 3],
 ) {
   set_time_limit(120s)
-  with_courts(() => {
+  with_two_courts(() => {
     limit_courts_to_one_in(spacing * 60)
     _ = run_command(once)
     for setback in setbacks {
@@ -1942,7 +1942,7 @@ test "however the clock is set back, regular passes check a court soon and withi
 }
 
 test "a clock that's behind for one pass, as after a boot, doesn't shorten the wait" {
-  with_courts(() => {
+  with_two_courts(() => {
     limit_courts_to_one_in(3600)
     _ = run_command(once)
     move_clock(-240h)
@@ -1956,7 +1956,7 @@ test "a clock that's behind for one pass, as after a boot, doesn't shorten the w
 
 test "a clock that jumps during a run doesn't change the pace" {
   jump = each(1h, -1h)
-  with_courts(() => {
+  with_two_courts(() => {
     watcher = start_command(continuously)
     for _ in 0..10 {
       wait(7s)
