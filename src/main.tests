@@ -1,134 +1,25 @@
 // These tests run the real main against two fake courts, on a simulated disk, network and clock.
-import json { Json }
+import json
 import tasks
-import time
 import server/scenarios {
-  CommandResult, FakeResponse, PeerRequest, Peers, move_clock, peer_address, read_file, run_command,
-  set_disk_fault, set_peer, start_command, wait, write_file,
+  CommandResult, Peers, move_clock, read_file, run_command, set_disk_fault, set_peer, start_command,
+  wait, write_file,
 }
 import ./calendar { Hearing }
-import ./samples { calendar_json }
-
-with scenarios
-
-// ## The fake courts
-
-data Visit { court: Text, at: MonotonicTime, status: Int }
-
-// A court's entity tag is the number of calendars that it has published. One that's in `busy`
-// answers 429, and asks the watcher to stay away for that many seconds.
-shared type Courts {
-  published: Map<Text, List<Text>> = Map(),
-  busy: Map<Text, Int> = Map(),
-  visits: List<Visit> = [],
+import ./end_to_end/harness {
+  AttorneyEntry, CourtEntry, Courts, RequestLimit, ada, after_first_calendar, all_four, bo,
+  bo_for_cr7, bo_for_cv1, continuously, court_entry, covered, cv1_at, cy, di, hearing_at,
+  move_into_conflict, once, only, output_when_down, pass_on, publish, publish_body, publish_entries,
+  spoiled, statuses, store_calendar, store_pending, stored_court, suggesting, with_cv1_covered,
+  with_firm, with_two_courts, write_config, write_cover,
+}
+import ./end_to_end/lines {
+  ada_added, ada_adjourned, ada_dropped, ada_in_both, ada_moved, ada_overlaps, ambiguous, at_nine,
+  at_two, bo_covers, bo_covers_cv1, conflict, cr7, cv1_lapsed, long_past, rescheduled, resolved,
+  too_soon, unread,
 }
 
-Courts is Peers {
-  fn respond(edit self, request: PeerRequest) -> FakeResponse {
-    // Whatever a test does, no court gets more than its limit of three requests in a minute. That's
-    // by elapsed time, and not by `request.at`, which jumps with the watcher's clock.
-    now = Clock.monotonic()
-    expect @visits.count(visit => visit.court == request.peer and now - visit.at <= 1m) < 3
-
-    if @busy.get(request.peer) is some(seconds) {
-      @visits.push(Visit { court: request.peer, at: now, status: 429 })
-      return FakeResponse { status: 429, headers: [("retry-after", "{seconds}")] }
-    }
-
-    versions = @published[request.peer]
-    tag = "\"{versions.size}\""
-    status = if request.header("if-none-match") == tag { 304 } else { 200 }
-    @visits.push(Visit { court: request.peer, at: now, status })
-    FakeResponse { status, headers: [("etag", tag)], body: versions[versions.size - 1] }
-  }
-}
-
-with Peers = Courts {}
-
-fn publish_body(court: Str, body: Str) { Peers.published.get_or_insert(court, []).push(body) }
-
-fn publish(court: Str, hearings: [Hearing]) { publish_body(court, calendar_json(hearings)) }
-
-fn statuses(court: Str) -> List<Int> {
-  Peers.visits.filter(visit => visit.court == court).map(visit => visit.status)
-}
-
-// ## The config
-
-// These repeat the program's own types, so that a change to the file's format fails the tests.
-data AttorneyEntry { name: Text, bar_numbers: List<Text> }
-data RequestLimit { requests: Int, per_seconds: Int }
-
-data CourtEntry {
-  name: Text,
-  url: Text,
-  poll_seconds: Int,
-  limit: RequestLimit,
-  buildings: Map<Text, Text> = Map(),
-}
-
-data ConfigJson { attorneys: List<AttorneyEntry>, courts: List<CourtEntry> }
-
-ConfigJson is Json
-CourtEntry is Json { omits_defaults = true }
-
-const ada = AttorneyEntry { name: "Ada Lin", bar_numbers: ["NY-1001", "SDNY-77"] }
-const bo = AttorneyEntry { name: "Bo Park", bar_numbers: ["NY-1002"] }
-const cy = AttorneyEntry { name: "Cy Doe", bar_numbers: ["NY-1003"] }
-const di = AttorneyEntry { name: "Di Roy", bar_numbers: ["NY-1004"] }
-
-const ada_and_bo: List<AttorneyEntry> = [ada, bo]
-const all_four: List<AttorneyEntry> = [di, cy, ada, bo]
-
-const three_a_minute = RequestLimit { requests: 3, per_seconds: 60 }
-
-fn court_entry(
-  name: Str,
-  poll_seconds: Int = 5,
-  limit: RequestLimit = three_a_minute,
-  buildings: [(Text, Text)] = [],
-) -> CourtEntry {
-  url = peer_address(name)
-  CourtEntry { name, url, poll_seconds, limit, buildings: Map.of_pairs(buildings) }
-}
-
-fn write_config(courts: [CourtEntry], attorneys: [AttorneyEntry] = ada_and_bo) {
-  write_file("config.json", json.encode(ConfigJson { attorneys, courts }))
-}
-
-// ## Running the watcher
-
-const continuously = "--config config.json --travel travel.csv --state state"
-const once = continuously + " --once"
-
-// Returns the output of a pass in which some court is down, so that its stored calendar counts.
-fn output_when_down(options: Str = "") -> Text {
-  pass = run_command(once + options)
-  expect pass.exit_code == 1 and pass.stderr.contains("checked")
-  pass.stdout
-}
-
-// Ada has an hour between her two hearings, and needs twenty minutes. The county court is set to be
-// polled more often than its limit allows.
-fn with_two_courts(scene: fn()) {
-  with_firm(() => {
-    publish("county", cv1_at("09:00"))
-    publish("federal", [hearing_at("11:00", "CR-2", building: "Annex")])
-    write_config([court_entry("county"), court_entry("federal", 60)])
-    write_file("travel.csv", "from,to,minutes\nMain,Annex,20\n")
-    scene()
-  })
-}
-
-fn move_into_conflict() { publish("county", cv1_at("09:50")) }
-
-const rescheduled = "RESCHEDULED Ada Lin: county CV-1 hearing 1 moved "
-  + "from (2099-03-04 09:00-10:00 UTC, Main room 4) to (2099-03-04 09:50-10:50 UTC, Main room 4)\n"
-
-const conflict =
-  "CONFLICT Ada Lin: county CV-1 hearing 1 (2099-03-04 09:50-10:50 UTC, Main room 4) "
-    + "and federal CR-2 hearing 1 (2099-03-04 11:00-12:00 UTC, Annex room 4): "
-    + "10 min apart, but travel takes 20 min\n"
+with scenarios, Peers = Courts {}
 
 // ## A single pass
 
@@ -212,47 +103,6 @@ test "two courts' buildings that share a name can be told apart" {
 
 // ## Hearings that come and go
 
-// Ada Lin and Bo Park appear in the county court, which hasn't been polled yet.
-fn with_firm(scene: fn()) {
-  files: [(Str, [u8])] = [("travel.csv", "from,to,minutes\n")]
-  scenarios.run(main, autostart: false, files: files, () => {
-    write_config([court_entry("county")])
-    scene()
-  })
-}
-
-fn hearing_at(
-  time_of_day: Str,
-  case: Str,
-  counsel: [Text] = ["NY-1001"],
-  day: Str = "2099-03-04",
-  length: Duration = 1h,
-  building: Str = "Main",
-  room: Str = "4",
-) -> Hearing {
-  start = time.parse("{day}T{time_of_day}:00Z") else panic("a test gave a bad time")
-  Hearing { case, id: "1", start, end: start + length, building, room, attorneys: counsel }
-}
-
-fn pass_on(hearings: [Hearing]) -> CommandResult {
-  publish("county", hearings)
-  run_command(once)
-}
-
-// The county's first calendar has just Ada's CV-1, at 09:00.
-fn after_first_calendar(scene: fn()) {
-  with_firm(() => {
-    expect pass_on(cv1_at("09:00")) == CommandResult {}
-    scene()
-  })
-}
-
-const at_nine = "(2099-03-04 09:00-10:00 UTC, Main room 4)"
-const at_two = "(2099-03-04 14:00-15:00 UTC, Main room 4)"
-const ada_dropped = "DROPPED Ada Lin: county CV-1 hearing 1 {at_nine}\n"
-const ada_added = "ADDED Ada Lin: county CV-1 hearing 1 {at_two}\n"
-const ada_moved = "RESCHEDULED Ada Lin: county CV-1 hearing 1 moved from {at_nine} to {at_two}\n"
-
 test "a hearing that's relisted is reported as dropped, and then as added" {
   after_first_calendar(() => {
     expect pass_on([]) == CommandResult { stdout: ada_dropped }
@@ -273,11 +123,6 @@ test "a hearing that moves and changes hands is reported to both attorneys" {
   })
 }
 
-const long_past = "(2020-01-06 09:00-10:00 UTC, Main room 4)"
-
-const ada_adjourned =
-  "RESCHEDULED Ada Lin: county CV-1 hearing 1 moved from {long_past} to {at_nine}\n"
-
 test "an attorney who's taken off a past hearing as it's adjourned is told" {
   with_firm(() => {
     past = [("09:00", "CV-1"), ("11:00", "CV-2"), ("13:00", "CV-3")].map(
@@ -290,7 +135,7 @@ test "an attorney who's taken off a past hearing as it's adjourned is told" {
       hearing_at("09:00", "CV-1", ["NY-1002"]),
       hearing_at("11:00", "CV-2", ["NY-1002"], "2020-01-06"),
     ]
-    write_file("state/county.pending.json", saved_json(fresh))
+    store_pending("county", fresh)
     expect output_when_down()
       == ada_adjourned
         + ada_adjourned.replace("Ada Lin", "Bo Park")
@@ -301,18 +146,6 @@ test "an attorney who's taken off a past hearing as it's adjourned is told" {
 
 // ## Hearings that can't be read
 
-// Returns the hearing's JSON, with one member changed, or left out if `value` is empty.
-fn spoiled(listed: Hearing, member: Str, value: Str = "null") -> Text {
-  var entry = json.parse(json.encode(listed)).tree()
-  _ = entry.remove(member)
-  if not value.is_empty() { _ = entry.put(member, json.parse(value).tree()) }
-  entry.json()
-}
-
-fn publish_entries(entries: [Text]) {
-  publish_body("county", json.object().raw_list("hearings", entries).finish())
-}
-
 test "another firm's bad hearings don't hide a move" {
   after_first_calendar(() => {
     twice = json.encode(hearing_at("09:00", "CV-8", ["NY-2002"]))
@@ -322,8 +155,6 @@ test "another firm's bad hearings don't hide a move" {
     expect run_command(once) == CommandResult {} and statuses("county") == [200, 200, 304]
   })
 }
-
-const unread = "docket-watch: county CV-1 hearing 1 couldn't be read: "
 
 test "a hearing of the firm's that can't be read goes on counting, and is warned of" {
   after_first_calendar(() => {
@@ -380,21 +211,6 @@ test "a court's text can't start a line of its own in a warning" {
 }
 
 // ## Buildings that share a name
-
-fn saved_json(hearings: [Hearing]) -> Text {
-  entries = hearings.map(listed => json.encode(listed))
-  json.object().text("url_hash", "0").raw("tag", "null").raw_list("hearings", entries).finish()
-}
-
-// Stores the court's calendar, takes the court down, and returns its entry for the config.
-fn stored_court(name: Str, hearings: [Hearing], buildings: [(Text, Text)] = []) -> CourtEntry {
-  write_file("state/{name}.calendar.json", saved_json(hearings))
-  entry = court_entry(name, 300, buildings: buildings)
-  set_peer(name, :down)
-  entry
-}
-
-const ambiguous = "AMBIGUOUS building Main (county, federal): taken to be one building\n"
 
 test "a name that two courts use is pointed out" {
   with_firm(() => {
@@ -466,9 +282,6 @@ test "shared names come in order, before the conflicts, whichever attorneys are 
 
 // ## Bar numbers
 
-const ada_overlaps = "CONFLICT Ada Lin: county CV-1 hearing 1 {at_nine} "
-  + "and county CV-2 hearing 1 (2099-03-04 09:30-10:30 UTC, Main room 4): they overlap\n"
-
 test "a bar number that's spelled another way doesn't hide a conflict" {
   bar_numbers: List<Text> = each(["NY-1001", "SDNY-77"], ["NY-1001", "NY 001001", "SDNY-77"])
   with_firm(() => {
@@ -517,12 +330,6 @@ test "a bar number can't be two attorneys', however it's spelled" {
 
 // ## Cover
 
-const covered = " --cover cover.csv"
-
-fn write_cover(rows: [Text]) {
-  write_file("cover.csv", "court,case,id,date,attorney,covered_by\n{rows.join("\n")}")
-}
-
 // Ada is due in both courts at once. Bo could just get from her federal hearing to his own, Cy
 // would be a minute late, and the table has no time to Di's. The courts are down.
 fn with_busy_day(scene: fn()) {
@@ -549,7 +356,6 @@ fn with_busy_day(scene: fn()) {
   })
 }
 
-const bo_for_cr7 = "federal,CR-7,1,2099-03-04,Ada Lin,Bo Park"
 const cy_for_cr7 = "federal,CR-7,1,2099-03-04,Ada Lin,Cy Doe"
 
 test "a cover file that's faulty or missing stops the watcher from starting" {
@@ -564,10 +370,7 @@ test "a cover file that's faulty or missing stops the watcher from starting" {
   })
 }
 
-const cr7 = "federal CR-7 hearing 1 (2099-03-04 09:30-10:30 UTC, Fed room 4)"
-const bo_covers = "COVERING Bo Park for Ada Lin: {cr7}\n"
 const cy_covers = "COVERING Cy Doe for Ada Lin: {cr7}\n"
-const ada_in_both = "CONFLICT Ada Lin: county CV-1 hearing 1 {at_nine} and {cr7}: they overlap\n"
 
 const cy_is_late = "CONFLICT Cy Doe: {cr7} and county CV-3 hearing 1 "
   + "(2099-03-04 10:49-11:30 UTC, Main room 4): 19 min apart, but travel takes 20 min\n"
@@ -582,8 +385,6 @@ test "cover settles a conflict, and the colleague's day is checked instead" {
     expect output_when_down(covered) == cy_covers + cy_is_late
   })
 }
-
-const suggesting = " --suggest"
 
 test "each hearing in a conflict gets a line of who's free for it, counting cover" {
   with_busy_day(() => {
@@ -646,19 +447,6 @@ test "a row that doesn't hold says why, unless it's past or its court has no cal
   })
 }
 
-const bo_for_cv1 = "county,CV-1,1,2099-03-04,Ada Lin,Bo Park"
-const bo_covers_cv1 = "COVERING Bo Park for Ada Lin: county CV-1 hearing 1 {at_nine}\n"
-const cv1_lapsed = "LAPSED Bo Park for Ada Lin: county CV-1 hearing 1 on 2099-03-04: "
-
-// Ada's CV-1 at 09:00 overlaps her CV-2, and Bo covers it. The county hasn't been polled yet.
-fn with_cv1_covered(scene: fn()) {
-  with_firm(() => {
-    publish("county", [hearing_at("09:00", "CV-1"), hearing_at("09:30", "CV-2")])
-    write_cover([bo_for_cv1])
-    scene()
-  })
-}
-
 test "a colleague is told of a move, for as long as their row holds" {
   with_cv1_covered(() => {
     expect run_command(once + covered) == CommandResult { stdout: bo_covers_cv1 }
@@ -682,7 +470,7 @@ test "a colleague is told of a move, for as long as their row holds" {
 test "cover lapses when a past hearing is adjourned" {
   with_firm(() => {
     write_config([stored_court("county", [hearing_at("09:00", "CV-1", day: "2020-01-06")])])
-    write_file("state/county.pending.json", saved_json(cv1_at("09:00")))
+    store_pending("county", cv1_at("09:00"))
     write_cover(["county,CV-1,1,2020-01-06,Ada Lin,Bo Park"])
     expect output_when_down(covered)
       == ada_adjourned
@@ -783,8 +571,6 @@ test "a poll of one court brings in a row for another, which is still waiting fo
 }
 
 // ## One attorney's lines
-
-fn only(name: Str) -> Text { " --attorney '{name}'" }
 
 const namesake_firm: List<AttorneyEntry> = [AttorneyEntry { ..di, name: "Ada Lind" }, cy, ada, bo]
 
@@ -965,8 +751,6 @@ test "a pass for one attorney still warns of another's hearing that can't be rea
 
 // ## Watching
 
-const resolved = "RESOLVED Ada Lin: county CV-1 hearing 1 and federal CR-2 hearing 1\n"
-
 test "each court is polled on its schedule, or as often as its limit allows" {
   with_two_courts(() => {
     watcher = start_command(continuously)
@@ -1070,15 +854,13 @@ test "a second watcher is refused" {
 fn with_county_busy(scene: fn()) {
   with_firm(() => {
     county = [hearing_at("09:00", "CV-1"), hearing_at("09:30", "CV-2")]
-    write_file("state/county.calendar.json", saved_json(county))
+    store_calendar("county", county)
     write_config([court_entry("county", 1, RequestLimit { requests: 10, per_seconds: 1 })])
     write_cover([bo_for_cv1])
     Peers.busy["county"] = 86400
     scene()
   })
 }
-
-const too_soon = "docket-watch: county wasn't checked: it's too soon for another request\n"
 
 test "a row that's taken out is noticed while the only court can't be asked" {
   with_county_busy(() => {
@@ -1118,7 +900,7 @@ fn troubled_court(
   poll: PollSeconds,
   trouble: Trouble,
 ) -> CourtEntry {
-  write_file("state/{name}.calendar.json", saved_json(hearings))
+  store_calendar(name, hearings)
   publish(name, hearings)
   entry = court_entry(name, poll)
   match trouble {
@@ -1689,9 +1471,6 @@ test "a hearing that's back after a kill is added, once its attorney was told it
     expect pass_on(cv1_at("09:00")).stdout.ends_with(ada_added.replace(at_two, at_nine))
   })
 }
-
-// Ada's hearing is listed at one of these times, or not at all.
-fn cv1_at(time_of_day: Str?) -> List<Hearing> { [hearing_at(time_of_day else return [], "CV-1")] }
 
 test "whatever fails, and whatever the court lists next, the attorney's last word is true" {
   set_time_limit(120s)
