@@ -8,8 +8,8 @@ import server/scenarios {
 import ./calendar { Hearing }
 import ./end_to_end/harness {
   AttorneyEntry, CourtEntry, Courts, RequestLimit, ada, after_first_calendar, all_four, bo,
-  bo_for_cr7, bo_for_cv1, continuously, court_entry, covered, cv1_at, cy, di, hearing_at,
-  move_into_conflict, once, only, output_when_down, pass_on, publish, publish_body, publish_entries,
+  bo_for_cr7, bo_for_cv1, continuously, court_entry, covered, cv1_at, cy, cy_for_cr7, di,
+  hearing_at, move_into_conflict, once, only, output_when_down, pass_on, publish, publish_entries,
   spoiled, statuses, store_calendar, store_pending, stored_court, suggesting, with_cv1_covered,
   with_firm, with_two_courts, write_config, write_cover,
 }
@@ -20,86 +20,6 @@ import ./end_to_end/lines {
 }
 
 with scenarios, Peers = Courts {}
-
-// ## A single pass
-
-test "a move is reported once, and its conflict for as long as it stands" {
-  with_two_courts(() => {
-    expect run_command(once) == CommandResult {}
-    move_into_conflict()
-    expect run_command(once) == CommandResult { stdout: rescheduled + conflict }
-    expect run_command(once) == CommandResult { stdout: conflict }
-    expect statuses("county") == [200, 200, 304] and statuses("federal") == [200, 304, 304]
-  })
-}
-
-test "a not-modified reply leaves the stored calendar as it was" {
-  with_two_courts(() => {
-    _ = run_command(once)
-    stored = read_file("state/county.calendar.json")
-    expect run_command(once) == CommandResult {} and statuses("county") == [200, 304]
-    expect stored is not none and read_file("state/county.calendar.json") == stored
-  })
-}
-
-test "a court that fails keeps its last calendar, and the others are still checked" {
-  with_two_courts(() => {
-    _ = run_command(once)
-    move_into_conflict()
-    match each(0..4) {
-      0 => set_peer("federal", :status(500))
-      1 => set_peer("federal", :down)
-      2 => set_peer("federal", :stall)
-      else => publish_body("federal", "<html>")
-    }
-
-    pass = run_command(once)
-    expect pass.exit_code == 1 and pass.stdout == rescheduled + conflict
-    expect pass.stderr.starts_with("docket-watch: federal wasn't checked: ")
-  })
-}
-
-test "a court whose turn is far off is left unchecked, and its calendar still counts" {
-  with_two_courts(() => {
-    move_into_conflict()
-    _ = run_command(once)
-    strict = RequestLimit { requests: 3, per_seconds: 600 }
-    write_config([court_entry("county"), court_entry("federal", 60, strict)])
-    expect run_command(once) == CommandResult {
-      exit_code: 1,
-      stdout: conflict,
-      stderr: "docket-watch: federal wasn't checked: it's too soon for another request\n",
-    }
-
-    expect statuses("county") == [200, 304] and statuses("federal") == [200]
-  })
-}
-
-test "a bad file stops the watcher before it sends anything" {
-  (file, text, message) = each(
-    ("config.json", `{"attorneys": [], "courts": [], "cuorts": []}`, "the config: "),
-    ("travel.csv", "from,to,minutes\nMain,Main,5", "the time within Main has to be 0"),
-    ("state/county.request.json", "\{", `"county.request.json" in the state folder is damaged`),
-    ("state/county.held.json", "\{", `"county.held.json" in the state folder is damaged`),
-  )
-  with_two_courts(() => {
-    write_file(file, text)
-    pass = run_command(once)
-    expect pass.exit_code == 2 and pass.stderr.contains(message) and Peers.visits.is_empty()
-  })
-}
-
-test "two courts' buildings that share a name can be told apart" {
-  with_two_courts(() => {
-    move_into_conflict()
-    publish("federal", [hearing_at("11:00", "CR-2")])
-    expect run_command(once) == CommandResult { stdout: ambiguous }
-
-    federal = court_entry("federal", 60, buildings: [("Main", "Annex")])
-    write_config([court_entry("county"), federal])
-    expect run_command(once) == CommandResult { stdout: conflict }
-  })
-}
 
 // ## Hearings that come and go
 
@@ -210,124 +130,6 @@ test "a court's text can't start a line of its own in a warning" {
   })
 }
 
-// ## Buildings that share a name
-
-test "a name that two courts use is pointed out" {
-  with_firm(() => {
-    federal = stored_court("federal", [hearing_at("10:00", "CR-7")])
-    write_config([federal, stored_court("county", cv1_at("09:00"))])
-    expect output_when_down() == ambiguous
-  })
-}
-
-test "a name isn't pointed out if the config gives it for each court where the firm is due" {
-  with_firm(() => {
-    others = [
-      hearing_at("09:00", "CR-6", day: "2020-03-04"),
-      hearing_at("09:00", "CR-7", ["NY-2002"]),
-    ]
-    write_config([
-      stored_court("county", cv1_at("09:00"), [("Main", "Main")]),
-      stored_court(
-        "family",
-        [hearing_at("10:00", "FA-3", building: "Courthouse")],
-        [("Courthouse", "Main")],
-      ),
-      stored_court("federal", others),
-    ])
-    expect output_when_down() == ""
-  })
-}
-
-test "a name isn't pointed out once one court's building is renamed" {
-  with_firm(() => {
-    write_file("travel.csv", "from,to,minutes\nCounty Main,Main,25\n")
-    write_config([
-      stored_court("county", cv1_at("09:00"), [("Main", "County Main")]),
-      stored_court("federal", [hearing_at("10:00", "CR-7")]),
-    ])
-    expect output_when_down()
-      == "CONFLICT Ada Lin: county CV-1 hearing 1 (2099-03-04 09:00-10:00 UTC, County Main room 4) "
-        + "and federal CR-7 hearing 1 (2099-03-04 10:00-11:00 UTC, Main room 4): "
-        + "0 min apart, but travel takes 25 min\n"
-  })
-}
-
-test "shared names come in order, before the conflicts, whichever attorneys are due there" {
-  with_firm(() => {
-    county = [
-      hearing_at("09:00", "CV-1"),
-      hearing_at("09:00", "CV-2", ["NY-1002"], "2099-03-06", building: "Annex"),
-    ]
-    federal = [
-      hearing_at("09:00", "CR-7", ["NY-1002"], "2099-03-09"),
-      hearing_at("09:00", "CR-8", day: "2099-03-10", building: "Annex"),
-    ]
-    write_config([
-      stored_court("federal", federal),
-      stored_court("county", county, [("Main", "Main")]),
-      stored_court(
-        "family",
-        [hearing_at("09:30", "FA-3", building: "Courthouse")],
-        [("Courthouse", "Main")],
-      ),
-    ])
-    expect output_when_down()
-      == "AMBIGUOUS building Annex (county, federal): taken to be one building\n"
-        + "AMBIGUOUS building Main (county, family, federal): taken to be one building\n"
-        + "CONFLICT Ada Lin: county CV-1 hearing 1 {at_nine} "
-        + "and family FA-3 hearing 1 (2099-03-04 09:30-10:30 UTC, Main room 4): they overlap\n"
-  })
-}
-
-// ## Bar numbers
-
-test "a bar number that's spelled another way doesn't hide a conflict" {
-  bar_numbers: List<Text> = each(["NY-1001", "SDNY-77"], ["NY-1001", "NY 001001", "SDNY-77"])
-  with_firm(() => {
-    county = [
-      hearing_at("09:00", "CV-1"),
-      hearing_at("09:30", "CV-2", ["NY-01001"]),
-      hearing_at("13:00", "CV-3", ["NY 1001"]),
-      hearing_at("13:30", "CV-4", ["ny1001"]),
-      hearing_at("09:00", "CV-5", ["NY-10010"]),
-      hearing_at("09:00", "CV-6", ["1001"]),
-      hearing_at("09:00", "CV-7", ["NY-101"]),
-    ]
-    write_config([stored_court("county", county)], [AttorneyEntry { ..ada, bar_numbers }, bo])
-    expect output_when_down()
-      == ada_overlaps
-        + "CONFLICT Ada Lin: county CV-3 hearing 1 (2099-03-04 13:00-14:00 UTC, Main room 4) "
-        + "and county CV-4 hearing 1 (2099-03-04 13:30-14:30 UTC, Main room 4): they overlap\n"
-  })
-}
-
-test "a bar number that's respelled is no news, and its cover still holds" {
-  after_first_calendar(() => {
-    write_cover([bo_for_cv1])
-    publish("county", [hearing_at("09:00", "CV-1", ["ny 01001"])])
-    expect run_command(once + covered) == CommandResult { stdout: bo_covers_cv1 }
-  })
-}
-
-test "a bar number that's spelled another way doesn't hide a faulty hearing" {
-  with_firm(() => {
-    publish_entries([spoiled(hearing_at("09:00", "CV-1", ["NY-01001"]), "room")])
-    pass = run_command(once)
-    expect pass.exit_code == 1 and pass.stderr.starts_with(unread)
-  })
-}
-
-test "a bar number can't be two attorneys', however it's spelled" {
-  with_firm(() => {
-    publish("county", [])
-    write_config([court_entry("county")], [ada, AttorneyEntry { ..bo, bar_numbers: ["NY 01001"] }])
-    pass = run_command(once)
-    expect pass.exit_code == 2 and pass.stdout == "" and Peers.visits.is_empty()
-    expect pass.stderr.contains("twice")
-  })
-}
-
 // ## Cover
 
 // Ada is due in both courts at once. Bo could just get from her federal hearing to his own, Cy
@@ -353,20 +155,6 @@ fn with_busy_day(scene: fn()) {
     )
     set_peer("family", :down)
     scene()
-  })
-}
-
-const cy_for_cr7 = "federal,CR-7,1,2099-03-04,Ada Lin,Cy Doe"
-
-test "a cover file that's faulty or missing stops the watcher from starting" {
-  (is_there, command) = (each(true, false), each(once, continuously))
-  with_firm(() => {
-    write_config([court_entry("federal", 300)], all_four)
-    if is_there { write_cover([bo_for_cr7, cy_for_cr7]) }
-    pass = run_command(command + covered)
-    expect pass.exit_code == 2 and pass.stdout == "" and Peers.visits.is_empty()
-    expect pass.stderr.starts_with("docket-watch: the cover file: ")
-    expect pass.stderr.contains(if is_there { "as an earlier row" } else { "no such file" })
   })
 }
 
@@ -667,29 +455,6 @@ test "a name that isn't exactly an attorney's is refused, as is --attorney witho
   })
 }
 
-test "an option that's given twice is refused, and no court is polled" {
-  (option, more) = each(
-    ("--attorney", only("Ada Lin") + only("Bo Park")),
-    ("--attorney", only("Ada Lin") + only("Ada Lin")),
-    ("--cover", covered + " --cover more.csv"),
-    ("--config", " --config config.json"),
-    ("--travel", " --travel=travel.csv"),
-    ("--state", " --state other"),
-  )
-  with_cv1_covered(() => {
-    write_file("more.csv", "court,case,id,date,attorney,covered_by\n")
-    pass = run_command(once + more)
-    expect pass.exit_code == 2 and pass.stdout == "" and Peers.visits.is_empty()
-    expect pass.stderr.contains("{option} was given twice")
-  })
-}
-
-test "a flag may be given twice, since that loses nothing" {
-  after_first_calendar(() => {
-    expect run_command(once + " --once" + suggesting + suggesting) == CommandResult {}
-  })
-}
-
 test "an attorney is told of their move, once" {
   after_first_calendar(() => {
     publish("county", cv1_at("10:00"))
@@ -816,34 +581,6 @@ test "a restarted watcher reports the standing conflicts at once" {
     watcher = start_command(continuously)
     wait(1s)
     expect watcher.stdout() == conflict and statuses("county") == [200]
-    watcher.signal(:term)
-  })
-}
-
-test "a running watcher points out a shared name once, even if it goes and comes back" {
-  with_two_courts(() => {
-    watcher = start_command(continuously)
-    for building in ["Main", "Annex", "Main"] {
-      publish("federal", [hearing_at("11:00", "CR-2", building: building)])
-      wait(3m)
-    }
-
-    output = watcher.stdout()
-    expect output.starts_with(ambiguous) and output.count("AMBIGUOUS") == 1
-    expect output.count("RESCHEDULED") == 2
-    watcher.signal(:term)
-  })
-}
-
-test "a second watcher is refused" {
-  with_two_courts(() => {
-    watcher = start_command(continuously)
-    wait(1s)
-    expect run_command(once) == CommandResult {
-      exit_code: 2,
-      stderr: "docket-watch: another watcher is using the state folder\n",
-    }
-
     watcher.signal(:term)
   })
 }

@@ -135,6 +135,7 @@ pub fn write_config(courts: [CourtEntry], attorneys: [AttorneyEntry] = ada_and_b
 
 pub const bo_for_cv1 = "county,CV-1,1,2099-03-04,Ada Lin,Bo Park"
 pub const bo_for_cr7 = "federal,CR-7,1,2099-03-04,Ada Lin,Bo Park"
+pub const cy_for_cr7 = "federal,CR-7,1,2099-03-04,Ada Lin,Cy Doe"
 
 pub fn write_cover(rows: [Text]) {
   write_file("cover.csv", "court,case,id,date,attorney,covered_by\n{rows.join("\n")}")
