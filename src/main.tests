@@ -1,11 +1,11 @@
 // These tests run the real main against two fake courts, on a simulated disk, network and clock.
-import json
 import tasks
 import server/scenarios {
   CommandResult, Peers, move_clock, read_file, run_command, set_disk_fault, set_peer, start_command,
   wait, write_file,
 }
 import ./calendar { Hearing }
+import ./end_to_end/calendar_model { ModelRow, first_of_each, model_news }
 import ./end_to_end/harness {
   AttorneyEntry, CourtEntry, Courts, RequestLimit, ada, after_first_calendar, all_four, bo,
   bo_for_cr7, bo_for_cv1, continuously, court_entry, covered, cv1_at, cy, cy_for_cr7, di,
@@ -15,120 +15,11 @@ import ./end_to_end/harness {
 }
 import ./end_to_end/lines {
   ada_added, ada_adjourned, ada_dropped, ada_in_both, ada_moved, ada_overlaps, ambiguous, at_nine,
-  at_two, bo_covers, bo_covers_cv1, conflict, cr7, cv1_lapsed, long_past, rescheduled, resolved,
-  too_soon, unread,
+  at_two, bo_covers, bo_covers_cv1, conflict, cr7, cv1_lapsed, rescheduled, resolved, too_soon,
+  unread,
 }
 
 with scenarios, Peers = Courts {}
-
-// ## Hearings that come and go
-
-test "a hearing that's relisted is reported as dropped, and then as added" {
-  after_first_calendar(() => {
-    expect pass_on([]) == CommandResult { stdout: ada_dropped }
-    expect pass_on([hearing_at("14:00", "CV-1"), hearing_at("09:00", "CV-0", day: "2020-03-04")])
-      == CommandResult { stdout: ada_added }
-    expect run_command(once) == CommandResult {} and statuses("county") == [200, 200, 200, 304]
-  })
-}
-
-test "a hearing that moves and changes hands is reported to both attorneys" {
-  after_first_calendar(() => {
-    expect pass_on([hearing_at("14:00", "CV-1", ["NY-1002"])]) == CommandResult {
-      stdout: ada_moved
-        + ada_moved.replace("Ada Lin", "Bo Park")
-        + "DROPPED Ada Lin: county CV-1 hearing 1 {at_nine}: change of attorneys\n"
-        + "ADDED Bo Park: county CV-1 hearing 1 {at_two}: change of attorneys\n",
-    }
-  })
-}
-
-test "an attorney who's taken off a past hearing as it's adjourned is told" {
-  with_firm(() => {
-    past = [("09:00", "CV-1"), ("11:00", "CV-2"), ("13:00", "CV-3")].map(
-      ((start, case)) => hearing_at(start, case, day: "2020-01-06")
-    )
-    write_config([stored_court("county", past)])
-
-    // Bo is also given CV-2, and CV-3 is dropped, but those two are over.
-    fresh = [
-      hearing_at("09:00", "CV-1", ["NY-1002"]),
-      hearing_at("11:00", "CV-2", ["NY-1002"], "2020-01-06"),
-    ]
-    store_pending("county", fresh)
-    expect output_when_down()
-      == ada_adjourned
-        + ada_adjourned.replace("Ada Lin", "Bo Park")
-        + "DROPPED Ada Lin: county CV-1 hearing 1 {long_past}: change of attorneys\n"
-        + "ADDED Bo Park: county CV-1 hearing 1 {at_nine}: change of attorneys\n"
-  })
-}
-
-// ## Hearings that can't be read
-
-test "another firm's bad hearings don't hide a move" {
-  after_first_calendar(() => {
-    twice = json.encode(hearing_at("09:00", "CV-8", ["NY-2002"]))
-    no_room = spoiled(hearing_at("09:00", "CV-9", ["NY-2002"]), "room")
-    publish_entries([no_room, twice, twice, json.encode(hearing_at("14:00", "CV-1"))])
-    expect run_command(once) == CommandResult { stdout: ada_moved }
-    expect run_command(once) == CommandResult {} and statuses("county") == [200, 200, 304]
-  })
-}
-
-test "a hearing of the firm's that can't be read goes on counting, and is warned of" {
-  after_first_calendar(() => {
-    second = hearing_at("09:30", "CV-2")
-    publish_entries([spoiled(hearing_at("09:00", "CV-1", []), "end"), json.encode(second)])
-    shown = "county CV-2 hearing 1 (2099-03-04 09:30-10:30 UTC, Main room 4)"
-    overlap = "CONFLICT Ada Lin: county CV-1 hearing 1 {at_nine} and {shown}: they overlap\n"
-
-    pass = run_command(once)
-    expect pass.exit_code == 1 and pass.stdout == "ADDED Ada Lin: {shown}\n" + overlap
-    expect pass.stderr.starts_with(unread) and pass.stderr.lines().size == 1
-    expect run_command(once) == CommandResult { ..pass, stdout: overlap }
-    expect statuses("county") == [200, 200, 304]
-    expect pass_on([hearing_at("14:00", "CV-1"), second]) == CommandResult { stdout: ada_moved }
-  })
-}
-
-test "a hearing that was passed over is warned of once its attorney joins the firm" {
-  with_firm(() => {
-    publish_entries([spoiled(hearing_at("09:00", "CV-1", ["NY-2002"]), "room")])
-    expect run_command(once) == CommandResult {}
-
-    write_config([court_entry("county")], [ada, AttorneyEntry { ..bo, bar_numbers: ["NY-2002"] }])
-    pass = run_command(once)
-    expect pass.exit_code == 1
-      and pass.stderr.starts_with(unread)
-      and statuses("county") == [200, 304]
-  })
-}
-
-test "a running watcher warns at each poll that's answered, until the hearing is mended" {
-  with_firm(() => {
-    publish("county", [hearing_at("09:00", "CV-1"), hearing_at("14:00", "CV-1")])
-    watcher = start_command(continuously)
-    wait(50s)
-    set_peer("county", :status(404))
-    wait(20s)
-    set_peer("county", :ok)
-    publish("county", cv1_at("14:00"))
-    wait(1m)
-    expect watcher.stdout() == ada_added
-    expect watcher.stderr()
-      == "{unread}it's listed twice\n".repeat(3)
-        + "docket-watch: county wasn't checked: unexpected status 404\n"
-    watcher.signal(:term)
-  })
-}
-
-test "a court's text can't start a line of its own in a warning" {
-  with_firm(() => {
-    publish_entries([spoiled(hearing_at("09:00", "CV-1\ndocket-watch: "), "room")])
-    expect run_command(once).stderr.lines().size == 1
-  })
-}
 
 // ## Cover
 
@@ -880,162 +771,6 @@ test "a watcher prints what a model does, as courts change, fail and recover" (e
   })
 }
 
-// ## Whole calendars against a model
-
-// Each of these hearings has a day to itself, so there are no conflicts to report.
-table Matter | case: Str | id: Str | day: Str {
-  first      | "CV-1"    | "1"     | "03-04"
-  second     | "CV-1"    | "2"     | "03-05"
-  third      | "CV 2"    | "1"     | "03-06"
-  fourth     | "CV-0"    | "1"     | "03-07"
-}
-
-table Sitting | year: Int | hour: Int {
-  morning     | 2099      | 10
-  afternoon   | 2099      | 14
-  past        | 2020      | 10
-}
-
-// `names` has the firm's attorneys among the bar numbers.
-table Counsel  | numbers: Str              | names: Str {
-  ada          | "NY-1001"                 | "Ada Lin"
-  ada_twice    | "sdny-77 NY-2002 SDNY-77" | "Ada Lin"
-  bo           | "NY-1002"                 | "Bo Park"
-  bo_and_ada   | "NY-1002 NY-1001"         | "Bo Park,Ada Lin"
-  another_firm | "NY-2002"                 | ""
-  nobody       | ""                        | ""
-}
-
-data Row { matter: Matter, sitting: Sitting, counsel: Counsel }
-
-fn Row.day(self) -> Text { "{@sitting.year}-{@matter.day}" }
-
-fn Row.hearing(self) -> Hearing {
-  counsel = @counsel.numbers.words().map(number => copy number)
-  listed = hearing_at("{@sitting.hour}:00", @matter.case, counsel, @day())
-  Hearing { ..listed, id: @matter.id }
-}
-
-fn Row.names(self) -> List<Text> {
-  @counsel.names.split(',').map(name => copy name).filter(name => not name.is_empty())
-}
-
-fn Row.title(self) -> Text { "county {@matter.case} hearing {@matter.id}" }
-
-fn Row.shown(self) -> Text {
-  "({@day()} {@sitting.hour}:00-{@sitting.hour + 1}:00 UTC, Main room 4)"
-}
-
-fn version_in(rows: [Row], matter: Matter) -> Row? { rows.first_where(row => row.matter == matter) }
-
-// The lines for the attorneys whom `rows` list for a hearing, and `others` don't.
-fn model_changes(kind: Str, rows: [Row], others: [Row]) -> Text {
-  var lines = ""
-  for row in rows {
-    other = version_in(others, row.matter)
-    is_adjourned = kind == "DROPPED" and other is some(fresh) and fresh.sitting is not :past
-    is_over = row.sitting is :past and not is_adjourned
-    for name in row.names() {
-      if is_over or (other is some(listed) and listed.names().has(name)) { continue }
-      why = if other is none { "" } else { ": change of attorneys" }
-      lines += "{kind} {name}: {row.title()} {row.shown()}{why}\n"
-    }
-  }
-
-  lines
-}
-
-fn model_news(stored: [Row], fresh: [Row]) -> Text {
-  var lines = ""
-  for to in fresh {
-    from = version_in(stored, to.matter) else continue
-    if from.sitting == to.sitting { continue }
-    for name in Set.of(from.names() + to.names()) {
-      lines += "RESCHEDULED {name}: {to.title()} moved from {from.shown()} to {to.shown()}\n"
-    }
-  }
-
-  lines + model_changes("DROPPED", stored, fresh) + model_changes("ADDED", fresh, stored)
-}
-
-test "each pass tells of every move, and of everyone who's put on or taken off a hearing" (
-  calendars: [[Row?; 4]; 4],
-) {
-  set_time_limit(120s)
-  with_firm(() => {
-    var stored: List<Row>? = none
-    for drawn in calendars {
-      var fresh = List<Row>()
-      for row in drawn.filter_map(row => row) {
-        if version_in(fresh, row.matter) is none { fresh.push(row) }
-      }
-
-      stdout = if stored is some(rows) { model_news(rows, fresh) } else { "" }
-      expect pass_on(fresh.map(row => row.hearing())) == CommandResult { stdout }
-      stored = fresh
-    }
-  })
-}
-
-table Fault          | member: Str | value: Str {
-  no_room            | "room"      | "null"
-  no_end             | "end"       | ""
-  blank_building     | "building"  | `" "`
-  start_without_zone | "start"     | `"2099-03-04T09:00:00"`
-  ends_before_start  | "end"       | `"2001-01-01T00:00:00Z"`
-  no_attorneys       | "attorneys" | ""
-  odd_attorney       | "attorneys" | `["NY-2002", 7]`
-}
-
-// Only an entry whose `luck` is 0 has its fault, so that most are sound.
-type Luck = Int where 0 <= it <= 3
-data DrawnEntry { row: Row, fault: Fault, luck: Luck }
-
-fn DrawnEntry.json(self) -> Text {
-  if @luck > 0 { return json.encode(@row.hearing()) }
-  spoiled(@row.hearing(), @fault.member, @fault.value)
-}
-
-fn DrawnEntry.may_be_ours(self) -> Bool {
-  not @row.names().is_empty() or (@luck == 0 and @fault.member == "attorneys")
-}
-
-test "whichever hearings are bad, the rest are reported, and the firm's are warned of" (
-  calendars: [[DrawnEntry?; 4]; 4],
-) {
-  set_time_limit(120s)
-  with_firm(() => {
-    var stored: List<Row>? = none
-    for drawn in calendars {
-      entries = drawn.filter_map(entry => entry)
-      var fresh = List<Row>(), warned = List<Text>()
-      for matter, group in entries.group_by(entry => entry.row.matter) {
-        if group.size == 1 and group[0].luck > 0 {
-          fresh.push(group[0].row)
-          continue
-        }
-
-        kept = version_in(stored else [], matter)
-        if kept is some(row) { fresh.push(row) }
-        if group.any(entry => entry.may_be_ours())
-            or (kept is some(row) and not row.names().is_empty()) {
-          warned.push("docket-watch: {group[0].row.title()}")
-        }
-      }
-
-      publish_entries(entries.map(entry => entry.json()))
-      pass = run_command(once)
-      expect pass.stdout == if stored is some(rows) { model_news(rows, fresh) } else { "" }
-      expect pass.stderr.lines().map(line => copy line.cut_text(" couldn't be read: ").0) == warned
-      expect pass.exit_code == if warned.is_empty() { 0 } else { 1 }
-
-      expect run_command(once) == CommandResult { ..pass, stdout: "" }
-      expect statuses("county").last() == 304
-      stored = fresh
-    }
-  })
-}
-
 // ## Passes for one attorney against a model
 
 table Asker | title: Str {
@@ -1047,7 +782,7 @@ table Asker | title: Str {
 
 fn Asker.is_addressed_by(self, line: Str) -> Bool { line.cut(':').0.cut(' ').1 == @title }
 
-data Pass { rows: [Row?; 3], asker: Asker? }
+data Pass { rows: [ModelRow?; 3], asker: Asker? }
 
 test "whoever each pass is for, every change is printed once, in order, as soon as it can be" (
   passes: [Pass; 5],
@@ -1056,13 +791,9 @@ test "whoever each pass is for, every change is printed once, in order, as soon 
   with_firm(() => {
     write_config([court_entry("county")], namesake_firm)
     _ = pass_on([])
-    var stored = List<Row>(), untold = List<Text>()
+    var stored = List<ModelRow>(), untold = List<Text>()
     for pass in passes {
-      var fresh = List<Row>()
-      for row in pass.rows.filter_map(row => row) {
-        if version_in(fresh, row.matter) is none { fresh.push(row) }
-      }
-
+      fresh = first_of_each(pass.rows)
       untold += model_news(stored, fresh).lines().map(line => "{line}\n")
       stored = fresh
       due = untold.filter(line => pass.asker?.is_addressed_by(line) else true)
