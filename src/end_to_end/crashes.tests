@@ -1,8 +1,13 @@
 // No line is lost to a kill, a power cut, a failing disk or output that can't be written.
-import server/scenarios { CommandResult, Peers, run_command, set_disk_fault, start_command, wait }
+import json
+import server/scenarios {
+  CommandResult, Peers, run_command, set_disk_fault, start_command, wait, write_file,
+}
+import ../calendar { Hearing }
 import ./harness {
   Courts, after_first_calendar, bo_for_cv1, continuously, covered, cv1_at, hearing_at,
-  move_into_conflict, once, only, pass_on, publish, with_two_courts, write_cover,
+  move_into_conflict, once, only, output_when_down, pass_on, publish, store_pending, stored_court,
+  with_firm, with_two_courts, write_config, write_cover,
 }
 import ./lines {
   ada_added, ada_dropped, ada_moved, at_nine, at_two, bo_covers_cv1, conflict, rescheduled,
@@ -147,5 +152,40 @@ test "a held line that can't be printed stays held" {
 
     set_disk_fault(:ok)
     expect run_command(once) == CommandResult { stdout: ada_dropped }
+  })
+}
+
+test "a pending calendar is reported to one attorney, and then to the rest, while its court is down" {
+  with_firm(() => {
+    cv2 = hearing_at("09:00", "CV-2", day: "2099-03-05")
+    cv3 = hearing_at("09:00", "CV-3", ["NY-1002"], day: "2099-03-06")
+    write_config([stored_court("county", [hearing_at("09:00", "CV-1"), cv2, cv3])])
+    store_pending("county", [
+      Hearing { ..hearing_at("14:00", "CV-2", day: "2099-03-05"), id: "2" },
+      Hearing { ..cv3, end: cv3.end + 1h },
+      hearing_at("09:00", "CV-1", room: "5"),
+    ])
+    expect output_when_down(only("Bo Park"))
+      == "RESCHEDULED Bo Park: county CV-3 hearing 1 moved from "
+        + "(2099-03-06 09:00-10:00 UTC, Main room 4) to (2099-03-06 09:00-11:00 UTC, Main room 4)\n"
+    expect output_when_down()
+      == ada_moved.replace(at_two, "(2099-03-04 09:00-10:00 UTC, Main room 5)")
+        + "DROPPED Ada Lin: county CV-2 hearing 1 (2099-03-05 09:00-10:00 UTC, Main room 4)\n"
+        + "ADDED Ada Lin: county CV-2 hearing 2 (2099-03-05 14:00-15:00 UTC, Main room 4)\n"
+  })
+}
+
+test "held lines come before a pending calendar's, as first worded, even for someone who has left" {
+  with_firm(() => {
+    write_config([stored_court("county", cv1_at("09:00"))])
+    store_pending("county", [])
+    for_di = "DROPPED Di Roy: county CV-9 hearing 1 (2099-03-02 09:00-10:00 EST, Main room 4)\n"
+    for_ada = "ADDED Ada Lin: county CV-1 hearing 1 (2099-03-04 04:00-05:00 EST, Main room 4)\n"
+    held = [
+      json.object().text("attorney", "Di Roy").text("text", for_di).finish(),
+      json.object().text("attorney", "Ada Lin").text("text", for_ada).finish(),
+    ]
+    write_file("state/county.held.json", json.object().raw_list("lines", held).finish())
+    expect output_when_down() == for_di + for_ada + ada_dropped
   })
 }

@@ -2,12 +2,13 @@
 import tasks
 import server/scenarios {
   CommandResult, Peers, move_clock, run_command, set_disk_fault, set_peer, start_command, wait,
+  write_file,
 }
 import ./harness {
-  Courts, RequestLimit, continuously, court_entry, move_into_conflict, once, statuses, with_firm,
-  with_two_courts, write_config,
+  Courts, RequestLimit, continuously, court_entry, hearing_at, move_into_conflict, once, statuses,
+  store_calendar, with_firm, with_two_courts, write_config,
 }
-import ./lines { conflict, rescheduled, too_soon }
+import ./lines { ada_overlaps, conflict, rescheduled, too_soon }
 
 with scenarios, Peers = Courts {}
 
@@ -169,5 +170,16 @@ test "a clock that jumps during a run doesn't change the pace" {
 
     expect statuses("county").size == 4 and statuses("federal").size == 2
     watcher.signal(:term)
+  })
+}
+
+test "a court's wait of a day holds even if its note is dated far ahead of the clock" {
+  with_firm(() => {
+    store_calendar("county", [hearing_at("09:00", "CV-1"), hearing_at("09:30", "CV-2")])
+    note = `{"noted_at": "2099-01-01T00:00:00.000Z", "arrives_within": 0, "retry_after": 86400}`
+    write_file("state/county.request.json", note)
+    expect run_command(once)
+      == CommandResult { exit_code: 1, stdout: ada_overlaps, stderr: too_soon }
+    expect Peers.visits.is_empty()
   })
 }

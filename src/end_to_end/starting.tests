@@ -2,8 +2,8 @@
 import server/scenarios { CommandResult, Peers, run_command, start_command, wait, write_file }
 import ./harness {
   Courts, after_first_calendar, all_four, bo_for_cr7, continuously, court_entry, covered,
-  cy_for_cr7, once, only, suggesting, with_cv1_covered, with_firm, with_two_courts, write_config,
-  write_cover,
+  cy_for_cr7, hearing_at, once, only, store_calendar, suggesting, with_cv1_covered, with_firm,
+  with_two_courts, write_config, write_cover,
 }
 
 with scenarios, Peers = Courts {}
@@ -19,6 +19,19 @@ test "a bad file stops the watcher before it sends anything" {
     write_file(file, text)
     pass = run_command(once)
     expect pass.exit_code == 2 and pass.stderr.contains(message) and Peers.visits.is_empty()
+  })
+}
+
+test "a bad file stops the watcher before it prints a conflict that's stored" {
+  (file, text, message) = each(
+    ("state/county.held.json", `{"lines": [`, "damaged"),
+    ("travel.csv", "from,to,minutes\nMain,Annex,20\nAnnex,Main,25\n", "two different times"),
+  )
+  with_firm(() => {
+    store_calendar("county", [hearing_at("09:00", "CV-1"), hearing_at("09:30", "CV-2")])
+    write_file(file, text)
+    pass = run_command(once)
+    expect pass.exit_code == 2 and pass.stdout == "" and pass.stderr.contains(message)
   })
 }
 
