@@ -26,7 +26,7 @@ fn board_with_conflict() -> Board {
 
 test "only an attorney of the firm who is in both hearings is double-booked" {
   var board = sample_board(walk_of(20))
-  first = Hearing { ..hearing("CV-1", "09:00", "10:00"), attorneys: ["A1", "FED-A", "B2", "X9"] }
+  first = hearing("CV-1", "09:00", "10:00", counsel: ["A1", "FED-A", "B2", "X9"])
   board.list("county", [first])
   expect board.changes() == ""
 
@@ -38,7 +38,7 @@ test "a conflict is reported once, even if the other side's counsel changes" {
   var board = board_with_conflict()
   expect board.changes() == ""
 
-  board.list("county", [Hearing { ..hearing("CV-1", "09:00", "10:00"), attorneys: ["A1", "X9"] }])
+  board.list("county", [hearing("CV-1", "09:00", "10:00", counsel: ["A1", "X9"])])
   expect board.changes() == ""
 }
 
@@ -171,10 +171,10 @@ fn Slot.hearing(self) -> Hearing {
 }
 
 // What an attorney is told of two hearings. `subject` stays the same while they move.
-data Notice { subject: Text, detail: Text, ends: Int }
+data Alert { subject: Text, detail: Text, ends: Int }
 
-fn model_notices(slots: [Slot], walk: Int, now: Int) -> List<Notice> {
-  var notices = List<Notice>()
+fn model_alerts(slots: [Slot], walk: Int, now: Int) -> List<Alert> {
+  var alerts = List<Alert>()
   for name in ["Ada", "Bo"] {
     own = slots.filter(slot => attends(name, slot.counsel)).sorted_by(slot => slot.title())
     for i, b in own {
@@ -195,12 +195,12 @@ fn model_notices(slots: [Slot], walk: Int, now: Int) -> List<Notice> {
 
         times = "{a.start}-{a.end()} {from.name}, {b.start}-{b.end()} {to.name}"
         detail = "{verdict} {times}, walk {needed else -1}"
-        notices.push(Notice { subject: "{name}: {a.title()}, {b.title()}", detail, ends })
+        alerts.push(Alert { subject: "{name}: {a.title()}, {b.title()}", detail, ends })
       }
     }
   }
 
-  notices.sorted_by(notice => notice.subject[..])
+  alerts.sorted_by(alert => alert.subject[..])
 }
 
 fn ticks(moment: Moment) -> Int { (moment - at("09:00")) / 10m }
@@ -211,19 +211,19 @@ fn Booking.span(self) -> Text {
   "{ticks(@hearing.start)}-{ticks(@hearing.end)} {@hearing.building}"
 }
 
-fn as_notices(findings: [Finding]) -> List<Notice> {
-  notices = findings.map(finding => {
+fn as_alerts(findings: [Finding]) -> List<Alert> {
+  alerts = findings.map(finding => {
     (first, second) = (finding.clash.first, finding.clash.second)
     (a, b) = if first.title() < second.title() { (first, second) } else { (second, first) }
     walk = finding.travel_time.map(time => time / 10m) else -1
-    Notice {
+    Alert {
       subject: "{finding.attorney}: {a.title()}, {b.title()}",
       detail: "{finding.verdict.name} {a.span()}, {b.span()}, walk {walk}",
       ends: ticks(max(a.hearing.end, b.hearing.end)),
     }
   })
 
-  notices.sorted_by(notice => notice.subject[..])
+  alerts.sorted_by(alert => alert.subject[..])
 }
 
 fn model_table(walk: Int) -> TravelTable { travel.parse("from,to,minutes\nmain,annex,{walk * 10}") }
@@ -236,7 +236,7 @@ fn Board.post_slots(edit self, court: ModelCourt, slots: [Slot]) {
 }
 
 test "the news is what changed in a plain check of every pair" (rounds: Rounds) {
-  var slots = List<Slot>(), walk = 2, now = 0, told = List<Notice>()
+  var slots = List<Slot>(), walk = 2, now = 0, told = List<Alert>()
   var board = sample_board(model_table(walk))
   for (scheduled, other_step) in rounds {
     var steps: List<Step> = [:schedule(scheduled)]
@@ -261,10 +261,10 @@ test "the news is what changed in a plain check of every pair" (rounds: Rounds) 
     }
 
     news = board.review(at("09:00") + 10m * now)
-    standing = model_notices(slots, walk, now)
-    gone = told.filter(was => not standing.any(notice => notice.subject == was.subject))
-    expect as_notices(news.raised) == standing.filter(notice => not told.has(notice))
-    expect as_notices(news.resolved) == gone.filter(was => was.ends > now)
+    standing = model_alerts(slots, walk, now)
+    gone = told.filter(was => not standing.any(alert => alert.subject == was.subject))
+    expect as_alerts(news.raised) == standing.filter(alert => not told.has(alert))
+    expect as_alerts(news.resolved) == gone.filter(was => was.ends > now)
     told = standing
   }
 }

@@ -1,8 +1,4 @@
-import ./samples { sample_roster }
-
-const header = "court,case,id,date,attorney,covered_by\n"
-
-fn parsed(text: Str) -> Cover { parse(text, ["county", "federal"], sample_roster()) }
+import ./samples { cover_header, parse_cover }
 
 fn shown(cover: Cover) -> List<Text> {
   cover.colleagues.map((duty, colleague) => {
@@ -14,7 +10,7 @@ test "rows keep their order, and spaces around cells are ignored" {
   text = "court, case ,id,date,attorney, covered_by,note\r\n"
     + " federal , \"CR-7, part 2\" , 1 , 2099-03-04 , Ada , Bo ,\r\n\r\n"
     + "county,CV-1,1,2096-02-29,Bo,Ada,on leave"
-  expect shown(parsed(text))
+  expect shown(parse_cover(text))
     == ["federal|CR-7, part 2|1|2099-03-04|Ada|Bo", "county|CV-1|1|2096-02-29|Bo|Ada"]
 }
 
@@ -32,7 +28,7 @@ test "a faulty row gets the file refused" {
     ("county, CV-1,1,2099-03-04,Ada,Bo", Fault.repeated),
   )
   refusal: Fault? = {
-    _ = parsed("{header}county,CV-1,1,2099-03-04,Ada,Bo\n{row}")
+    _ = parse_cover("{cover_header}county,CV-1,1,2099-03-04,Ada,Bo\n{row}")
     none
   } catch BadRow(bad) {
     bad.fault
@@ -49,13 +45,13 @@ test "rows that differ in more than covered_by are both kept" {
     "county,CV-1,1,2099-03-05,Ada,Bo",
     "county,CV-1,1,2099-03-04,Bo,Ada",
   )
-  expect parsed("{header}county,CV-1,1,2099-03-04,Ada,Bo\n{row}").colleagues.size == 2
+  expect parse_cover("{cover_header}county,CV-1,1,2099-03-04,Ada,Bo\n{row}").colleagues.size == 2
 }
 
 test "only a file with the whole header is a table with no rows" {
-  expect parsed(header) == Cover {}
-  expect parsed("\u{feff}{header}") == Cover {}
-  expect parsed(
-    each("", "\n", "nonsense", "court,case,id,date,attorney\n", "{header}county")
+  expect parse_cover(cover_header) == Cover {}
+  expect parse_cover("\u{feff}{cover_header}") == Cover {}
+  expect parse_cover(
+    each("", "\n", "nonsense", "court,case,id,date,attorney\n", "{cover_header}county")
   ) fails _
 }

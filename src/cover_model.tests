@@ -4,7 +4,7 @@ import ./board { Board, News }
 import ./calendar { Calendar, Hearing }
 import ./conflicts { Booking }
 import ./cover { Cover }
-import ./samples { at, sample_roster }
+import ./samples { at, cover_csv, parse_cover, sample_roster }
 import ./travel
 
 table Person | title: Str | number: Str {
@@ -132,13 +132,12 @@ fn moment(tick: Int) -> Moment { at("00:00") + 4h * tick }
 fn tick(time: Moment) -> Int { (time - at("00:00")) / 4h }
 
 fn World.cover(self) -> Cover {
-  var text = "court,case,id,date,attorney,covered_by\n"
-  for row in @rows {
+  rows = @rows.map(row => {
     hearing = "{row.matter.court},{row.matter.case},{row.matter.id},2027-03-0{2 + row.day}"
-    text += "{hearing},{row.attorney.title},{row.colleague.title}\n"
-  }
+    "{hearing},{row.attorney.title},{row.colleague.title}"
+  })
 
-  cover.parse(text, ["county", "federal"], sample_roster())
+  parse_cover(cover_csv(rows))
 }
 
 fn World.post(self, court: Str, edit all: Board) {

@@ -1,19 +1,11 @@
 import ./board { Board }
 import ./calendar { Calendar, Hearing }
 import ./report
-import ./samples { at, hearing, sample_roster }
+import ./samples { at, cv1_cover, hearing, new_york, sample_roster }
 import ./travel { TravelTable }
 
-// Each row has a date, an attorney and a colleague, for the county's CV-1.
-fn cover_of(rows: [Text]) -> Cover {
-  body = rows.map(row => "county,CV-1,1,{row}\n").join("")
-  cover.parse("court,case,id,date,attorney,covered_by\n{body}", ["county"], sample_roster())
-}
-
-fn new_york() -> Zone { zone.parse_posix("EST5") else panic("that's a zone") }
-
 fn board_with(rows: [Text], take listed: List<Hearing>) -> Board {
-  var all = Board.new(sample_roster(), new_york(), TravelTable.empty(), cover_of(rows))
+  var all = Board.new(sample_roster(), new_york(), TravelTable.empty(), cv1_cover(rows))
   all.set_calendar("county", Calendar.of(listed))
   all
 }
@@ -39,7 +31,7 @@ test "a row that holds is printed until the moment that its hearing ends" {
 
 test "a lapsed row is printed until its date is over in the reports' time zone" {
   (now, is_printed) = each(("04:59", true), ("05:00", false))
-  ended = Hearing { ..hearing("CV-1", "01:00", "02:00"), attorneys: ["X9"] }
+  ended = hearing("CV-1", "01:00", "02:00", counsel: ["X9"])
   (listed, reason) = each(([ended][..], "attorney not listed"), ([], "not on the calendar"))
   var all = board_with(["2027-03-01,Ada,Bo"], listed)
   expect all.lines(now) == if is_printed { lapsed(reason, "2027-03-01") } else { "" }
@@ -69,7 +61,7 @@ test "a row's line is printed again only when it differs" {
 test "a row that's given to someone else is removed, ahead of the other rows' lines" {
   var all = board_with(["2027-03-02,Ada,Bo"], [cv1()])
   expect all.lines() == bo_covers
-  all.set_cover(cover_of(["2027-03-03,Ada,Bo", "2027-03-02,Ada,Cy"]))
+  all.set_cover(cv1_cover(["2027-03-03,Ada,Bo", "2027-03-02,Ada,Cy"]))
   expect all.lines()
     == lapsed("row removed")
       + lapsed("on another day", "2027-03-03")
@@ -107,6 +99,6 @@ test "a lapsed row is taken out and put back silently" {
   expect all.lines() == lapsed("not on the calendar")
   all.set_cover(Cover {})
   expect all.lines() == ""
-  all.set_cover(cover_of(["2027-03-02,Ada,Bo"]))
+  all.set_cover(cv1_cover(["2027-03-02,Ada,Bo"]))
   expect all.lines() == ""
 }

@@ -61,9 +61,7 @@ test "attorneys that can't be read aren't taken for an empty list" {
 }
 
 test "a hearing that's listed again is set aside with the attorneys of all its entries" {
-  entries = ["X9", "A1", "B2"].map(number => {
-    Hearing { ..hearing("CV-1", "09:00", "10:00"), attorneys: [number] }
-  })
+  entries = ["X9", "A1", "B2"].map(number => hearing("CV-1", "09:00", "10:00", counsel: [number]))
 
   expect only_set_aside(calendar_json(entries)) == SetAside {
     case: "CV-1",

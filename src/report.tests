@@ -1,11 +1,7 @@
 import ./board { Board }
 import ./calendar { Calendar }
 import ./travel
-import ./samples { at, hearing, sample_board, sample_roster }
-
-fn new_york() -> Zone {
-  zone.parse_posix("EST5EDT,M3.2.0,M11.1.0") else panic("that's a zone")
-}
+import ./samples { at, cv1_cover, hearing, new_york, sample_board, sample_roster }
 
 fn move_lines(from: Hearing, to: Hearing, covered: Cover = Cover {}) -> List<Text> {
   text_of(moves("county", [Move { from, to }], sample_roster(), covered, new_york()))
@@ -34,11 +30,9 @@ test "a move is told to the attorneys who were listed before or after it, and no
 // Returns who's told that CV-1 has moved from March 2 to March 3, given rows that have a day in
 // March, an attorney and a colleague.
 fn told_of_move(before: [Text], after: [Text], rows: [Text]) -> Text {
-  from = Hearing { ..hearing("CV-1", "14:00", "15:00"), attorneys: before }
+  from = hearing("CV-1", "14:00", "15:00", counsel: before)
   to = Hearing { ..from, start: from.start + 24h, end: from.end + 24h, attorneys: after }
-  body = rows.map(row => "county,CV-1,1,2027-03-{row}\n").join("")
-  covered =
-    cover.parse("court,case,id,date,attorney,covered_by\n{body}", ["county"], sample_roster())
+  covered = cv1_cover(rows.map(row => "2027-03-{row}"))
   move_lines(from, to, covered).map(text => text.cut(':').0.trim_prefix("RESCHEDULED ")).join(" ")
 }
 

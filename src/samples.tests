@@ -1,11 +1,12 @@
-// Sample data that the tests share. A test's clock starts on 2027-03-01, the day before these
-// times.
+// Sample data for the tests of single modules. The tests of the whole program have their own, in
+// end_to_end/harness.tests. A test's clock starts on 2027-03-01, the day before these times.
 import json
 import test_peers { Step }
 import time
 import zone { Zone }
 import ./board { Board }
 import ./calendar { Hearing }
+import ./cover { Cover }
 import ./roster { Attorney, Roster }
 import ./travel { TravelTable }
 
@@ -14,9 +15,19 @@ pub fn at(time_of_day: Str) -> Moment {
   time.parse("2027-03-02T{time_of_day}:00Z") else panic("a test gave a bad time")
 }
 
-// Returns the first hearing of a case, in room 1, with the attorney whose bar number is A1.
-pub fn hearing(case: Str, start: Str, end: Str, building: Str = "Main") -> Hearing {
-  Hearing { case, id: "1", start: at(start), end: at(end), building, room: "1", attorneys: ["A1"] }
+// Returns the first hearing of a case, in room 1. It's Ada's unless `counsel` has other numbers.
+pub fn hearing(
+  case: Str,
+  start: Str,
+  end: Str,
+  building: Str = "Main",
+  counsel: [Text] = ["A1"],
+) -> Hearing {
+  Hearing { case, id: "1", start: at(start), end: at(end), building, room: "1", attorneys: counsel }
+}
+
+pub fn new_york() -> Zone {
+  zone.parse_posix("EST5EDT,M3.2.0,M11.1.0") else panic("that's a zone")
 }
 
 pub fn sample_roster() -> Roster {
@@ -28,6 +39,17 @@ pub fn sample_roster() -> Roster {
 
 pub fn sample_board(take travel: TravelTable) -> Board {
   Board.new(sample_roster(), Zone.new_utc(), travel)
+}
+
+pub const cover_header = "court,case,id,date,attorney,covered_by\n"
+
+pub fn cover_csv(rows: [Text]) -> Text { cover_header + rows.join("\n") }
+
+pub fn parse_cover(text: Str) -> Cover { cover.parse(text, ["county", "federal"], sample_roster()) }
+
+// Each row has a date, an attorney and a colleague, for the county's CV-1.
+pub fn cv1_cover(rows: [Text]) -> Cover {
+  parse_cover(cover_csv(rows.map(row => "county,CV-1,1,{row}")))
 }
 
 pub fn calendar_json(hearings: [Hearing]) -> Text {

@@ -1,14 +1,11 @@
-import ./samples { hearing, sample_roster }
+import ./samples { cv1_cover, hearing, sample_roster }
 
 // Returns who's booked for CV-1, which starts at 02:00 UTC on 2027-03-02, given rows that have a
 // date, an attorney and a colleague.
 fn booked(numbers: [Text], rows: [Text], posix_zone: Str = "UTC0") -> List<Text> {
-  listed = Calendar.of([Hearing { ..hearing("CV-1", "02:00", "06:00"), attorneys: numbers }])
-  body = rows.map(row => "county,CV-1,1,{row}\n").join("")
-  covered =
-    cover.parse("court,case,id,date,attorney,covered_by\n{body}", ["county"], sample_roster())
+  listed = Calendar.of([hearing("CV-1", "02:00", "06:00", counsel: numbers)])
   local = zone.parse_posix(posix_zone) else panic("that's a zone")
-  diaries = bookings_in("county", listed, Map(), sample_roster(), covered, local).diaries
+  diaries = bookings_in("county", listed, Map(), sample_roster(), cv1_cover(rows), local).diaries
   diaries.keys().sorted().flat_map(name => List.filled(diaries[name].size, name))
 }
 

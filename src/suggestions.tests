@@ -9,8 +9,6 @@ fn new_board() -> Board {
   Board.new(sample_roster(), Zone.new_utc(), times, should_suggest: true)
 }
 
-fn Hearing.with_counsel(self, number: Str) -> Hearing { Hearing { ..self, attorneys: [number] } }
-
 // Gives the county this calendar, and returns the FREE lines without their first words.
 fn Board.free(edit self, take listed: List<Hearing>, now: Str = "00:00") -> List<Text> {
   @set_calendar("county", Calendar.of(listed))
@@ -27,7 +25,7 @@ test "a hearing's line comes again when its names change, or after it was out of
   both: List<Text> = ["CV-1 hearing 1: Bo, Cy", "CV-2 hearing 1: Bo, Cy"]
   expect all.free(adas_conflict()) == both
   expect all.free([hearing("CV-1", "09:10", "10:00"), adas_conflict()[1]]).is_empty()
-  expect all.free(adas_conflict() + [hearing("CV-3", "10:00", "11:00").with_counsel("B2")])
+  expect all.free(adas_conflict() + [hearing("CV-3", "10:00", "11:00", counsel: ["B2"])])
     == ["CV-2 hearing 1: Cy"]
   expect all.free([hearing("CV-1", "09:00", "10:00")]).is_empty()
   expect all.free(adas_conflict()) == both
@@ -35,17 +33,18 @@ test "a hearing's line comes again when its names change, or after it was out of
 
 test "an ended hearing gets no line, but still keeps its attorney from being free" {
   var all = new_board()
-  ended = hearing("CV-3", "08:00", "09:20", "Annex").with_counsel("B2")
+  ended = hearing("CV-3", "08:00", "09:20", "Annex", counsel: ["B2"])
   expect all.free(adas_conflict() + [ended], now: "10:00") == ["CV-2 hearing 1: Cy"]
 }
 
 test "nobody is free who has a long journey ahead, or a long trial under way" {
   var all = new_board()
-  trial = Hearing { ..hearing("TRIAL", "09:00", "17:00"), start: at("09:00") - 24h * 30 }
-  others = [
-    trial.with_counsel("B2"),
-    hearing("CV-3", "23:00", "23:30", "Island").with_counsel("C3"),
-  ]
+  trial = Hearing {
+    ..hearing("TRIAL", "09:00", "17:00", counsel: ["B2"]),
+    start: at("09:00") - 24h * 30,
+  }
+
+  others = [trial, hearing("CV-3", "23:00", "23:30", "Island", counsel: ["C3"])]
   expect all.free(adas_conflict() + others) == ["CV-1 hearing 1: nobody", "CV-2 hearing 1: nobody"]
 }
 

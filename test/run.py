@@ -11,6 +11,7 @@ import threading
 import time
 
 FIRST_DAY = datetime.datetime(2099, 3, 2, 14, tzinfo=datetime.timezone.utc)
+COVER_HEADER = "court,case,id,date,attorney,covered_by\n"
 published = {}  # a court's entity tag and body, by its path. One that isn't here is busy for a day.
 visits = []  # the path, time and status of each request
 
@@ -137,7 +138,7 @@ assert kinds(output) == ["DROPPED"] * 100_000 + ["ADDED"] * 100_000, output[-500
 
 def write_cover(step):
     with open("cover.csv", "w") as file:
-        file.write("court,case,id,date,attorney,covered_by\n")
+        file.write(COVER_HEADER)
         for n in range(100_000):
             date = (FIRST_DAY + datetime.timedelta(minutes=n // 100 * 240, hours=-5)).date()
             file.write(f"county,L-{n},2,{date},Attorney {n % 100},Attorney {(n + step(n)) % 100}\n")
@@ -177,7 +178,7 @@ with running_watcher(stderr=subprocess.PIPE) as watcher:
     assert kinds(next_lines(watcher.stdout, 250_000))[-1] == "FREE"
     assert next_lines(watcher.stderr, 2).count(" 429") == 2
     with open("new-cover.csv", "w") as file:
-        file.write("court,case,id,date,attorney,covered_by\n")
+        file.write(COVER_HEADER)
     os.replace("new-cover.csv", "cover.csv")
     output = next_lines(watcher.stdout, 150_000)
     assert kinds(output) == ["LAPSED"] * 100_000 + ["RESOLVED"] * 50_000, output[-500:]

@@ -10,7 +10,7 @@ import server/scenarios {
 }
 import ../calendar { Hearing }
 import ../main
-import ../samples { calendar_json }
+import ../samples { calendar_json, cover_csv }
 
 with scenarios, Peers = Courts {}
 
@@ -137,9 +137,7 @@ pub const bo_for_cv1 = "county,CV-1,1,2099-03-04,Ada Lin,Bo Park"
 pub const bo_for_cr7 = "federal,CR-7,1,2099-03-04,Ada Lin,Bo Park"
 pub const cy_for_cr7 = "federal,CR-7,1,2099-03-04,Ada Lin,Cy Doe"
 
-pub fn write_cover(rows: [Text]) {
-  write_file("cover.csv", "court,case,id,date,attorney,covered_by\n{rows.join("\n")}")
-}
+pub fn write_cover(rows: [Text]) { write_file("cover.csv", cover_csv(rows)) }
 
 // ## The state folder
 

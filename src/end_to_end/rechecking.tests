@@ -1,6 +1,7 @@
 // A running watcher notices edits of the two tables, even while no court may be asked.
 import server/scenarios { Peers, run_command, set_peer, start_command, wait, write_file }
 import ../calendar { Hearing }
+import ../samples { cover_header }
 import ./harness {
   CourtEntry, Courts, RequestLimit, bo_for_cv1, continuously, court_entry, covered, cv1_at,
   hearing_at, move_into_conflict, once, publish, statuses, store_calendar, stored_court, suggesting,
@@ -186,11 +187,10 @@ test "whatever the courts do, an edit of either table shows within the shortest 
     write_cover([])
     watcher = start_command(continuously + covered)
 
-    header = "court,case,id,date,attorney,covered_by\n"
     edits: [(Str, Str, Str)] = [
       ("travel.csv", "from,to,minutes\nMain,Annex,20\n", "CONFLICT"),
-      ("cover.csv", "{header}county,CV-1,1,2099-03-04,Ada Lin,Bo Park", "COVERING RESOLVED"),
-      ("cover.csv", header, "LAPSED CONFLICT"),
+      ("cover.csv", cover_header + bo_for_cv1, "COVERING RESOLVED"),
+      ("cover.csv", cover_header, "LAPSED CONFLICT"),
       ("travel.csv", "from,to,minutes\nMain,Annex,10\n", "RESOLVED"),
     ]
     var expected = List<Text>()

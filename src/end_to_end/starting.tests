@@ -1,5 +1,6 @@
 // What stops the watcher from starting: a bad file, a repeated option or another watcher.
 import server/scenarios { CommandResult, Peers, run_command, start_command, wait, write_file }
+import ../samples { cover_header }
 import ./harness {
   Courts, after_first_calendar, all_four, bo_for_cr7, continuously, court_entry, covered,
   cy_for_cr7, hearing_at, once, only, store_calendar, suggesting, with_cv1_covered, with_firm,
@@ -57,7 +58,7 @@ test "an option that's given twice is refused, and no court is polled" {
     ("--state", " --state other"),
   )
   with_cv1_covered(() => {
-    write_file("more.csv", "court,case,id,date,attorney,covered_by\n")
+    write_file("more.csv", cover_header)
     pass = run_command(once + more)
     expect pass.exit_code == 2 and pass.stdout == "" and Peers.visits.is_empty()
     expect pass.stderr.contains("{option} was given twice")
