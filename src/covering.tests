@@ -11,7 +11,7 @@ fn board_with(rows: [Text], take listed: List<Hearing>) -> Board {
 }
 
 fn Board.lines(edit self, now: Str = "06:00") -> Text {
-  report.findings(@review(at(now)), new_york())
+  report.review_text(@review(at(now)), new_york())
 }
 
 fn cv1() -> Hearing { hearing("CV-1", "14:00", "15:00") }

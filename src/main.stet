@@ -15,12 +15,12 @@ import ./requests
 import ./roster { Roster }
 import ./store
 import ./travel
-import ./watch { Firm, Setup, Watched }
+import ./watch { SharedBoard, Setup, Watched }
 
 // There's no way around the functions that the rules are proved of. News that's taken from the
 // board is printed, only a poll saves a calendar, which is reported before it's stored, and only a
 // paced fetch reaches a court.
-claim never uses board.Board.review except [watch.report_conflicts]
+claim never uses board.Board.review except [watch.report_review]
 claim never uses board.Board.set_calendar except [watch.post_stored, watch.poll]
 claim never uses board.Board.set_cover except [watch.reload_cover]
 claim never uses store.save_pending except [watch.poll]
@@ -76,17 +76,17 @@ fn audience_for(attorney: Text?, roster: Roster) -> Audience {
 
 // Returns whether every court was checked.
 fn run(options: Options) -> Bool {
-  firm = load_config() catch e { fail Failure.cannot_start("the config: {e}") }
-  shown_to = audience_for(options.attorney, firm.roster)
+  config = load_config() catch e { fail Failure.cannot_start("the config: {e}") }
+  shown_to = audience_for(options.attorney, config.roster)
   times = travel.parse(io.read_text(options.travel.path())) catch e {
     fail Failure.cannot_start("the travel table: {e}")
   }
 
-  court_names = firm.courts.map(court => Text(court.name))
+  court_names = config.courts.map(court => Text(court.name))
   cover_file = options.cover?.path()
   var covered = Cover {}
   if cover_file is some(file) {
-    covered = cover.parse(io.read_text(file), court_names, firm.roster) catch e {
+    covered = cover.parse(io.read_text(file), court_names, config.roster) catch e {
       fail Failure.cannot_start("the cover file: {e}")
     }
   }
@@ -104,12 +104,12 @@ fn run(options: Options) -> Bool {
     fail Failure.cannot_start("{e}")
   }
 
-  var courts = firm.courts.map(court => Watched.load(court, state)) catch e {
+  var courts = config.courts.map(court => Watched.load(court, state)) catch e {
     fail Failure.cannot_start("{e}")
   }
 
   setup = Setup {
-    roster: firm.roster,
+    roster: config.roster,
     court_names,
     travel_file: options.travel.path(),
     cover_file,
@@ -118,7 +118,7 @@ fn run(options: Options) -> Bool {
     audience: shown_to,
   }
 
-  with Firm = Board.new(firm.roster, local, times, covered, options.suggest),
+  with SharedBoard = Board.new(config.roster, local, times, covered, options.suggest),
       Http = client.new_pool(quiet: true) {
     {
       for edit watched in courts {

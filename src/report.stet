@@ -193,24 +193,28 @@ fn free_lines(free: [Suggestion]) -> Text {
   lines
 }
 
-fn conflict_lines(news: News, local: Zone) -> Text {
-  // There's a line for each ambiguity and each finding, and nothing else.
+fn finding_lines(news: News, local: Zone) -> Text {
+  // There's a line for each finding, and nothing else.
   claim result
-    == ambiguous_lines(news.ambiguous).bytes
-      + news.raised.flat_map(finding => raised_line(finding, local).bytes)
+    == news.raised.flat_map(finding => raised_line(finding, local).bytes)
       + news.resolved.flat_map(finding => resolved_line(finding).bytes)
 
-  var lines = ambiguous_lines(news.ambiguous)
+  var lines = ""
   for finding in news.raised { lines.add(raised_line(finding, local)) }
   for finding in news.resolved { lines.add(resolved_line(finding)) }
   lines
 }
 
-pub fn findings(news: News, local: Zone) -> Text {
+// All that a review prints: cover, shared building names, findings and who's free, in that order.
+pub fn review_text(news: News, local: Zone) -> Text {
   claim result.bytes
     == cover_lines(news.cover, local).bytes
-      + conflict_lines(news, local).bytes
+      + ambiguous_lines(news.ambiguous).bytes
+      + finding_lines(news, local).bytes
       + free_lines(news.free).bytes
 
-  cover_lines(news.cover, local) + conflict_lines(news, local) + free_lines(news.free)
+  cover_lines(news.cover, local)
+    + ambiguous_lines(news.ambiguous)
+    + finding_lines(news, local)
+    + free_lines(news.free)
 }

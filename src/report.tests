@@ -111,20 +111,20 @@ fn news_of(start: Str, building: Str) -> News {
 }
 
 test "each finding says why" {
-  expect findings(news_of("15:10", "Annex"), new_york())
+  expect review_text(news_of("15:10", "Annex"), new_york())
     == "CONFLICT Ada: county CV-1 hearing 1 (2027-03-02 09:00-10:00 EST, Main room 1) and "
       + "county CV-2 hearing 1 (2027-03-02 10:10-12:00 EST, Annex room 1): "
       + "10 min apart, but travel takes 20 min\n"
 
-  overlap = findings(news_of("14:30", "Island"), new_york())
+  overlap = review_text(news_of("14:30", "Island"), new_york())
   expect overlap.starts_with("CONFLICT Ada: ") and overlap.ends_with(": they overlap\n")
 
-  unknown = findings(news_of("16:00", "Island"), new_york())
+  unknown = review_text(news_of("16:00", "Island"), new_york())
   expect unknown.starts_with("UNCHECKED Ada: ") and unknown.contains(": 60 min apart, and the")
 }
 
 test "a resolved finding names its hearings" {
-  expect findings(News { resolved: news_of("15:10", "Annex").raised }, new_york())
+  expect review_text(News { resolved: news_of("15:10", "Annex").raised }, new_york())
     == "RESOLVED Ada: county CV-1 hearing 1 and county CV-2 hearing 1\n"
 }
 
@@ -148,7 +148,7 @@ test "any two hearings make one line, which begins with its kind and attorney" (
     Cover {},
     new_york(),
   )
-  text = text_of(moved) + findings(News { raised: [finding], resolved: [finding] }, new_york())
+  text = text_of(moved) + review_text(News { raised: [finding], resolved: [finding] }, new_york())
   expect text.lines().map(each_line => copy each_line.cut(':').0)
     == ["RESCHEDULED Ada", "CONFLICT Ada", "RESOLVED Ada"]
 }
@@ -219,7 +219,7 @@ test "each review begins with the shared names that are in doubt, and repeats no
   var all = sample_board(travel.parse("from,to,minutes")), told = List<Text>()
   for round, posting in postings {
     posting.post(renamings[Int(posting.court)], edit all)
-    text = findings(all.review(at("09:00") + 1m * round), new_york())
+    text = review_text(all.review(at("09:00") + 1m * round), new_york())
     expected =
       model_ambiguities(postings[..round + 1], renamings, round).filter(one => not told.has(one))
     expect text.starts_with(expected.map(one => "{one}\n").join(""))

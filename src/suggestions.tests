@@ -12,7 +12,7 @@ fn new_board() -> Board {
 // Gives the county this calendar, and returns the FREE lines without their first words.
 fn Board.free(edit self, take listed: List<Hearing>, now: Str = "00:00") -> List<Text> {
   @set_calendar("county", Calendar.of(listed))
-  text = report.findings(@review(at(now)), Zone.new_utc())
+  text = report.review_text(@review(at(now)), Zone.new_utc())
   text.lines().filter_map(line => Text(try line.strip_prefix("FREE for county ")))
 }
 

@@ -20,7 +20,8 @@ import ./travel
 // court, and doesn't hold up the others.
 const first_turn_patience = 2m
 
-pub shared port Firm = Board { set_calendar, set_travel, set_cover, current_cover, review }
+// The one board, which the tasks of all the courts share.
+pub shared port SharedBoard = Board { set_calendar, set_travel, set_cover, current_cover, review }
 
 pub data Setup {
   roster: Roster,
@@ -59,7 +60,7 @@ fn print(lines: Str) {
 
 // The board was given this calendar.
 spec fn is_posted(court: Court, docket: Docket) -> Bool {
-  any Firm.set_calendar(name, posted, buildings) returned _ {
+  any SharedBoard.set_calendar(name, posted, buildings) returned _ {
     name == court.name
       and identical(posted, docket.calendar)
       and identical(buildings, court.buildings)
@@ -67,9 +68,9 @@ spec fn is_posted(court: Court, docket: Docket) -> Bool {
 }
 
 fn post(court: Court, docket: Docket) {
-  claim is_posted(court, docket) and Firm.set_calendar.calls.size == 1
+  claim is_posted(court, docket) and SharedBoard.set_calendar.calls.size == 1
 
-  Firm.set_calendar(court.name, docket.calendar, court.buildings)
+  SharedBoard.set_calendar(court.name, docket.calendar, court.buildings)
 }
 
 fn post_stored(courts: [Watched]) {
@@ -108,7 +109,7 @@ spec fn are_told(court: Court, lines: List<Line>, setup: Setup) -> Bool {
 spec fn are_reported(court: Court, stored: Docket?, fresh: Docket, setup: Setup) -> Bool {
   if stored is some(earlier) {
     any Clock.now returned now {
-      any Firm.current_cover returned covered {
+      any SharedBoard.current_cover returned covered {
         lines = report.changes(
           court.name, earlier.calendar, fresh.calendar, setup.roster, covered, now, setup.local,
         )
@@ -132,7 +133,7 @@ pub fn report_and_keep(court: Court, stored: Docket?, pending: Docket, setup: Se
   }
 
   if stored is some(earlier) {
-    (covered, now) = (Firm.current_cover(), Clock.now())
+    (covered, now) = (SharedBoard.current_cover(), Clock.now())
     lines = report.changes(
       court.name, earlier.calendar, pending.calendar, setup.roster, covered, now, setup.local,
     )
@@ -184,17 +185,17 @@ pub fn Watched.resume(edit self, setup: Setup) {
   @docket = pending
 }
 
-fn report_conflicts(setup: Setup) {
+fn report_review(setup: Setup) {
   // The board is reviewed once, as of now, and all of the audience's news is printed.
-  claim Firm.review.calls.size == 1
-  claim before Firm.review(now) { last Clock.now returned time and time == now }
+  claim SharedBoard.review.calls.size == 1
+  claim before SharedBoard.review(now) { last Clock.now returned time and time == now }
   claim if succeeds {
-    any Firm.review(_) returned news {
-      io.printed() == report.findings(setup.audience.share_of(news), setup.local)
+    any SharedBoard.review(_) returned news {
+      io.printed() == report.review_text(setup.audience.share_of(news), setup.local)
     }
   }
 
-  print(report.findings(setup.audience.share_of(Firm.review(Clock.now())), setup.local))
+  print(report.review_text(setup.audience.share_of(SharedBoard.review(Clock.now())), setup.local))
 }
 
 fn warn(court: Court, aside: SetAside) {
@@ -286,7 +287,7 @@ fn poll(court: Court, edit docket: Docket?, setup: Setup, patience: Duration) ->
     docket is some(kept) and is_posted(court, kept)
   }
 
-  claim before Firm.set_calendar(name, posted, buildings) {
+  claim before SharedBoard.set_calendar(name, posted, buildings) {
     store.keep_pending returned _ and any store.save_pending(_, _, saved) returned _ {
       name == court.name
         and identical(posted, saved.calendar)
@@ -352,7 +353,7 @@ fn poll_once(watched: Watched, setup: Setup) -> Bool {
   }
 }
 
-// Polls each court once, and then reports every conflict. Returns whether all of them were checked.
+// Polls each court once, and then reviews the board. Returns whether all of them were checked.
 pub fn once(courts: [Watched], setup: Setup) -> Bool {
   // The stored calendars are posted first, so a court that fails still counts.
   claim before poll_once(_, _) {
@@ -361,9 +362,9 @@ pub fn once(courts: [Watched], setup: Setup) -> Bool {
 
   claim post_stored.calls.size == 1
 
-  // The conflicts are reported, and not until every court has been polled.
-  claim if succeeds { report_conflicts returned _ }
-  claim before report_conflicts(_) {
+  // The board is reviewed, and not until every court has been polled.
+  claim if succeeds { report_review returned _ }
+  claim before report_review(_) {
     every watched in courts {
       any poll_once(polled, _) returned _ { identical(polled, watched) }
     }
@@ -371,29 +372,29 @@ pub fn once(courts: [Watched], setup: Setup) -> Bool {
 
   post_stored(courts)
   checked = tasks.map(courts, watched => poll_once(watched, setup))
-  report_conflicts(setup)
+  report_review(setup)
   not checked.has(false)
 }
 
 // The firm edits its table while the watcher runs, and a slip there mustn't end the watch.
 fn reload_travel(file: Path) {
-  claim before Firm.set_travel(times) {
+  claim before SharedBoard.set_travel(times) {
     any io.read_text(path, _) returned text {
       path == file and travel.parse(text) returns parsed and identical(parsed, times)
     }
   }
 
-  claim after travel.parse(_) returned _ { Firm.set_travel called }
+  claim after travel.parse(_) returned _ { SharedBoard.set_travel called }
 
   times = travel.parse(io.read_text(file)) catch e {
     return Log.line("docket-watch: keeping the last good travel table: {e}")
   }
 
-  Firm.set_travel(times)
+  SharedBoard.set_travel(times)
 }
 
 fn reload_cover(setup: Setup) {
-  claim before Firm.set_cover(given) {
+  claim before SharedBoard.set_cover(given) {
     any io.read_text(path, _) returned text {
       path == setup.cover_file
         and cover.parse(text, setup.court_names, setup.roster) returns parsed
@@ -401,24 +402,24 @@ fn reload_cover(setup: Setup) {
     }
   }
 
-  claim after cover.parse(_, _, _) returned _ { Firm.set_cover called }
+  claim after cover.parse(_, _, _) returned _ { SharedBoard.set_cover called }
 
   file = setup.cover_file else return
   covered = cover.parse(io.read_text(file), setup.court_names, setup.roster) catch e {
     return Log.line("docket-watch: keeping the last good cover file: {e}")
   }
 
-  Firm.set_cover(covered)
+  SharedBoard.set_cover(covered)
 }
 
-// Reads both tables again, and reports the conflicts as they then stand.
+// Reads both tables again, and reviews the board by them.
 fn recheck(setup: Setup) {
-  claim before report_conflicts(_) { reload_travel returned _ and reload_cover returned _ }
-  claim if succeeds { report_conflicts returned _ }
+  claim before report_review(_) { reload_travel returned _ and reload_cover returned _ }
+  claim if succeeds { report_review returned _ }
 
   reload_travel(setup.travel_file)
   reload_cover(setup)
-  report_conflicts(setup)
+  report_review(setup)
 }
 
 // The next poll may be a day away, so the tables have a schedule of their own.
@@ -444,9 +445,9 @@ fn keep_polling(edit watched: Watched, setup: Setup) {
     identical(court, old watched.court) and is_paced(court, old watched.last_request)
   }
 
-  // Each poll is followed by a report of the conflicts, before the wait for the next.
+  // Each poll is followed by a review, before the wait for the next.
   claim before wait_for_next_poll(_) {
-    after poll(_, _, _, _) returned _ { report_conflicts returned _ }
+    after poll(_, _, _, _) returned _ { report_review returned _ }
   }
 
   if watched.last_request is some(earlier)
@@ -467,13 +468,13 @@ fn keep_polling(edit watched: Watched, setup: Setup) {
 // it can't save or print.
 pub fn continuously(take courts: List<Watched>, setup: Setup) {
   // A court's first turn may be a long way off, so the known conflicts don't wait for it.
-  claim before keep_polling(_, _) { report_conflicts returned _ }
-  claim before report_conflicts(_) {
+  claim before keep_polling(_, _) { report_review returned _ }
+  claim before report_review(_) {
     any post_stored(posted) returned _ { identical(posted, courts) }
   }
 
   post_stored(courts)
-  report_conflicts(setup)
+  report_review(setup)
   shortest = courts.map(watched => watched.court.poll_interval).min()
     else panic("a config lists at least one court")
   _ = tasks.all(
