@@ -55,6 +55,9 @@ pub type Board {
   claim every _, bookings in @by_court { bookings.follow(@roster, @cover, @local) }
   claim every key, finding in @reported { key == finding.key() }
 
+// The one board, which the tasks of all the courts share.
+pub shared port SharedBoard = Board { set_calendar, set_travel, set_cover, current_cover, review }
+
 spec fn Board.is_booked(self, attorney: Str, booking: Booking) -> Bool {
   @by_court.get(booking.court) is some(bookings) and bookings.has(attorney, booking)
 }

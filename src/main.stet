@@ -7,22 +7,22 @@ import settings
 import system
 import zone
 import ./audience { Audience }
-import ./board { Board }
+import ./board { Board, SharedBoard }
 import ./config { Config, ConfigFile }
-import ./cover { Cover }
 import ./endpoint
 import ./requests
 import ./roster { Roster }
+import ./setup { Setup }
 import ./store
-import ./travel
-import ./watch { SharedBoard, Setup, Watched }
+import ./tables { TableFiles }
+import ./watch { Watched }
 
 // There's no way around the functions that the rules are proved of. News that's taken from the
 // board is printed, only a poll saves a calendar, which is reported before it's stored, and only a
 // paced fetch reaches a court.
 claim never uses board.Board.review except [watch.report_review]
 claim never uses board.Board.set_calendar except [watch.post_stored, watch.poll]
-claim never uses board.Board.set_cover except [watch.reload_cover]
+claim never uses board.Board.set_cover except [TableFiles.reload]
 claim never uses store.save_pending except [watch.poll]
 claim never uses store.keep_pending except [watch.report_and_keep]
 claim never uses watch.report_and_keep except [watch.poll, watch.Watched.resume]
@@ -78,19 +78,15 @@ fn audience_for(attorney: Text?, roster: Roster) -> Audience {
 fn run(options: Options) -> Bool {
   config = load_config() catch e { fail Failure.cannot_start("the config: {e}") }
   shown_to = audience_for(options.attorney, config.roster)
-  times = travel.parse(io.read_text(options.travel.path())) catch e {
-    fail Failure.cannot_start("the travel table: {e}")
+  tables = TableFiles {
+    travel_file: options.travel.path(),
+    cover_file: options.cover?.path(),
+    court_names: config.courts.map(court => Text(court.name)),
+    roster: config.roster,
   }
 
-  court_names = config.courts.map(court => Text(court.name))
-  cover_file = options.cover?.path()
-  var covered = Cover {}
-  if cover_file is some(file) {
-    covered = cover.parse(io.read_text(file), court_names, config.roster) catch e {
-      fail Failure.cannot_start("the cover file: {e}")
-    }
-  }
-
+  times = tables.read_travel() catch e { fail Failure.cannot_start("the travel table: {e}") }
+  covered = tables.read_cover() catch e { fail Failure.cannot_start("the cover file: {e}") }
   local = zone.local(system.time_zone()) catch e { fail Failure.cannot_start("{e}") }
 
   // Two watchers would each use a court's whole limit.
@@ -108,15 +104,7 @@ fn run(options: Options) -> Bool {
     fail Failure.cannot_start("{e}")
   }
 
-  setup = Setup {
-    roster: config.roster,
-    court_names,
-    travel_file: options.travel.path(),
-    cover_file,
-    state,
-    local,
-    audience: shown_to,
-  }
+  setup = Setup { roster: config.roster, tables, state, local, audience: shown_to }
 
   with SharedBoard = Board.new(config.roster, local, times, covered, options.suggest),
       Http = client.new_pool(quiet: true) {

@@ -1,37 +1,21 @@
 // Polls the courts side by side, and prints what the firm has to know.
 import io
-import system
 import tasks
-import zone { Zone }
-import ./audience { Audience }
-import ./board { Board }
+import ./board { SharedBoard }
 import ./config { Court }
-import ./cover
 import ./dockets { Docket }
-import ./listings { SetAside }
 import ./pacing { LastRequest }
 import ./report { Line }
 import ./requests { Turns }
 import ./roster { Roster }
+import ./setup { Setup }
 import ./store
-import ./travel
+import ./tables { TableFiles }
+import ./warnings
 
 // If a court's first turn is further off than this, the firm is told. A single pass then skips the
 // court, and doesn't hold up the others.
 const first_turn_patience = 2m
-
-// The one board, which the tasks of all the courts share.
-pub shared port SharedBoard = Board { set_calendar, set_travel, set_cover, current_cover, review }
-
-pub data Setup {
-  roster: Roster,
-  court_names: List<Text>,
-  travel_file: Path,
-  cover_file: Path?,
-  state: Path,
-  local: Zone,
-  audience: Audience,
-}
 
 // A court and its calendar, if one was ever fetched. An earlier run made `last_request`, and left
 // `pending` if it was stopped while it reported a fresh calendar. `held` has the lines that earlier
@@ -198,32 +182,23 @@ fn report_review(setup: Setup) {
   print(report.review_text(setup.audience.share_of(SharedBoard.review(Clock.now())), setup.local))
 }
 
-fn warn(court: Court, aside: SetAside) {
-  hearing = "{court.name} {aside.case} hearing {aside.id}"
-  Log.line(system.unquoted_line("docket-watch: {hearing} couldn't be read: {aside.reason}"))
-}
-
 // Warns of each set-aside hearing that may be the firm's. Returns true if there are none.
 fn check_set_aside(court: Court, docket: Docket, roster: Roster) -> Bool {
   claim every aside in docket.set_aside {
     if docket.may_be_ours(aside, roster) {
-      any warn(_, warned) returned _ { warned == aside }
+      any warnings.unreadable(_, warned) returned _ { warned == aside }
     }
   }
 
-  claim before warn(owner, aside) {
+  claim before warnings.unreadable(owner, aside) {
     identical(owner, court) and docket.set_aside.has(aside) and docket.may_be_ours(aside, roster)
   }
 
   claim result == every aside in docket.set_aside { not docket.may_be_ours(aside, roster) }
 
   unread = docket.set_aside.filter(aside => docket.may_be_ours(aside, roster))
-  for aside in unread { warn(court, aside) }
+  for aside in unread { warnings.unreadable(court, aside) }
   unread.is_empty()
-}
-
-fn warn_too_soon(court: Court) {
-  Log.line("docket-watch: {court.name} wasn't checked: it's too soon for another request")
 }
 
 // Brings the stored calendar up to date, and reports its changes. Returns false if it may be stale,
@@ -307,14 +282,14 @@ fn poll(court: Court, edit docket: Docket?, setup: Setup, patience: Duration) ->
   }
 
   reply = requests.fetch_in_turn(court, docket?.tag, setup.state, patience) else {
-    warn_too_soon(court)
+    warnings.too_soon(court)
     return false
   }
 
   match take reply.answer {
     :not_modified => {}
     :failed(reason) => {
-      Log.line("docket-watch: {court.name} wasn't checked: {reason}")
+      warnings.not_checked(court, reason)
       return false
     }
     :fresh(fetched) => {
@@ -376,49 +351,12 @@ pub fn once(courts: [Watched], setup: Setup) -> Bool {
   not checked.has(false)
 }
 
-// The firm edits its table while the watcher runs, and a slip there mustn't end the watch.
-fn reload_travel(file: Path) {
-  claim before SharedBoard.set_travel(times) {
-    any io.read_text(path, _) returned text {
-      path == file and travel.parse(text) returns parsed and identical(parsed, times)
-    }
-  }
-
-  claim after travel.parse(_) returned _ { SharedBoard.set_travel called }
-
-  times = travel.parse(io.read_text(file)) catch e {
-    return Log.line("docket-watch: keeping the last good travel table: {e}")
-  }
-
-  SharedBoard.set_travel(times)
-}
-
-fn reload_cover(setup: Setup) {
-  claim before SharedBoard.set_cover(given) {
-    any io.read_text(path, _) returned text {
-      path == setup.cover_file
-        and cover.parse(text, setup.court_names, setup.roster) returns parsed
-        and identical(parsed, given)
-    }
-  }
-
-  claim after cover.parse(_, _, _) returned _ { SharedBoard.set_cover called }
-
-  file = setup.cover_file else return
-  covered = cover.parse(io.read_text(file), setup.court_names, setup.roster) catch e {
-    return Log.line("docket-watch: keeping the last good cover file: {e}")
-  }
-
-  SharedBoard.set_cover(covered)
-}
-
 // Reads both tables again, and reviews the board by them.
 fn recheck(setup: Setup) {
-  claim before report_review(_) { reload_travel returned _ and reload_cover returned _ }
+  claim before report_review(_) { TableFiles.reload returned _ }
   claim if succeeds { report_review returned _ }
 
-  reload_travel(setup.travel_file)
-  reload_cover(setup)
+  setup.tables.reload()
   report_review(setup)
 }
 
@@ -452,7 +390,7 @@ fn keep_polling(edit watched: Watched, setup: Setup) {
 
   if watched.last_request is some(earlier)
       and earlier.wait(watched.court.limit, earlier.age(Clock.now())) > first_turn_patience {
-    warn_too_soon(watched.court)
+    warnings.too_soon(watched.court)
   }
 
   with Turns = requests.limiter_for(watched.court, watched.last_request, setup.state) {
