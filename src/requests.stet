@@ -12,7 +12,13 @@ const late_arrival = 30s
 // Each court's task provides its own.
 pub shared port Turns = Limiter
 
-// Returns a limiter that first finishes the wait that an earlier run began.
+// How far off a run's first turn is, which is the rest of the wait that an earlier run began.
+pub fn first_wait(court: Court, last: LastRequest?, now: Moment) -> Duration {
+  earlier = last else return 0s
+  earlier.wait(court.limit, earlier.age(now))
+}
+
+// Returns a limiter that sits out the first wait before it gives a turn.
 pub fn limiter_for(court: Court, last: LastRequest?, state: Path) -> Limiter {
   claim if succeeds and last is some(earlier) {
     any Clock.now returned now {
@@ -32,7 +38,7 @@ pub fn limiter_for(court: Court, last: LastRequest?, state: Path) -> Limiter {
   var limiter = Limiter.new(WindowLimit { n: 1, per: court.limit.spacing() }, margin: 0s)
   if last is some(earlier) {
     now = Clock.now()
-    limiter.pause(earlier.wait(court.limit, earlier.age(now)))
+    limiter.pause(first_wait(court, last, now))
 
     // This run may end before its turn, and the next mustn't begin the whole wait again.
     found = earlier.found_at(now)

@@ -388,8 +388,7 @@ fn keep_polling(edit watched: Watched, setup: Setup) {
     after poll(_, _, _, _) returned _ { report_review returned _ }
   }
 
-  if watched.last_request is some(earlier)
-      and earlier.wait(watched.court.limit, earlier.age(Clock.now())) > first_turn_patience {
+  if requests.first_wait(watched.court, watched.last_request, Clock.now()) > first_turn_patience {
     warnings.too_soon(watched.court)
   }
 
