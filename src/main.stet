@@ -10,23 +10,26 @@ import ./audience { Audience }
 import ./board { Board, SharedBoard }
 import ./config { Config, ConfigFile }
 import ./endpoint
+import ./polling
 import ./requests
 import ./roster { Roster }
 import ./setup { Setup }
 import ./store
 import ./tables { TableFiles }
-import ./watch { Watched }
+import ./telling
+import ./watch
+import ./watched { Watched }
 
 // There's no way around the functions that the rules are proved of. News that's taken from the
 // board is printed, only a poll saves a calendar, which is reported before it's stored, and only a
 // paced fetch reaches a court.
-claim never uses board.Board.review except [watch.report_review]
-claim never uses board.Board.set_calendar except [watch.post_stored, watch.poll]
+claim never uses board.Board.review except [telling.report_review]
+claim never uses board.Board.set_calendar except [polling.post_stored, polling.poll]
 claim never uses board.Board.set_cover except [TableFiles.reload]
-claim never uses store.save_pending except [watch.poll]
-claim never uses store.keep_pending except [watch.report_and_keep]
-claim never uses watch.report_and_keep except [watch.poll, watch.Watched.resume]
-claim never uses store.save_held except [watch.hold, watch.Watched.release_held]
+claim never uses store.save_pending except [polling.poll]
+claim never uses store.keep_pending except [telling.report_and_keep]
+claim never uses telling.report_and_keep except [polling.poll, Watched.resume]
+claim never uses store.save_held except [telling.hold, Watched.release_held]
 claim never uses endpoint.Endpoint.fetch except [requests.fetch_in_turn]
 claim never uses network except [endpoint.Endpoint.fetch]
 
