@@ -28,7 +28,7 @@ spec fn is_used_by(
 spec fn is_in_doubt(building: Text, by_court: Map<Text, Bookings>, now: Moment) -> Bool {
   any court, bookings in by_court {
     is_in_use(building, bookings, now)
-      and not bookings.is_given(building)
+      and not bookings.is_named_in_config(building)
       and any other, others in by_court { other != court and is_in_use(building, others, now) }
   }
 }
@@ -135,8 +135,9 @@ pub fn find(by_court: Map<Text, Bookings>, now: Moment) -> List<Ambiguity> {
     }
 
     prove is_in_doubt(building, by_court, now)
-      == (courts.size >= 2 and courts.any(court => not by_court[court].is_given(building)))
-    if courts.size >= 2 and courts.any(court => not by_court[court].is_given(building)) {
+      == (courts.size >= 2
+        and courts.any(court => not by_court[court].is_named_in_config(building)))
+    if courts.size >= 2 and courts.any(court => not by_court[court].is_named_in_config(building)) {
       found.push(Ambiguity { building, courts: courts.sorted() })
     }
   }

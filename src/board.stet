@@ -529,7 +529,7 @@ pub proof fn cover_leaves_no_hearing_unattended(
 }
 
 // `after` is `before` with one row added or changed, as set_cover would leave it.
-spec fn is_given(before: Board, after: Board, duty: Duty, name: Text) -> Bool {
+spec fn differs_by_row(before: Board, after: Board, duty: Duty, name: Text) -> Bool {
   identical((after.roster, after.local, after.travel), (before.roster, before.local, before.travel))
     and after.cover.colleagues.get(duty) == name
     and every other: Duty {
@@ -550,7 +550,7 @@ proof fn only_that_hearing_is_gained(
   given: Booking,
   booking: Booking,
 ) {
-  require is_given(before, after, duty, name), before.is_booked(holder, given)
+  require differs_by_row(before, after, duty, name), before.is_booked(holder, given)
   require duty.is_for(given.court, given.hearing, before.local), after.is_booked(name, booking)
   claim before.is_booked(name, booking) or booking == given
 
@@ -581,7 +581,8 @@ pub proof fn giving_to_the_free_is_safe(
   now: Moment,
 ) {
   require before.is_booked(holder, given), before.is_free(name, given)
-  require duty.is_for(given.court, given.hearing, before.local), is_given(before, after, duty, name)
+  require duty.is_for(given.court, given.hearing, before.local),
+    differs_by_row(before, after, duty, name)
   claim every a: Booking {
     every b: Booking {
       if after.is_double_booked(name, a, b, now) { before.is_double_booked(name, a, b, now) }

@@ -74,7 +74,7 @@ spec fn is_clash(a: Booking, b: Booking, travel: TravelTable, now: Moment) -> Bo
   judge(a.hearing, b.hearing, travel) is not :clear and now < max(a.hearing.end, b.hearing.end)
 }
 
-spec fn is_covered(
+spec fn is_clear_or_found(
   found: [Clash],
   first: Booking,
   second: Booking,
@@ -144,7 +144,7 @@ pub fn clashes(bookings: [Booking], travel: TravelTable, now: Moment) -> List<Cl
 
     // Each earlier booking's clashes with all that follow it have been found.
     invariant every p in 0..i {
-      every q in p + 1..sorted.size { is_covered(found, sorted[p], sorted[q], travel, now) }
+      every q in p + 1..sorted.size { is_clear_or_found(found, sorted[p], sorted[q], travel, now) }
     }
 
     for j in i + 1..sorted.size {

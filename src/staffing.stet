@@ -38,7 +38,7 @@ pub spec fn Bookings.are_from(self, calendar: Calendar, buildings: Map<Text, Nam
 }
 
 // Whether the config gives this name to one of the court's buildings.
-pub fn Bookings.is_given(self, name: Str) -> Bool {
+pub fn Bookings.is_named_in_config(self, name: Str) -> Bool {
   claim result == any _, given in @buildings { given == name }
 
   @buildings.any((_, given) => given == name)
