@@ -1,5 +1,6 @@
 // Whose lines a run prints.
 import ./board { Finding, News }
+import ./calendar { HearingRef }
 import ./report { Line }
 import ./suggestions { Suggestion }
 
@@ -44,18 +45,16 @@ fn suggestions_for(findings: [Finding], free: [Suggestion]) -> List<Suggestion> 
     result.has(suggestion) == (free.has(suggestion) and is_for_any(suggestion, findings))
   }
 
-  var hearings = Set<(Text, Text, Text)>()
+  var hearings = Set<HearingRef>()
   for i, finding in findings {
-    invariant every one: Suggestion {
-      hearings.has((one.court, one.case, one.id)) == is_for_any(one, findings[..i])
-    }
+    invariant every one: Suggestion { hearings.has(one.hearing) == is_for_any(one, findings[..i]) }
 
     if finding.verdict is not :conflict { continue }
-    hearings.add(board.identity(finding.clash.first))
-    hearings.add(board.identity(finding.clash.second))
+    hearings.add(finding.clash.first.ref())
+    hearings.add(finding.clash.second.ref())
   }
 
-  free.filter(suggestion => hearings.has((suggestion.court, suggestion.case, suggestion.id)))
+  free.filter(suggestion => hearings.has(suggestion.hearing))
 }
 
 // Returns the part of a review's news that's for this audience. The rest needn't be kept, since

@@ -4,7 +4,7 @@ part board/findings, board/free, board/review, board/cover_proofs
 
 import zone { Zone }
 import ./ambiguities { Ambiguity }
-import ./calendar { Calendar, Name }
+import ./calendar { Calendar, HearingRef, Name }
 import ./conflicts { Booking, Clash, Verdict }
 import ./cover { Cover, Duty }
 import ./covering { Told }

@@ -19,6 +19,15 @@ pub data HearingKey { case: Text, id: Text }
 
 pub fn Hearing.key(self) -> HearingKey { HearingKey { case: @case, id: @id } }
 
+// One hearing in one court, wherever and whenever it's held. A key is only unique within its court.
+pub data HearingRef { court: Text, case: Text, id: Text }
+
+HearingRef is Ordered
+
+pub fn HearingRef.key(self) -> HearingKey { HearingKey { case: @case, id: @id } }
+
+pub fn Hearing.ref_in(self, court: Str) -> HearingRef { HearingRef { court, case: @case, id: @id } }
+
 // Copies share their hearings, so the board can keep a very large calendar at no cost.
 pub type Calendar { pub readonly hearings: Frozen<Map<HearingKey, Hearing>> }
   claim every key, hearing in @hearings { key.case == hearing.case and key.id == hearing.id }

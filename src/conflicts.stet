@@ -1,5 +1,5 @@
 // The rule for when one attorney can't attend two hearings.
-import ./calendar { Hearing }
+import ./calendar { Hearing, HearingRef }
 import ./travel { TravelTable }
 
 // Hearings that are this far apart are taken to be clear if the table lacks their travel time.
@@ -56,6 +56,8 @@ pub fn always_clear(travel: TravelTable) -> Duration { max(travel.longest, longe
 
 // A hearing that an attorney has to attend.
 pub data Booking { court: Text, hearing: Hearing }
+
+pub fn Booking.ref(self) -> HearingRef { @hearing.ref_in(@court) }
 
 // Bookings that start together get a fixed order too, so a pair always makes the same Clash.
 pub fn Booking.order(self) -> (Moment, Str, Str, Str) {

@@ -2,13 +2,11 @@
 import csv
 import time
 import zone { Zone }
-import ./calendar { Hearing, HearingKey, Move }
+import ./calendar { Hearing, HearingRef, Move }
 import ./roster { Roster }
 
 // A court's listing of one attorney for a hearing that starts on this date.
-pub data Duty { court: Text, case: Text, id: Text, date: time.Date, attorney: Text }
-
-pub fn Duty.key(self) -> HearingKey { HearingKey { case: @case, id: @id } }
+pub data Duty { hearing: HearingRef, date: time.Date, attorney: Text }
 
 // Who covers each duty, in the file's order.
 pub data Cover { colleagues: Map<Duty, Text> = Map() }
@@ -16,14 +14,14 @@ pub data Cover { colleagues: Map<Duty, Text> = Map() }
 pub fn day_of(moment: Moment, local: Zone) -> time.Date { local.to_local(moment).date }
 
 fn duty_for(court: Str, hearing: Hearing, attorney: Str, local: Zone) -> Duty {
-  Duty { court, case: hearing.case, id: hearing.id, date: day_of(hearing.start, local), attorney }
+  Duty { hearing: hearing.ref_in(court), date: day_of(hearing.start, local), attorney }
 }
 
 // Whoever attends the hearing for an attorney whom the court lists.
 pub spec fn Cover.attendee(self, court: Str, hearing: Hearing, listed: Text, local: Zone) -> Text {
   date = day_of(hearing.start, local)
-  @colleagues.get(Duty { court, case: hearing.case, id: hearing.id, date, attorney: listed })
-    else listed
+  named = HearingRef { court, case: hearing.case, id: hearing.id }
+  @colleagues.get(Duty { hearing: named, date, attorney: listed }) else listed
 }
 
 // Replaces each listed attorney who is covered with their colleague, and names nobody twice.
@@ -51,9 +49,9 @@ pub fn Cover.attendees(
 }
 
 pub spec fn Duty.is_for(self, court: Str, hearing: Hearing, local: Zone) -> Bool {
-  @court == court
-    and @case == hearing.case
-    and @id == hearing.id
+  @hearing.court == court
+    and @hearing.case == hearing.case
+    and @hearing.id == hearing.id
     and @date == day_of(hearing.start, local)
 }
 
@@ -159,7 +157,7 @@ fn Row.duty(self, courts: [Text], people: [Text]) -> Duty {
   if not courts.has(@court) { fail @refusal(:unknown_court) }
   if not people.has(@attorney) or not people.has(@covered_by) { fail @refusal(:unknown_person) }
   if @attorney == @covered_by { fail @refusal(:covers_self) }
-  Duty { court: @court, case: @case, id: @id, date, attorney: @attorney }
+  Duty { hearing: HearingRef { court: @court, case: @case, id: @id }, date, attorney: @attorney }
 }
 
 fn rows_in(text: Str) -> List<Row> {

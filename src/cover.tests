@@ -2,7 +2,8 @@ import ./samples { cover_header, parse_cover }
 
 fn shown(cover: Cover) -> List<Text> {
   cover.colleagues.map((duty, colleague) => {
-    "{duty.court}|{duty.case}|{duty.id}|{duty.date}|{duty.attorney}|{colleague}"
+    HearingRef { court, case, id } = duty.hearing
+    "{court}|{case}|{id}|{duty.date}|{duty.attorney}|{colleague}"
   })
 }
 

@@ -1,7 +1,7 @@
 // Cover and suggestions against a plain model, which is written from the rules' own words.
 import zone { Zone }
 import ./board { Board, News }
-import ./calendar { Calendar, Hearing }
+import ./calendar { Calendar, Hearing, HearingRef }
 import ./conflicts { Booking }
 import ./cover { Cover }
 import ./samples { at, cover_csv, parse_cover, sample_roster }
@@ -164,11 +164,12 @@ fn World.board(self) -> Board {
   all
 }
 
-fn Booking.title(self) -> Text { "{@court} {@hearing.case} {@hearing.id}" }
+fn HearingRef.title(self) -> Text { "{@court} {@case} {@id}" }
 
 fn finding_lines(findings: [board.Finding]) -> List<Text> {
   lines = findings.map(finding => {
-    pair = [finding.clash.first.title(), finding.clash.second.title()].sorted().join(", ")
+    pair =
+      [finding.clash.first.ref().title(), finding.clash.second.ref().title()].sorted().join(", ")
     "{finding.attorney}: {pair} {finding.verdict.name}"
   })
 
@@ -178,7 +179,7 @@ fn finding_lines(findings: [board.Finding]) -> List<Text> {
 fn News.cover_lines(self) -> List<Text> {
   @cover.map(notice => {
     duty = notice.duty
-    row = "{duty.court} {duty.case} {duty.id} day {duty.date.day - 2} {duty.attorney}"
+    row = "{duty.hearing.title()} day {duty.date.day - 2} {duty.attorney}"
     match notice.status {
       :holds(Booking { hearing, .. }) =>
         "{row} {notice.colleague} {tick(hearing.start)}-{tick(hearing.end)} {hearing.building}"
@@ -188,7 +189,7 @@ fn News.cover_lines(self) -> List<Text> {
 }
 
 fn News.free_lines(self) -> List<Text> {
-  @free.map(one => "{one.court} {one.case} {one.id}: {one.names.join(", ")}")
+  @free.map(one => "{one.hearing.title()}: {one.names.join(", ")}")
 }
 
 // ## The tests
@@ -261,7 +262,7 @@ test "giving a hearing to someone who's named as free never earns them a line" (
   world = world_of(slots, rows, walk, now)
   var all = world.board()
   for suggestion in all.review(moment(now)).free {
-    title = "{suggestion.court} {suggestion.case} {suggestion.id}"
+    title = suggestion.hearing.title()
     matter = Matter.all.first_where(one => one.title() == title) else panic("it's a matter")
     for colleague in Person.all.filter(person => suggestion.names.has(person.title)) {
       for attorney in Person.all {

@@ -18,7 +18,7 @@ pub type Status = holds(Booking) | lapsed(Lapse)
 pub data Notice { duty: Duty, colleague: Text, status: Status }
 
 fn status_of(duty: Duty, bookings: Bookings, roster: Roster, local: Zone) -> Status {
-  claim match bookings.calendar.hearings.get(duty.key()) {
+  claim match bookings.calendar.hearings.get(duty.hearing.key()) {
     none => result is :lapsed(:not_on_the_calendar)
     some(hearing) if day_of(hearing.start, local) != duty.date => result is :lapsed(:on_another_day)
     some(hearing) if roster.is_among(duty.attorney, hearing.attorneys) => result is :holds(booking)
@@ -26,7 +26,8 @@ fn status_of(duty: Duty, bookings: Bookings, roster: Roster, local: Zone) -> Sta
     some(_) => result is :lapsed(:attorney_not_listed)
   }
 
-  hearing = bookings.calendar.hearings.get(duty.key()) else return :lapsed(:not_on_the_calendar)
+  hearing =
+    bookings.calendar.hearings.get(duty.hearing.key()) else return :lapsed(:not_on_the_calendar)
   if day_of(hearing.start, local) != duty.date { return :lapsed(:on_another_day) }
   if not roster.names_for(hearing.attorneys).has(duty.attorney) {
     return :lapsed(:attorney_not_listed)
@@ -45,7 +46,7 @@ fn notices(
   claim every notice: Notice {
     result.has(notice)
       == (cover.colleagues.get(notice.duty) == notice.colleague
-        and by_court.get(notice.duty.court) is some(bookings)
+        and by_court.get(notice.duty.hearing.court) is some(bookings)
         and notice.status == status_of(notice.duty, bookings, roster, local))
   }
 
@@ -57,13 +58,13 @@ fn notices(
       found.has(notice)
         == (not _rest.has(notice.duty)
           and cover.colleagues.get(notice.duty) == notice.colleague
-          and by_court.get(notice.duty.court) is some(posted)
+          and by_court.get(notice.duty.hearing.court) is some(posted)
           and notice.status == status_of(notice.duty, posted, roster, local))
     }
 
     invariant found.all_distinct(notice => notice.duty)
 
-    bookings = by_court.get(duty.court) else continue
+    bookings = by_court.get(duty.hearing.court) else continue
     found.push(Notice { duty, colleague, status: status_of(duty, bookings, roster, local) })
   }
 
@@ -73,8 +74,8 @@ fn notices(
 // A row's date isn't enough to go by, since it may be mistyped, or its hearing adjourned.
 fn Notice.is_past(self, by_court: Map<Text, Bookings>, now: Moment, local: Zone) -> Bool {
   if @status is :holds(booking) { return booking.hearing.end <= now }
-  if by_court.get(@duty.court) is some(bookings)
-      and bookings.calendar.hearings.get(@duty.key()) is some(stored)
+  if by_court.get(@duty.hearing.court) is some(bookings)
+      and bookings.calendar.hearings.get(@duty.hearing.key()) is some(stored)
       and now < stored.end {
     return false
   }
@@ -89,7 +90,7 @@ fn Notice.removal(self, cover: Cover, by_court: Map<Text, Bookings>, now: Moment
     == (@status is :holds(booking)
       and cover.colleagues.get(@duty) != @colleague
       and now
-        < (by_court.get(@duty.court)?.calendar.hearings.get(booking.hearing.key())?.end
+        < (by_court.get(@duty.hearing.court)?.calendar.hearings.get(booking.hearing.key())?.end
           else booking.hearing.end))
   claim if result is some(line) { line == Notice { ..self, status: :lapsed(:row_removed) } }
 
@@ -97,7 +98,7 @@ fn Notice.removal(self, cover: Cover, by_court: Map<Text, Bookings>, now: Moment
   if cover.colleagues.get(@duty) == @colleague { return none }
 
   var end = booking.hearing.end
-  if by_court.get(@duty.court) is some(bookings)
+  if by_court.get(@duty.hearing.court) is some(bookings)
       and bookings.calendar.hearings.get(booking.hearing.key()) is some(stored) {
     end = stored.end
   }
@@ -159,8 +160,8 @@ pub fn Told.review(
 
   // Whatever a row's date, nobody is left guessing who goes to a hearing that hasn't ended.
   claim every duty, colleague in cover.colleagues {
-    if by_court.get(duty.court) is some(bookings)
-        and bookings.calendar.hearings.get(duty.key()) is some(hearing)
+    if by_court.get(duty.hearing.court) is some(bookings)
+        and bookings.calendar.hearings.get(duty.hearing.key()) is some(hearing)
         and now < hearing.end {
       if status_of(duty, bookings, roster, local) returns status {
         line = Notice { duty, colleague, status }

@@ -5,7 +5,7 @@ import zone { Zone }
 import ./ambiguities { Ambiguity }
 import ./assignments { Assignment }
 import ./board { Finding, News }
-import ./calendar { Calendar, Hearing, Move }
+import ./calendar { Calendar, Hearing, HearingRef, Move }
 import ./conflicts { Booking }
 import ./cover { Cover }
 import ./covering { Notice }
@@ -34,7 +34,13 @@ fn time_and_place(hearing: Hearing, local: Zone) -> Text {
   "{span}, {hearing.building} room {hearing.room}"
 }
 
-fn title(court: Str, hearing: Hearing) -> Text { "{court} {hearing.case} hearing {hearing.id}" }
+// Every line and warning names a hearing in these words. It takes the parts, so that a caller with
+// no HearingRef needn't copy them into one for each line.
+pub fn title(court: Str, case: Str, id: Str) -> Text { "{court} {case} hearing {id}" }
+
+fn title_of(hearing: HearingRef) -> Text { title(hearing.court, hearing.case, hearing.id) }
+
+fn title_in(court: Str, hearing: Hearing) -> Text { title(court, hearing.case, hearing.id) }
 
 fn length(duration: Duration) -> Text {
   minutes = duration / 1m
@@ -43,7 +49,7 @@ fn length(duration: Duration) -> Text {
 
 fn rescheduled_line(name: Str, court: Str, move: Move, local: Zone) -> Text {
   change = "from ({time_and_place(move.from, local)}) to ({time_and_place(move.to, local)})"
-  line("RESCHEDULED {name}: {title(court, move.to)} moved {change}")
+  line("RESCHEDULED {name}: {title_in(court, move.to)} moved {change}")
 }
 
 // The firm's attorneys who were listed before a move or after it, and then those who covered it.
@@ -81,7 +87,7 @@ fn moves(court: Str, moved: [Move], roster: Roster, cover: Cover, local: Zone) -
 fn assignment_line(kind: Str, court: Str, assignment: Assignment, local: Zone) -> Line {
   claim result.attorney == assignment.attorney
 
-  hearing = "{title(court, assignment.hearing)} ({time_and_place(assignment.hearing, local)})"
+  hearing = "{title_in(court, assignment.hearing)} ({time_and_place(assignment.hearing, local)})"
   why = if assignment.is_in_both { ": change of attorneys" } else { "" }
   Line { attorney: assignment.attorney, text: line("{kind} {assignment.attorney}: {hearing}{why}") }
 }
@@ -132,7 +138,7 @@ fn reason(finding: Finding) -> Text {
 }
 
 fn describe(booking: Booking, local: Zone) -> Text {
-  "{title(booking.court, booking.hearing)} ({time_and_place(booking.hearing, local)})"
+  "{title_in(booking.court, booking.hearing)} ({time_and_place(booking.hearing, local)})"
 }
 
 fn raised_line(finding: Finding, local: Zone) -> Text {
@@ -143,7 +149,7 @@ fn raised_line(finding: Finding, local: Zone) -> Text {
 
 fn resolved_line(finding: Finding) -> Text {
   (first, second) = (finding.clash.first, finding.clash.second)
-  pair = "{title(first.court, first.hearing)} and {title(second.court, second.hearing)}"
+  pair = "{title_in(first.court, first.hearing)} and {title_in(second.court, second.hearing)}"
   line("RESOLVED {finding.attorney}: {pair}")
 }
 
@@ -165,10 +171,8 @@ fn cover_line(notice: Notice, local: Zone) -> Text {
   people = "{notice.colleague} for {duty.attorney}"
   match notice.status {
     :holds(booking) => line("COVERING {people}: {describe(booking, local)}")
-    :lapsed(lapse) => {
-      hearing = "{duty.court} {duty.case} hearing {duty.id} on {duty.date}"
-      line("LAPSED {people}: {hearing}: {lapse.reason}")
-    }
+    :lapsed(lapse) =>
+      line("LAPSED {people}: {title_of(duty.hearing)} on {duty.date}: {lapse.reason}")
   }
 }
 
@@ -182,7 +186,7 @@ fn cover_lines(notices: [Notice], local: Zone) -> Text {
 
 fn free_line(suggestion: Suggestion) -> Text {
   names = if suggestion.names.is_empty() { "nobody" } else { suggestion.names.join(", ") }
-  line("FREE for {suggestion.court} {suggestion.case} hearing {suggestion.id}: {names}")
+  line("FREE for {title_of(suggestion.hearing)}: {names}")
 }
 
 fn free_lines(free: [Suggestion]) -> Text {

@@ -1,13 +1,16 @@
 // Who could attend a hearing without being double-booked.
+import ./calendar { HearingRef }
 import ./conflicts { Booking }
 import ./staffing { Diaries }
 import ./travel { TravelTable }
 
 // What a hearing's line says. It leaves out the time, so a move alone doesn't make it news.
-pub data Suggestion { court: Text, case: Text, id: Text, names: List<Text> }
+pub data Suggestion { hearing: HearingRef, names: List<Text> }
 
 pub spec fn Suggestion.is_for(self, booking: Booking) -> Bool {
-  @court == booking.court and @case == booking.hearing.case and @id == booking.hearing.id
+  @hearing.court == booking.court
+    and @hearing.case == booking.hearing.case
+    and @hearing.id == booking.hearing.id
 }
 
 // A booking that has ended counts too, since a conflict stands until both of its hearings have.
@@ -91,14 +94,7 @@ pub fn find(
   }
 
   sorted = wanted.sorted_by(booking => booking.order())
-  var found = sorted.map(booking => {
-    Suggestion {
-      court: booking.court,
-      case: booking.hearing.case,
-      id: booking.hearing.id,
-      names: [],
-    }
-  })
+  var found = sorted.map(booking => Suggestion { hearing: booking.ref(), names: [] })
 
   for k, attorney in attorneys {
     invariant found.size == sorted.size and every i, one in found {

@@ -2,6 +2,7 @@
 import system
 import ./config { Court }
 import ./listings { SetAside }
+import ./report
 
 pub fn not_checked(court: Court, reason: LogLine) {
   Log.line("docket-watch: {court.name} wasn't checked: {reason}")
@@ -10,7 +11,7 @@ pub fn not_checked(court: Court, reason: LogLine) {
 pub fn too_soon(court: Court) { not_checked(court, "it's too soon for another request") }
 
 pub fn unreadable(court: Court, aside: SetAside) {
-  hearing = "{court.name} {aside.case} hearing {aside.id}"
+  hearing = report.title(court.name, aside.case, aside.id)
   Log.line(system.unquoted_line("docket-watch: {hearing} couldn't be read: {aside.reason}"))
 }
 

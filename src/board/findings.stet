@@ -4,14 +4,10 @@ part of board
 pub data Finding { attorney: Text, clash: Clash, verdict: Verdict, travel_time: Duration? }
 
 // This stays the same while the two hearings move, even if they swap places.
-data FindingKey { attorney: Text, low: (Text, Text, Text), high: (Text, Text, Text) }
-
-pub fn identity(booking: Booking) -> (Text, Text, Text) {
-  (booking.court, booking.hearing.case, booking.hearing.id)
-}
+data FindingKey { attorney: Text, low: HearingRef, high: HearingRef }
 
 fn key_of(attorney: Str, first: Booking, second: Booking) -> FindingKey {
-  (a, b) = (identity(first), identity(second))
+  (a, b) = (first.ref(), second.ref())
   (low, high) = if a < b { (a, b) } else { (b, a) }
   FindingKey { attorney, low, high }
 }
