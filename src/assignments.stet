@@ -25,62 +25,25 @@ fn names_only_in(hearing: Hearing, other: read Hearing?, roster: Roster) -> List
   roster.names_for(hearing.attorneys).filter(name => not shared.has(name))
 }
 
-// Which version of a hearing has to be unended, for an assignment to be news.
-type Unended = this_version | either_version
-
-spec fn Unended.holds(self, hearing: Hearing, other: Hearing?, now: Moment) -> Bool {
-  now < hearing.end or (self is :either_version and other is some(version) and now < version.end)
+// `calendar` has this assignment, and `other` lacks it.
+spec fn Assignment.is_only_in(self, calendar: Calendar, other: Calendar, roster: Roster) -> Bool {
+  key = @hearing.key()
+  calendar.hearings.get(key) == @hearing
+    and roster.is_among(@attorney, @hearing.attorneys)
+    and not is_listed(@attorney, other.hearings.get(key), roster)
+    and @is_in_both == other.hearings.has(key)
 }
 
-// Returns the assignments to unended hearings that `calendar` has and `other` lacks, in its order.
-fn only_in(
-  calendar: Calendar,
-  other: Calendar,
-  roster: Roster,
-  now: Moment,
-  unended: Unended,
-) -> List<Assignment> {
-  // Each is true, so nobody is told to stay away from a hearing that still lists them.
-  claim every found in result {
-    key = found.hearing.key()
-    calendar.hearings.get(key) == found.hearing
-      and unended.holds(found.hearing, other.hearings.get(key), now)
-      and roster.is_among(found.attorney, found.hearing.attorneys)
-      and not is_listed(found.attorney, other.hearings.get(key), roster)
-      and found.is_in_both == other.hearings.has(key)
-  }
-
-  // No attorney is left out.
-  claim every key, hearing in calendar.hearings {
-    every attorney: Text {
-      if unended.holds(hearing, other.hearings.get(key), now)
-          and roster.is_among(attorney, hearing.attorneys)
-          and not is_listed(attorney, other.hearings.get(key), roster) {
-        result.has(Assignment { attorney, hearing, is_in_both: other.hearings.has(key) })
-      }
-    }
-  }
-
-  var found = List<Assignment>()
-  for key, hearing in calendar.hearings {
-    var end = hearing.end
-    if unended is :either_version and other.hearings.get(key) is some(version) {
-      end = max(end, version.end)
-    }
-
-    if end <= now { continue }
-    for attorney in names_only_in(hearing, other.hearings.get(key), roster) {
-      found.push(Assignment { attorney, hearing, is_in_both: other.hearings.has(key) })
-    }
-  }
-
-  found
-}
-
-// Returns who was taken off each hearing, with its stored version. That may have ended, if the
-// court has adjourned it to a time that's still to come.
+// Returns who was taken off each hearing, with its stored version, in the stored calendar's order.
+// That version may have ended, if the court has adjourned it to a time that's still to come.
 pub fn dropped(stored: Calendar, fresh: Calendar, roster: Roster, now: Moment) -> List<Assignment> {
-  claim result == only_in(stored, fresh, roster, now, :either_version)
+  // Nobody is left out, and nobody is told to stay away from a hearing that still lists them.
+  claim every one: Assignment {
+    result.has(one)
+      == (one.is_only_in(stored, fresh, roster)
+        and (now < one.hearing.end
+          or (fresh.hearings.get(one.hearing.key()) is some(version) and now < version.end)))
+  }
 
   // Whoever is taken off a hearing that's still to come is told, even if its old date has passed.
   claim every key, hearing in stored.hearings {
@@ -94,12 +57,34 @@ pub fn dropped(stored: Calendar, fresh: Calendar, roster: Roster, now: Moment) -
     }
   }
 
-  only_in(stored, fresh, roster, now, :either_version)
+  var found = List<Assignment>()
+  for key, hearing in stored.hearings {
+    other = fresh.hearings.get(key)
+    is_to_come = now < hearing.end or (other is some(version) and now < version.end)
+    if not is_to_come { continue }
+    for attorney in names_only_in(hearing, other, roster) {
+      found.push(Assignment { attorney, hearing, is_in_both: other is not none })
+    }
+  }
+
+  found
 }
 
-// Returns who was put on each hearing, with its fresh version.
+// Returns who was put on each hearing, with its fresh version, in the fresh calendar's order. That
+// version has to be still to come.
 pub fn added(stored: Calendar, fresh: Calendar, roster: Roster, now: Moment) -> List<Assignment> {
-  claim result == only_in(fresh, stored, roster, now, :this_version)
+  claim every one: Assignment {
+    result.has(one) == (one.is_only_in(fresh, stored, roster) and now < one.hearing.end)
+  }
 
-  only_in(fresh, stored, roster, now, :this_version)
+  var found = List<Assignment>()
+  for key, hearing in fresh.hearings {
+    if hearing.end <= now { continue }
+    other = stored.hearings.get(key)
+    for attorney in names_only_in(hearing, other, roster) {
+      found.push(Assignment { attorney, hearing, is_in_both: other is not none })
+    }
+  }
+
+  found
 }
