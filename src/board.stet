@@ -77,7 +77,7 @@ pub fn Board.set_cover(edit self, take cover: Cover) {
 
   claim identical(self, Board { ..old self, cover, by_court: @by_court })
 
-  // It's read again and again, and has seldom changed.
+  // It's read again and again, and has seldom changed, so the bookings can usually stay.
   if cover != @cover {
     var rebooked = Map<Text, Bookings>()
     for court, was in @by_court {
@@ -92,6 +92,7 @@ pub fn Board.set_cover(edit self, take cover: Cover) {
     }
   }
 
+  // An equal table may still have its rows in another order, which their lines have to follow.
   @cover = cover
 }
 

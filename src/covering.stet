@@ -71,15 +71,16 @@ fn notices(
   found
 }
 
+// When the row's hearing ends, if its court's stored calendar has it.
+fn stored_end(duty: Duty, by_court: Map<Text, Bookings>) -> Moment? {
+  bookings = try by_court.get(duty.hearing.court)
+  bookings.calendar.hearings.get(duty.hearing.key())?.end
+}
+
 // A row's date isn't enough to go by, since it may be mistyped, or its hearing adjourned.
 fn Notice.is_past(self, by_court: Map<Text, Bookings>, now: Moment, local: Zone) -> Bool {
   if @status is :holds(booking) { return booking.hearing.end <= now }
-  if by_court.get(@duty.hearing.court) is some(bookings)
-      and bookings.calendar.hearings.get(@duty.hearing.key()) is some(stored)
-      and now < stored.end {
-    return false
-  }
-
+  if stored_end(@duty, by_court) is some(end) and now < end { return false }
   @duty.date < day_of(now, local)
 }
 
@@ -90,19 +91,13 @@ fn Notice.removal(self, cover: Cover, by_court: Map<Text, Bookings>, now: Moment
     == (@status is :holds(booking)
       and cover.colleagues.get(@duty) != @colleague
       and now
-        < (by_court.get(@duty.hearing.court)?.calendar.hearings.get(booking.hearing.key())?.end
+        < (by_court.get(@duty.hearing.court)?.calendar.hearings.get(@duty.hearing.key())?.end
           else booking.hearing.end))
   claim if result is some(line) { line == Notice { ..self, status: :lapsed(:row_removed) } }
 
   :holds(booking) = @status else return none
   if cover.colleagues.get(@duty) == @colleague { return none }
-
-  var end = booking.hearing.end
-  if by_court.get(@duty.hearing.court) is some(bookings)
-      and bookings.calendar.hearings.get(booking.hearing.key()) is some(stored) {
-    end = stored.end
-  }
-
+  end = stored_end(@duty, by_court) else booking.hearing.end
   if end <= now { return none }
   Notice { duty: @duty, colleague: @colleague, status: :lapsed(:row_removed) }
 }

@@ -94,6 +94,17 @@ test "a row for a trial that began on an earlier day is removed too" {
   expect all.lines() == lapsed("row removed", "2027-03-01")
 }
 
+test "rows that only change places are no news, but their next lines come in the new order" {
+  var all = board_with(["2027-03-03,Ada,Bo", "2027-03-04,Ada,Bo"], [])
+  expect all.lines()
+    == lapsed("not on the calendar", "2027-03-03") + lapsed("not on the calendar", "2027-03-04")
+  all.set_cover(cv1_cover(["2027-03-04,Ada,Bo", "2027-03-03,Ada,Bo"]))
+  expect all.lines() == ""
+  all.set_calendar("county", Calendar.of([cv1()]))
+  expect all.lines()
+    == lapsed("on another day", "2027-03-04") + lapsed("on another day", "2027-03-03")
+}
+
 test "a lapsed row is taken out and put back silently" {
   var all = board_with(["2027-03-02,Ada,Bo"], [])
   expect all.lines() == lapsed("not on the calendar")
