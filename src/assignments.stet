@@ -59,7 +59,7 @@ pub fn dropped(stored: Calendar, fresh: Calendar, roster: Roster, now: Moment) -
 
   var found = List<Assignment>()
   for key, hearing in stored.hearings {
-    other = fresh.hearings.get(key)
+    other: read Hearing? = fresh.hearings.get(key)
     is_to_come = now < hearing.end or (other is some(version) and now < version.end)
     if not is_to_come { continue }
     for attorney in names_only_in(hearing, other, roster) {
@@ -80,7 +80,7 @@ pub fn added(stored: Calendar, fresh: Calendar, roster: Roster, now: Moment) -> 
   var found = List<Assignment>()
   for key, hearing in fresh.hearings {
     if hearing.end <= now { continue }
-    other = stored.hearings.get(key)
+    other: read Hearing? = stored.hearings.get(key)
     for attorney in names_only_in(hearing, other, roster) {
       found.push(Assignment { attorney, hearing, is_in_both: other is not none })
     }
