@@ -17,11 +17,20 @@ pub fn Entry.key(self) -> HearingKey {
   }
 }
 
-fn Entry.attorneys(self) -> List<Text>? {
-  match self {
-    :sound(hearing) => hearing.attorneys
-    :set_aside(aside) => aside.attorneys
+// Moves the bar numbers out, since copying them at each repeat would be slow for a long run of
+// them.
+fn Entry.take_attorneys(edit self) -> List<Text>? {
+  match edit self {
+    :sound(hearing) => replace(edit hearing.attorneys, [])
+    :set_aside(aside) => aside.attorneys.take()
   }
+}
+
+// Numbers that can't be read could be anyone's, whatever the other entry lists.
+fn joined(take earlier: List<Text>?, take later: List<Text>?) -> List<Text>? {
+  var numbers = try earlier
+  numbers.append(try later)
+  numbers
 }
 
 // One entry for each hearing, in the order in which the court first lists them.
@@ -39,23 +48,15 @@ spec fn Entry.may_list(self, number: Text) -> Bool {
 }
 
 // Sets aside a hearing that's listed again, since there's no telling which of its entries is right.
-fn Entry.repeat(edit self, again: Entry) {
+fn Entry.repeat(edit self, take again: Entry) {
   claim self is :set_aside(_) and @key() == (old self).key()
   claim every number: Text {
-    @may_list(number) == ((old self).may_list(number) or again.may_list(number))
+    @may_list(number) == ((old self).may_list(number) or (old again).may_list(number))
   }
 
-  if self is :sound(Hearing { case, id, attorneys, .. }) {
-    self = :set_aside(SetAside { case, id, attorneys, reason: "" })
-  }
-
-  if edit self is :set_aside(aside) {
-    aside.reason = "it's listed twice"
-    match again.attorneys() {
-      some(more) => if edit aside.attorneys is some(numbers) { numbers.extend(more) }
-      none => aside.attorneys = none
-    }
-  }
+  HearingKey { case, id } = @key()
+  attorneys = joined(@take_attorneys(), again.take_attorneys())
+  self = :set_aside(SetAside { case, id, attorneys, reason: "it's listed twice" })
 }
 
 pub fn Listing.of(take listed: List<Entry>) -> Listing {
