@@ -1,22 +1,22 @@
 # Docket Reschedule Watcher
-Polls court calendars, each within its own request limit, and reports the firm's hearings that have
-been moved, dropped or added, and the attorneys who are double-booked, counting the travel time
-between buildings. It can also keep track of which colleague covers a hearing, and say who's free to.
+A law firm's attorneys appear in several courts, and hearings are often moved at short notice. This
+command watches the courts' calendars for the firm. It says when an attorney's hearing has been moved,
+dropped or added, and when an attorney is double-booked, counting the time that it takes to get from one
+building to another. It can also keep track of which colleague covers a hearing, and say who's free to.
+It asks each court for its calendar on a schedule, and stays within that court's limit on requests.
 
-## Running it
-Build it with `stet build`, write the two files below, and run:
-
-    tmp/main --config config.json --travel travel.csv --state state
-
-It keeps watching until it's stopped, which is safe at any moment. With `--once` it polls each court
-once, prints every conflict that stands, and exits. An option that takes a value can be given only once.
-
-A running watcher reads the travel table and any cover file again, and checks for conflicts, after each
-poll. It also does so as often as the config's shortest `poll_seconds`, even while no court may be asked.
-
-config.json lists the attorneys and the courts. Keep it outside the state folder, and restart the
-watcher after you change it.
-```json
+## A first run
+You need `stet`, and Python 3 to stand in for a court. From the top of this project, build the watcher
+and make a folder to work in.
+```sh
+stet build
+mkdir -p tmp/demo/court
+cd tmp/demo
+```
+Describe a firm with one attorney and one court, and say that it takes 20 minutes to get from the
+court's main building to its annex.
+```sh
+cat > config.json <<'END'
 {
   "attorneys": [{"name": "Ada Lin", "bar_numbers": ["NY-1001", "SDNY-77"]}],
   "courts": [
@@ -24,61 +24,115 @@ watcher after you change it.
       "name": "county",
       "url": "http://127.0.0.1:8000/county.json",
       "poll_seconds": 300,
-      "limit": {"requests": 600, "per_seconds": 3600},
-      "buildings": {"Main": "County Main"}
+      "limit": {"requests": 60, "per_seconds": 60}
     }
   ]
 }
-```
-Bar numbers match if they're the same after ignoring case, leaving out all spaces and hyphens, and then
-leaving out the leading zeros of each run of digits. So `NY-01001`, `NY 1001` and `ny1001` are all Ada's,
-while `NY-10010` and `1001` aren't. **Any other spelling has to be listed in the config.** One attorney
-may list a number more than once, in any spelling, but two attorneys whose numbers match are refused.
-
-`buildings` is optional, and gives the firm's name for a building that the court calls something
-else. **Buildings with the same name are taken to be one building,** so use it if two courts each
-have a "Main".
-
-travel.csv has a row for each pair of buildings, which counts in both directions.
-```csv
+END
+cat > travel.csv <<'END'
 from,to,minutes
-County Main,Annex,20
+Main,Annex,20
+END
 ```
-
-A court's URL has to return JSON like this, preferably with an `ETag`. Other fields are ignored.
-`id` tells the hearings of one case apart, and has to stay the same when a hearing moves.
-```json
+Give the court a calendar in which Ada has an hour between two hearings, and serve it.
+```sh
+cat > court/county.json <<'END'
 {"hearings": [
-  {"case": "CV-1", "id": "1", "start": "2030-03-04T09:00:00-05:00", "end": "2030-03-04T10:00:00-05:00",
+  {"case": "CV-1", "id": "1", "start": "2099-03-04T09:00:00Z", "end": "2099-03-04T10:00:00Z",
    "building": "Main", "room": "4", "attorneys": ["NY-1001", "NY-2002"]},
-  {"case": "CV-2", "id": "1", "start": "2030-03-04T11:00:00-05:00", "end": "2030-03-04T12:00:00-05:00",
+  {"case": "CV-2", "id": "1", "start": "2099-03-04T11:00:00Z", "end": "2099-03-04T12:00:00Z",
    "building": "Annex", "room": "B", "attorneys": ["NY-1001"]}
 ]}
+END
+python3 -m http.server 8000 --bind 127.0.0.1 --directory court > court.log 2>&1 &
+until python3 -c 'import socket; socket.create_connection(("127.0.0.1", 8000))' 2> /dev/null; do sleep 1; done
 ```
+Run the watcher once. It stores the calendar in the folder `state`, and prints nothing, since all is well.
+```sh
+TZ=UTC ../main --config config.json --travel travel.csv --state state --once
+```
+Now move the first hearing 50 minutes later, and run it again.
+```sh
+sed -i.bak 's/T09:00/T09:50/; s/T10:00/T10:50/' court/county.json
+TZ=UTC ../main --config config.json --travel travel.csv --state state --once
+```
+It prints the move, and the conflict that the move has made.
+```text
+RESCHEDULED Ada Lin: county CV-1 hearing 1 moved from (2099-03-04 09:00-10:00 UTC, Main room 4) to (2099-03-04 09:50-10:50 UTC, Main room 4)
+CONFLICT Ada Lin: county CV-1 hearing 1 (2099-03-04 09:50-10:50 UTC, Main room 4) and county CV-2 hearing 1 (2099-03-04 11:00-12:00 UTC, Annex room B): 10 min apart, but travel takes 20 min
+```
+When you've finished, stop the stand-in court, and remove the stored calendar.
+```sh
+kill $!
+rm -r state
+```
+
+## Running it
+    tmp/main --config FILE --travel FILE --state FOLDER [--cover FILE] [--suggest] [--once [--attorney NAME]]
+
+With `--once` the watcher makes a single pass: it polls each court, prints every conflict that stands,
+and exits. It waits up to two minutes for a court's limit to allow a request, and otherwise leaves that
+court unchecked. An option that takes a value can be given only once.
+
+Without `--once` it keeps watching until it's stopped, which is safe at any moment. After each poll it
+reads the travel table and any cover file again, and checks for conflicts. It also does so as often as
+the config's shortest `poll_seconds`, even while no court may be asked. If either file has become faulty,
+each reading says so on standard error, and the last good table stays in use.
+
+| Exit code | Meaning |
+|-|-|
+| 0 | `--once` checked every court, whether or not it found conflicts |
+| 1 | `--once` couldn't check some court, or couldn't read a hearing that may be the firm's |
+| 2 | An option or a file is wrong, or another watcher is using the state folder |
+| 3 | It couldn't save or print |
+
+**The config** lists the attorneys and the courts. Keep it outside the state folder, and restart the
+watcher after you change it. A court is polled every `poll_seconds`, as far as its `limit` allows.
+
+Bar numbers match if they're the same after ignoring case, leaving out all spaces and hyphens, and then
+leaving out the leading zeros of each run of digits. So `NY-01001`, `NY 1001` and `ny1001` are all Ada's,
+while `NY-10010` and `1001` aren't. Any other spelling has to be listed in the config. One attorney
+may list a number more than once, in any spelling, but two attorneys whose numbers match are refused.
+
+Buildings with the same name are taken to be one building. If two courts each have a "Main", give the
+firm's own name for one of them in that court's entry, as in `"buildings": {"Main": "County Main"}`.
+
+**The travel table** has a row for each pair of buildings, which counts in both directions.
+
+**A court's URL** has to return JSON like the example's, preferably with an `ETag`, so that an unchanged
+calendar costs one small reply. A court with another format needs an adapter. `id` tells the hearings of
+one case apart, and has to stay the same when a hearing moves. Other fields are ignored.
+
 A hearing that's faulty or listed twice is set aside, and the rest of the calendar is used. Any stored
-version of it goes on counting, and a later move is reported from that. **Broken JSON, or an entry
-with no readable `case` and `id`, gets the whole calendar refused,** so that court isn't checked.
+version of it goes on counting, and a later move is reported from that. Broken JSON, or an entry with no
+readable `case` and `id`, gets the whole calendar refused, so that court isn't checked.
 
 ## What it prints
-Each report is a line on standard output, with times in the machine's zone, or the one in `TZ`. If
-the first hearing above moves 50 minutes later, in New York it prints:
+Each report is a line on standard output, with times in the machine's zone, or the one in `TZ`.
 
-    RESCHEDULED Ada Lin: county CV-1 hearing 1 moved from (2030-03-04 09:00-10:00 EST, Main room 4) to (2030-03-04 09:50-10:50 EST, Main room 4)
-    CONFLICT Ada Lin: county CV-1 hearing 1 (2030-03-04 09:50-10:50 EST, County Main room 4) and county CV-2 hearing 1 (2030-03-04 11:00-12:00 EST, Annex room B): 10 min apart, but travel takes 20 min
+### Changes to hearings
+`RESCHEDULED` says that a hearing has a new start, end, building or room. It goes to each of the firm's
+attorneys who was listed before the move or after it.
 
 `DROPPED` is for each attorney whom the stored calendar lists for a hearing and the fresh one doesn't,
 and shows the stored version. `ADDED` is the reverse, and shows the fresh one:
 
-    DROPPED Ada Lin: county CV-1 hearing 1 (2030-03-04 09:00-10:00 EST, Main room 4)
-    ADDED Ada Lin: county CV-3 hearing 1 (2030-03-05 14:00-15:00 EST, Main room 4): change of attorneys
+    DROPPED Ada Lin: county CV-1 hearing 1 (2099-03-04 09:00-10:00 UTC, Main room 4)
+    ADDED Ada Lin: county CV-3 hearing 1 (2099-03-05 14:00-15:00 UTC, Main room 4): change of attorneys
 
 `change of attorneys` means that both calendars have the hearing. `DROPPED` is printed if either
 version hasn't ended, so it can show a past date for a hearing that was adjourned. `ADDED` is printed if
-the fresh one hasn't. Neither is printed for a court's first calendar, and both name buildings as the
-court does. A poll prints `RESCHEDULED`, then `DROPPED`, then `ADDED`, each in its calendar's order.
+the fresh one hasn't.
 
-`UNCHECKED` marks two hearings less than 12 hours apart whose buildings have no row in the table.
-`RESOLVED` says that a conflict or an unchecked pair from earlier in the run is gone.
+A poll prints `RESCHEDULED`, then `DROPPED`, then `ADDED`, each in its calendar's order. All three name
+buildings as the court does, and none is printed for a court's first calendar.
+
+### Conflicts
+`CONFLICT` says that two of an attorney's hearings overlap, or leave too little time to travel between
+them. If the travel table has no row for their buildings and they don't overlap, they're `UNCHECKED` when
+they're less than 12 hours apart, and are otherwise taken to be clear. Each start prints all such pairs,
+unless both hearings have ended. A running watcher prints a pair again only if its hearings or its
+travel time change, and prints `RESOLVED` when one from earlier in the run is gone.
 
 `AMBIGUOUS` comes just before the conflicts, for each building name, after renaming, that has unended
 hearings of the firm's in two or more courts. A run prints each such line once, and they don't affect
@@ -87,9 +141,10 @@ those courts, as in `"Main": "Main"`, and the line is left out.
 
     AMBIGUOUS building Main (county, federal): taken to be one building
 
+### Warnings
 A court that couldn't be checked is named on standard error, and its last calendar goes on counting.
-If a court's first turn after a start is more than two minutes off, a running watcher says so once, in
-the words that `--once` uses, and keeps waiting.
+If a running watcher has to wait more than two minutes for its first request to a court, it says so once,
+in the words that `--once` uses, and keeps waiting.
 
     docket-watch: county wasn't checked: it's too soon for another request
 
@@ -99,25 +154,17 @@ finds it not modified, then says so on standard error. Others are passed over si
 
     docket-watch: county CV-1 hearing 1 couldn't be read: "room": is null
 
-| Exit code | Meaning |
-|-|-|
-| 0 | `--once` checked every court, whether or not it found conflicts |
-| 1 | `--once` couldn't check some court, or couldn't read a hearing that may be the firm's |
-| 2 | An option or a file is wrong, or another watcher is using the state folder |
-| 3 | It couldn't save or print |
-
 ## Covering a hearing
 These two options each work alone, with or without `--once`, and their lines don't affect the exit code.
 
 **`--cover FILE`** names a table of colleagues who attend in place of the attorney of record:
 ```csv
 court,case,id,date,attorney,covered_by
-county,CV-1,1,2030-03-04,Ada Lin,Bo Park
+county,CV-1,1,2099-03-04,Ada Lin,Bo Park
 ```
 Spaces around cells are ignored. The file is refused for a blank cell, an impossible date, a court or
 person that isn't in the config, someone covering for themselves, or two rows that are alike in all but
-perhaps `covered_by`. A fault that appears during a run is named on standard error, and leaves the last
-good table in use.
+perhaps `covered_by`.
 
 A row holds while the court's stored calendar has the hearing, starting on that date in the reports'
 time zone, and listing `attorney`. The colleague is then booked for it instead, for `CONFLICT`,
@@ -129,8 +176,8 @@ gets no `LAPSED` line either.
 
 Each check of conflicts begins with a line for each row, in the file's order:
 
-    COVERING Bo Park for Ada Lin: county CV-1 hearing 1 (2030-03-04 09:00-10:00 EST, County Main room 4)
-    LAPSED Bo Park for Ada Lin: county CV-1 hearing 1 on 2030-03-04: on another day
+    COVERING Bo Park for Ada Lin: county CV-1 hearing 1 (2099-03-04 09:00-10:00 UTC, Main room 4)
+    LAPSED Bo Park for Ada Lin: county CV-1 hearing 1 on 2099-03-04: on another day
 
 `COVERING` is for a row that holds, unless its hearing has ended. `LAPSED` is for a row that doesn't
 hold, once its court has a calendar. If the row's date is before today, it gets that line only while the
@@ -147,7 +194,8 @@ start, court, case and id:
 It names every attorney for whom that hearing would be neither a `CONFLICT` nor `UNCHECKED` with any of
 their other bookings, counting cover, or else `nobody`. That can include someone who's already booked
 for it. A running watcher prints it again only when the names change, or when the hearing is back in
-conflict. **`FREE` knows nothing of leave, or of who's admitted to which court.**
+conflict. Each line stands alone, so someone who's free for two hearings may not be free for both.
+**`FREE` knows nothing of leave, or of who's admitted to which court.**
 
 ## One attorney's lines
 **`--once --attorney NAME`** polls the courts as usual, and prints only these lines, in the usual order:
