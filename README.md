@@ -212,6 +212,18 @@ state folder, since no later poll would find those changes again. The next run t
 or for their attorney, prints them before that court's other news. The lines that a run does print count
 as told, so pass them on: the firm's next run won't repeat them.
 
+## Limits that you can trip on
+- **Every pass needs the same `--cover`.** A pass without it doesn't know who covers a hearing. If it
+  finds a move, it uses up that news, and the colleague never gets a `RESCHEDULED` line.
+- **With `--once`, a colleague isn't told that their row was taken out.** Their `COVERING` line just
+  stops. The same goes for any row that's taken out between two runs.
+- **Renaming a court strands its held lines.** They stay in the file with the old name, and nothing
+  prints them, so run a pass for the whole firm first. The court's calendar and limit start afresh too.
+- **`--attorney` can't run beside a watcher on the same state folder.** It exits with 2, as any second
+  run does.
+- **A calendar has to be one page, with no vacated hearings on it.** A link to a next page is ignored, so
+  a hearing that slips off the first is `DROPPED`. A hearing that's marked as vacated still conflicts.
+
 ## What's proved, and what's tested
 The proofs go a step at a time, from a court's response to the text that's printed. They don't say
 that a step ever finishes, or that it doesn't panic or run out of memory.
