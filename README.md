@@ -224,126 +224,102 @@ as told, so pass them on: the firm's next run won't repeat them.
 - **A calendar has to be one page, with no vacated hearings on it.** A link to a next page is ignored, so
   a hearing that slips off the first is `DROPPED`. A hearing that's marked as vacated still conflicts.
 
-## What's proved, and what's tested
-The proofs go a step at a time, from a court's response to the text that's printed. They don't say
-that a step ever finishes, or that it doesn't panic or run out of memory.
+## What's proved, and what's only tested
+Stet's compiler proves the rules below for every input. The proofs go a step at a time, from a court's
+reply to the text that's printed, and don't say that a step ever finishes, or that it doesn't crash or run
+out of memory. They describe a run for the whole firm, except where they name `--attorney`.
 
-Below, a *poll* asks one court for its calendar and reports what changed. A *review* is a check of all
-the stored calendars for conflicts, and a *finding* is a conflict or an unchecked pair. The rules are for
-a run without `--attorney`, except under "One attorney's lines".
+### No double booking is missed, and none is made up
+It's proved that:
+- Two hearings with a known travel time conflict exactly when the gap is shorter than it. Overlapping
+  hearings always conflict, and the order doesn't matter.
+- The travel table has each row's time in both directions and no others, and rows that agree aren't refused.
+- Each attorney whom a stored calendar lists for a hearing is booked for it, or the colleague who covers
+  them is. Nobody else is, and nobody twice. Buildings go by the firm's names, and a cover file can only
+  hand a hearing to another of the firm's attorneys.
+- Stored calendars count from the start, and a fresh one replaces only its own court's bookings. A check for
+  conflicts follows each poll, or with `--once` the last of them, unless a save or a print has failed.
+- Each check finds every `CONFLICT` or `UNCHECKED` pair, in whichever courts, unless both hearings have
+  ended. It finds nothing false, and never pairs a hearing with itself. A pair is printed once, when it's
+  new or has changed, and is never called resolved while its hearings still clash.
+- Each check prints exactly the `AMBIGUOUS`, `COVERING`, `LAPSED` and `FREE` lines that this page calls
+  for, with the right courts, reasons and people. Cover comes first, `AMBIGUOUS` before the conflicts, and
+  `FREE` last. A row whose stored hearing hasn't ended has its line printed whatever its date, unless that
+  was already its last line. Whether any other row is too old to have a line is only tested.
+- Giving one hearing to someone who's named as free for it, with nothing else changed, earns them no new
+  `CONFLICT` or `UNCHECKED` line.
 
-**Conflicts**
-- Proved: two hearings with a known travel time conflict exactly when the gap is shorter than it,
-  overlapping hearings always conflict, and the order doesn't matter.
-- Proved: the travel table has each row's time in both directions, and no other times. Rows that
-  agree with each other aren't refused.
-- Proved: an attorney is booked for exactly the hearings that list one of their bar numbers, apart
-  from cover, in the buildings as the firm names them.
-- Proved: each review finds every double booking, in whichever courts, unless both hearings have
-  ended. It finds nothing false, and never pairs a hearing with itself. A finding is printed once,
-  when it's new or has changed, and is never called resolved while its hearings still clash.
-- Proved: the stored calendars count from the start, and a fresh one replaces only its own court's
-  bookings. A review follows each poll, or with `--once` the last of them, unless a save or a print
-  has failed.
-- Only tested: which spellings of a bar number match, here and in the rules below.
-- Only tested: the wording of a line, including the attorney's name in it, and the order of the lines
-  when courts change together. So is that a running watcher polls every court, keeps doing so, and
-  rereads the tables and reviews on time, even while no court may be asked.
+It's only tested that:
+- The right spellings of a bar number match, here and below.
+- The cover file is read rightly and refused for its other faults, and a time gets the right local date.
+- A running watcher polls every court, keeps doing so, and rereads the tables and checks for conflicts on
+  time, even while no court may be asked.
 
-**Building names**
-- Proved: each review finds exactly the names that two or more courts use for the firm's unended
-  hearings, and that the config doesn't give for all of them, with exactly those courts. It prints
-  the ones that no earlier review of the run did, before the conflicts.
-- Only tested: the wording, and the order of the lines and of the courts in them.
-
-**Moved, dropped and added hearings**
-- Proved: the moves between two calendars are exactly the hearings that are in both with another
-  time, building or room, once each. Each has a line for every attorney of the firm who was listed
-  before or after it, and every colleague whose row held then, and no two for one person.
-- Proved: there's a `DROPPED` line for exactly the attorneys whom only the stored calendar lists for a
-  hearing, if either version hasn't ended. There's an `ADDED` line for exactly those whom only the fresh
-  one lists, if its version hasn't ended.
-- Proved: a poll saves a fresh calendar as pending, prints those lines, and only then makes it the
+### Every change is told before it's stored
+It's proved that:
+- A request carries the stored calendar's `ETag`. Only a 200 reply with a calendar that isn't refused
+  replaces or saves the stored one, and any other reply leaves it exactly as it was.
+- The moves are exactly the hearings that both calendars have with another time, building or room. Each
+  gets one line for everyone in the firm who was listed, or whose cover row held, before or after it.
+- `DROPPED` and `ADDED` lines go to exactly the attorneys that this page says.
+- A poll saves a fresh calendar beside the stored one, prints those lines, and only then replaces the
   stored one. It prints nothing else on standard output, and nothing for a first calendar.
-- Only tested: the wording, the order within each kind of line, and that a `DROPPED` or `ADDED` line
-  comes just once. So is that each poll starts from the calendar that the last one kept, that a saved
-  calendar reads back the same, and that a pending one is reported at the next start, after a kill, a
-  power cut or a failing disk. A line that has been printed isn't synced, so a power cut can lose it
-  from a log file.
+- Unless the whole calendar is refused, a sound entry that's listed once is used as it is. Any other hearing
+  is set aside, keeps its stored version, and is never reported as moved, dropped or added. A poll that takes
+  a calendar, or finds it not modified, warns of exactly those that may be the firm's. The court counts as
+  checked only if there are none.
+- `--attorney` accepts exactly the attorneys' names, and prints exactly the lines that this page lists for
+  it, with a poll's lines in their usual order. It holds the others' news before it stores the calendar.
+- Of the held lines that a run has read, it prints exactly those that are for it, in order. It removes none
+  before printing it, and keeps the rest.
 
-**Cover**
-- Proved: each attorney whom a stored calendar lists for a hearing is booked for it, or the colleague in
-  their row is instead. Nobody else is, and nobody twice. That holds after every change of a calendar or
-  of the table, and the rules on conflicts above apply to whoever is booked.
-- Proved: a table that's accepted only hands a hearing to another of the firm's attorneys.
-- Proved: whether each row holds, or else why not. Each review prints exactly the rows' lines that are
-  due and differ from their last, and the `row removed` ones, before any other line.
-- Proved: a row whose stored hearing hasn't ended has its line printed, whatever its date, unless that
-  was already its last line.
-- Only tested: reading the file and the other reasons for refusing it, rereading it during a run,
-  turning a time into a local date, telling that any other row is too far past to have a line, the
-  wording, the order of the rows' lines, and that colleagues hear of a move after the listed attorneys.
+It's only tested that:
+- Each poll starts from the calendar that the last one kept. Calendars, usable tags, set-aside hearings and
+  held lines read back as they were saved.
+- Even after a kill, a power cut or a failing disk, the next start reads all of the held lines, prints and
+  removes its share of them, and then finishes any report that was cut short. A printed line isn't synced,
+  so a power cut can still lose it from a log file or a pipe.
+- Every entry in a reply is read, and is rightly taken as sound, set aside or refused with its calendar. A
+  faulty entry's attorneys are read rightly, and its warning is written.
+- `--attorney` uses the name on the command line, and changes nothing else, such as the polling, standard
+  error or the exit code.
 
-**Who's free**
-- Proved: with `--suggest`, each review finds who's free for exactly the unended hearings that are in a
-  conflict, and names exactly those attorneys. It prints, last, the lines that the previous review
-  didn't have. Without the option it prints none.
-- Proved: adding or changing one row, to give a hearing to someone who's free for it, gives them no
-  conflict or unchecked pair that they didn't have. That's as long as nothing else changes, so giving
-  them two hearings at once isn't covered.
-- Only tested: the wording, the order of the lines and of the names, and that each comes just once.
+### No court gets more requests than its limit
+It's proved that:
+- Every request waits for its court's turn, and a note of it is saved before it's sent. A turn sends one
+  request at most, with retries, redirects and reused connections turned off.
+- A pause is then set before the court's next turn. It lasts for the limit's window divided by its requests,
+  counted from the latest time that the request can have arrived. After an error it also lasts for the
+  court's `Retry-After`, up to a day. A new run sets the rest of the pause from the note.
+- Requests that sit out those pauses never exceed the limit in any window. That assumes that each arrives
+  within the time that its note allows. Across a restart, it also assumes that the limit is the same, and
+  that the clock wasn't set forward after the last note, even while that run was still going.
+- Reading the tables again, and the check that follows, never send a request.
 
-**One attorney's lines**
-- Proved: of the lines that a review would print for the firm, it prints exactly the attorney's own, the
-  `FREE` lines of their conflicts, and every `AMBIGUOUS` line. A cover row's line belongs to both people.
-- Proved: of the lines that a poll would print for the firm, it prints exactly the attorney's own, in
-  order. It holds all of the others before it stores the calendar.
-- Proved: of the held lines that a run has read, it prints exactly those that are for it, in order. It
-  removes none before printing it, and keeps the rest.
-- Proved: a name is accepted exactly when it's an attorney's.
-- Only tested: that held lines stay in their file unchanged, even after a kill, a power cut or a failing
-  disk, and that each start reads them all and prints its share first. So is that a held line is removed
-  once it's printed, and doesn't come again.
-- Only tested: that the name on the command line is the one that's used, and that the option changes
-  nothing else, such as the polling, standard error, the exit code or the order of the `FREE` lines.
+It's only tested that:
+- A request is really held back for the pause, and is given up after 30 seconds.
+- The note reads back the same, and saving it doesn't touch the calendar's file.
+- A second watcher is locked out, and a URL can't be listed twice.
+- `Retry-After` gets through with a broken error page.
+- A court still gets its turn after the clock is set back. A running watcher names a court whose first turn
+  is far off, and then takes that turn.
 
-**Set-aside hearings**
-- Proved: unless the whole calendar is refused, a sound entry that's listed once is used as it is. Any
-  other hearing is set aside, keeps its stored version, and is never reported as moved, dropped or added.
-- Proved: a poll that takes a calendar, or finds it not modified, warns of exactly the set-aside
-  hearings that may be the firm's. The court counts as checked only if there are none.
-- Only tested: that every entry in a reply is read, and that a faulty one gets the calendar refused only
-  if it has no readable case and id. So are telling a sound entry from a faulty one, reading a faulty
-  one's attorneys, writing and wording the warning, and that what's set aside survives a restart.
+### The rest is tested
+The wording of every line is only tested, including the attorney's name in it. So is any order of lines or
+names that the proofs above don't give, and that a `DROPPED`, `ADDED` or `FREE` line isn't printed twice
+over. The command line, the exit codes, the decoding of gzip, JSON and CSV, and how the files' contents
+reach the watcher are only tested too. The form of each calendar, saved file, travel table and config is
+checked as it's read.
 
-**Not-modified replies**
-- Proved: the request has the stored calendar's tag. Only a 200 response with a calendar that isn't
-  refused replaces or saves the stored one, and any other reply leaves it exactly as it was.
-- Only tested: that a usable tag is kept and survives a restart, and that saving the note of a
-  request doesn't touch the calendar's file.
+The tests include slow and failing courts, a slow disk, restarts and kills. They also compare the watcher's
+output with plain models of the rules, on generated changes.
 
-**Request limits**
-- Proved: every request waits for its court's turn, and a note of it is saved before it's sent. A turn
-  sends one request at most, with retries, redirects and reused connections turned off.
-- Proved: a pause is then set before the court's next turn. It lasts for the limit's window divided by
-  its requests, counted from the latest time that the request can have arrived. After an error it also
-  lasts for the court's `Retry-After`, up to a day. A new run sets the rest of the pause from the note.
-- Proved: requests that sit out those pauses never exceed the limit in any window. That assumes that
-  each arrives within the time that its note allows. Across a restart, it also assumes that the limit
-  is the same, and that the wall clock wasn't set forward after the last note, even while that run
-  was still going.
-- Proved: reading the tables again, and the review that follows, never send a request.
-- Only tested: that a running watcher names a court whose first turn is far off, and then takes that turn.
-- Only tested: that a request is really held back for the pause, that a request is given up
-  after 30 seconds, that the note reads back the same, and that a second watcher is locked out. So is
-  that `Retry-After` gets through with a broken error page, that a court still gets its turn after
-  the clock is set back, and that a URL can't be listed twice. The tests have slow and failing
-  courts, a slow disk, restarts and kills.
+## Working on it
+`stet prove --thorough` checks the proofs, and `stet test --thorough --scripts` runs all of the tests.
+NOTES.md has the rules that must always hold, and the finer ones that this page leaves out.
 
-**Checked as it's read:** the form of each calendar, saved file, travel table and config. That gzip,
-JSON and CSV are decoded rightly is only tested, as are the command line, the exit codes and how the
-files' contents, such as the config's attorneys and building names, reach the watcher.
-
-The board's news, including cover and who's free, a running watcher's whole output, passes on
-calendars with faulty hearings and passes for one attorney are also compared with plain models, on
-generated changes.
+Start reading at src/main.stet. watch.stet has the schedules, polling.stet has one poll, and board.stet and
+its parts in board/ have the check for conflicts. A module's tests are beside it, and share the data in
+samples.tests. The tests of the whole program are in src/end_to_end, with a file for each subject and their
+helpers in harness.tests. The scripts in test/ run the built program, on large inputs and on the example
+at the top of this page.
